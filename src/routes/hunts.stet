@@ -1,17 +1,62 @@
 // Hunts, and the people in them.
+import error
 import json { Json }
 import server/http { Created, Reply, Request, Response, SignedIn }
 import server/verbs { Verbs }
-import /src/state/state { database, Title }
+import /src/state/state { database, Role, Title }
+import ./paging { Listing, Wanted, listing }
 
-pub fn add_routes(edit router: http.Router<Text>) { router.write("POST /hunts", found_hunt) }
+pub fn add_routes(edit router: http.Router<Text>) {
+  router.read("GET /hunts", list_hunts)
+  router.write("POST /hunts", found_hunt)
+  router.read("GET /hunts/:hunt/people", list_people)
+  router.write("POST /hunts/:hunt/people", enroll)
+  router.write("DELETE /hunts/:hunt/me", leave)
+}
+
+data HuntView is Json { id: Text, name: Text, role: Role }
+data PersonView is Json { id: Text, name: Text, role: Role }
+
+fn list_hunts(caller: SignedIn<Text>, request: Request, wanted: Wanted) -> Listing<HuntView> {
+  database.read(request, state => {
+    page = state.hunts_of(caller.id, wanted.from, wanted.limit)
+    listing(page, hunt => HuntView { id: hunt.id, name: hunt.name, role: hunt.role })
+  })
+}
 
 data NewHunt is Json { name: Title }
-data HuntView is Json { id: Text, name: Text }
 
 fn found_hunt(caller: SignedIn<Text>, request: Request, new: NewHunt) -> Response {
   database.write(request, caller, (state, tx) => {
     id = state.found_hunt(edit tx, new.name)
-    Created(HuntView { id, name: new.name }).respond()
+    Created(HuntView { id, name: new.name, role: :editor }).respond()
+  })
+}
+
+fn list_people(caller: SignedIn<Text>, request: Request, hunt: Str) -> Listing<PersonView> {
+  database.read(request, state => {
+    roster = state.roster(state.editor(hunt, caller.id))
+    Listing {
+      items: roster.map(((id, person)) => PersonView { id, name: person.name, role: person.role }),
+    }
+  })
+}
+
+data Enrollment is Json { name: Text, role: Role }
+
+fn enroll(caller: SignedIn<Text>, request: Request, hunt: Str, wanted: Enrollment) -> Response {
+  database.write(request, caller, (state, tx) => {
+    editor = state.editor(hunt, tx.user_id)
+    account = error.check_field("name", tx.members.by_name(wanted.name), "has no account")
+    state.enroll(edit tx, editor, account, wanted.role)
+    http.json_of(200, PersonView { id: account.id, name: account.name, role: wanted.role })
+  })
+}
+
+fn leave(caller: SignedIn<Text>, request: Request, hunt: Str) -> Response {
+  database.write(request, caller, (state, tx) => {
+    member = state.member(hunt, tx.user_id)
+    state.leave_hunt(edit tx, member)
+    http.empty(204)
   })
 }

@@ -1,9 +1,30 @@
 // The steps that the scenes share. A scene runs the real server on a simulated network and disk.
-import server/scenarios { TestClient, anonymous, as_user }
+import json
+import server/scenarios { Reply, TestClient, anonymous, as_user }
 import /src/main
 
 pub fn with_server(scene: fn()) { scenarios.run(main.main, scene) }
 
 pub fn sign_up(name: Str) -> TestClient {
   as_user(name).with_login(anonymous().post("/join", "name={name}&password={name}+password", :form))
+}
+
+// A hunt on the running server. `path` is where its routes begin.
+pub data Hunt { path: Text, editor: TestClient }
+
+pub fn new_hunt(founder: Str = "eve") -> Hunt {
+  editor = sign_up(founder)
+  made = editor.post("/hunts", json.object().put("name", "{founder}'s hunt").finish())
+  Hunt { path: "/hunts/{made.text_at("id")}", editor }
+}
+
+pub fn Hunt.set_role(self, name: Str, role: Str) -> Reply {
+  @editor.post("{@path}/people", json.object().put("name", name).put("role", role).finish())
+}
+
+// Signs someone up, and adds them to the hunt.
+pub fn Hunt.add_person(self, name: Str, role: Str = "volunteer") -> TestClient {
+  client = sign_up(name)
+  expect @set_role(name, role).status() == 200
+  client
 }

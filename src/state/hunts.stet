@@ -1,0 +1,117 @@
+// Hunts, the people in them, and who may act as what.
+part of state
+
+const max_hunts_founded = 20
+const max_people = 1_000
+
+pub data Hunt { name: Title, founder: Text }
+
+data HuntIndexes { founder: Index<Text> }
+
+HuntIndexes is Indexes<Text, Hunt> {
+  fn add_keys(edit self, _id: Text, hunt: Hunt) { @founder.add(hunt.founder) }
+}
+
+// Someone who is removed keeps their row, so that they aren't fresh again if they come back.
+pub type Role = editor | volunteer | removed
+
+pub data Person { name: Text, role: Role }
+
+data PersonIndexes { account: Index<Text>, edited_hunt: Index<Text> }
+
+PersonIndexes is Indexes<InHunt, Person> {
+  fn add_keys(edit self, key: InHunt, person: Person) {
+    (hunt, id) = key
+    if person.role != :removed { @account.add(id) }
+    if person.role == :editor { @edited_hunt.add(hunt) }
+  }
+}
+
+// ## Who is asking
+
+pub check Member { pub readonly hunt: Text, pub readonly id: Text, role: Role }
+pub check Editor { pub readonly hunt: Text, pub readonly id: Text }
+
+fn State.has_role(self, hunt: Str, id: Str, role: Role) -> Bool {
+  @people.get((hunt, id))?.role == role
+}
+
+// To anyone outside it, a hunt doesn't exist.
+pub fn State.member(self, hunt: Str, id: Str) -> Member {
+  role = error.found(@people.get((hunt, id))).role
+  if role == :removed { fail error.not_found() }
+  Member { hunt, id, role }
+}
+
+pub fn State.editor(self, hunt: Str, id: Str) -> Editor {
+  claim succeeds == (@people.row((hunt, id))?.role == :editor)
+
+  if @member(hunt, id).role != :editor {
+    fail error.forbidden("only an editor may do that", code: "not_an_editor")
+  }
+
+  Editor { hunt, id }
+}
+
+// ## Hunts
+
+// Returns the new hunt's id. Its founder is its first editor.
+pub fn State.found_hunt(edit self, edit tx: Tx, take name: Title) -> Text {
+  if @hunts.count_by(it => it.founder, tx.user_id) >= max_hunts_founded {
+    fail error.conflict("you have founded too many hunts", code: "quota")
+  }
+
+  founder = tx.members.get(tx.user_id) else panic("a signed-in caller has an account")
+  id = tx.new_id()
+  @hunts.insert(id, Hunt { name, founder: tx.user_id })
+  @people.insert((id, tx.user_id), Person { name: founder.name, role: :editor })
+  id
+}
+
+pub data Membership { id: Text, name: Text, role: Role }
+
+pub fn State.hunts_of(self, account: Str, cursor: Str, limit: Int) -> Page<Membership> {
+  @people.all_with_key(it => it.account, account).page(cursor, limit, ((id, _), person) => {
+    hunt = @hunts.get(id) else panic("hunts are never removed")
+    Membership { id, name: hunt.name, role: person.role }
+  })
+}
+
+// ## People
+
+pub fn State.roster(self, editor: Editor) -> List<(Text, Person)> {
+  @people.all().under(editor.hunt).map(row => (row.key().1, row.value()))
+}
+
+// Adds the account to the hunt, or changes its role there.
+pub fn State.enroll(edit self, edit tx: Tx, editor: Editor, account: members.Member, role: Role) {
+  if @people.has((editor.hunt, account.id)) {
+    return @change_role(edit tx, editor.hunt, account.id, role)
+  }
+
+  if @people.count_under(editor.hunt) >= max_people {
+    fail error.conflict("this hunt has too many people", code: "quota")
+  }
+
+  @people.insert((editor.hunt, account.id), Person { name: account.name, role })
+}
+
+pub fn State.leave_hunt(edit self, edit tx: Tx, member: Member) {
+  @change_role(edit tx, member.hunt, member.id, :removed)
+}
+
+fn State.change_role(edit self, edit tx: Tx, hunt: Str, id: Str, role: Role) {
+  var person = @person(hunt, id)
+  if person.role == role { return }
+  if person.role == :editor and @people.count_by(it => it.edited_hunt, hunt) == 1 {
+    fail error.conflict("a hunt needs an editor", code: "last_editor")
+  }
+
+  person.role = role
+  @people.put((hunt, id), person)
+  tx.withhold_stored_responses(id)
+}
+
+fn State.person(self, hunt: Str, id: Str) -> Person {
+  @people.get((hunt, id)) else panic("a person's row is never removed")
+}
