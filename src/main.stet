@@ -11,11 +11,13 @@ import server/members
 import server/saved_state
 import ./routes/accounts
 import ./routes/hunts
+import ./routes/secrets
 import ./state/state { database }
 
 fn add_routes(edit router: http.Router<Text>) {
   accounts.add_routes(edit router)
   hunts.add_routes(edit router)
+  secrets.add_routes(edit router)
   router.health("/healthz", () => true)
 }
 

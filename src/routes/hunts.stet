@@ -3,7 +3,7 @@ import error
 import json { Json }
 import server/http { Created, Reply, Request, Response, SignedIn }
 import server/verbs { Verbs }
-import /src/state/state { database, Role, Title }
+import /src/state/state { database, Person, Role, Title }
 import ./paging { Listing, Wanted, listing }
 
 pub fn add_routes(edit router: http.Router<Text>) {
@@ -15,7 +15,11 @@ pub fn add_routes(edit router: http.Router<Text>) {
 }
 
 data HuntView is Json { id: Text, name: Text, role: Role }
-data PersonView is Json { id: Text, name: Text, role: Role }
+pub data PersonView is Json { id: Text, name: Text, role: Role, seen: List<Text> }
+
+pub fn person_view(id: Str, person: Person) -> PersonView {
+  PersonView { id, name: person.name, role: person.role, seen: person.seen.keys() }
+}
 
 fn list_hunts(caller: SignedIn<Text>, request: Request, wanted: Wanted) -> Listing<HuntView> {
   database.read(request, state => {
@@ -33,12 +37,15 @@ fn found_hunt(caller: SignedIn<Text>, request: Request, new: NewHunt) -> Respons
   })
 }
 
-fn list_people(caller: SignedIn<Text>, request: Request, hunt: Str) -> Listing<PersonView> {
+fn list_people(
+  caller: SignedIn<Text>,
+  request: Request,
+  hunt: Str,
+  wanted: Wanted,
+) -> Listing<PersonView> {
   database.read(request, state => {
-    roster = state.roster(state.editor(hunt, caller.id))
-    Listing {
-      items: roster.map(((id, person)) => PersonView { id, name: person.name, role: person.role }),
-    }
+    page = state.roster(state.editor(hunt, caller.id), wanted.from, wanted.limit)
+    listing(page, ((id, person)) => person_view(id, person))
   })
 }
 
@@ -48,8 +55,7 @@ fn enroll(caller: SignedIn<Text>, request: Request, hunt: Str, wanted: Enrollmen
   database.write(request, caller, (state, tx) => {
     editor = state.editor(hunt, tx.user_id)
     account = error.check_field("name", tx.members.by_name(wanted.name), "has no account")
-    state.enroll(edit tx, editor, account, wanted.role)
-    http.json_of(200, PersonView { id: account.id, name: account.name, role: wanted.role })
+    http.json_of(200, person_view(account.id, state.enroll(edit tx, editor, account, wanted.role)))
   })
 }
 

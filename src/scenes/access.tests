@@ -11,6 +11,8 @@ fn set_up_hunt(name: Str) -> Customer {
   hunt = new_hunt(name)
   volunteer = hunt.add_person("{name}-volunteer")
   spare = hunt.add_person("{name}-spare", "editor")
+  hunt.list_secrets(["{name}'s rumor"])
+  _ = hunt.leak(volunteer.name, ["{name}'s rumor"])
   Customer {
     people: [hunt.editor, volunteer],
     refused: [(volunteer, "/hunts/:hunt/* except /hunts/:hunt/me")],

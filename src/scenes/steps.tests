@@ -28,3 +28,24 @@ pub fn Hunt.add_person(self, name: Str, role: Str = "volunteer") -> TestClient {
   expect @set_role(name, role).status() == 200
   client
 }
+
+pub data Person is json.Json { id: Text, name: Text, seen: List<Text> }
+
+// What editors know about someone.
+pub fn Hunt.person(self, name: Str) -> Person {
+  people = json.decode<List<Person>>(@editor.get("{@path}/people").json_at("items")) catch e {
+    panic("{e}")
+  }
+
+  people.first_where(person => person.name == name) else panic("{name} isn't in the hunt")
+}
+
+pub fn Hunt.list_secrets(self, secrets: [Text]) {
+  body = json.object().put("secrets", secrets).finish()
+  expect @editor.post("{@path}/secrets", body).status() == 204
+}
+
+pub fn Hunt.leak(self, name: Str, secrets: [Text]) -> Reply {
+  body = json.object().put("secrets", secrets).finish()
+  @editor.post("{@path}/people/{@person(name).id}/seen", body)
+}

@@ -15,7 +15,7 @@ HuntIndexes is Indexes<Text, Hunt> {
 // Someone who is removed keeps their row, so that they aren't fresh again if they come back.
 pub type Role = editor | volunteer | removed
 
-pub data Person { name: Text, role: Role }
+pub data Person { name: Text, role: Role, seen: Set<Text> = Set() }
 
 data PersonIndexes { account: Index<Text>, edited_hunt: Index<Text> }
 
@@ -79,21 +79,27 @@ pub fn State.hunts_of(self, account: Str, cursor: Str, limit: Int) -> Page<Membe
 
 // ## People
 
-pub fn State.roster(self, editor: Editor) -> List<(Text, Person)> {
-  @people.all().under(editor.hunt).map(row => (row.key().1, row.value()))
+pub fn State.roster(self, editor: Editor, cursor: Str, limit: Int) -> Page<(Text, Person)> {
+  @people.all().under(editor.hunt).page(cursor, limit, ((_, id), person) => (id, person))
 }
 
 // Adds the account to the hunt, or changes its role there.
-pub fn State.enroll(edit self, edit tx: Tx, editor: Editor, account: members.Member, role: Role) {
+pub fn State.enroll(
+  edit self,
+  edit tx: Tx,
+  editor: Editor,
+  account: members.Member,
+  role: Role,
+) -> Person {
   if @people.has((editor.hunt, account.id)) {
-    return @change_role(edit tx, editor.hunt, account.id, role)
-  }
-
-  if @people.count_under(editor.hunt) >= max_people {
+    @change_role(edit tx, editor.hunt, account.id, role)
+  } else if @people.count_under(editor.hunt) < max_people {
+    @people.insert((editor.hunt, account.id), Person { name: account.name, role })
+  } else {
     fail error.conflict("this hunt has too many people", code: "quota")
   }
 
-  @people.insert((editor.hunt, account.id), Person { name: account.name, role })
+  @person(editor.hunt, account.id)
 }
 
 pub fn State.leave_hunt(edit self, edit tx: Tx, member: Member) {
@@ -107,6 +113,8 @@ fn State.change_role(edit self, edit tx: Tx, hunt: Str, id: Str, role: Role) {
     fail error.conflict("a hunt needs an editor", code: "last_editor")
   }
 
+  // An editor can read everything, so they take it all with them.
+  if person.role == :editor { person.seen.extend(@all_secrets(hunt)) }
   person.role = role
   @people.put((hunt, id), person)
   tx.withhold_stored_responses(id)

@@ -6,7 +6,8 @@ pub State is saved_state.Stored {
   keeps_members = true
 
   fn rules(before: State, after: State, edit tx: Tx) {
-    State { hunts: _, people } = after  // A new table won't compile until it's listed here.
+    // A new table won't compile until it's listed here.
+    State { hunts: _, people, secrets } = after
 
     editors_give_roles = people.all_changes(before.people, ((hunt, id), was, now) => {
       was?.role == now?.role
@@ -16,5 +17,21 @@ pub State is saved_state.Stored {
 
     kept_roles = tx.keeps_rule("only an editor gives someone a role", editors_give_roles)
     proved require kept_roles
+
+    nothing_forgotten = people.all_changes(before.people, (_, was, now) => match was {
+      some(earlier) => now is some(later) and later.seen.has_all(earlier.seen)
+      none => true
+    })
+
+    kept_memory = tx.keeps_rule("what someone has seen is never erased", nothing_forgotten)
+    proved require kept_memory
+
+    editors_list_secrets = secrets.all_changes(before.secrets, ((hunt, _), was, _) => {
+      was is none and before.has_role(hunt, tx.user_id, :editor)
+    })
+
+    kept_secrets =
+      tx.keeps_rule("only an editor lists a secret, and it stays listed", editors_list_secrets)
+    proved require kept_secrets
   }
 }

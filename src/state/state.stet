@@ -1,6 +1,6 @@
 // The stored data. Its tables are private, so routes reach rows only through State's methods, which
 // take an Editor, a Volunteer or a Member to show who is asking.
-part hunts, rules
+part hunts, secrets, rules
 
 import error
 import server/members
@@ -13,6 +13,7 @@ type InHunt = (Text, Text)
 pub type State {
   hunts: Table<Text, Hunt, InMemory, HuntIndexes> = Table(),
   people: Table<InHunt, Person, InMemory, PersonIndexes> = Table(),
+  secrets: Table<InHunt, Moment> = Table(),  // when each was listed, by its name
 }
 
 pub State is store.Tables

@@ -32,3 +32,25 @@ test "only an editor gives someone a role" {
   expect sample().broken_by("ann", state => state.force_role("ann", :editor)) == rule
   expect sample().broken_by("ann", state => state.force_role("bo", :removed)) == rule
 }
+
+fn State.force_seen(edit self, id: Str, secrets: [Text]) {
+  expect @people.update(("h", id), person => person.seen = Set.of(secrets))
+}
+
+test "what someone has seen is never erased" {
+  rule = "what someone has seen is never erased"
+  var start = sample()
+  start.force_seen("ann", ["morse"])
+  expect start.broken_by("eve", state => state.force_seen("ann", ["flags", "morse"])) == ""
+  expect start.broken_by("eve", state => state.force_seen("ann", ["flags"])) == rule
+  expect start.broken_by("eve", state => state.people.remove(("h", "ann"))) == rule
+}
+
+test "only an editor lists a secret, and it stays listed" {
+  rule = "only an editor lists a secret, and it stays listed"
+  var start = sample()
+  start.secrets.put(("h", "morse"), Moment.epoch())
+  expect start.broken_by("eve", state => state.secrets.put(("h", "flags"), Moment.epoch())) == ""
+  expect start.broken_by("ann", state => state.secrets.put(("h", "flags"), Moment.epoch())) == rule
+  expect start.broken_by("eve", state => state.secrets.remove(("h", "morse"))) == rule
+}

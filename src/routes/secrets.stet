@@ -1,0 +1,42 @@
+// A hunt's secrets. Only editors see their names, which may themselves give a trick away.
+import json { Json }
+import server/http { Request, Response, SignedIn }
+import server/verbs { Verbs }
+import /src/state/state { database, Secrets }
+import ./hunts { person_view }
+import ./paging { Listing }
+
+pub fn add_routes(edit router: http.Router<Text>) {
+  router.read("GET /hunts/:hunt/secrets", list_secrets)
+  router.write("POST /hunts/:hunt/secrets", add_secrets)
+  router.write("POST /hunts/:hunt/people/:id/seen", record_leak)
+}
+
+data Named is Json { secrets: Secrets }
+
+fn list_secrets(caller: SignedIn<Text>, request: Request, hunt: Str) -> Listing<Text> {
+  database.read(request, state => Listing {
+    items: state.secrets_of(state.editor(hunt, caller.id)),
+  })
+}
+
+fn add_secrets(caller: SignedIn<Text>, request: Request, hunt: Str, named: Named) -> Response {
+  database.write(request, caller, (state, tx) => {
+    editor = state.editor(hunt, tx.user_id)
+    state.add_secrets(tx, editor, named.secrets)
+    http.empty(204)
+  })
+}
+
+fn record_leak(
+  caller: SignedIn<Text>,
+  request: Request,
+  hunt: Str,
+  id: Str,
+  named: Named,
+) -> Response {
+  database.write(request, caller, (state, tx) => {
+    editor = state.editor(hunt, tx.user_id)
+    http.json_of(200, person_view(id, state.record_leak(editor, id, named.secrets)))
+  })
+}
