@@ -11,6 +11,7 @@ import server/members
 import server/saved_state
 import ./routes/accounts
 import ./routes/hunts
+import ./routes/puzzles
 import ./routes/secrets
 import ./state/state { database }
 
@@ -18,6 +19,7 @@ fn add_routes(edit router: http.Router<Text>) {
   accounts.add_routes(edit router)
   hunts.add_routes(edit router)
   secrets.add_routes(edit router)
+  puzzles.add_routes(edit router)
   router.health("/healthz", () => true)
 }
 
@@ -29,7 +31,7 @@ pub fn main() {
   system.private_file_modes()  // so that this machine's other users can't read the puzzles
   host = settings.host("HOST") else "127.0.0.1"
   port = settings.port("PORT") else 8080
-  http_config = http.Config { max_body: 65_536, logged_params: ["hunt", "id"] }
+  http_config = http.Config { max_body: 512 << 10, logged_params: ["hunt", "id"] }
 
   // Check the settings first, since opening the data may upgrade it, and that can't be undone.
   http_config.validate(host)

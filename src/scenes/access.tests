@@ -3,7 +3,7 @@
 import server/access_test { Customer }
 import server/request_search
 import server/scenarios
-import ./steps { new_hunt, with_server }
+import ./steps { Draft, new_hunt, with_server }
 
 with scenarios
 
@@ -13,6 +13,8 @@ fn set_up_hunt(name: Str) -> Customer {
   spare = hunt.add_person("{name}-spare", "editor")
   hunt.list_secrets(["{name}'s rumor"])
   _ = hunt.leak(volunteer.name, ["{name}'s rumor"])
+  opener = hunt.add_puzzle(Draft { title: "{name}'s opener", relies_on: ["{name}'s trick"] })
+  _ = hunt.revise(opener, ["{name}'s trick"])
   Customer {
     people: [hunt.editor, volunteer],
     refused: [(volunteer, "/hunts/:hunt/* except /hunts/:hunt/me")],

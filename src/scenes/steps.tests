@@ -49,3 +49,27 @@ pub fn Hunt.leak(self, name: Str, secrets: [Text]) -> Reply {
   body = json.object().put("secrets", secrets).finish()
   @editor.post("{@path}/people/{@person(name).id}/seen", body)
 }
+
+// A puzzle as an editor sends it. Unless a scene says otherwise, it has no reserve.
+pub data Draft is json.Json {
+  title: Text,
+  relies_on: List<Text>,
+  reveals: List<Text> = [],
+  content: Text = "A grid of letters.",
+  stage: Text = "testing",
+  reserve: Int = 0,
+  tests_per_revision: Int = 1,
+  expected_revisions: Int = 1,
+}
+
+// Lists the draft's secrets, adds it, and returns its path.
+pub fn Hunt.add_puzzle(self, draft: Draft) -> Text {
+  @list_secrets(draft.relies_on + draft.reveals)
+  "{@path}/puzzles/{@editor.post("{@path}/puzzles", json.encode(draft)).text_at("id")}"
+}
+
+pub fn Hunt.revise(self, puzzle: Str, relies_on: [Text]) -> Reply {
+  @list_secrets(relies_on)
+  body = json.object().put("content", "A new grid.").put("relies_on", relies_on).finish()
+  @editor.post("{puzzle}/revisions", body)
+}

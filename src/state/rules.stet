@@ -7,7 +7,7 @@ pub State is saved_state.Stored {
 
   fn rules(before: State, after: State, edit tx: Tx) {
     // A new table won't compile until it's listed here.
-    State { hunts: _, people, secrets } = after
+    State { hunts: _, people, secrets, puzzles, revisions } = after
 
     editors_give_roles = people.all_changes(before.people, ((hunt, id), was, now) => {
       was?.role == now?.role
@@ -33,5 +33,20 @@ pub State is saved_state.Stored {
     kept_secrets =
       tx.keeps_rule("only an editor lists a secret, and it stays listed", editors_list_secrets)
     proved require kept_secrets
+
+    editors_edit = puzzles.all_changes(before.puzzles, ((hunt, _), _, now) => {
+      now is not none and before.has_role(hunt, tx.user_id, :editor)
+    })
+
+    kept_puzzles = tx.keeps_rule("only an editor changes a puzzle", editors_edit)
+    proved require kept_puzzles
+
+    editors_revise = revisions.all_changes(before.revisions, ((hunt, _, _), was, _) => {
+      was is none and before.has_role(hunt, tx.user_id, :editor)
+    })
+
+    kept_revisions =
+      tx.keeps_rule("only an editor adds a revision, and it never changes", editors_revise)
+    proved require kept_revisions
   }
 }

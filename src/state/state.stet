@@ -1,8 +1,9 @@
 // The stored data. Its tables are private, so routes reach rows only through State's methods, which
 // take an Editor, a Volunteer or a Member to show who is asking.
-part hunts, secrets, rules
+part hunts, secrets, puzzles, rules
 
 import error
+import json { Json }
 import server/members
 import server/saved_state { Tx }
 import server/store { InMemory, Index, Indexes, Page, Table }
@@ -14,6 +15,8 @@ pub type State {
   hunts: Table<Text, Hunt, InMemory, HuntIndexes> = Table(),
   people: Table<InHunt, Person, InMemory, PersonIndexes> = Table(),
   secrets: Table<InHunt, Moment> = Table(),  // when each was listed, by its name
+  puzzles: Table<InHunt, Puzzle> = Table(),
+  revisions: Table<(Text, Text, Int), Revision> = Table(),  // by hunt, puzzle and number
 }
 
 pub State is store.Tables

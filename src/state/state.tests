@@ -1,7 +1,7 @@
 // These tests break each rule on purpose. The routes never do, so nothing else would notice if a
 // rule were weakened.
 
-// Eve edits the hunt "h", in which Ann and Bo are volunteers.
+// Eve edits the hunt "h", in which Ann and Bo are volunteers. Its puzzle "dots" relies on "morse".
 fn sample() -> State {
   var state = State {}
   state.hunts.insert("h", Hunt { name: "Winter", founder: "eve" })
@@ -10,7 +10,13 @@ fn sample() -> State {
     state.people.insert(("h", name), Person { name, role: :volunteer })
   }
 
+  state.force_puzzle("dots", Revision { content: "...", relies_on: ["morse"] })
   state
+}
+
+fn State.force_puzzle(edit self, id: Title, revision: Revision) {
+  @puzzles.put(("h", id), Puzzle { plan: Plan { title: id } })
+  @revisions.put(("h", id, 1), revision)
 }
 
 // The name of the rule that `user` would break by this change, or "" if it's allowed.
@@ -53,4 +59,15 @@ test "only an editor lists a secret, and it stays listed" {
   expect start.broken_by("eve", state => state.secrets.put(("h", "flags"), Moment.epoch())) == ""
   expect start.broken_by("ann", state => state.secrets.put(("h", "flags"), Moment.epoch())) == rule
   expect start.broken_by("eve", state => state.secrets.remove(("h", "morse"))) == rule
+}
+
+test "only an editor changes a puzzle, and nobody changes a revision" {
+  flags = Revision { content: "...", relies_on: ["flags"] }
+  expect sample().broken_by("eve", state => state.force_puzzle("new", flags)) == ""
+  expect sample().broken_by("ann", state => state.force_puzzle("new", flags))
+    == "only an editor changes a puzzle"
+
+  rule = "only an editor adds a revision, and it never changes"
+  expect sample().broken_by("eve", state => state.force_puzzle("dots", flags)) == rule
+  expect sample().broken_by("ann", state => state.revisions.put(("h", "dots", 2), flags)) == rule
 }

@@ -1,0 +1,82 @@
+// Puzzles and their revisions. A revision never changes, so a test always names what it showed.
+part of state
+
+const max_puzzles = 500
+const max_revisions = 50
+
+// A draft isn't handed out yet, but solvers are saved for it. None are saved for one that's done.
+pub type Stage = draft | testing | done
+
+pub type Reserve = Int where 0 <= it <= max_people
+pub type TestCount = Int where 1 <= it <= 100
+pub type RevisionNumber = Int where 1 <= it <= max_revisions
+
+// What editors may change about a puzzle without revising it.
+pub data Plan is Json {
+  title: Title,
+  stage: Stage = :testing,
+  reserve: Reserve = 2,
+  tests_per_revision: TestCount = 2,
+  expected_revisions: RevisionNumber = 1,  // in all, counting those that already exist
+}
+
+pub data Puzzle { plan: Plan, revision: RevisionNumber = 1 }
+
+pub type Content = Text where not it.is_blank() and it.size <= 20_000
+pub type OwnSecrets = List<Secret> where 1 <= it.size <= 20
+
+pub data Revision is Json { content: Content, relies_on: OwnSecrets, reveals: Secrets = [] }
+
+pub fn State.puzzles_of(self, editor: Editor) -> List<(Text, Puzzle)> { @all_puzzles(editor.hunt) }
+
+// The oldest comes first.
+fn State.all_puzzles(self, hunt: Str) -> List<(Text, Puzzle)> {
+  @puzzles.all().under(hunt).map(row => (row.key().1, row.value()))
+}
+
+pub fn State.puzzle(self, editor: Editor, id: Str) -> Puzzle {
+  error.found(@puzzles.get((editor.hunt, id)))
+}
+
+pub fn State.revision(self, editor: Editor, puzzle: Str, number: Int) -> Revision {
+  error.found(@revisions.get((editor.hunt, puzzle, number)))
+}
+
+// Returns the new puzzle's id.
+pub fn State.add_puzzle(
+  edit self,
+  edit tx: Tx,
+  editor: Editor,
+  take plan: Plan,
+  take first: Revision,
+) -> Text {
+  if @puzzles.count_under(editor.hunt) >= max_puzzles {
+    fail error.conflict("this hunt has too many puzzles", code: "quota")
+  }
+
+  @check_revision(editor.hunt, first)
+  id = tx.new_id()
+  @puzzles.insert((editor.hunt, id), Puzzle { plan })
+  @revisions.insert((editor.hunt, id, 1), first)
+  id
+}
+
+pub fn State.replan(edit self, editor: Editor, id: Str, take plan: Plan) {
+  @puzzles.put((editor.hunt, id), Puzzle { ..@puzzle(editor, id), plan })
+}
+
+// Tests that are under way keep the revision that they began with.
+pub fn State.revise(edit self, editor: Editor, id: Str, take next: Revision) {
+  var puzzle = @puzzle(editor, id)
+  @check_revision(editor.hunt, next)
+  puzzle.revision = RevisionNumber.of(puzzle.revision + 1)
+    else fail error.conflict("this puzzle has too many revisions", code: "quota")
+
+  @revisions.insert((editor.hunt, id, puzzle.revision), next)
+  @puzzles.put((editor.hunt, id), puzzle)
+}
+
+fn State.check_revision(self, hunt: Str, revision: Revision) {
+  @check_listed(hunt, revision.relies_on, "relies_on")
+  @check_listed(hunt, revision.reveals, "reveals")
+}
