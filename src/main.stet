@@ -13,6 +13,7 @@ import ./routes/accounts
 import ./routes/hunts
 import ./routes/puzzles
 import ./routes/secrets
+import ./routes/solving
 import ./state/state { database }
 
 fn add_routes(edit router: http.Router<Text>) {
@@ -20,6 +21,7 @@ fn add_routes(edit router: http.Router<Text>) {
   hunts.add_routes(edit router)
   secrets.add_routes(edit router)
   puzzles.add_routes(edit router)
+  solving.add_routes(edit router)
   router.health("/healthz", () => true)
 }
 

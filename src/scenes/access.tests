@@ -15,9 +15,10 @@ fn set_up_hunt(name: Str) -> Customer {
   _ = hunt.leak(volunteer.name, ["{name}'s rumor"])
   opener = hunt.add_puzzle(Draft { title: "{name}'s opener", relies_on: ["{name}'s trick"] })
   _ = hunt.revise(opener, ["{name}'s trick"])
+  _ = hunt.claim_test(volunteer)
   Customer {
     people: [hunt.editor, volunteer],
-    refused: [(volunteer, "/hunts/:hunt/* except /hunts/:hunt/me")],
+    refused: [(volunteer, "/hunts/:hunt/* except /hunts/:hunt/me /hunts/:hunt/tests/*")],
     leavers: [(spare, spare.new_request("DELETE", "{hunt.path}/me", ""))],
   }
 }

@@ -73,3 +73,7 @@ pub fn Hunt.revise(self, puzzle: Str, relies_on: [Text]) -> Reply {
   body = json.object().put("content", "A new grid.").put("relies_on", relies_on).finish()
   @editor.post("{puzzle}/revisions", body)
 }
+
+pub fn Hunt.claim_test(self, client: TestClient) -> Reply { client.post("{@path}/tests", "") }
+
+pub fn Hunt.test_path(self, claimed: Reply) -> Text { "{@path}/tests/{claimed.text_at("id")}" }

@@ -31,6 +31,7 @@ PersonIndexes is Indexes<InHunt, Person> {
 
 pub check Member { pub readonly hunt: Text, pub readonly id: Text, role: Role }
 pub check Editor { pub readonly hunt: Text, pub readonly id: Text }
+pub check Volunteer { pub readonly hunt: Text, pub readonly id: Text }
 
 fn State.has_role(self, hunt: Str, id: Str, role: Role) -> Bool {
   @people.get((hunt, id))?.role == role
@@ -51,6 +52,14 @@ pub fn State.editor(self, hunt: Str, id: Str) -> Editor {
   }
 
   Editor { hunt, id }
+}
+
+pub fn State.volunteer(self, hunt: Str, id: Str) -> Volunteer {
+  if @member(hunt, id).role != :volunteer {
+    fail error.forbidden("editors have seen every secret", code: "not_a_volunteer")
+  }
+
+  Volunteer { hunt, id }
 }
 
 // ## Hunts
@@ -122,4 +131,8 @@ fn State.change_role(edit self, edit tx: Tx, hunt: Str, id: Str, role: Role) {
 
 fn State.person(self, hunt: Str, id: Str) -> Person {
   @people.get((hunt, id)) else panic("a person's row is never removed")
+}
+
+fn State.names_of(self, hunt: Str, ids: [Text]) -> List<Text> {
+  ids.map(id => @person(hunt, id).name)
 }

@@ -27,6 +27,17 @@ pub type OwnSecrets = List<Secret> where 1 <= it.size <= 20
 
 pub data Revision is Json { content: Content, relies_on: OwnSecrets, reveals: Secrets = [] }
 
+// The secrets that a solver counts as having seen once they've been handed the revision.
+fn Revision.shown(self) -> List<Text> { @relies_on + @reveals }
+
+fn State.saved_puzzle(self, hunt: Str, id: Str) -> Puzzle {
+  @puzzles.get((hunt, id)) else panic("a puzzle is never removed")
+}
+
+fn State.saved_revision(self, hunt: Str, puzzle: Str, number: Int) -> Revision {
+  @revisions.get((hunt, puzzle, number)) else panic("a revision is never removed")
+}
+
 pub fn State.puzzles_of(self, editor: Editor) -> List<(Text, Puzzle)> { @all_puzzles(editor.hunt) }
 
 // The oldest comes first.

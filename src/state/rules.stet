@@ -7,7 +7,7 @@ pub State is saved_state.Stored {
 
   fn rules(before: State, after: State, edit tx: Tx) {
     // A new table won't compile until it's listed here.
-    State { hunts: _, people, secrets, puzzles, revisions } = after
+    State { hunts: _, people, secrets, puzzles, revisions, tests } = after
 
     editors_give_roles = people.all_changes(before.people, ((hunt, id), was, now) => {
       was?.role == now?.role
@@ -48,5 +48,42 @@ pub State is saved_state.Stored {
     kept_revisions =
       tx.keeps_rule("only an editor adds a revision, and it never changes", editors_revise)
     proved require kept_revisions
+
+    only_fresh = tests.all_changes(before.tests, ((hunt, _), was, now) => match (was, now) {
+      (none, some(test)) => before.are_fresh_volunteers(hunt, test)
+      (some(earlier), some(later)) => earlier.is_same_assignment(later)
+      (_, none) => false
+    })
+
+    tx.guard_rule("a test goes only to fresh volunteers, and stays on record", only_fresh)
+
+    all_recorded = tests.all_changes(before.tests, ((hunt, _), _, now) => {
+      now is some(test) and after.has_recorded(hunt, test)
+    })
+
+    kept_record = tx.keeps_rule("what a test shows is recorded for each solver", all_recorded)
+    proved require kept_record
   }
+}
+
+fn Test.is_same_assignment(self, other: Test) -> Bool {
+  @puzzle == other.puzzle and @revision == other.revision and @solvers == other.solvers
+}
+
+fn State.are_fresh_volunteers(self, hunt: Str, test: Test) -> Bool {
+  revision = @revisions.get((hunt, test.puzzle, test.revision)) else return false
+  test.solvers.all(id => {
+    @people.get((hunt, id)) is some(person)
+      and person.role == :volunteer
+      and revision.relies_on.all(secret => not person.seen.has(secret))
+  })
+}
+
+fn State.has_recorded(self, hunt: Str, test: Test) -> Bool {
+  revision = @revisions.get((hunt, test.puzzle, test.revision)) else return false
+  test.solvers.all(id => {
+    @people.get((hunt, id)) is some(person)
+      and revision.relies_on.all(secret => person.seen.has(secret))
+      and revision.reveals.all(secret => person.seen.has(secret))
+  })
 }

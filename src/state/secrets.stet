@@ -33,9 +33,16 @@ fn State.check_listed(self, hunt: Str, names: [Text], field: Str) {
 
 // Records what someone learned outside a test, as by writing the puzzle or overhearing its answer.
 pub fn State.record_leak(edit self, editor: Editor, id: Str, secrets: [Text]) -> Person {
-  var person = error.found(@people.get((editor.hunt, id)))
+  if not @people.has((editor.hunt, id)) { fail error.not_found() }
   @check_listed(editor.hunt, secrets, "secrets")
-  person.seen.extend(secrets)
-  @people.put((editor.hunt, id), person)
-  person
+  @show_secrets(editor.hunt, [id], secrets)
+  @person(editor.hunt, id)
+}
+
+fn State.show_secrets(edit self, hunt: Str, ids: [Text], secrets: [Text]) {
+  for id in ids {
+    var person = @person(hunt, id)
+    person.seen.extend(secrets)
+    @people.put((hunt, id), person)
+  }
 }

@@ -71,3 +71,40 @@ test "only an editor changes a puzzle, and nobody changes a revision" {
   expect sample().broken_by("eve", state => state.force_puzzle("dots", flags)) == rule
   expect sample().broken_by("ann", state => state.revisions.put(("h", "dots", 2), flags)) == rule
 }
+
+fn State.force_test(edit self, puzzle: Str, solvers: [Text]) {
+  @tests.put(("h", "t"), Test {
+    puzzle,
+    revision: 1,
+    title: puzzle,
+    solvers,
+    started_at: Moment.epoch(),
+  })
+}
+
+fn State.test_dots(edit self, solvers: [Text]) {
+  @force_test("dots", solvers)
+  @show_secrets("h", solvers, ["morse"])
+}
+
+test "a test goes only to fresh volunteers, and stays on record" {
+  rule = "a test goes only to fresh volunteers, and stays on record"
+  var start = sample()
+  start.force_seen("bo", ["morse"])
+  expect start.broken_by("ann", state => state.test_dots(["ann"])) == ""
+  expect start.broken_by("ann", state => state.test_dots(["ann", "bo"])) == rule
+  expect start.broken_by("ann", state => state.test_dots(["ann", "eve"])) == rule
+
+  start.test_dots(["ann"])
+  expect start.broken_by("ann", state => state.test_dots(["ann", "bo"])) == rule
+  expect start.broken_by("ann", state => state.tests.remove(("h", "t"))) == rule
+}
+
+test "what a test shows is recorded for each solver" {
+  rule = "what a test shows is recorded for each solver"
+  expect sample().broken_by("ann", state => state.force_test("dots", ["ann"])) == rule
+
+  var start = sample()
+  start.force_puzzle("dots", Revision { content: "...", relies_on: ["morse"], reveals: ["theme"] })
+  expect start.broken_by("ann", state => state.test_dots(["ann"])) == rule
+}

@@ -1,0 +1,72 @@
+// Claiming tests and taking them.
+import json { Json }
+import server/http { Created, Reply, Request, Response, SignedIn }
+import server/verbs { Verbs }
+import /src/state/state { database, Handout }
+import ./paging { Listing, Wanted, listing }
+
+pub fn add_routes(edit router: http.Router<Text>) {
+  router.write("POST /hunts/:hunt/tests", claim_test)
+  router.read("GET /hunts/:hunt/tests", list_tests)
+  router.read("GET /hunts/:hunt/puzzles/:id/tests", list_tests_of_puzzle)
+  router.read("GET /hunts/:hunt/tests/:id", show_test)
+}
+
+data TestView is Json {
+  id: Text,
+  puzzle: Text,
+  revision: Int,
+  title: Text,
+  content: Text,
+  solvers: List<Text>,
+  started_at: Moment,
+}
+
+fn test_view(handout: Handout) -> TestView {
+  test = handout.test
+  TestView {
+    id: handout.id,
+    puzzle: test.puzzle,
+    revision: test.revision,
+    title: test.title,
+    content: handout.content,
+    solvers: handout.solver_names,
+    started_at: test.started_at,
+  }
+}
+
+fn claim_test(caller: SignedIn<Text>, request: Request, hunt: Str) -> Response {
+  database.write(request, caller, (state, tx) => {
+    volunteer = state.volunteer(hunt, tx.user_id)
+    id = state.claim_test(edit tx, volunteer)
+    Created(test_view(state.handout(state.member(hunt, tx.user_id), id))).respond()
+  })
+}
+
+fn list_tests(
+  caller: SignedIn<Text>,
+  request: Request,
+  hunt: Str,
+  wanted: Wanted,
+) -> Listing<TestView> {
+  database.read(request, state => {
+    listing(state.tests_for(state.member(hunt, caller.id), wanted.from, wanted.limit), test_view)
+  })
+}
+
+fn list_tests_of_puzzle(
+  caller: SignedIn<Text>,
+  request: Request,
+  hunt: Str,
+  id: Str,
+  wanted: Wanted,
+) -> Listing<TestView> {
+  database.read(request, state => {
+    editor = state.editor(hunt, caller.id)
+    listing(state.tests_of_puzzle(editor, id, wanted.from, wanted.limit), test_view)
+  })
+}
+
+fn show_test(caller: SignedIn<Text>, request: Request, hunt: Str, id: Str) -> TestView {
+  database.read(request, state => test_view(state.handout(state.member(hunt, caller.id), id)))
+}

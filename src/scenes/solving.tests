@@ -1,0 +1,58 @@
+import tasks
+import server/scenarios
+import ./steps { Draft, new_hunt, with_server }
+
+with scenarios
+
+test "a claim hands over the puzzle without naming its secrets, and records them all" {
+  with_server(() => {
+    hunt = new_hunt()
+    (ann, bo) = (hunt.add_person("ann"), hunt.add_person("bo"))
+    dots = hunt.add_puzzle(Draft { title: "Dots", relies_on: ["morse"], reveals: ["theme"] })
+    claimed = hunt.claim_test(ann)
+    expect claimed.status() == 201 and claimed.text_at("content") == "A grid of letters."
+    expect not claimed.contains("morse") and not claimed.contains("theme")
+    expect hunt.person("ann").seen == ["morse", "theme"]
+
+    expect hunt.editor.get("{dots}/tests").json_at("items.0.solvers") == `["ann"]`
+    expect ann.get(hunt.test_path(claimed)).body == claimed.body
+    expect bo.get(hunt.test_path(claimed)).status() == 404
+    expect bo.get("{hunt.path}/tests").int_at("items.size") == 0
+    expect hunt.claim_test(ann).text_at("error") == "already_testing"
+  })
+}
+
+test "someone who knows one of a puzzle's secrets doesn't get it, and nor does an editor" {
+  with_server(() => {
+    hunt = new_hunt()
+    ann = hunt.add_person("ann")
+    _ = hunt.add_puzzle(Draft { title: "Dots", relies_on: ["morse", "flags"] })
+    _ = hunt.leak("ann", ["flags"])
+    expect hunt.claim_test(ann).text_at("error") == "nothing_to_test"
+    expect hunt.claim_test(hunt.editor).status() == 403
+  })
+}
+
+test "solvers are saved for drafts and for revisions to come, but not for finished puzzles" {
+  with_server(() => {
+    hunt = new_hunt()
+    _ = hunt.add_puzzle(Draft { title: "Spoils X", relies_on: ["a"], reveals: ["x"] })
+    _ = hunt.add_puzzle(Draft { title: "Spoils Y", relies_on: ["b"], reveals: ["y"] })
+    _ = hunt.add_puzzle(Draft { title: "Y", relies_on: ["y"], stage: "draft" })
+
+    (stage, expected) = each(("draft", "Spoils Y"), ("done", "Spoils X"))
+    _ = hunt.add_puzzle(Draft { title: "X", relies_on: ["x"], stage, expected_revisions: 2 })
+    expect hunt.claim_test(hunt.add_person("ann")).text_at("title") == expected
+  })
+}
+
+test "when three claim at once, a puzzle gets only the two tests that it needs" {
+  with_server(() => {
+    hunt = new_hunt()
+    people = ["ann", "bo", "cy"].map(name => hunt.add_person(name))
+    _ = hunt.add_puzzle(Draft { title: "Dots", relies_on: ["morse"], tests_per_revision: 2 })
+    statuses =
+      simulate(only: [], () => tasks.map_index(3, i => hunt.claim_test(people[i]).status()))
+    expect statuses.sorted() == [201, 201, 409]
+  })
+}

@@ -1,0 +1,50 @@
+// Handing out tests. This describes the hunt to the planner, and acts on its choice.
+part of state
+
+// Begins the volunteer's next test, and returns its id.
+pub fn State.claim_test(edit self, edit tx: Tx, volunteer: Volunteer) -> Text {
+  hunt = volunteer.hunt
+  solvers: List<Text> = [volunteer.id]
+  @check_idle(hunt, solvers)
+
+  needs = @needs(hunt)
+  team = solvers.map(id => @person(hunt, id).seen)
+  offer = planner.choose(needs, team, @pool(hunt, except: solvers)) else fail error.conflict(
+    "no puzzle that you're fresh for needs a test",
+    code: "nothing_to_test",
+  )
+
+  @begin_test(edit tx, hunt, needs[offer.at].puzzle, solvers)
+}
+
+// The puzzles that solvers are saved for, oldest first.
+fn State.needs(self, hunt: Str) -> List<Need> {
+  unfinished = @all_puzzles(hunt).filter(((_, puzzle)) => puzzle.plan.stage != :done)
+  unfinished.map(((id, puzzle)) => @need(hunt, id, puzzle))
+}
+
+fn State.need(self, hunt: Str, id: Str, puzzle: Puzzle) -> Need {
+  plan = puzzle.plan
+  revision = @saved_revision(hunt, id, puzzle.revision)
+  filled = @tests.count_by(it => it.place, (hunt, id, puzzle.revision))
+  unfilled = max(plan.tests_per_revision - filled, 0)
+  revisions_to_come = max(plan.expected_revisions - puzzle.revision, 0)
+  Need {
+    puzzle: id,
+    relies_on: revision.relies_on,
+    exposes: Set.of(revision.shown()),
+    is_open: plan.stage == :testing and unfilled > 0,
+    future_tests: u16(unfilled + revisions_to_come * plan.tests_per_revision),
+  }
+}
+
+// What each of the hunt's volunteers has seen.
+fn State.pool(self, hunt: Str, except: [Text] = []) -> List<Solver> {
+  var pool = List<Solver>()
+  for row in @people.all().under(hunt) {
+    (id, person) = (row.key().1, row.value())
+    if person.role == :volunteer and not except.has(id) { pool.push(person.seen) }
+  }
+
+  pool
+}

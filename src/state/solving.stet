@@ -1,0 +1,95 @@
+// Tests of puzzles, from when they're handed out until they end.
+part of state
+
+pub data Test {
+  puzzle: Text,
+  revision: RevisionNumber,
+  title: Text,  // as it was then, since a later title may give away a later trick
+  solvers: List<Text>,
+  started_at: Moment,
+}
+
+data TestIndexes {
+  solver: Index<InHunt>,
+  busy_solver: Index<InHunt>,
+  puzzle: Index<InHunt>,
+  place: Index<(Text, Text, Int)>,  // the tests that count toward what a revision needs
+}
+
+TestIndexes is Indexes<InHunt, Test> {
+  fn add_keys(edit self, key: InHunt, test: Test) {
+    hunt = key.0
+    @puzzle.add((hunt, test.puzzle))
+    @place.add((hunt, test.puzzle, test.revision))
+    for id in test.solvers {
+      @solver.add((hunt, id))
+      @busy_solver.add_unique((hunt, id))
+    }
+  }
+}
+
+fn State.open_test(self, hunt: Str, solver: Str) -> (InHunt, Test)? {
+  @tests.find(it => it.busy_solver, (hunt, solver))
+}
+
+fn State.check_idle(self, hunt: Str, solvers: [Text]) {
+  if solvers.any(id => @open_test(hunt, id) is not none) {
+    fail error.conflict("a test is still under way", code: "already_testing")
+  }
+}
+
+// The solvers count as having seen the secrets from now on, however far they get.
+fn State.begin_test(edit self, edit tx: Tx, hunt: Str, puzzle: Str, solvers: [Text]) -> Text {
+  Puzzle { plan, revision } = @saved_puzzle(hunt, puzzle)
+  id = tx.new_id()
+  test = Test { puzzle, revision, title: plan.title, solvers, started_at: tx.now }
+  @show_secrets(hunt, solvers, @saved_revision(hunt, puzzle, revision).shown())
+  @tests.insert((hunt, id), test)
+  id
+}
+
+// ## Reading tests
+
+// A test, with just the part of its puzzle that its solvers may see. It names no secret.
+pub data Handout { id: Text, test: Test, solver_names: List<Text>, content: Text }
+
+// An editor may see any test, and a volunteer only their own.
+fn State.visible_test(self, member: Member, id: Str) -> Test {
+  claim if succeeds { member.role == :editor or result.solvers.has(member.id) }
+
+  test = error.found(@tests.get((member.hunt, id)))
+  if member.role != :editor and not test.solvers.has(member.id) { fail error.not_found() }
+  test
+}
+
+pub fn State.handout(self, member: Member, id: Str) -> Handout {
+  test = @visible_test(member, id)
+  revision = @saved_revision(member.hunt, test.puzzle, test.revision)
+  solver_names = @names_of(member.hunt, test.solvers)
+  Handout { id, test, solver_names, content: revision.content }
+}
+
+pub fn State.tests_for(self, member: Member, cursor: Str, limit: Int) -> Page<Handout> {
+  if member.role == :editor {
+    return @tests.all()
+      .under(member.hunt)
+      .reversed()
+      .page(cursor, limit, (key, _) => @handout(member, key.1))
+  }
+
+  own = @tests.all_with_key(it => it.solver, (member.hunt, member.id))
+  own.reversed().page(cursor, limit, (key, _) => @handout(member, key.1))
+}
+
+pub fn State.tests_of_puzzle(
+  self,
+  editor: Editor,
+  id: Str,
+  cursor: Str,
+  limit: Int,
+) -> Page<Handout> {
+  _ = @puzzle(editor, id)
+  member = @member(editor.hunt, editor.id)
+  tests = @tests.all_with_key(it => it.puzzle, (editor.hunt, id))
+  tests.reversed().page(cursor, limit, (key, _) => @handout(member, key.1))
+}
