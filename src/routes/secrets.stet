@@ -1,4 +1,5 @@
 // A hunt's secrets. Only editors see their names, which may themselves give a trick away.
+import error
 import json { Json }
 import server/http { Request, Response, SignedIn }
 import server/verbs { Verbs }
@@ -9,7 +10,7 @@ import ./paging { Listing }
 pub fn add_routes(edit router: http.Router<Text>) {
   router.read("GET /hunts/:hunt/secrets", list_secrets)
   router.write("POST /hunts/:hunt/secrets", add_secrets)
-  router.write("POST /hunts/:hunt/people/:id/seen", record_leak)
+  router.write("POST /hunts/:hunt/leaks", record_leak)
 }
 
 data Named is Json { secrets: Secrets }
@@ -28,15 +29,12 @@ fn add_secrets(caller: SignedIn<Text>, request: Request, hunt: Str, named: Named
   })
 }
 
-fn record_leak(
-  caller: SignedIn<Text>,
-  request: Request,
-  hunt: Str,
-  id: Str,
-  named: Named,
-) -> Response {
+data Leak is Json { name: Text, secrets: Secrets }
+
+fn record_leak(caller: SignedIn<Text>, request: Request, hunt: Str, leak: Leak) -> Response {
   database.write(request, caller, (state, tx) => {
     editor = state.editor(hunt, tx.user_id)
-    http.json_of(200, person_view(id, state.record_leak(editor, id, named.secrets)))
+    id = error.found(tx.members.by_name(leak.name)).id
+    http.json_of(200, person_view(id, state.record_leak(editor, id, leak.secrets)))
   })
 }

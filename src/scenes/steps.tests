@@ -46,8 +46,7 @@ pub fn Hunt.list_secrets(self, secrets: [Text]) {
 }
 
 pub fn Hunt.leak(self, name: Str, secrets: [Text]) -> Reply {
-  body = json.object().put("secrets", secrets).finish()
-  @editor.post("{@path}/people/{@person(name).id}/seen", body)
+  @editor.post("{@path}/leaks", json.object().put("name", name).put("secrets", secrets).finish())
 }
 
 // A puzzle as an editor sends it. Unless a scene says otherwise, it has no reserve.
