@@ -2,7 +2,7 @@
 import json { Json }
 import server/http { Created, Reply, Request, Response, SignedIn }
 import server/verbs { Verbs }
-import /src/state/state { database, Handout }
+import /src/state/state { database, Handout, Report, State }
 import ./paging { Listing, Wanted, listing }
 
 pub fn add_routes(edit router: http.Router<Text>) {
@@ -10,7 +10,13 @@ pub fn add_routes(edit router: http.Router<Text>) {
   router.read("GET /hunts/:hunt/tests", list_tests)
   router.read("GET /hunts/:hunt/puzzles/:id/tests", list_tests_of_puzzle)
   router.read("GET /hunts/:hunt/tests/:id", show_test)
+  router.write("POST /hunts/:hunt/tests/:id/abandon", abandon)
+
+  // allow(mass-assignment): a solver writes every field of a report
+  router.write("POST /hunts/:hunt/tests/:id/report", report)
 }
+
+type Status = open | reported | abandoned
 
 data TestView is Json {
   id: Text,
@@ -20,10 +26,18 @@ data TestView is Json {
   content: Text,
   solvers: List<Text>,
   started_at: Moment,
+  status: Status,
+  report: Report?,
 }
 
 fn test_view(handout: Handout) -> TestView {
   test = handout.test
+  (status, sent): (Status, Report?) = match test.progress {
+    :open => (:open, none)
+    :reported(given) => (:reported, some(given))
+    :abandoned => (:abandoned, none)
+  }
+
   TestView {
     id: handout.id,
     puzzle: test.puzzle,
@@ -32,14 +46,20 @@ fn test_view(handout: Handout) -> TestView {
     content: handout.content,
     solvers: handout.solver_names,
     started_at: test.started_at,
+    status,
+    report: sent,
   }
+}
+
+fn view_for(state: State, hunt: Str, viewer: Str, id: Str) -> TestView {
+  test_view(state.handout(state.member(hunt, viewer), id))
 }
 
 fn claim_test(caller: SignedIn<Text>, request: Request, hunt: Str) -> Response {
   database.write(request, caller, (state, tx) => {
     volunteer = state.volunteer(hunt, tx.user_id)
     id = state.claim_test(edit tx, volunteer)
-    Created(test_view(state.handout(state.member(hunt, tx.user_id), id))).respond()
+    Created(view_for(state, hunt, tx.user_id, id)).respond()
   })
 }
 
@@ -68,5 +88,21 @@ fn list_tests_of_puzzle(
 }
 
 fn show_test(caller: SignedIn<Text>, request: Request, hunt: Str, id: Str) -> TestView {
-  database.read(request, state => test_view(state.handout(state.member(hunt, caller.id), id)))
+  database.read(request, state => view_for(state, hunt, caller.id, id))
+}
+
+fn report(caller: SignedIn<Text>, request: Request, hunt: Str, id: Str, sent: Report) -> Response {
+  database.write(request, caller, (state, tx) => {
+    volunteer = state.volunteer(hunt, tx.user_id)
+    state.report(volunteer, id, sent)
+    http.json_of(200, view_for(state, hunt, tx.user_id, id))
+  })
+}
+
+fn abandon(caller: SignedIn<Text>, request: Request, hunt: Str, id: Str) -> Response {
+  database.write(request, caller, (state, tx) => {
+    member = state.member(hunt, tx.user_id)
+    state.abandon(member, id)
+    http.json_of(200, view_for(state, hunt, tx.user_id, id))
+  })
 }

@@ -56,3 +56,62 @@ test "when three claim at once, a puzzle gets only the two tests that it needs" 
     expect statuses.sorted() == [201, 201, 409]
   })
 }
+
+test "only a solver reports a time, once, and editors can read it" {
+  with_server(() => {
+    hunt = new_hunt()
+    (ann, bo) = (hunt.add_person("ann"), hunt.add_person("bo"))
+    dots = hunt.add_puzzle(Draft { title: "Dots", relies_on: ["morse"] })
+    claimed = hunt.claim_test(ann)
+    expect hunt.solve(bo, claimed).status() == 404 and hunt.abandon(bo, claimed).status() == 404
+    expect ann.post("{hunt.test_path(claimed)}/report", `{"minutes":0,"solved":true}`).status()
+      == 400
+    expect hunt.solve(ann, claimed).text_at("status") == "reported"
+    expect hunt.solve(ann, claimed).text_at("error") == "test_over"
+    expect hunt.abandon(ann, claimed).text_at("error") == "test_over"
+    expect hunt.editor.get("{dots}/tests").int_at("items.0.report.minutes") == 35
+  })
+}
+
+test "abandoning a test frees its place, but its solver stays spoiled" {
+  with_server(() => {
+    hunt = new_hunt()
+    (ann, bo) = (hunt.add_person("ann"), hunt.add_person("bo"))
+    _ = hunt.add_puzzle(Draft { title: "Final", relies_on: ["acrostic"], reveals: ["morse"] })
+    claimed = hunt.claim_test(ann)
+    expect hunt.claim_test(bo).text_at("error") == "nothing_to_test"
+    expect hunt.abandon(each(ann, hunt.editor), claimed).text_at("status") == "abandoned"
+    expect hunt.claim_test(ann).text_at("error") == "nothing_to_test"
+    expect hunt.claim_test(bo).text_at("title") == "Final"
+
+    _ = hunt.add_puzzle(Draft { title: "Dots", relies_on: ["morse"] })
+    expect hunt.claim_test(ann).text_at("error") == "nothing_to_test"
+  })
+}
+
+test "a test is abandoned when its only solver stops being a volunteer" {
+  with_server(() => {
+    hunt = new_hunt()
+    _ = hunt.add_puzzle(Draft { title: "Dots", relies_on: ["morse"] })
+    claimed = hunt.claim_test(hunt.add_person("ann"))
+    _ = hunt.set_role("ann", each("removed", "editor"))
+    expect hunt.editor.get(hunt.test_path(claimed)).text_at("status") == "abandoned"
+  })
+}
+
+test "an earlier solver gets a revision only if it relies on nothing that they've seen" {
+  with_server(() => {
+    hunt = new_hunt()
+    ann = hunt.add_person("ann")
+    dots = hunt.add_puzzle(Draft { title: "Dots", relies_on: ["morse"] })
+    claimed = hunt.claim_test(ann)
+    _ = hunt.revise(dots, ["morse", "flags"])
+    _ = hunt.editor.patch(dots, `{"title":"Waving"}`)
+    expect ann.get(hunt.test_path(claimed)).body == claimed.body
+
+    _ = hunt.solve(ann, claimed)
+    expect hunt.claim_test(ann).text_at("error") == "nothing_to_test"
+    _ = hunt.revise(dots, ["flags"])
+    expect hunt.claim_test(ann).int_at("revision") == 3
+  })
+}

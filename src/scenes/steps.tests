@@ -76,3 +76,11 @@ pub fn Hunt.revise(self, puzzle: Str, relies_on: [Text]) -> Reply {
 pub fn Hunt.claim_test(self, client: TestClient) -> Reply { client.post("{@path}/tests", "") }
 
 pub fn Hunt.test_path(self, claimed: Reply) -> Text { "{@path}/tests/{claimed.text_at("id")}" }
+
+pub fn Hunt.solve(self, client: TestClient, claimed: Reply) -> Reply {
+  client.post("{@test_path(claimed)}/report", `{"minutes":35,"solved":true}`)
+}
+
+pub fn Hunt.abandon(self, client: TestClient, claimed: Reply) -> Reply {
+  client.post("{@test_path(claimed)}/abandon", "")
+}

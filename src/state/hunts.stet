@@ -126,6 +126,7 @@ fn State.change_role(edit self, edit tx: Tx, hunt: Str, id: Str, role: Role) {
   if person.role == :editor { person.seen.extend(@all_secrets(hunt)) }
   person.role = role
   @people.put((hunt, id), person)
+  @abandon_if_deserted(hunt, id)
   tx.withhold_stored_responses(id)
 }
 

@@ -57,12 +57,15 @@ pub State is saved_state.Stored {
 
     tx.guard_rule("a test goes only to fresh volunteers, and stays on record", only_fresh)
 
-    all_recorded = tests.all_changes(before.tests, ((hunt, _), _, now) => {
-      now is some(test) and after.has_recorded(hunt, test)
+    all_recorded = tests.all_changes(before.tests, ((hunt, _), was, now) => {
+      was is not none or (now is some(test) and after.has_recorded(hunt, test))
     })
 
     kept_record = tx.keeps_rule("what a test shows is recorded for each solver", all_recorded)
     proved require kept_record
+
+    only_open = tests.all_old_rows(before.tests, test => test.progress is :open)
+    tx.guard_rule("a test that's over never changes", only_open)
   }
 }
 

@@ -1,12 +1,20 @@
 // Tests of puzzles, from when they're handed out until they end.
 part of state
 
+pub type Minutes = Int where 1 <= it <= 100_000
+pub type Feedback = Text where it.size <= 10_000
+
+pub data Report is Json { minutes: Minutes, solved: Bool, feedback: Feedback = "" }
+
+pub type Progress = open | reported(Report) | abandoned
+
 pub data Test {
   puzzle: Text,
   revision: RevisionNumber,
   title: Text,  // as it was then, since a later title may give away a later trick
   solvers: List<Text>,
   started_at: Moment,
+  progress: Progress = :open,
 }
 
 data TestIndexes {
@@ -20,10 +28,10 @@ TestIndexes is Indexes<InHunt, Test> {
   fn add_keys(edit self, key: InHunt, test: Test) {
     hunt = key.0
     @puzzle.add((hunt, test.puzzle))
-    @place.add((hunt, test.puzzle, test.revision))
+    if test.progress is not :abandoned { @place.add((hunt, test.puzzle, test.revision)) }
     for id in test.solvers {
       @solver.add((hunt, id))
-      @busy_solver.add_unique((hunt, id))
+      if test.progress is :open { @busy_solver.add_unique((hunt, id)) }
     }
   }
 }
@@ -46,6 +54,37 @@ fn State.begin_test(edit self, edit tx: Tx, hunt: Str, puzzle: Str, solvers: [Te
   @show_secrets(hunt, solvers, @saved_revision(hunt, puzzle, revision).shown())
   @tests.insert((hunt, id), test)
   id
+}
+
+fn State.own_test(self, volunteer: Volunteer, id: Str) -> Test {
+  test = error.found(@tests.get((volunteer.hunt, id)))
+  if not test.solvers.has(volunteer.id) { fail error.not_found() }
+  test
+}
+
+fn Test.check_open(self) {
+  if @progress is not :open { fail error.conflict("that test is over", code: "test_over") }
+}
+
+pub fn State.report(edit self, volunteer: Volunteer, id: Str, take report: Report) {
+  test = @own_test(volunteer, id)
+  test.check_open()
+  @tests.put((volunteer.hunt, id), Test { ..test, progress: :reported(report) })
+}
+
+// An editor may do this too, to free the place of solvers who have gone quiet.
+pub fn State.abandon(edit self, member: Member, id: Str) {
+  test = @visible_test(member, id)
+  test.check_open()
+  @tests.put((member.hunt, id), Test { ..test, progress: :abandoned })
+}
+
+// Abandons the person's open test if none of its solvers is still a volunteer.
+fn State.abandon_if_deserted(edit self, hunt: Str, solver: Str) {
+  (key, test) = @open_test(hunt, solver) else return
+  if not test.solvers.any(id => @has_role(hunt, id, :volunteer)) {
+    @tests.put(key, Test { ..test, progress: :abandoned })
+  }
 }
 
 // ## Reading tests

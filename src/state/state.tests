@@ -108,3 +108,17 @@ test "what a test shows is recorded for each solver" {
   start.force_puzzle("dots", Revision { content: "...", relies_on: ["morse"], reveals: ["theme"] })
   expect start.broken_by("ann", state => state.test_dots(["ann"])) == rule
 }
+
+fn State.force_progress(edit self, progress: Progress) {
+  expect @tests.update(("h", "t"), test => test.progress = progress)
+}
+
+test "a test that's over never changes" {
+  var start = sample()
+  start.test_dots(["ann"])
+  expect start.broken_by("ann", state => state.force_progress(:abandoned)) == ""
+
+  start.force_progress(:abandoned)
+  expect start.broken_by("ann", state => state.force_progress(:open))
+    == "a test that's over never changes"
+}
