@@ -10,6 +10,7 @@ pub fn add_routes(edit router: http.Router<Text>) {
   router.read("GET /hunts/:hunt/tests", list_tests)
   router.read("GET /hunts/:hunt/puzzles/:id/tests", list_tests_of_puzzle)
   router.read("GET /hunts/:hunt/tests/:id", show_test)
+  router.write("PUT /hunts/:hunt/tests/:id/hints/:number", take_hint)
   router.write("POST /hunts/:hunt/tests/:id/abandon", abandon)
 
   // allow(mass-assignment): a solver writes every field of a report
@@ -24,6 +25,8 @@ data TestView is Json {
   revision: Int,
   title: Text,
   content: Text,
+  hints: List<Text>,
+  hints_left: Int,
   solvers: List<Text>,
   started_at: Moment,
   status: Status,
@@ -44,6 +47,8 @@ fn test_view(handout: Handout) -> TestView {
     revision: test.revision,
     title: test.title,
     content: handout.content,
+    hints: handout.hints,
+    hints_left: handout.hints_left,
     solvers: handout.solver_names,
     started_at: test.started_at,
     status,
@@ -89,6 +94,20 @@ fn list_tests_of_puzzle(
 
 fn show_test(caller: SignedIn<Text>, request: Request, hunt: Str, id: Str) -> TestView {
   database.read(request, state => view_for(state, hunt, caller.id, id))
+}
+
+fn take_hint(
+  caller: SignedIn<Text>,
+  request: Request,
+  hunt: Str,
+  id: Str,
+  number: Int,
+) -> Response {
+  database.write(request, caller, (state, tx) => {
+    volunteer = state.volunteer(hunt, tx.user_id)
+    state.take_hint(volunteer, id, number)
+    http.json_of(200, view_for(state, hunt, tx.user_id, id))
+  })
 }
 
 fn report(caller: SignedIn<Text>, request: Request, hunt: Str, id: Str, sent: Report) -> Response {

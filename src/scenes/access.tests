@@ -3,7 +3,7 @@
 import server/access_test { Customer }
 import server/request_search
 import server/scenarios
-import ./steps { Draft, new_hunt, with_server }
+import ./steps { Draft, Hint, new_hunt, with_server }
 
 with scenarios
 
@@ -13,8 +13,12 @@ fn set_up_hunt(name: Str) -> Customer {
   spare = hunt.add_person("{name}-spare", "editor")
   hunt.list_secrets(["{name}'s rumor"])
   _ = hunt.leak(volunteer.name, ["{name}'s rumor"])
-  opener = hunt.add_puzzle(Draft { title: "{name}'s opener", relies_on: ["{name}'s trick"] })
-  _ = hunt.revise(opener, ["{name}'s trick"])
+  hints: List<Hint> = [Hint { text: "{name}'s hint", reveals: ["{name}'s theme"] }]
+  opener = hunt.add_puzzle(Draft { title: "{name}'s opener", relies_on: ["{name}'s trick"], hints })
+  first = hunt.claim_test(volunteer)
+  _ = hunt.take_hint(volunteer, first, 1)
+  _ = hunt.solve(volunteer, first)
+  _ = hunt.revise(opener, ["{name}'s new trick"])
   _ = hunt.claim_test(volunteer)
   Customer {
     people: [hunt.editor, volunteer],

@@ -1,6 +1,6 @@
 import tasks
 import server/scenarios
-import ./steps { Draft, new_hunt, with_server }
+import ./steps { Draft, Hint, new_hunt, with_server }
 
 with scenarios
 
@@ -113,5 +113,28 @@ test "an earlier solver gets a revision only if it relies on nothing that they'v
     expect hunt.claim_test(ann).text_at("error") == "nothing_to_test"
     _ = hunt.revise(dots, ["flags"])
     expect hunt.claim_test(ann).int_at("revision") == 3
+  })
+}
+
+test "hints come in order, and only those that were taken are shown or spoil anything" {
+  with_server(() => {
+    hunt = new_hunt()
+    ann = hunt.add_person("ann")
+    hints: List<Hint> = [
+      Hint { text: "Wave.", reveals: ["flags"] },
+      Hint { text: "Touch.", reveals: ["braille"] },
+    ]
+    _ = hunt.add_puzzle(Draft { title: "Dots", relies_on: ["morse"], hints })
+    claimed = hunt.claim_test(ann)
+    expect claimed.json_at("hints") == "[]" and claimed.int_at("hints_left") == 2
+    expect hunt.take_hint(ann, claimed, 2).text_at("error") == "hint_out_of_order"
+    expect hunt.take_hint(ann, claimed, each(0, 3)).status() == 404
+    for _ in 0..2 {
+      expect hunt.take_hint(ann, claimed, 1).json_at("hints") == `["Wave."]`
+    }
+
+    expect not hunt.abandon(ann, claimed).contains("Touch.")
+    expect hunt.take_hint(ann, claimed, 2).text_at("error") == "test_over"
+    expect hunt.person("ann").seen == ["morse", "flags"]
   })
 }

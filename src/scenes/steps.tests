@@ -49,11 +49,14 @@ pub fn Hunt.leak(self, name: Str, secrets: [Text]) -> Reply {
   @editor.post("{@path}/leaks", json.object().put("name", name).put("secrets", secrets).finish())
 }
 
+pub data Hint { text: Text, reveals: List<Text> = [] }
+
 // A puzzle as an editor sends it. Unless a scene says otherwise, it has no reserve.
 pub data Draft is json.Json {
   title: Text,
   relies_on: List<Text>,
   reveals: List<Text> = [],
+  hints: List<Hint> = [],
   content: Text = "A grid of letters.",
   stage: Text = "testing",
   reserve: Int = 0,
@@ -63,7 +66,7 @@ pub data Draft is json.Json {
 
 // Lists the draft's secrets, adds it, and returns its path.
 pub fn Hunt.add_puzzle(self, draft: Draft) -> Text {
-  @list_secrets(draft.relies_on + draft.reveals)
+  @list_secrets(draft.relies_on + draft.reveals + draft.hints.flat_map(hint => hint.reveals))
   "{@path}/puzzles/{@editor.post("{@path}/puzzles", json.encode(draft)).text_at("id")}"
 }
 
@@ -83,4 +86,8 @@ pub fn Hunt.solve(self, client: TestClient, claimed: Reply) -> Reply {
 
 pub fn Hunt.abandon(self, client: TestClient, claimed: Reply) -> Reply {
   client.post("{@test_path(claimed)}/abandon", "")
+}
+
+pub fn Hunt.take_hint(self, client: TestClient, claimed: Reply, number: Int) -> Reply {
+  client.put("{@test_path(claimed)}/hints/{number}", "")
 }

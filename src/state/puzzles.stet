@@ -25,10 +25,22 @@ pub data Puzzle { plan: Plan, revision: RevisionNumber = 1 }
 pub type Content = Text where not it.is_blank() and it.size <= 20_000
 pub type OwnSecrets = List<Secret> where 1 <= it.size <= 20
 
-pub data Revision is Json { content: Content, relies_on: OwnSecrets, reveals: Secrets = [] }
+pub type HintText = Text where not it.is_blank() and it.size <= 2_000
+pub type HintSecrets = List<Secret> where it.size <= 10
+pub data Hint { text: HintText, reveals: HintSecrets = [] }
+pub type Hints = List<Hint> where it.size <= 20
+
+pub data Revision is Json {
+  content: Content,
+  relies_on: OwnSecrets,
+  reveals: Secrets = [],
+  hints: Hints = [],
+}
 
 // The secrets that a solver counts as having seen once they've been handed the revision.
 fn Revision.shown(self) -> List<Text> { @relies_on + @reveals }
+
+fn Revision.hinted(self) -> List<Text> { @hints.flat_map(hint => hint.reveals) }
 
 fn State.saved_puzzle(self, hunt: Str, id: Str) -> Puzzle {
   @puzzles.get((hunt, id)) else panic("a puzzle is never removed")
@@ -90,4 +102,5 @@ pub fn State.revise(edit self, editor: Editor, id: Str, take next: Revision) {
 fn State.check_revision(self, hunt: Str, revision: Revision) {
   @check_listed(hunt, revision.relies_on, "relies_on")
   @check_listed(hunt, revision.reveals, "reveals")
+  for at, hint in revision.hints { @check_listed(hunt, hint.reveals, "hints[{at}].reveals") }
 }

@@ -32,18 +32,25 @@ fn State.need(self, hunt: Str, id: Str, puzzle: Puzzle) -> Need {
   Need {
     puzzle: id,
     relies_on: revision.relies_on,
-    exposes: Set.of(revision.shown()),
+    exposes: Set.of(revision.shown() + revision.hinted()),
     is_open: plan.stage == :testing and unfilled > 0,
     future_tests: u16(unfilled + revisions_to_come * plan.tests_per_revision),
   }
 }
 
-// What each of the hunt's volunteers has seen.
+// What each of the hunt's volunteers has seen, or may yet see in the hints of an open test.
+// Counting those now means that taking a hint never costs a puzzle a solver whom it was relying on.
 fn State.pool(self, hunt: Str, except: [Text] = []) -> List<Solver> {
   var pool = List<Solver>()
   for row in @people.all().under(hunt) {
-    (id, person) = (row.key().1, row.value())
-    if person.role == :volunteer and not except.has(id) { pool.push(person.seen) }
+    id = row.key().1
+    var person = row.value()
+    if person.role != :volunteer or except.has(id) { continue }
+    if @open_test(hunt, id) is some((_, test)) {
+      person.seen.extend(@saved_revision(hunt, test.puzzle, test.revision).hinted())
+    }
+
+    pool.push(person.seen)
   }
 
   pool

@@ -64,6 +64,17 @@ pub State is saved_state.Stored {
     kept_record = tx.keeps_rule("what a test shows is recorded for each solver", all_recorded)
     proved require kept_record
 
+    hints_recorded = tests.all_changes(before.tests, ((hunt, _), was, now) => {
+      taken = was?.hints_taken else 0
+      now is some(test)
+        and (test.hints_taken == taken
+          or (test.hints_taken == taken + 1 and after.has_recorded_hint(hunt, test, taken)))
+    })
+
+    kept_hints =
+      tx.keeps_rule("hints are taken one by one, and what each shows is recorded", hints_recorded)
+    proved require kept_hints
+
     only_open = tests.all_old_rows(before.tests, test => test.progress is :open)
     tx.guard_rule("a test that's over never changes", only_open)
   }
@@ -84,9 +95,17 @@ fn State.are_fresh_volunteers(self, hunt: Str, test: Test) -> Bool {
 
 fn State.has_recorded(self, hunt: Str, test: Test) -> Bool {
   revision = @revisions.get((hunt, test.puzzle, test.revision)) else return false
-  test.solvers.all(id => {
-    @people.get((hunt, id)) is some(person)
-      and revision.relies_on.all(secret => person.seen.has(secret))
-      and revision.reveals.all(secret => person.seen.has(secret))
-  })
+  @have_seen(hunt, test.solvers, revision.relies_on)
+    and @have_seen(hunt, test.solvers, revision.reveals)
+}
+
+fn State.has_recorded_hint(self, hunt: Str, test: Test, at: Int) -> Bool {
+  revision = @revisions.get((hunt, test.puzzle, test.revision)) else return false
+  revision.hints.get(at) is some(hint) and @have_seen(hunt, test.solvers, hint.reveals)
+}
+
+fn State.have_seen(self, hunt: Str, ids: [Text], secrets: [Text]) -> Bool {
+  ids.all(
+    id => @people.get((hunt, id)) is some(person) and secrets.all(secret => person.seen.has(secret))
+  )
 }

@@ -14,6 +14,7 @@ pub data Test {
   title: Text,  // as it was then, since a later title may give away a later trick
   solvers: List<Text>,
   started_at: Moment,
+  hints_taken: Size = 0,
   progress: Progress = :open,
 }
 
@@ -66,6 +67,24 @@ fn Test.check_open(self) {
   if @progress is not :open { fail error.conflict("that test is over", code: "test_over") }
 }
 
+// Hints are numbered from 1, and taken in order. Asking by number means that two teammates who ask
+// at once don't take two.
+pub fn State.take_hint(edit self, volunteer: Volunteer, id: Str, number: Int) {
+  hunt = volunteer.hunt
+  var test = @own_test(volunteer, id)
+  revision = @saved_revision(hunt, test.puzzle, test.revision)
+  if not 1 <= number <= revision.hints.size { fail error.not_found() }
+  if number <= test.hints_taken { return }
+  test.check_open()
+  if number > test.hints_taken + 1 {
+    fail error.conflict("take the earlier hints first", code: "hint_out_of_order")
+  }
+
+  @show_secrets(hunt, test.solvers, revision.hints[number - 1].reveals)
+  test.hints_taken = number
+  @tests.put((hunt, id), test)
+}
+
 pub fn State.report(edit self, volunteer: Volunteer, id: Str, take report: Report) {
   test = @own_test(volunteer, id)
   test.check_open()
@@ -90,7 +109,14 @@ fn State.abandon_if_deserted(edit self, hunt: Str, solver: Str) {
 // ## Reading tests
 
 // A test, with just the part of its puzzle that its solvers may see. It names no secret.
-pub data Handout { id: Text, test: Test, solver_names: List<Text>, content: Text }
+pub data Handout {
+  id: Text,
+  test: Test,
+  solver_names: List<Text>,
+  content: Text,
+  hints: List<Text>,
+  hints_left: Int,
+}
 
 // An editor may see any test, and a volunteer only their own.
 fn State.visible_test(self, member: Member, id: Str) -> Test {
@@ -105,7 +131,9 @@ pub fn State.handout(self, member: Member, id: Str) -> Handout {
   test = @visible_test(member, id)
   revision = @saved_revision(member.hunt, test.puzzle, test.revision)
   solver_names = @names_of(member.hunt, test.solvers)
-  Handout { id, test, solver_names, content: revision.content }
+  hints = revision.hints[..test.hints_taken].map(hint => hint.text)
+  hints_left = revision.hints.size - test.hints_taken
+  Handout { id, test, solver_names, content: revision.content, hints, hints_left }
 }
 
 pub fn State.tests_for(self, member: Member, cursor: Str, limit: Int) -> Page<Handout> {

@@ -122,3 +122,19 @@ test "a test that's over never changes" {
   expect start.broken_by("ann", state => state.force_progress(:open))
     == "a test that's over never changes"
 }
+
+fn State.force_hints(edit self, taken: Size, recorded: [Text]) {
+  expect @tests.update(("h", "t"), test => test.hints_taken = taken)
+  @show_secrets("h", ["ann"], recorded)
+}
+
+test "hints are taken one by one, and what each shows is recorded" {
+  rule = "hints are taken one by one, and what each shows is recorded"
+  hints: Hints = [Hint { text: "Wave.", reveals: ["flags"] }, Hint { text: "Listen." }]
+  var start = sample()
+  start.force_puzzle("dots", Revision { content: "...", relies_on: ["morse"], hints })
+  start.test_dots(["ann"])
+  expect start.broken_by("ann", state => state.force_hints(1, ["flags"])) == ""
+  expect start.broken_by("ann", state => state.force_hints(1, [])) == rule
+  expect start.broken_by("ann", state => state.force_hints(2, [])) == rule
+}
