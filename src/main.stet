@@ -14,6 +14,7 @@ import ./routes/hunts
 import ./routes/puzzles
 import ./routes/secrets
 import ./routes/solving
+import ./routes/teams
 import ./state/state { database }
 
 fn add_routes(edit router: http.Router<Text>) {
@@ -21,6 +22,7 @@ fn add_routes(edit router: http.Router<Text>) {
   hunts.add_routes(edit router)
   secrets.add_routes(edit router)
   puzzles.add_routes(edit router)
+  teams.add_routes(edit router)
   solving.add_routes(edit router)
   router.health("/healthz", () => true)
 }

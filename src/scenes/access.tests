@@ -15,6 +15,7 @@ fn set_up_hunt(name: Str) -> Customer {
   _ = hunt.leak(volunteer.name, ["{name}'s rumor"])
   hints: List<Hint> = [Hint { text: "{name}'s hint", reveals: ["{name}'s theme"] }]
   opener = hunt.add_puzzle(Draft { title: "{name}'s opener", relies_on: ["{name}'s trick"], hints })
+  _ = hunt.form_team([volunteer, hunt.add_person("{name}-teammate")])
   first = hunt.claim_test(volunteer)
   _ = hunt.take_hint(volunteer, first, 1)
   _ = hunt.solve(volunteer, first)
@@ -22,7 +23,7 @@ fn set_up_hunt(name: Str) -> Customer {
   _ = hunt.claim_test(volunteer)
   Customer {
     people: [hunt.editor, volunteer],
-    refused: [(volunteer, "/hunts/:hunt/* except /hunts/:hunt/me /hunts/:hunt/tests/*")],
+    refused: [(volunteer, "/hunts/:hunt/* except /hunts/:hunt/me/* /hunts/:hunt/tests/*")],
     leavers: [(spare, spare.new_request("DELETE", "{hunt.path}/me", ""))],
   }
 }

@@ -81,7 +81,7 @@ pub fn Hunt.claim_test(self, client: TestClient) -> Reply { client.post("{@path}
 pub fn Hunt.test_path(self, claimed: Reply) -> Text { "{@path}/tests/{claimed.text_at("id")}" }
 
 pub fn Hunt.solve(self, client: TestClient, claimed: Reply) -> Reply {
-  client.post("{@test_path(claimed)}/report", `{"minutes":35,"solved":true}`)
+  client.post("{@test_path(claimed)}/report", `{"minutes":35,"solved":true,"feedback":"Fair."}`)
 }
 
 pub fn Hunt.abandon(self, client: TestClient, claimed: Reply) -> Reply {
@@ -90,4 +90,15 @@ pub fn Hunt.abandon(self, client: TestClient, claimed: Reply) -> Reply {
 
 pub fn Hunt.take_hint(self, client: TestClient, claimed: Reply, number: Int) -> Reply {
   client.put("{@test_path(claimed)}/hints/{number}", "")
+}
+
+// Returns the team's id.
+pub fn Hunt.form_team(self, people: [TestClient]) -> Text {
+  id = people[0].post("{@path}/me/team", "").text_at("id")
+  for client in people[1..] { expect @join_team(client, id).status() == 200 }
+  id
+}
+
+pub fn Hunt.join_team(self, client: TestClient, id: Str) -> Reply {
+  client.put("{@path}/me/team", json.object().put("id", id).finish())
 }

@@ -15,15 +15,16 @@ HuntIndexes is Indexes<Text, Hunt> {
 // Someone who is removed keeps their row, so that they aren't fresh again if they come back.
 pub type Role = editor | volunteer | removed
 
-pub data Person { name: Text, role: Role, seen: Set<Text> = Set() }
+pub data Person { name: Text, role: Role, seen: Set<Text> = Set(), team: Text? = none }
 
-data PersonIndexes { account: Index<Text>, edited_hunt: Index<Text> }
+data PersonIndexes { account: Index<Text>, edited_hunt: Index<Text>, team: Index<InHunt> }
 
 PersonIndexes is Indexes<InHunt, Person> {
   fn add_keys(edit self, key: InHunt, person: Person) {
     (hunt, id) = key
     if person.role != :removed { @account.add(id) }
     if person.role == :editor { @edited_hunt.add(hunt) }
+    if person.team is some(team) { @team.add((hunt, team)) }
   }
 }
 
@@ -125,6 +126,7 @@ fn State.change_role(edit self, edit tx: Tx, hunt: Str, id: Str, role: Role) {
   // An editor can read everything, so they take it all with them.
   if person.role == :editor { person.seen.extend(@all_secrets(hunt)) }
   person.role = role
+  person.team = none
   @people.put((hunt, id), person)
   @abandon_if_deserted(hunt, id)
   tx.withhold_stored_responses(id)

@@ -1,10 +1,10 @@
 // Handing out tests. This describes the hunt to the planner, and acts on its choice.
 part of state
 
-// Begins the volunteer's next test, and returns its id.
+// Begins the next test for the volunteer and their team, and returns its id.
 pub fn State.claim_test(edit self, edit tx: Tx, volunteer: Volunteer) -> Text {
   hunt = volunteer.hunt
-  solvers: List<Text> = [volunteer.id]
+  solvers = @solvers_with(volunteer)
   @check_idle(hunt, solvers)
 
   needs = @needs(hunt)

@@ -57,6 +57,12 @@ pub State is saved_state.Stored {
 
     tx.guard_rule("a test goes only to fresh volunteers, and stays on record", only_fresh)
 
+    whole_teams = tests.all_changes(before.tests, ((hunt, _), was, now) => {
+      was is not none or (now is some(test) and before.includes_teammates(hunt, test.solvers))
+    })
+
+    tx.guard_rule("a test leaves no teammate out", whole_teams)
+
     all_recorded = tests.all_changes(before.tests, ((hunt, _), was, now) => {
       was is not none or (now is some(test) and after.has_recorded(hunt, test))
     })
@@ -90,6 +96,13 @@ fn State.are_fresh_volunteers(self, hunt: Str, test: Test) -> Bool {
     @people.get((hunt, id)) is some(person)
       and person.role == :volunteer
       and revision.relies_on.all(secret => not person.seen.has(secret))
+  })
+}
+
+fn State.includes_teammates(self, hunt: Str, solvers: [Text]) -> Bool {
+  solvers.all(id => match @people.get((hunt, id))?.team {
+    some(team) => @team_members(hunt, team).all(teammate => solvers.has(teammate))
+    none => true
   })
 }
 

@@ -40,6 +40,8 @@ pub fn State.record_leak(edit self, editor: Editor, id: Str, secrets: [Text]) ->
 }
 
 fn State.show_secrets(edit self, hunt: Str, ids: [Text], secrets: [Text]) {
+  claim @have_seen(hunt, ids, secrets)
+
   for id in ids {
     var person = @person(hunt, id)
     person.seen.extend(secrets)

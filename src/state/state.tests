@@ -138,3 +138,14 @@ test "hints are taken one by one, and what each shows is recorded" {
   expect start.broken_by("ann", state => state.force_hints(1, [])) == rule
   expect start.broken_by("ann", state => state.force_hints(2, [])) == rule
 }
+
+test "a test leaves no teammate out" {
+  var start = sample()
+  for id in ["ann", "bo"] {
+    expect start.people.update(("h", id), person => person.team = "red")
+  }
+
+  expect start.broken_by("ann", state => state.test_dots(["ann", "bo"])) == ""
+  expect start.broken_by("ann", state => state.test_dots(["ann"]))
+    == "a test leaves no teammate out"
+}

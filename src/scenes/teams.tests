@@ -1,0 +1,63 @@
+import tasks
+import server/scenarios
+import ./steps { Draft, Hint, new_hunt, with_server }
+
+with scenarios
+
+test "one spoiled teammate rules a puzzle out, and can't step out and back in" {
+  with_server(() => {
+    hunt = new_hunt()
+    (ann, bo) = (hunt.add_person("ann"), hunt.add_person("bo"))
+    team = hunt.form_team([ann, bo])
+    _ = hunt.add_puzzle(Draft { title: "Dots", relies_on: ["morse"] })
+    _ = hunt.leak("bo", ["morse"])
+    expect hunt.claim_test(ann).text_at("error") == "nothing_to_test"
+
+    expect bo.delete("{hunt.path}/me/team").status() == 204
+    expect hunt.claim_test(ann).json_at("solvers") == `["ann"]`
+    expect hunt.join_team(bo, team).text_at("error") == "already_testing"
+    expect hunt.join_team(ann, hunt.form_team([bo])).text_at("error") == "already_testing"
+    expect hunt.join_team(bo, "no such team").status() == 404
+  })
+}
+
+test "teammates who act at once share one test and one hint" {
+  with_server(() => {
+    hunt = new_hunt()
+    team = [hunt.add_person("ann"), hunt.add_person("bo")]
+    _ = hunt.form_team(team)
+    hints: List<Hint> = [Hint { text: "Wave.", reveals: ["flags"] }, Hint { text: "Listen." }]
+    _ = hunt.add_puzzle(Draft { title: "Dots", relies_on: ["morse"], hints })
+    _ = hunt.add_puzzle(Draft { title: "Bumps", relies_on: ["braille"] })
+    simulate(only: [], () => {
+      claims = tasks.map_index(2, i => hunt.claim_test(team[i])).sorted_by(reply => reply.status())
+      expect claims.map(reply => reply.status()) == [201, 409]
+      hinted = tasks.map_index(2, i => hunt.take_hint(team[i], claims[0], 1))
+      expect hinted.all(reply => reply.json_at("hints") == `["Wave."]`)
+    })
+
+    for name in ["ann", "bo"] { expect hunt.person(name).seen == ["morse", "flags"] }
+  })
+}
+
+test "a team carries on without someone who is removed from the hunt" {
+  with_server(() => {
+    hunt = new_hunt()
+    (ann, bo) = (hunt.add_person("ann"), hunt.add_person("bo"))
+    _ = hunt.form_team([ann, bo])
+    _ = hunt.add_puzzle(Draft { title: "Dots", relies_on: ["morse"] })
+    claimed = hunt.claim_test(bo)
+    _ = hunt.set_role("bo", "removed")
+    expect bo.get(hunt.test_path(claimed)).status() == 404
+    expect ann.get("{hunt.path}/me/team").json_at("members") == `["ann"]`
+    expect hunt.solve(ann, claimed).status() == 200
+  })
+}
+
+test "a team may have twenty members" {
+  with_server(() => {
+    hunt = new_hunt()
+    team = hunt.form_team(List.filled_by(20, i => hunt.add_person("solver{i}")))
+    expect hunt.join_team(hunt.add_person("late"), team).text_at("error") == "quota"
+  })
+}
