@@ -10,7 +10,23 @@ pub data Need {
   exposes: Set<Text>,  // every secret that a test of it could show
   is_open: Bool,       // whether it wants a test now
   future_tests: u16,   // of this revision and of those to come
+  reserve: Size = 0,
+  ruling: Ruling = :undecided,
 }
+
+// What editors have said about this team taking a test. A grant has, for each puzzle, how few fresh
+// solvers they agreed to leave it.
+pub type Ruling = undecided | refused | granted(Map<Text, Size>)
+
+pub fn Ruling.allows(self, puzzle: Str, left: Size) -> Bool {
+  self is :granted(floors) and floors.get(puzzle) is some(floor) and left >= floor
+}
+
+// A puzzle that a test would drop below its reserve, and how many fresh solvers it would have left.
+pub data Shortfall { puzzle: Text, left: Size }
+
+// `at` is the test's place among the needs.
+pub type Choice = assign(at: Size) | ask(at: Size, shortfalls: List<Shortfall>) | nothing
 
 pub fn is_fresh(solver: Solver, relies_on: [Text]) -> Bool {
   claim result == every secret in relies_on { not solver.has(secret) }
@@ -22,41 +38,49 @@ pub fn count_fresh(solvers: [Solver], relies_on: [Text]) -> Size {
   solvers.count(solver => is_fresh(solver, relies_on))
 }
 
-// A test that the team could take. `at` is its place among the needs.
-pub data Offer { at: Size, tests_spoiled: Int, fresh_elsewhere: Size }
-
 // `others` are the volunteers outside the team. A tie goes to the puzzle that the fewest of them
 // could test, and then to the first.
-pub fn choose(needs: [Need], team: [Solver], others: [Solver]) -> Offer? {
-  claim (result is none) == every need in needs { not may_take(team, need) }
-  claim if result is some(offer) {
-    offer.at < needs.size and may_take(team, needs[offer.at]) and every need in needs {
-      if may_take(team, need) {
-        spoiled_by(team, needs[offer.at], needs) <= spoiled_by(team, need, needs)
+pub fn choose(needs: [Need], team: [Solver], others: [Solver]) -> Choice {
+  // A team gets a test whenever there's one that needs no further consent.
+  claim (result is :assign(_)) == any need in needs {
+    may_take(team, need) and keeps_reserves(team, others, need, needs)
+  }
+
+  // It's one of those, and none of them spoils less.
+  claim if result is :assign(at) {
+    at < needs.size and may_take(team, needs[at]) and keeps_reserves(team, others, needs[at], needs)
+  }
+
+  claim if result is :assign(at) {
+    at < needs.size and every need in needs {
+      if may_take(team, need) and keeps_reserves(team, others, need, needs) {
+        spoiled_by(team, needs[at], needs) <= spoiled_by(team, need, needs)
       }
     }
+  }
+
+  // Otherwise editors are asked, unless they've refused every test that's left.
+  claim if result is :ask(at, _) {
+    at < needs.size and may_take(team, needs[at]) and needs[at].ruling is not :refused
+  }
+
+  claim if result is :nothing {
+    every need in needs { not may_take(team, need) or need.ruling is :refused }
   }
 
   census = Census(needs, team, others)
-  var offers = List<Offer>()
-  for at, need in needs {
-    invariant every offer in offers {
-      offer.at < at
-        and may_take(team, needs[offer.at])
-        and offer.tests_spoiled == spoiled_by(team, needs[offer.at], needs)
-    }
-
-    invariant every i in 0..at {
-      if may_take(team, needs[i]) {
-        any offer in offers { offer.at == i }
-      }
-    }
-
-    if need.is_open and census.in_team[at] == team.size { offers.push(census.offer(at)) }
+  offers = census.offers()
+  best = offers.min_by(offer => (offer.needs_consent, offer.tests_spoiled, offer.fresh_elsewhere))
+    else return :nothing
+  if best.needs_consent {
+    :ask(best.at, census.shortfalls(needs[best.at]))
+  } else {
+    :assign(best.at)
   }
-
-  offers.min_by(offer => (offer.tests_spoiled, offer.fresh_elsewhere))
 }
+
+// A test that the team could take, or ask for.
+data Offer { at: Size, needs_consent: Bool, tests_spoiled: Int, fresh_elsewhere: Size }
 
 // How many solvers are fresh for each need. Counting them once keeps a choice fast in a large hunt.
 type Census {
@@ -76,8 +100,70 @@ fn Census.new(needs: [Need], team: [Solver], others: [Solver]) -> Census {
   Census { needs, team, others, in_team, elsewhere }
 }
 
-fn Census.offer(self, at: Size) -> Offer {
-  Offer { at, tests_spoiled: @count_spoiled(@needs[at]), fresh_elsewhere: @elsewhere[at] }
+fn Census.offers(self) -> List<Offer> {
+  claim every offer in result { @describes(offer) }
+  claim every at in 0..@needs.size {
+    if @is_on_offer(at) {
+      any offer in result { offer.at == at }
+    }
+  }
+
+  var offers = List<Offer>()
+  for at, need in @needs {
+    invariant every offer in offers { @describes(offer) }
+    invariant every i in 0..at {
+      if @is_on_offer(i) {
+        any offer in offers { offer.at == i }
+      }
+    }
+
+    if not need.is_open or @in_team[at] < @team.size { continue }
+    needs_consent = @needs_consent(need)
+    if needs_consent and need.ruling is :refused { continue }
+    tests_spoiled = @count_spoiled(need)
+    offers.push(Offer { at, needs_consent, tests_spoiled, fresh_elsewhere: @elsewhere[at] })
+  }
+
+  offers
+}
+
+// Whether a test of `tested` would drop the need at `at` below its reserve, or further below it.
+fn Census.falls_short(self, tested: Need, at: Size) -> Bool {
+  require at < @needs.size
+  claim result == drops_below_reserve(@team, @others, tested, @needs[at])
+  claim if result {
+    @elsewhere[at] == left_fresh(@team, @others, tested, @needs[at])
+  }
+
+  other = @needs[at]
+  proof all_or_none_are_spoiled(@team, tested, other)
+  @in_team[at] > 0
+    and @elsewhere[at] < other.reserve
+    and other.puzzle != tested.puzzle
+    and tested.spoils(other)
+}
+
+fn Census.needs_consent(self, tested: Need) -> Bool {
+  claim result == not keeps_reserves(@team, @others, tested, @needs)
+
+  for at, other in @needs {
+    if @falls_short(tested, at) and not tested.ruling.allows(other.puzzle, @elsewhere[at]) {
+      return true
+    }
+  }
+
+  false
+}
+
+fn Census.shortfalls(self, tested: Need) -> List<Shortfall> {
+  var shortfalls = List<Shortfall>()
+  for at, other in @needs {
+    if @falls_short(tested, at) {
+      shortfalls.push(Shortfall { puzzle: other.puzzle, left: @elsewhere[at] })
+    }
+  }
+
+  shortfalls
 }
 
 fn Census.count_spoiled(self, tested: Need) -> Int {
@@ -120,6 +206,39 @@ spec fn spoiled_by(team: [Solver], tested: Need, needs: [Need]) -> Int {
   } else {
     other.future_tests * (count_fresh(team, other.relies_on) - still_fresh(team, tested, other))
   })
+}
+
+spec fn left_fresh(team: [Solver], others: [Solver], tested: Need, other: Need) -> Int {
+  count_fresh(others, other.relies_on) + still_fresh(team, tested, other)
+}
+
+spec fn drops_below_reserve(team: [Solver], others: [Solver], tested: Need, other: Need) -> Bool {
+  had = count_fresh(others, other.relies_on) + count_fresh(team, other.relies_on)
+  other.puzzle != tested.puzzle
+    and left_fresh(team, others, tested, other) < min(had, other.reserve)
+}
+
+spec fn keeps_reserves(team: [Solver], others: [Solver], tested: Need, needs: [Need]) -> Bool {
+  every other in needs {
+    if drops_below_reserve(team, others, tested, other) {
+      tested.ruling is :granted(floors)
+        and floors.get(other.puzzle) is some(floor)
+        and left_fresh(team, others, tested, other) >= floor
+    }
+  }
+}
+
+spec fn Census.is_on_offer(self, at: Int) -> Bool {
+  need = @needs.get(at) else return false
+  may_take(@team, need)
+    and (need.ruling is not :refused or keeps_reserves(@team, @others, need, @needs))
+}
+
+spec fn Census.describes(self, offer: Offer) -> Bool {
+  need = @needs.get(offer.at) else return false
+  may_take(@team, need)
+    and offer.needs_consent == not keeps_reserves(@team, @others, need, @needs)
+    and offer.tests_spoiled == spoiled_by(@team, need, @needs)
 }
 
 proof fn all_or_none_are_spoiled(team: [Solver], tested: Need, other: Need) {

@@ -12,7 +12,7 @@ fn puzzle(name: Text, reveals: List<Text> = [], future_tests: u16 = 1) -> Need {
 fn knowing(secrets: [Text]) -> Solver { Set.of(secrets) }
 
 fn chosen(needs: [Need], team: [Solver], others: [Solver] = []) -> Text? {
-  needs[(try choose(needs, team, others)).at].puzzle
+  if choose(needs, team, others) is :assign(at) { needs[at].puzzle } else { none }
 }
 
 test "a final waits until the team has nothing left to lose" {
@@ -40,4 +40,35 @@ test "a tie goes to the puzzle that the fewest others could test" {
   needs = [puzzle("a"), puzzle("b")]
   expect chosen(needs, [knowing([])], [knowing(["b"])]) == "b"
   expect chosen(needs, [knowing([])], [knowing([])]) == "a"
+}
+
+fn reserved(name: Text, reserve: Size) -> Need { Need { ..puzzle(name), is_open: false, reserve } }
+
+test "a puzzle may be left exactly its reserve, but no less" {
+  needs = [puzzle("final", ["a"]), reserved("a", 2)]
+  fresh = knowing([])
+  expect choose(needs, [fresh], [fresh, fresh]) == :assign(0)
+  expect choose(needs, [fresh, fresh], [fresh]) == :ask(0, [Shortfall { puzzle: "a", left: 1 }])
+}
+
+test "a puzzle that's already short blocks only those whom it still has, and never its own test" {
+  needs = [puzzle("final", ["a"]), reserved("a", 5)]
+  expect choose(needs, [knowing([])], []) == :ask(0, [Shortfall { puzzle: "a", left: 0 }])
+  expect choose(needs, [knowing(["a"])], []) == :assign(0)
+  expect choose([Need { ..puzzle("a"), reserve: 5 }], [knowing([])], []) == :assign(0)
+}
+
+test "a costlier test comes before one that needs consent" {
+  costly = Need { ..reserved("y", 0), future_tests: 9 }
+  expect chosen([puzzle("a", ["x"]), puzzle("b", ["y"]), reserved("x", 1), costly], [knowing([])])
+    == "b"
+}
+
+test "a grant covers only as much as editors agreed to, and a refusal isn't asked again" {
+  granted = Need { ..puzzle("final", ["a", "b"]), ruling: :granted(Map.of_pairs([("a", 1)])) }
+  fresh = knowing([])
+  expect choose([granted, reserved("a", 2)], [fresh], [fresh]) == :assign(0)
+  expect choose([granted, reserved("a", 2)], [fresh], []) is :ask(0, _)
+  expect choose([granted, reserved("b", 2)], [fresh], [fresh]) is :ask(0, _)
+  expect choose([Need { ..granted, ruling: :refused }, reserved("a", 2)], [fresh], []) == :nothing
 }

@@ -9,12 +9,11 @@ pub fn State.claim_test(edit self, edit tx: Tx, volunteer: Volunteer) -> Text {
 
   needs = @needs(hunt)
   team = solvers.map(id => @person(hunt, id).seen)
-  offer = planner.choose(needs, team, @pool(hunt, except: solvers)) else fail error.conflict(
-    "no puzzle that you're fresh for needs a test",
-    code: "nothing_to_test",
-  )
-
-  @begin_test(edit tx, hunt, needs[offer.at].puzzle, solvers)
+  match planner.choose(needs, team, @pool(hunt, except: solvers)) {
+    :assign(at) => @begin_test(edit tx, hunt, needs[at].puzzle, solvers)
+    :ask(_, _) => fail error.conflict("another puzzle needs you", code: "needs_consent")
+    :nothing => fail error.conflict("there's no test for you now", code: "nothing_to_test")
+  }
 }
 
 // The puzzles that solvers are saved for, oldest first.
@@ -35,6 +34,7 @@ fn State.need(self, hunt: Str, id: Str, puzzle: Puzzle) -> Need {
     exposes: Set.of(revision.shown() + revision.hinted()),
     is_open: plan.stage == :testing and unfilled > 0,
     future_tests: u16(unfilled + revisions_to_come * plan.tests_per_revision),
+    reserve: plan.reserve,
   }
 }
 
