@@ -12,6 +12,7 @@ import server/saved_state
 import ./routes/accounts
 import ./routes/hunts
 import ./routes/puzzles
+import ./routes/reserves
 import ./routes/secrets
 import ./routes/solving
 import ./routes/teams
@@ -24,6 +25,7 @@ fn add_routes(edit router: http.Router<Text>) {
   puzzles.add_routes(edit router)
   teams.add_routes(edit router)
   solving.add_routes(edit router)
+  reserves.add_routes(edit router)
   router.health("/healthz", () => true)
 }
 

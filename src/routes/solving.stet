@@ -1,6 +1,6 @@
 // Claiming tests and taking them.
 import json { Json }
-import server/http { Created, Reply, Request, Response, SignedIn }
+import server/http { Accepted, Created, Reply, Request, Response, SignedIn }
 import server/verbs { Verbs }
 import /src/state/state { database, Handout, Report, State }
 import ./paging { Listing, Wanted, listing }
@@ -60,11 +60,15 @@ fn view_for(state: State, hunt: Str, viewer: Str, id: Str) -> TestView {
   test_view(state.handout(state.member(hunt, viewer), id))
 }
 
+data Waiting is Json { consent: Text }
+
 fn claim_test(caller: SignedIn<Text>, request: Request, hunt: Str) -> Response {
   database.write(request, caller, (state, tx) => {
     volunteer = state.volunteer(hunt, tx.user_id)
-    id = state.claim_test(edit tx, volunteer)
-    Created(view_for(state, hunt, tx.user_id, id)).respond()
+    match state.claim_test(edit tx, volunteer) {
+      :began(id) => Created(view_for(state, hunt, tx.user_id, id)).respond()
+      :awaits_consent(id) => Accepted(Waiting { consent: id }).respond()
+    }
   })
 }
 

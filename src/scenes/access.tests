@@ -20,6 +20,15 @@ fn set_up_hunt(name: Str) -> Customer {
   _ = hunt.take_hint(volunteer, first, 1)
   _ = hunt.solve(volunteer, first)
   _ = hunt.revise(opener, ["{name}'s new trick"])
+  _ = hunt.add_puzzle(Draft {
+    title: "{name}'s sequel",
+    relies_on: ["{name}'s new trick"],
+    stage: "draft",
+    reserve: 3,
+  })
+
+  _ = hunt.claim_test(hunt.add_person("{name}-waiting"))
+  _ = hunt.decide(hunt.editor, hunt.claim_test(volunteer), "grant")
   _ = hunt.claim_test(volunteer)
   Customer {
     people: [hunt.editor, volunteer],

@@ -102,3 +102,9 @@ pub fn Hunt.form_team(self, people: [TestClient]) -> Text {
 pub fn Hunt.join_team(self, client: TestClient, id: Str) -> Reply {
   client.put("{@path}/me/team", json.object().put("id", id).finish())
 }
+
+// Answers the request that a claim made, and returns the status.
+pub fn Hunt.decide(self, client: TestClient, asked: Reply, decision: Str) -> Int {
+  body = json.object().put("decision", decision).finish()
+  client.put("{@path}/consents/{asked.text_at("consent")}", body).status()
+}

@@ -129,12 +129,15 @@ fn State.change_role(edit self, edit tx: Tx, hunt: Str, id: Str, role: Role) {
   person.team = none
   @people.put((hunt, id), person)
   @abandon_if_deserted(hunt, id)
+  @withdraw_requests(hunt, [id])
   tx.withhold_stored_responses(id)
 }
 
 fn State.person(self, hunt: Str, id: Str) -> Person {
   @people.get((hunt, id)) else panic("a person's row is never removed")
 }
+
+pub fn State.name_of(self, editor: Editor, id: Str) -> Text { @person(editor.hunt, id).name }
 
 fn State.names_of(self, hunt: Str, ids: [Text]) -> List<Text> {
   ids.map(id => @person(hunt, id).name)

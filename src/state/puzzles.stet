@@ -61,6 +61,9 @@ pub fn State.puzzle(self, editor: Editor, id: Str) -> Puzzle {
   error.found(@puzzles.get((editor.hunt, id)))
 }
 
+// For an id from a stored row, which always has a puzzle.
+pub fn State.plan_of(self, editor: Editor, id: Str) -> Plan { @saved_puzzle(editor.hunt, id).plan }
+
 pub fn State.revision(self, editor: Editor, puzzle: Str, number: Int) -> Revision {
   error.found(@revisions.get((editor.hunt, puzzle, number)))
 }

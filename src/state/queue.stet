@@ -1,25 +1,38 @@
 // Handing out tests. This describes the hunt to the planner, and acts on its choice.
 part of state
 
-// Begins the next test for the volunteer and their team, and returns its id.
-pub fn State.claim_test(edit self, edit tx: Tx, volunteer: Volunteer) -> Text {
+// The id of the test that began, or of the request that editors have to answer.
+pub type Claimed = began(Text) | awaits_consent(Text)
+
+// Claims the next test for the volunteer and their team.
+pub fn State.claim_test(edit self, edit tx: Tx, volunteer: Volunteer) -> Claimed {
   hunt = volunteer.hunt
   solvers = @solvers_with(volunteer)
   @check_idle(hunt, solvers)
 
-  needs = @needs(hunt)
+  needs = @needs(hunt, solvers)
   team = solvers.map(id => @person(hunt, id).seen)
   match planner.choose(needs, team, @pool(hunt, except: solvers)) {
-    :assign(at) => @begin_test(edit tx, hunt, needs[at].puzzle, solvers)
-    :ask(_, _) => fail error.conflict("another puzzle needs you", code: "needs_consent")
+    :assign(at) => {
+      @settle_consents(hunt, needs[at].puzzle, solvers)
+      :began(@begin_test(edit tx, hunt, needs[at].puzzle, solvers))
+    }
+    :ask(at, shortfalls) => {
+      puzzle = needs[at].puzzle
+      terms = Terms { puzzle, revision: @saved_puzzle(hunt, puzzle).revision, solvers, shortfalls }
+      :awaits_consent(@ask_consent(edit tx, hunt, terms))
+    }
     :nothing => fail error.conflict("there's no test for you now", code: "nothing_to_test")
   }
 }
 
-// The puzzles that solvers are saved for, oldest first.
-fn State.needs(self, hunt: Str) -> List<Need> {
+// The puzzles that solvers are saved for, oldest first, with any rulings about `solvers`.
+fn State.needs(self, hunt: Str, solvers: [Text]) -> List<Need> {
   unfinished = @all_puzzles(hunt).filter(((_, puzzle)) => puzzle.plan.stage != :done)
-  unfinished.map(((id, puzzle)) => @need(hunt, id, puzzle))
+  unfinished.map(((id, puzzle)) => Need {
+    ..@need(hunt, id, puzzle),
+    ruling: @ruling(hunt, id, solvers),
+  })
 }
 
 fn State.need(self, hunt: Str, id: Str, puzzle: Puzzle) -> Need {

@@ -7,7 +7,7 @@ pub State is saved_state.Stored {
 
   fn rules(before: State, after: State, edit tx: Tx) {
     // A new table won't compile until it's listed here.
-    State { hunts: _, people, secrets, puzzles, revisions, tests } = after
+    State { hunts: _, people, secrets, puzzles, revisions, tests, consents: _ } = after
 
     editors_give_roles = people.all_changes(before.people, ((hunt, id), was, now) => {
       was?.role == now?.role

@@ -1,13 +1,13 @@
 // The stored data. Its tables are private, so routes reach rows only through State's methods, which
 // take an Editor, a Volunteer or a Member to show who is asking.
-part hunts, secrets, puzzles, teams, solving, queue, rules
+part hunts, secrets, puzzles, teams, solving, consents, queue, rules
 
 import error
 import json { Json }
 import server/members
 import server/saved_state { Tx }
 import server/store { InMemory, Index, Indexes, Page, Table }
-import /src/planner { Need, Solver }
+import /src/planner { Need, Ruling, Shortfall, Solver }
 
 // A hunt's id, and the id of something in it.
 type InHunt = (Text, Text)
@@ -19,6 +19,7 @@ pub type State {
   puzzles: Table<InHunt, Puzzle> = Table(),
   revisions: Table<(Text, Text, Int), Revision> = Table(),  // by hunt, puzzle and number
   tests: Table<InHunt, Test, InMemory, TestIndexes> = Table(),
+  consents: Table<InHunt, Consent, InMemory, ConsentIndexes> = Table(),
 }
 
 pub State is store.Tables

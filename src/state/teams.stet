@@ -41,8 +41,7 @@ pub fn State.join_team(edit self, volunteer: Volunteer, team: Str) {
 pub fn State.leave_team(edit self, volunteer: Volunteer) { @set_team(volunteer, none) }
 
 fn State.set_team(edit self, volunteer: Volunteer, take team: Text?) {
-  @people.put((volunteer.hunt, volunteer.id), Person {
-    ..@person(volunteer.hunt, volunteer.id),
-    team,
-  })
+  Volunteer { hunt, id } = volunteer
+  @people.put((hunt, id), Person { ..@person(hunt, id), team })
+  @withdraw_requests(hunt, [id])
 }

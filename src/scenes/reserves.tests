@@ -1,0 +1,106 @@
+import tasks
+import server/scenarios { TestClient }
+import ./steps { Draft, Hint, Hunt, new_hunt, with_server }
+
+with scenarios
+
+// Only the final can be tested. It gives away the answer to Dots, which wants two of the three
+// volunteers kept fresh.
+fn tight_hunt() -> (Hunt, TestClient, TestClient, TestClient) {
+  hunt = new_hunt()
+  _ = hunt.add_puzzle(Draft { title: "Dots", relies_on: ["morse"], stage: "draft", reserve: 2 })
+  _ = hunt.add_puzzle(Draft {
+    title: "Final",
+    relies_on: ["acrostic"],
+    reveals: ["morse"],
+    tests_per_revision: 3,
+  })
+
+  (hunt, hunt.add_person("ann"), hunt.add_person("bo"), hunt.add_person("cy"))
+}
+
+test "a test that would break a reserve waits for an editor, and shows nothing till then" {
+  with_server(() => {
+    (hunt, ann, bo, _) = tight_hunt()
+    expect hunt.claim_test(ann).status() == 201
+    asked = hunt.claim_test(bo)
+    expect asked.status() == 202 and not asked.contains("Final")
+    expect hunt.claim_test(bo).body == asked.body and hunt.person("bo").seen.is_empty()
+
+    waiting = hunt.editor.get("{hunt.path}/consents")
+    expect waiting.int_at("items.size") == 1
+    expect waiting.text_at("items.0.shortfalls.0.title") == "Dots"
+    expect waiting.int_at("items.0.shortfalls.0.fresh_solvers_left") == 1
+
+    expect hunt.decide(bo, asked, "grant") == 403
+    expect hunt.decide(hunt.editor, asked, "refuse") == 204
+    expect hunt.claim_test(bo).text_at("error") == "nothing_to_test"
+    expect hunt.decide(hunt.editor, asked, "grant") == 204
+    expect hunt.claim_test(bo).text_at("title") == "Final"
+    expect hunt.decide(hunt.editor, asked, "refuse") == 409
+    expect hunt.editor.get("{hunt.path}/consents?status=used").text_at("items.0.decided_by")
+      == "eve"
+  })
+}
+
+test "when three claim at once, only the one spare solver is spent" {
+  with_server(() => {
+    (hunt, ann, bo, cy) = tight_hunt()
+    people = [ann, bo, cy]
+    statuses =
+      simulate(only: [], () => tasks.map_index(3, i => hunt.claim_test(people[i]).status()))
+    expect statuses.sorted() == [201, 202, 202]
+  })
+}
+
+type Upset = loss_grows | team_grows | puzzle_is_revised | editor_leaves
+
+test "a grant has to be asked for again when what it was for has changed" {
+  with_server(() => {
+    (hunt, ann, bo, cy) = tight_hunt()
+    first = hunt.claim_test(ann)
+    asked = hunt.claim_test(bo)
+    expect hunt.decide(hunt.add_person("ed", "editor"), asked, "grant") == 204
+    match each(Upset.all) {
+      :loss_grows => _ = hunt.leak("cy", ["morse"])
+      :team_grows => _ = hunt.form_team([bo, cy])
+      :puzzle_is_revised =>
+        _ = hunt.revise("{hunt.path}/puzzles/{first.text_at("puzzle")}", ["morse"])
+      :editor_leaves => _ = hunt.set_role("ed", "removed")
+    }
+
+    again = hunt.claim_test(bo)
+    expect again.status() == 202 and again.body != asked.body
+  })
+}
+
+test "hints that someone may yet take count against a reserve until their test is over" {
+  with_server(() => {
+    hunt = new_hunt()
+    (ann, bo) = (hunt.add_person("ann"), hunt.add_person("bo"))
+    hints: List<Hint> = [Hint { text: "Listen.", reveals: ["morse"] }]
+    _ = hunt.add_puzzle(Draft { title: "Dots", relies_on: ["morse"], stage: "draft", reserve: 1 })
+    _ = hunt.add_puzzle(Draft {
+      title: "Beeps",
+      relies_on: ["tones"],
+      hints,
+      tests_per_revision: 2,
+    })
+
+    claimed = hunt.claim_test(ann)
+    expect hunt.claim_test(bo).status() == 202
+    _ = hunt.solve(ann, claimed)
+    expect hunt.claim_test(bo).status() == 201
+    expect hunt.editor.get("{hunt.path}/consents").int_at("items.size") == 0
+  })
+}
+
+test "a request is withdrawn when one of its solvers leaves the hunt or changes teams" {
+  with_server(() => {
+    (hunt, ann, bo, _) = tight_hunt()
+    _ = hunt.form_team([ann, bo])
+    asked = hunt.claim_test(ann)
+    _ = bo.delete(each("{hunt.path}/me", "{hunt.path}/me/team"))
+    expect hunt.decide(hunt.editor, asked, "grant") == 404
+  })
+}
