@@ -7,7 +7,7 @@ pub State is saved_state.Stored {
 
   fn rules(before: State, after: State, edit tx: Tx) {
     // A new table won't compile until it's listed here.
-    State { hunts: _, people, secrets, puzzles, revisions, tests, consents: _ } = after
+    State { hunts: _, people, secrets, puzzles, revisions, tests, consents } = after
 
     editors_give_roles = people.all_changes(before.people, ((hunt, id), was, now) => {
       was?.role == now?.role
@@ -83,6 +83,22 @@ pub State is saved_state.Stored {
 
     only_open = tests.all_old_rows(before.tests, test => test.progress is :open)
     tx.guard_rule("a test that's over never changes", only_open)
+
+    reserves_spared = tests.all_changes(before.tests, ((hunt, _), was, now) => {
+      was is not none or (now is some(test) and spares_reserves(before, after, hunt, test))
+    })
+
+    tx.guard_rule("a test breaks a reserve only with an editor's consent", reserves_spared)
+
+    editors_decide = consents.all_changes(before.consents, ((hunt, _), was, now) => {
+      consent = now else return true
+      is_by_editor = consent.decided_by == tx.user_id and before.has_role(hunt, tx.user_id, :editor)
+      consent.status is :waiting | :used or (is_by_editor and was?.terms == consent.terms)
+    })
+
+    kept_decisions =
+      tx.keeps_rule("only an editor decides, on the terms that were asked", editors_decide)
+    proved require kept_decisions
   }
 }
 
@@ -121,4 +137,18 @@ fn State.have_seen(self, hunt: Str, ids: [Text], secrets: [Text]) -> Bool {
   ids.all(
     id => @people.get((hunt, id)) is some(person) and secrets.all(secret => person.seen.has(secret))
   )
+}
+
+// Counts each other puzzle's fresh solvers again, from the rows as they were and as they are now.
+fn spares_reserves(before: State, after: State, hunt: Str, test: Test) -> Bool {
+  (pool_before, pool_after) = (before.pool(hunt), after.pool(hunt))
+  ruling = before.ruling(hunt, test.puzzle, test.solvers)
+  before.all_puzzles(hunt).all(((id, puzzle)) => {
+    if id == test.puzzle or puzzle.plan.stage == :done { return true }
+    relies_on = before.saved_revision(hunt, id, puzzle.revision).relies_on
+    left = planner.count_fresh(pool_after, relies_on)
+    left >= puzzle.plan.reserve
+      or ruling.allows(id, left)
+      or left == planner.count_fresh(pool_before, relies_on)
+  })
 }

@@ -149,3 +149,36 @@ test "a test leaves no teammate out" {
   expect start.broken_by("ann", state => state.test_dots(["ann"]))
     == "a test leaves no teammate out"
 }
+
+// Ann's request to test "dots", which would leave the puzzle "sequel" this many fresh solvers.
+fn State.force_consent(edit self, status: ConsentStatus, decided_by: Text?, left: Size = 1) {
+  terms = Terms {
+    puzzle: "dots",
+    revision: 1,
+    solvers: ["ann"],
+    shortfalls: [Shortfall { puzzle: "sequel", left }],
+  }
+
+  @consents.put(("h", "c"), Consent { terms, asked_at: Moment.epoch(), status, decided_by })
+}
+
+test "a test breaks a reserve only with an editor's consent" {
+  rule = "a test breaks a reserve only with an editor's consent"
+  var start = sample()
+  start.force_puzzle("sequel", Revision { content: "...", relies_on: ["morse"] })
+  expect start.broken_by("ann", state => state.test_dots(["ann"])) == rule
+  start.force_consent(:granted, "eve")
+  expect start.broken_by("ann", state => state.test_dots(["ann"])) == ""
+  expect start.broken_by("bo", state => state.test_dots(["bo"])) == rule
+  start.force_consent(:granted, "eve", left: 2)
+  expect start.broken_by("ann", state => state.test_dots(["ann"])) == rule
+}
+
+test "only an editor decides, on the terms that were asked" {
+  rule = "only an editor decides, on the terms that were asked"
+  var start = sample()
+  start.force_consent(:waiting, none)
+  expect start.broken_by("eve", state => state.force_consent(:granted, "eve")) == ""
+  expect start.broken_by("ann", state => state.force_consent(:granted, each("ann", "eve"))) == rule
+  expect start.broken_by("eve", state => state.force_consent(:granted, "eve", left: 0)) == rule
+}
