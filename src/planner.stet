@@ -184,6 +184,25 @@ fn Census.count_spoiled(self, tested: Need) -> Int {
 
 fn Need.spoils(self, other: Need) -> Bool { not is_fresh(@exposes, other.relies_on) }
 
+// ## Warnings
+
+// The most urgent comes first.
+pub type Warning = none_left | below_reserve | running_low
+
+// A puzzle is running low if it would have nobody to spare above its reserve, even were each of its
+// future tests to take just one solver.
+pub fn Need.warning(self, fresh: Size) -> Warning? {
+  claim (result is none) == (fresh > @reserve + @future_tests or @reserve + @future_tests == 0)
+
+  // Editors hear before a reserve is broken, and whenever the tests to come can't all be filled.
+  claim if @reserve > 0 and fresh - 1 < @reserve { result is not none }
+  claim if fresh < @future_tests { result is not none }
+
+  wanted = @reserve + Int(@future_tests)
+  if wanted == 0 or fresh > wanted { return none }
+  if fresh == 0 { :none_left } else if fresh < @reserve { :below_reserve } else { :running_low }
+}
+
 // ## The terms of the claims
 
 spec fn may_take(team: [Solver], need: Need) -> Bool {

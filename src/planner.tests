@@ -72,3 +72,11 @@ test "a grant covers only as much as editors agreed to, and a refusal isn't aske
   expect choose([granted, reserved("b", 2)], [fresh], [fresh]) is :ask(0, _)
   expect choose([Need { ..granted, ruling: :refused }, reserved("a", 2)], [fresh], []) == :nothing
 }
+
+test "a warning grows as fresh solvers run out, unless the puzzle needs none" {
+  need = Need { ..puzzle("a", future_tests: 3), reserve: 2 }
+  expect need.warning(6) is none
+  expect need.warning(each(2..=5)) == :running_low
+  expect need.warning(1) == :below_reserve and need.warning(0) == :none_left
+  expect puzzle("a", future_tests: 0).warning(0) is none
+}

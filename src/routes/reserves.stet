@@ -2,12 +2,51 @@
 import json { Json }
 import server/http { Request, Response, SignedIn }
 import server/verbs { Verbs }
-import /src/state/state { database, Consent, ConsentStatus, Decision, Editor, State }
+import /src/planner { Warning }
+import /src/state/state { database, Consent, ConsentStatus, Decision, Editor, State, Supply }
 import ./paging { Listing, PageSize, listing }
 
 pub fn add_routes(edit router: http.Router<Text>) {
+  router.read("GET /hunts/:hunt/supply", list_supply)
+  router.read("GET /hunts/:hunt/warnings", list_warnings)
   router.read("GET /hunts/:hunt/consents", list_consents)
   router.write("PUT /hunts/:hunt/consents/:id", decide)
+}
+
+data SupplyView is Json {
+  puzzle: Text,
+  title: Text,
+  fresh_solvers: Int,
+  reserve: Int,
+  future_tests: Int,
+  warning: Warning?,
+}
+
+fn list_supply(caller: SignedIn<Text>, request: Request, hunt: Str) -> Listing<SupplyView> {
+  database.read(request, state => {
+    editor = state.editor(hunt, caller.id)
+    items = state.supplies(editor).map(supply => {
+      Supply { puzzle, fresh_solvers, future_tests, warning } = supply
+      plan = state.plan_of(editor, puzzle)
+      SupplyView {
+        puzzle,
+        title: plan.title,
+        fresh_solvers,
+        reserve: plan.reserve,
+        future_tests,
+        warning,
+      }
+    })
+
+    Listing { items }
+  })
+}
+
+fn list_warnings(caller: SignedIn<Text>, request: Request, hunt: Str) -> Listing<SupplyView> {
+  supplies = list_supply(caller, request, hunt).items
+  Listing {
+    items: Warning.all.flat_map(warning => supplies.filter(supply => supply.warning == warning)),
+  }
 }
 
 data ShortfallView { puzzle: Text, title: Text, reserve: Int, fresh_solvers_left: Int }

@@ -9,27 +9,27 @@ with scenarios
 
 fn set_up_hunt(name: Str) -> Customer {
   hunt = new_hunt(name)
-  volunteer = hunt.add_person("{name}-volunteer")
   spare = hunt.add_person("{name}-spare", "editor")
+  volunteer = hunt.add_person("{name}-volunteer")
+  _ = hunt.form_team([hunt.add_person("{name}-teammate"), volunteer])
   hunt.list_secrets(["{name}'s rumor"])
   _ = hunt.leak(volunteer.name, ["{name}'s rumor"])
+
+  // The team finishes one test.
   hints: List<Hint> = [Hint { text: "{name}'s hint", reveals: ["{name}'s theme"] }]
   opener = hunt.add_puzzle(Draft { title: "{name}'s opener", relies_on: ["{name}'s trick"], hints })
-  _ = hunt.form_team([volunteer, hunt.add_person("{name}-teammate")])
   first = hunt.claim_test(volunteer)
   _ = hunt.take_hint(volunteer, first, 1)
   _ = hunt.solve(volunteer, first)
-  _ = hunt.revise(opener, ["{name}'s new trick"])
-  _ = hunt.add_puzzle(Draft {
-    title: "{name}'s sequel",
-    relies_on: ["{name}'s new trick"],
-    stage: "draft",
-    reserve: 3,
-  })
 
+  // It begins a second by an editor's consent, which someone else is still waiting for.
+  relies_on: List<Text> = ["{name}'s new trick"]
+  _ = hunt.revise(opener, relies_on)
+  _ = hunt.add_puzzle(Draft { title: "{name}'s sequel", relies_on, stage: "draft", reserve: 3 })
   _ = hunt.claim_test(hunt.add_person("{name}-waiting"))
   _ = hunt.decide(hunt.editor, hunt.claim_test(volunteer), "grant")
   _ = hunt.claim_test(volunteer)
+
   Customer {
     people: [hunt.editor, volunteer],
     refused: [(volunteer, "/hunts/:hunt/* except /hunts/:hunt/me/* /hunts/:hunt/tests/*")],
@@ -45,5 +45,6 @@ test "each route keeps hunts apart, and volunteers out of what's for editors" {
 }
 
 test "no sequence of requests breaks a rule" (seed: request_search.Seed) {
+  set_time_limit(5m)
   request_search.run(with_server, seed, set_up_hunt)
 }

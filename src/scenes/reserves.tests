@@ -104,3 +104,27 @@ test "a request is withdrawn when one of its solvers leaves the hunt or changes 
     expect hunt.decide(hunt.editor, asked, "grant") == 404
   })
 }
+
+test "editors are warned as a puzzle runs out, most urgent first" {
+  with_server(() => {
+    hunt = new_hunt()
+    for name in ["ann", "bo", "cy", "di"] { _ = hunt.add_person(name) }
+    _ = hunt.add_puzzle(Draft { title: "Bumps", relies_on: ["braille"], tests_per_revision: 2 })
+    dots = hunt.add_puzzle(Draft { title: "Dots", relies_on: ["morse"], reserve: 2 })
+    path = "{hunt.path}/warnings"
+    expect hunt.editor.get(path).json_at("items") == "[]"
+    expect hunt.editor.get("{hunt.path}/supply").int_at("items.1.fresh_solvers") == 4
+
+    _ = hunt.leak("ann", ["morse"])
+    expect hunt.editor.get(path).text_at("items.0.warning") == "running_low"
+
+    for name in ["bo", "cy"] { _ = hunt.set_role(name, "removed") }
+    warnings = hunt.editor.get(path)
+    expect warnings.text_at("items.0.warning") == "below_reserve"
+    expect warnings.text_at("items.0.title") == "Dots"
+      and warnings.text_at("items.1.title") == "Bumps"
+
+    _ = hunt.editor.patch(dots, `{"stage":"done"}`)
+    expect hunt.editor.get(path).int_at("items.size") == 1
+  })
+}

@@ -10,7 +10,8 @@ pub fn State.claim_test(edit self, edit tx: Tx, volunteer: Volunteer) -> Claimed
   solvers = @solvers_with(volunteer)
   @check_idle(hunt, solvers)
 
-  needs = @needs(hunt, solvers)
+  var needs = @needs(hunt)
+  for edit need in needs { need.ruling = @ruling(hunt, need.puzzle, solvers) }
   team = solvers.map(id => @person(hunt, id).seen)
   match planner.choose(needs, team, @pool(hunt, except: solvers)) {
     :assign(at) => {
@@ -26,13 +27,26 @@ pub fn State.claim_test(edit self, edit tx: Tx, volunteer: Volunteer) -> Claimed
   }
 }
 
-// The puzzles that solvers are saved for, oldest first, with any rulings about `solvers`.
-fn State.needs(self, hunt: Str, solvers: [Text]) -> List<Need> {
-  unfinished = @all_puzzles(hunt).filter(((_, puzzle)) => puzzle.plan.stage != :done)
-  unfinished.map(((id, puzzle)) => Need {
-    ..@need(hunt, id, puzzle),
-    ruling: @ruling(hunt, id, solvers),
+pub data Supply { puzzle: Text, fresh_solvers: Size, future_tests: Int, warning: Warning? }
+
+// How each unfinished puzzle stands.
+pub fn State.supplies(self, editor: Editor) -> List<Supply> {
+  pool = @pool(editor.hunt)
+  @needs(editor.hunt).map(need => {
+    fresh_solvers = planner.count_fresh(pool, need.relies_on)
+    Supply {
+      puzzle: need.puzzle,
+      fresh_solvers,
+      future_tests: need.future_tests,
+      warning: need.warning(fresh_solvers),
+    }
   })
+}
+
+// The puzzles that solvers are saved for, oldest first.
+fn State.needs(self, hunt: Str) -> List<Need> {
+  unfinished = @all_puzzles(hunt).filter(((_, puzzle)) => puzzle.plan.stage != :done)
+  unfinished.map(((id, puzzle)) => @need(hunt, id, puzzle))
 }
 
 fn State.need(self, hunt: Str, id: Str, puzzle: Puzzle) -> Need {

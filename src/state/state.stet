@@ -7,7 +7,7 @@ import json { Json }
 import server/members
 import server/saved_state { Tx }
 import server/store { InMemory, Index, Indexes, Page, Table }
-import /src/planner { Need, Ruling, Shortfall, Solver }
+import /src/planner { Need, Ruling, Shortfall, Solver, Warning }
 
 // A hunt's id, and the id of something in it.
 type InHunt = (Text, Text)
