@@ -1,15 +1,16 @@
 // Chooses the test that a team should take next. Here a solver is just the secrets that they've
 // seen, and someone who tests alone is a team of one.
 
-pub type Solver = Set<Text>
+pub type Secret = u16
+pub type Solver = Set<Secret>
 
 // A puzzle's latest revision, and what it still needs.
 pub data Need {
   puzzle: Text,
-  relies_on: List<Text>,
-  exposes: Set<Text>,  // every secret that a test of it could show
-  is_open: Bool,       // whether it wants a test now
-  future_tests: u16,   // of this revision and of those to come
+  relies_on: List<Secret>,
+  exposes: Set<Secret>,  // every secret that a test of it could show
+  is_open: Bool,         // whether it wants a test now
+  future_tests: u16,     // of this revision and of those to come
   reserve: Size = 0,
   ruling: Ruling = :undecided,
 }
@@ -28,13 +29,13 @@ pub data Shortfall { puzzle: Text, left: Size }
 // `at` is the test's place among the needs.
 pub type Choice = assign(at: Size) | ask(at: Size, shortfalls: List<Shortfall>) | nothing
 
-pub fn is_fresh(solver: Solver, relies_on: [Text]) -> Bool {
+pub fn is_fresh(solver: Solver, relies_on: [Secret]) -> Bool {
   claim result == every secret in relies_on { not solver.has(secret) }
 
   not relies_on.any(secret => solver.has(secret))
 }
 
-pub fn count_fresh(solvers: [Solver], relies_on: [Text]) -> Size {
+pub fn count_fresh(solvers: [Solver], relies_on: [Secret]) -> Size {
   solvers.count(solver => is_fresh(solver, relies_on))
 }
 

@@ -1,15 +1,18 @@
+// These tests' secrets all begin with different letters.
+fn secret(name: Str) -> Secret { name.bytes[0] }
+
 // An open puzzle that relies on the secret of the same name.
 fn puzzle(name: Text, reveals: List<Text> = [], future_tests: u16 = 1) -> Need {
   Need {
     puzzle: name,
-    relies_on: [name],
-    exposes: Set.of(reveals + [name]),
+    relies_on: [secret(name)],
+    exposes: knowing(reveals + [name]),
     is_open: true,
     future_tests,
   }
 }
 
-fn knowing(secrets: [Text]) -> Solver { Set.of(secrets) }
+fn knowing(secrets: [Text]) -> Solver { Set.of(secrets.map(name => secret(name))) }
 
 fn chosen(needs: [Need], team: [Solver], others: [Solver] = []) -> Text? {
   if choose(needs, team, others) is :assign(at) { needs[at].puzzle } else { none }

@@ -3,7 +3,7 @@ import error
 import json { Json }
 import server/http { Created, Reply, Request, Response, SignedIn }
 import server/verbs { Verbs }
-import /src/state/state { database, Person, Role, Title }
+import /src/state/state { database, Editor, Person, Role, State, Title }
 import ./paging { Listing, Wanted, listing }
 
 pub fn add_routes(edit router: http.Router<Text>) {
@@ -17,8 +17,9 @@ pub fn add_routes(edit router: http.Router<Text>) {
 data HuntView is Json { id: Text, name: Text, role: Role }
 pub data PersonView is Json { id: Text, name: Text, role: Role, seen: List<Text> }
 
-pub fn person_view(id: Str, person: Person) -> PersonView {
-  PersonView { id, name: person.name, role: person.role, seen: person.seen.keys() }
+pub fn person_view(state: State, editor: Editor, id: Str, person: Person) -> PersonView {
+  seen = state.secret_names(editor, person.seen.keys())
+  PersonView { id, name: person.name, role: person.role, seen }
 }
 
 fn list_hunts(caller: SignedIn<Text>, request: Request, wanted: Wanted) -> Listing<HuntView> {
@@ -44,8 +45,9 @@ fn list_people(
   wanted: Wanted,
 ) -> Listing<PersonView> {
   database.read(request, state => {
-    page = state.roster(state.editor(hunt, caller.id), wanted.from, wanted.limit)
-    listing(page, ((id, person)) => person_view(id, person))
+    editor = state.editor(hunt, caller.id)
+    page = state.roster(editor, wanted.from, wanted.limit)
+    listing(page, ((id, person)) => person_view(state, editor, id, person))
   })
 }
 
@@ -55,7 +57,8 @@ fn enroll(caller: SignedIn<Text>, request: Request, hunt: Str, wanted: Enrollmen
   database.write(request, caller, (state, tx) => {
     editor = state.editor(hunt, tx.user_id)
     account = error.check_field("name", tx.members.by_name(wanted.name), "has no account")
-    http.json_of(200, person_view(account.id, state.enroll(edit tx, editor, account, wanted.role)))
+    person = state.enroll(edit tx, editor, account, wanted.role)
+    http.json_of(200, person_view(state, editor, account.id, person))
   })
 }
 

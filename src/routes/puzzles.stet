@@ -3,19 +3,56 @@ import format { Flat }
 import json { Json }
 import server/http { Created, Reply, Request, Response, SignedIn }
 import server/verbs { Verbs }
-import /src/state/state { database, Plan, Puzzle, Revision }
+import /src/state/state {
+  database, Editor, Hint, Plan, Puzzle, Revision, SecretName, SecretNames, State,
+}
 import ./paging { Listing }
 
 pub fn add_routes(edit router: http.Router<Text>) {
   router.read("GET /hunts/:hunt/puzzles", list_puzzles)
-
-  // allow(mass-assignment): an editor writes every field of a revision
   router.write("POST /hunts/:hunt/puzzles", add_puzzle)
   router.write("PATCH /hunts/:hunt/puzzles/:id", replan)
-
-  // allow(mass-assignment): an editor writes every field of a revision
   router.write("POST /hunts/:hunt/puzzles/:id/revisions", revise)
   router.read("GET /hunts/:hunt/puzzles/:id/revisions/:number", show_revision)
+}
+
+type Content = Text where not it.is_blank() and it.size <= 20_000
+type OwnSecrets = List<SecretName> where 1 <= it.size <= 20
+type HintText = Text where not it.is_blank() and it.size <= 2_000
+type HintSecrets = List<SecretName> where it.size <= 10
+data WrittenHint { text: HintText, reveals: HintSecrets = [] }
+type WrittenHints = List<WrittenHint> where it.size <= 20
+
+// A revision as editors write and read it, with its secrets by name.
+data Written is Json {
+  content: Content,
+  relies_on: OwnSecrets,
+  reveals: SecretNames = [],
+  hints: WrittenHints = [],
+}
+
+fn Written.to_revision(self, state: State, editor: Editor) -> Revision {
+  relies_on = state.secrets_named(editor, @relies_on, "relies_on")
+  reveals = state.secrets_named(editor, @reveals, "reveals")
+  var hints = List<Hint>()
+  for at, hint in @hints {
+    hinted = state.secrets_named(editor, hint.reveals, "hints[{at}].reveals")
+    hints.push(Hint { text: hint.text, reveals: hinted })
+  }
+
+  Revision { content: @content, relies_on, reveals, hints }
+}
+
+fn Written.from_revision(revision: Revision, state: State, editor: Editor) -> Written {
+  Written {
+    content: revision.content,
+    relies_on: state.secret_names(editor, revision.relies_on),
+    reveals: state.secret_names(editor, revision.reveals),
+    hints: revision.hints.map(hint => WrittenHint {
+      text: hint.text,
+      reveals: state.secret_names(editor, hint.reveals),
+    }),
+  }
 }
 
 data PuzzleView is Json { id: Text, plan: Flat<Plan>, revision: Int }
@@ -31,12 +68,13 @@ fn list_puzzles(caller: SignedIn<Text>, request: Request, hunt: Str) -> Listing<
   })
 }
 
-data NewPuzzle is Json { plan: Flat<Plan>, first: Flat<Revision> }
+data NewPuzzle is Json { plan: Flat<Plan>, first: Flat<Written> }
 
 fn add_puzzle(caller: SignedIn<Text>, request: Request, hunt: Str, new: NewPuzzle) -> Response {
   database.write(request, caller, (state, tx) => {
     editor = state.editor(hunt, tx.user_id)
-    id = state.add_puzzle(edit tx, editor, new.plan.value, new.first.value)
+    first = new.first.value.to_revision(state, editor)
+    id = state.add_puzzle(edit tx, editor, new.plan.value, first)
     Created(puzzle_view(id, state.puzzle(editor, id))).respond()
   })
 }
@@ -55,16 +93,10 @@ fn replan(
   })
 }
 
-fn revise(
-  caller: SignedIn<Text>,
-  request: Request,
-  hunt: Str,
-  id: Str,
-  next: Revision,
-) -> Response {
+fn revise(caller: SignedIn<Text>, request: Request, hunt: Str, id: Str, next: Written) -> Response {
   database.write(request, caller, (state, tx) => {
     editor = state.editor(hunt, tx.user_id)
-    state.revise(editor, id, next)
+    state.revise(editor, id, next.to_revision(state, editor))
     Created(puzzle_view(id, state.puzzle(editor, id))).respond()
   })
 }
@@ -75,6 +107,9 @@ fn show_revision(
   hunt: Str,
   id: Str,
   number: Int,
-) -> Revision {
-  database.read(request, state => state.revision(state.editor(hunt, caller.id), id, number))
+) -> Written {
+  database.read(request, state => {
+    editor = state.editor(hunt, caller.id)
+    Written.from_revision(state.revision(editor, id, number), state, editor)
+  })
 }

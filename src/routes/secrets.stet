@@ -3,7 +3,7 @@ import error
 import json { Json }
 import server/http { Request, Response, SignedIn }
 import server/verbs { Verbs }
-import /src/state/state { database, Secrets }
+import /src/state/state { database, SecretNames }
 import ./hunts { person_view }
 import ./paging { Listing }
 
@@ -13,7 +13,7 @@ pub fn add_routes(edit router: http.Router<Text>) {
   router.write("POST /hunts/:hunt/leaks", record_leak)
 }
 
-data Named is Json { secrets: Secrets }
+data Named is Json { secrets: SecretNames }
 
 fn list_secrets(caller: SignedIn<Text>, request: Request, hunt: Str) -> Listing<Text> {
   database.read(request, state => Listing {
@@ -24,17 +24,18 @@ fn list_secrets(caller: SignedIn<Text>, request: Request, hunt: Str) -> Listing<
 fn add_secrets(caller: SignedIn<Text>, request: Request, hunt: Str, named: Named) -> Response {
   database.write(request, caller, (state, tx) => {
     editor = state.editor(hunt, tx.user_id)
-    state.add_secrets(tx, editor, named.secrets)
+    state.add_secrets(editor, named.secrets)
     http.empty(204)
   })
 }
 
-data Leak is Json { name: Text, secrets: Secrets }
+data Leak is Json { name: Text, secrets: SecretNames }
 
 fn record_leak(caller: SignedIn<Text>, request: Request, hunt: Str, leak: Leak) -> Response {
   database.write(request, caller, (state, tx) => {
     editor = state.editor(hunt, tx.user_id)
     id = error.found(tx.members.by_name(leak.name)).id
-    http.json_of(200, person_view(id, state.record_leak(editor, id, leak.secrets)))
+    person = state.record_leak(editor, id, leak.secrets)
+    http.json_of(200, person_view(state, editor, id, person))
   })
 }

@@ -15,7 +15,7 @@ HuntIndexes is Indexes<Text, Hunt> {
 // Someone who is removed keeps their row, so that they aren't fresh again if they come back.
 pub type Role = editor | volunteer | removed
 
-pub data Person { name: Text, role: Role, seen: Set<Text> = Set(), team: Text? = none }
+pub data Person { name: Text, role: Role, seen: Set<Secret> = Set(), team: Text? = none }
 
 data PersonIndexes { account: Index<Text>, edited_hunt: Index<Text>, team: Index<InHunt> }
 
@@ -124,7 +124,7 @@ fn State.change_role(edit self, edit tx: Tx, hunt: Str, id: Str, role: Role) {
   }
 
   // An editor can read everything, so they take it all with them.
-  if person.role == :editor { person.seen.extend(@all_secrets(hunt)) }
+  if person.role == :editor { person.seen.extend(@secrets.all().under(hunt).values()) }
   person.role = role
   person.team = none
   @people.put((hunt, id), person)

@@ -22,25 +22,19 @@ pub data Plan is Json {
 
 pub data Puzzle { plan: Plan, revision: RevisionNumber = 1 }
 
-pub type Content = Text where not it.is_blank() and it.size <= 20_000
-pub type OwnSecrets = List<Secret> where 1 <= it.size <= 20
+pub data Hint { text: Text, reveals: List<Secret> = [] }
 
-pub type HintText = Text where not it.is_blank() and it.size <= 2_000
-pub type HintSecrets = List<Secret> where it.size <= 10
-pub data Hint { text: HintText, reveals: HintSecrets = [] }
-pub type Hints = List<Hint> where it.size <= 20
-
-pub data Revision is Json {
-  content: Content,
-  relies_on: OwnSecrets,
-  reveals: Secrets = [],
-  hints: Hints = [],
+pub data Revision {
+  content: Text,
+  relies_on: List<Secret>,
+  reveals: List<Secret> = [],
+  hints: List<Hint> = [],
 }
 
 // The secrets that a solver counts as having seen once they've been handed the revision.
-fn Revision.shown(self) -> List<Text> { @relies_on + @reveals }
+fn Revision.shown(self) -> List<Secret> { @relies_on + @reveals }
 
-fn Revision.hinted(self) -> List<Text> { @hints.flat_map(hint => hint.reveals) }
+fn Revision.hinted(self) -> List<Secret> { @hints.flat_map(hint => hint.reveals) }
 
 fn State.saved_puzzle(self, hunt: Str, id: Str) -> Puzzle {
   @puzzles.get((hunt, id)) else panic("a puzzle is never removed")
@@ -80,7 +74,6 @@ pub fn State.add_puzzle(
     fail error.conflict("this hunt has too many puzzles", code: "quota")
   }
 
-  @check_revision(editor.hunt, first)
   id = tx.new_id()
   @puzzles.insert((editor.hunt, id), Puzzle { plan })
   @revisions.insert((editor.hunt, id, 1), first)
@@ -94,16 +87,9 @@ pub fn State.replan(edit self, editor: Editor, id: Str, take plan: Plan) {
 // Tests that are under way keep the revision that they began with.
 pub fn State.revise(edit self, editor: Editor, id: Str, take next: Revision) {
   var puzzle = @puzzle(editor, id)
-  @check_revision(editor.hunt, next)
   puzzle.revision = RevisionNumber.of(puzzle.revision + 1)
     else fail error.conflict("this puzzle has too many revisions", code: "quota")
 
   @revisions.insert((editor.hunt, id, puzzle.revision), next)
   @puzzles.put((editor.hunt, id), puzzle)
-}
-
-fn State.check_revision(self, hunt: Str, revision: Revision) {
-  @check_listed(hunt, revision.relies_on, "relies_on")
-  @check_listed(hunt, revision.reveals, "reveals")
-  for at, hint in revision.hints { @check_listed(hunt, hint.reveals, "hints[{at}].reveals") }
 }

@@ -133,7 +133,7 @@ fn State.has_recorded_hint(self, hunt: Str, test: Test, at: Int) -> Bool {
   revision.hints.get(at) is some(hint) and @have_seen(hunt, test.solvers, hint.reveals)
 }
 
-fn State.have_seen(self, hunt: Str, ids: [Text], secrets: [Text]) -> Bool {
+fn State.have_seen(self, hunt: Str, ids: [Text], secrets: [Secret]) -> Bool {
   ids.all(
     id => @people.get((hunt, id)) is some(person) and secrets.all(secret => person.seen.has(secret))
   )

@@ -1,45 +1,68 @@
 // A hunt's secrets, and who has seen them. A secret has to be listed before anything can name it,
 // since a misspelled name would otherwise pass for a secret that nobody has seen.
+//
+// Listing gives it a number, which is all that other rows hold. A claim reads what everyone has
+// seen, and names would make that too slow and too large.
 part of state
 
 const max_secrets = 2_000
 
-pub type Secret = Text where not it.is_blank() and it.size <= 64
-pub type Secrets = List<Secret> where it.size <= max_secrets
+pub type SecretName = Text where not it.is_blank() and it.size <= 64
+pub type SecretNames = List<SecretName> where it.size <= max_secrets
 
-pub fn State.secrets_of(self, editor: Editor) -> List<Text> { @all_secrets(editor.hunt) }
+data SecretIndexes { number: Index<(Text, Secret)> }
 
-fn State.all_secrets(self, hunt: Str) -> List<Text> {
-  @secrets.all().under(hunt).map(row => row.key().1)
+SecretIndexes is Indexes<InHunt, Secret> {
+  fn add_keys(edit self, key: InHunt, secret: Secret) { @number.add_unique((key.0, secret)) }
 }
 
-pub fn State.add_secrets(edit self, tx: Tx, editor: Editor, names: [Text]) {
-  for name in names {
-    if not @secrets.has((editor.hunt, name)) { @secrets.insert((editor.hunt, name), tx.now) }
-  }
+pub fn State.secrets_of(self, editor: Editor) -> List<Text> {
+  @secrets.all().under(editor.hunt).map(row => row.key().1)
+}
 
-  if @secrets.count_under(editor.hunt) > max_secrets {
-    fail error.conflict("this hunt has too many secrets", code: "quota")
+pub fn State.add_secrets(edit self, editor: Editor, names: [Text]) {
+  for name in names {
+    if @secrets.has((editor.hunt, name)) { continue }
+    listed = @secrets.count_under(editor.hunt)
+    if listed >= max_secrets {
+      fail error.conflict("this hunt has too many secrets", code: "quota")
+    }
+
+    @secrets.insert((editor.hunt, name), Secret(listed))
   }
 }
 
 // `field` is where the names are in the request.
-fn State.check_listed(self, hunt: Str, names: [Text], field: Str) {
-  if names.find_where(name => not @secrets.has((hunt, name))) is some(at) {
-    unknown = error.bad_request("this hunt has no such secret", code: "unknown_secret")
-    fail error.with_field(unknown, "{field}[{at}]")
+pub fn State.secrets_named(self, editor: Editor, names: [Text], field: Str) -> List<Secret> {
+  var secrets = List<Secret>()
+  for at, name in names {
+    secret = @secrets.get((editor.hunt, name)) else {
+      unknown = error.bad_request("this hunt has no such secret", code: "unknown_secret")
+      fail error.with_field(unknown, "{field}[{at}]")
+    }
+
+    secrets.push(secret)
   }
+
+  secrets
+}
+
+pub fn State.secret_names(self, editor: Editor, secrets: [Secret]) -> List<SecretName> {
+  secrets.map(secret => {
+    (key, _) =
+      @secrets.find(it => it.number, (editor.hunt, secret)) else panic("a secret stays listed")
+    SecretName(key.1)
+  })
 }
 
 // Records what someone learned outside a test, as by writing the puzzle or overhearing its answer.
-pub fn State.record_leak(edit self, editor: Editor, id: Str, secrets: [Text]) -> Person {
+pub fn State.record_leak(edit self, editor: Editor, id: Str, names: [Text]) -> Person {
   if not @people.has((editor.hunt, id)) { fail error.not_found() }
-  @check_listed(editor.hunt, secrets, "secrets")
-  @show_secrets(editor.hunt, [id], secrets)
+  @show_secrets(editor.hunt, [id], @secrets_named(editor, names, "secrets"))
   @person(editor.hunt, id)
 }
 
-fn State.show_secrets(edit self, hunt: Str, ids: [Text], secrets: [Text]) {
+fn State.show_secrets(edit self, hunt: Str, ids: [Text], secrets: [Secret]) {
   claim @have_seen(hunt, ids, secrets)
 
   for id in ids {

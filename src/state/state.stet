@@ -7,7 +7,7 @@ import json { Json }
 import server/members
 import server/saved_state { Tx }
 import server/store { InMemory, Index, Indexes, Page, Table }
-import /src/planner { Need, Ruling, Shortfall, Solver, Warning }
+import /src/planner { Need, Ruling, Secret, Shortfall, Solver, Warning }
 
 // A hunt's id, and the id of something in it.
 type InHunt = (Text, Text)
@@ -15,7 +15,7 @@ type InHunt = (Text, Text)
 pub type State {
   hunts: Table<Text, Hunt, InMemory, HuntIndexes> = Table(),
   people: Table<InHunt, Person, InMemory, PersonIndexes> = Table(),
-  secrets: Table<InHunt, Moment> = Table(),  // when each was listed, by its name
+  secrets: Table<InHunt, Secret, InMemory, SecretIndexes> = Table(),  // by hunt and name
   puzzles: Table<InHunt, Puzzle> = Table(),
   revisions: Table<(Text, Text, Int), Revision> = Table(),  // by hunt, puzzle and number
   tests: Table<InHunt, Test, InMemory, TestIndexes> = Table(),

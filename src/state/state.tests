@@ -1,7 +1,11 @@
 // These tests break each rule on purpose. The routes never do, so nothing else would notice if a
 // rule were weakened.
 
-// Eve edits the hunt "h", in which Ann and Bo are volunteers. Its puzzle "dots" relies on "morse".
+const morse: Secret = 0
+const flags: Secret = 1
+const theme: Secret = 2
+
+// Eve edits the hunt "h", in which Ann and Bo are volunteers. Its puzzle "dots" relies on morse.
 fn sample() -> State {
   var state = State {}
   state.hunts.insert("h", Hunt { name: "Winter", founder: "eve" })
@@ -10,7 +14,7 @@ fn sample() -> State {
     state.people.insert(("h", name), Person { name, role: :volunteer })
   }
 
-  state.force_puzzle("dots", Revision { content: "...", relies_on: ["morse"] })
+  state.force_puzzle("dots", Revision { content: "...", relies_on: [morse] })
   state
 }
 
@@ -39,37 +43,38 @@ test "only an editor gives someone a role" {
   expect sample().broken_by("ann", state => state.force_role("bo", :removed)) == rule
 }
 
-fn State.force_seen(edit self, id: Str, secrets: [Text]) {
+fn State.force_seen(edit self, id: Str, secrets: [Secret]) {
   expect @people.update(("h", id), person => person.seen = Set.of(secrets))
 }
 
 test "what someone has seen is never erased" {
   rule = "what someone has seen is never erased"
   var start = sample()
-  start.force_seen("ann", ["morse"])
-  expect start.broken_by("eve", state => state.force_seen("ann", ["flags", "morse"])) == ""
-  expect start.broken_by("eve", state => state.force_seen("ann", ["flags"])) == rule
+  start.force_seen("ann", [morse])
+  expect start.broken_by("eve", state => state.force_seen("ann", [flags, morse])) == ""
+  expect start.broken_by("eve", state => state.force_seen("ann", [flags])) == rule
   expect start.broken_by("eve", state => state.people.remove(("h", "ann"))) == rule
 }
 
 test "only an editor lists a secret, and it stays listed" {
   rule = "only an editor lists a secret, and it stays listed"
   var start = sample()
-  start.secrets.put(("h", "morse"), Moment.epoch())
-  expect start.broken_by("eve", state => state.secrets.put(("h", "flags"), Moment.epoch())) == ""
-  expect start.broken_by("ann", state => state.secrets.put(("h", "flags"), Moment.epoch())) == rule
+  start.secrets.put(("h", "morse"), morse)
+  expect start.broken_by("eve", state => state.secrets.put(("h", "flags"), flags)) == ""
+  expect start.broken_by("ann", state => state.secrets.put(("h", "flags"), flags)) == rule
   expect start.broken_by("eve", state => state.secrets.remove(("h", "morse"))) == rule
 }
 
 test "only an editor changes a puzzle, and nobody changes a revision" {
-  flags = Revision { content: "...", relies_on: ["flags"] }
-  expect sample().broken_by("eve", state => state.force_puzzle("new", flags)) == ""
-  expect sample().broken_by("ann", state => state.force_puzzle("new", flags))
+  rewritten = Revision { content: "...", relies_on: [flags] }
+  expect sample().broken_by("eve", state => state.force_puzzle("new", rewritten)) == ""
+  expect sample().broken_by("ann", state => state.force_puzzle("new", rewritten))
     == "only an editor changes a puzzle"
 
   rule = "only an editor adds a revision, and it never changes"
-  expect sample().broken_by("eve", state => state.force_puzzle("dots", flags)) == rule
-  expect sample().broken_by("ann", state => state.revisions.put(("h", "dots", 2), flags)) == rule
+  expect sample().broken_by("eve", state => state.force_puzzle("dots", rewritten)) == rule
+  expect sample().broken_by("ann", state => state.revisions.put(("h", "dots", 2), rewritten))
+    == rule
 }
 
 fn State.force_test(edit self, puzzle: Str, solvers: [Text]) {
@@ -84,13 +89,13 @@ fn State.force_test(edit self, puzzle: Str, solvers: [Text]) {
 
 fn State.test_dots(edit self, solvers: [Text]) {
   @force_test("dots", solvers)
-  @show_secrets("h", solvers, ["morse"])
+  @show_secrets("h", solvers, [morse])
 }
 
 test "a test goes only to fresh volunteers, and stays on record" {
   rule = "a test goes only to fresh volunteers, and stays on record"
   var start = sample()
-  start.force_seen("bo", ["morse"])
+  start.force_seen("bo", [morse])
   expect start.broken_by("ann", state => state.test_dots(["ann"])) == ""
   expect start.broken_by("ann", state => state.test_dots(["ann", "bo"])) == rule
   expect start.broken_by("ann", state => state.test_dots(["ann", "eve"])) == rule
@@ -105,7 +110,7 @@ test "what a test shows is recorded for each solver" {
   expect sample().broken_by("ann", state => state.force_test("dots", ["ann"])) == rule
 
   var start = sample()
-  start.force_puzzle("dots", Revision { content: "...", relies_on: ["morse"], reveals: ["theme"] })
+  start.force_puzzle("dots", Revision { content: "...", relies_on: [morse], reveals: [theme] })
   expect start.broken_by("ann", state => state.test_dots(["ann"])) == rule
 }
 
@@ -123,18 +128,18 @@ test "a test that's over never changes" {
     == "a test that's over never changes"
 }
 
-fn State.force_hints(edit self, taken: Size, recorded: [Text]) {
+fn State.force_hints(edit self, taken: Size, recorded: [Secret]) {
   expect @tests.update(("h", "t"), test => test.hints_taken = taken)
   @show_secrets("h", ["ann"], recorded)
 }
 
 test "hints are taken one by one, and what each shows is recorded" {
   rule = "hints are taken one by one, and what each shows is recorded"
-  hints: Hints = [Hint { text: "Wave.", reveals: ["flags"] }, Hint { text: "Listen." }]
+  hints: List<Hint> = [Hint { text: "Wave.", reveals: [flags] }, Hint { text: "Listen." }]
   var start = sample()
-  start.force_puzzle("dots", Revision { content: "...", relies_on: ["morse"], hints })
+  start.force_puzzle("dots", Revision { content: "...", relies_on: [morse], hints })
   start.test_dots(["ann"])
-  expect start.broken_by("ann", state => state.force_hints(1, ["flags"])) == ""
+  expect start.broken_by("ann", state => state.force_hints(1, [flags])) == ""
   expect start.broken_by("ann", state => state.force_hints(1, [])) == rule
   expect start.broken_by("ann", state => state.force_hints(2, [])) == rule
 }
@@ -165,7 +170,7 @@ fn State.force_consent(edit self, status: ConsentStatus, decided_by: Text?, left
 test "a test breaks a reserve only with an editor's consent" {
   rule = "a test breaks a reserve only with an editor's consent"
   var start = sample()
-  start.force_puzzle("sequel", Revision { content: "...", relies_on: ["morse"] })
+  start.force_puzzle("sequel", Revision { content: "...", relies_on: [morse] })
   expect start.broken_by("ann", state => state.test_dots(["ann"])) == rule
   start.force_consent(:granted, "eve")
   expect start.broken_by("ann", state => state.test_dots(["ann"])) == ""
