@@ -6,7 +6,8 @@ import /src/state/state { database, Handout, Report, State }
 import ./paging { Listing, Wanted, listing }
 
 pub fn add_routes(edit router: http.Router<Text>) {
-  router.write("POST /hunts/:hunt/tests", claim_test)
+  // In a hunt at its limits, a claim takes about as long as the default allows.
+  router.with(http.Options { cpu: 2s }, group => group.write("POST /hunts/:hunt/tests", claim_test))
   router.read("GET /hunts/:hunt/tests", list_tests)
   router.read("GET /hunts/:hunt/puzzles/:id/tests", list_tests_of_puzzle)
   router.read("GET /hunts/:hunt/tests/:id", show_test)

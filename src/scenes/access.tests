@@ -62,5 +62,7 @@ test "a volunteer can't tell what's in a puzzle that they weren't given" {
       outsiders: [ann, anonymous()],
       () => hunt.editor.post("{hunt.path}/puzzles", draft),
     )
+
+    for client in [ann, anonymous(), hunt.editor] { _ = hunt.claim_test(client) }
   })
 }

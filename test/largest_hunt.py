@@ -1,0 +1,122 @@
+#!/usr/bin/env python3
+"""Fills a hunt to its limits on the built server, and sends it each kind of request.
+
+PROGRAM is the server, and PORT is a free port. Run this in an empty folder.
+"""
+import http.client
+import json
+import os
+import subprocess
+import time
+from concurrent.futures import ThreadPoolExecutor
+
+PEOPLE, PUZZLES, TEAM = 1000, 500, 20
+SECRETS = [f"{n:064}" for n in range(2000)]
+
+# Everyone knows all that they can while still being fresh for every puzzle, and any test spoils
+# every other. So no count of fresh solvers can stop early.
+OWN, KNOWN = SECRETS[:20], SECRETS[20:]
+
+slowest = {}
+
+
+def start():
+    server = subprocess.Popen(
+        [os.environ["PROGRAM"]], stdout=subprocess.PIPE, stderr=open("server.log", "a")
+    )
+    assert server.stdout.readline(), "the server didn't start"
+    return server
+
+
+def call(step, token, method, path, body=None, status=200):
+    connection = http.client.HTTPConnection("127.0.0.1", int(os.environ["PORT"]), timeout=120)
+    headers = {"Content-Type": "application/json"}
+    if token:
+        headers["Authorization"] = f"Bearer {token}"
+    began = time.monotonic()
+    connection.request(method, path, body and json.dumps(body), headers)
+    response = connection.getresponse()
+    text = response.read()
+    connection.close()
+    slowest[step] = max(slowest.get(step, 0), time.monotonic() - began)
+    assert response.status == status, f"{step}: {response.status} {text[:200]}"
+    return json.loads(text) if text else None
+
+
+def sign_up(names):
+    def join(name):
+        login = {"name": name, "password": "a long password"}
+        return call("sign up", None, "POST", "/join", login)["token"]
+
+    with ThreadPoolExecutor(4) as pool:
+        return list(pool.map(join, names))
+
+
+def fill(editor, hunt, volunteers):
+    call("list secrets", editor, "POST", f"{hunt}/secrets", {"secrets": SECRETS}, 204)
+    call("list secrets", editor, "POST", f"{hunt}/secrets", {"secrets": ["one more"]}, 409)
+    for name in volunteers:
+        call("enroll", editor, "POST", f"{hunt}/people", {"name": name, "role": "volunteer"})
+        call("leak", editor, "POST", f"{hunt}/leaks", {"name": name, "secrets": KNOWN})
+    call("enroll", editor, "POST", f"{hunt}/people", {"name": "extra", "role": "volunteer"}, 409)
+
+    puzzle = {
+        "title": "t" * 120,
+        "content": "c" * 20_000,
+        "relies_on": OWN,
+        "reveals": SECRETS,
+        "hints": [{"text": "h" * 2000, "reveals": KNOWN[n * 10:][:10]} for n in range(20)],
+        "reserve": PEOPLE,
+        "tests_per_revision": 100,
+        "expected_revisions": 50,
+    }
+    for _ in range(PUZZLES):
+        call("add a puzzle", editor, "POST", f"{hunt}/puzzles", puzzle, 201)
+    call("add a puzzle", editor, "POST", f"{hunt}/puzzles", puzzle, 409)
+
+
+def take_a_test(editor, hunt, team):
+    captain = team[0]
+    formed = call("form a team", captain, "POST", f"{hunt}/me/team", status=201)
+    for token in team[1:]:
+        call("join a team", token, "PUT", f"{hunt}/me/team", {"id": formed["id"]})
+
+    call("ask consent", captain, "POST", f"{hunt}/tests", status=202)
+    [consent] = call("list consents", editor, "GET", f"{hunt}/consents")["items"]
+    assert len(consent["shortfalls"]) == PUZZLES - 1
+    call("grant", editor, "PUT", f"{hunt}/consents/{consent['id']}", {"decision": "grant"}, 204)
+
+    test = f"{hunt}/tests/" + call("claim", captain, "POST", f"{hunt}/tests", status=201)["id"]
+    for number in range(1, 21):
+        call("take a hint", captain, "PUT", f"{test}/hints/{number}")
+    report = {"minutes": 100_000, "solved": True, "feedback": "f" * 10_000}
+    call("report", captain, "POST", f"{test}/report", report)
+
+
+server = start()
+try:
+    # The server lets one address make 600 accounts at a time, so they're made in two runs of it.
+    names = [f"person{n}" for n in range(PEOPLE)]
+    tokens = sign_up(names[:500])
+    server.terminate()
+    server.wait()
+    server = start()
+    tokens += sign_up(names[500:] + ["extra"])
+
+    editor = tokens[0]
+    hunt = "/hunts/" + call("found", editor, "POST", "/hunts", {"name": "Large"}, 201)["id"]
+    fill(editor, hunt, names[1:])
+    take_a_test(editor, hunt, tokens[1 : TEAM + 1])
+
+    server.kill()
+    server.wait()
+    server = start()
+    for listing in ["people?limit=200", "secrets", "puzzles", "tests?limit=200", "supply"]:
+        assert call(listing, editor, "GET", f"{hunt}/{listing}")["items"]
+    warnings = call("warnings", editor, "GET", f"{hunt}/warnings")["items"]
+    assert [warning["fresh_solvers"] for warning in warnings] == [PEOPLE - 1 - TEAM] * PUZZLES
+finally:
+    server.kill()
+    server.wait()
+    for step, seconds in slowest.items():
+        print(f"{seconds * 1000:6.0f} ms  {step}")
