@@ -9,20 +9,34 @@ pub fn State.claim_test(edit self, edit tx: Tx, volunteer: Volunteer) -> Claimed
   hunt = volunteer.hunt
   solvers = @solvers_with(volunteer)
   @check_idle(hunt, solvers)
+  (puzzle, shortfalls) = @next_puzzle(hunt, solvers)
+  if shortfalls is some(losses) {
+    terms = Terms {
+      puzzle,
+      revision: @saved_puzzle(hunt, puzzle).revision,
+      solvers,
+      shortfalls: losses,
+    }
 
-  var needs = @needs(hunt)
-  for edit need in needs { need.ruling = @ruling(hunt, need.puzzle, solvers) }
+    return :awaits_consent(@ask_consent(edit tx, hunt, terms))
+  }
+
+  @settle_consents(hunt, puzzle, solvers)
+  :began(@begin_test(edit tx, hunt, puzzle, solvers))
+}
+
+// The planner's choice, with its shortfalls if editors have yet to consent to them.
+fn State.next_puzzle(self, hunt: Str, solvers: [Text]) -> (Text, List<Shortfall>?) {
+  claim if succeeds {
+    @puzzles.row((hunt, result.0)) is some(puzzle)
+      and @are_fresh(hunt, solvers, result.0, puzzle.revision)
+  }
+
+  needs = @needs(hunt, solvers)
   team = solvers.map(id => @person(hunt, id).seen)
   match planner.choose(needs, team, @pool(hunt, except: solvers)) {
-    :assign(at) => {
-      @settle_consents(hunt, needs[at].puzzle, solvers)
-      :began(@begin_test(edit tx, hunt, needs[at].puzzle, solvers))
-    }
-    :ask(at, shortfalls) => {
-      puzzle = needs[at].puzzle
-      terms = Terms { puzzle, revision: @saved_puzzle(hunt, puzzle).revision, solvers, shortfalls }
-      :awaits_consent(@ask_consent(edit tx, hunt, terms))
-    }
+    :assign(at) => (needs[at].puzzle, none)
+    :ask(at, shortfalls) => (needs[at].puzzle, some(shortfalls))
     :nothing => fail error.conflict("there's no test for you now", code: "nothing_to_test")
   }
 }
@@ -43,13 +57,24 @@ pub fn State.supplies(self, editor: Editor) -> List<Supply> {
   })
 }
 
-// The puzzles that solvers are saved for, oldest first.
-fn State.needs(self, hunt: Str) -> List<Need> {
+// The puzzles that solvers are saved for, oldest first, with any rulings about `solvers`.
+fn State.needs(self, hunt: Str, solvers: [Text] = []) -> List<Need> {
+  claim every need in result { @is_current(hunt, need) }
+
   unfinished = @all_puzzles(hunt).filter(((_, puzzle)) => puzzle.plan.stage != :done)
-  unfinished.map(((id, puzzle)) => @need(hunt, id, puzzle))
+  unfinished.map(((id, _)) => @need(hunt, id, solvers))
 }
 
-fn State.need(self, hunt: Str, id: Str, puzzle: Puzzle) -> Need {
+spec fn State.is_current(self, hunt: Str, need: Need) -> Bool {
+  @puzzles.row((hunt, need.puzzle)) is some(puzzle)
+    and @revisions.row((hunt, need.puzzle, puzzle.revision)) is some(revision)
+    and need.relies_on == revision.relies_on
+}
+
+fn State.need(self, hunt: Str, id: Str, solvers: [Text]) -> Need {
+  claim @is_current(hunt, result)
+
+  puzzle = @saved_puzzle(hunt, id)
   plan = puzzle.plan
   revision = @saved_revision(hunt, id, puzzle.revision)
   filled = @tests.count_by(it => it.place, (hunt, id, puzzle.revision))
@@ -62,6 +87,7 @@ fn State.need(self, hunt: Str, id: Str, puzzle: Puzzle) -> Need {
     is_open: plan.stage == :testing and unfilled > 0,
     future_tests: u16(unfilled + revisions_to_come * plan.tests_per_revision),
     reserve: plan.reserve,
+    ruling: @ruling(hunt, id, solvers),
   }
 }
 

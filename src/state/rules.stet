@@ -50,18 +50,19 @@ pub State is saved_state.Stored {
     proved require kept_revisions
 
     only_fresh = tests.all_changes(before.tests, ((hunt, _), was, now) => match (was, now) {
-      (none, some(test)) => before.are_fresh_volunteers(hunt, test)
+      (none, some(test)) => before.are_fresh(hunt, test.solvers, test.puzzle, test.revision)
       (some(earlier), some(later)) => earlier.is_same_assignment(later)
       (_, none) => false
     })
 
-    tx.guard_rule("a test goes only to fresh volunteers, and stays on record", only_fresh)
+    kept_fresh = tx.keeps_rule("a test goes only to fresh solvers, and stays on record", only_fresh)
+    proved require kept_fresh
 
     whole_teams = tests.all_changes(before.tests, ((hunt, _), was, now) => {
-      was is not none or (now is some(test) and before.includes_teammates(hunt, test.solvers))
+      was is not none or (now is some(test) and before.are_whole_teams(hunt, test.solvers))
     })
 
-    tx.guard_rule("a test leaves no teammate out", whole_teams)
+    tx.guard_rule("a test goes to volunteers, and leaves no teammate out", whole_teams)
 
     all_recorded = tests.all_changes(before.tests, ((hunt, _), was, now) => {
       was is not none or (now is some(test) and after.has_recorded(hunt, test))
@@ -106,19 +107,20 @@ fn Test.is_same_assignment(self, other: Test) -> Bool {
   @puzzle == other.puzzle and @revision == other.revision and @solvers == other.solvers
 }
 
-fn State.are_fresh_volunteers(self, hunt: Str, test: Test) -> Bool {
-  revision = @revisions.get((hunt, test.puzzle, test.revision)) else return false
-  test.solvers.all(id => {
+fn State.are_fresh(self, hunt: Str, solvers: [Text], puzzle: Str, number: Int) -> Bool {
+  revision = @revisions.get((hunt, puzzle, number)) else return false
+  solvers.all(id => {
     @people.get((hunt, id)) is some(person)
-      and person.role == :volunteer
       and revision.relies_on.all(secret => not person.seen.has(secret))
   })
 }
 
-fn State.includes_teammates(self, hunt: Str, solvers: [Text]) -> Bool {
-  solvers.all(id => match @people.get((hunt, id))?.team {
-    some(team) => @team_members(hunt, team).all(teammate => solvers.has(teammate))
-    none => true
+fn State.are_whole_teams(self, hunt: Str, solvers: [Text]) -> Bool {
+  solvers.all(id => {
+    person = @people.get((hunt, id)) else return false
+    if person.role != :volunteer { return false }
+    team = person.team else return true
+    @team_members(hunt, team).all(teammate => solvers.has(teammate))
   })
 }
 

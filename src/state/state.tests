@@ -92,13 +92,12 @@ fn State.test_dots(edit self, solvers: [Text]) {
   @show_secrets("h", solvers, [morse])
 }
 
-test "a test goes only to fresh volunteers, and stays on record" {
-  rule = "a test goes only to fresh volunteers, and stays on record"
+test "a test goes only to fresh solvers, and stays on record" {
+  rule = "a test goes only to fresh solvers, and stays on record"
   var start = sample()
   start.force_seen("bo", [morse])
   expect start.broken_by("ann", state => state.test_dots(["ann"])) == ""
   expect start.broken_by("ann", state => state.test_dots(["ann", "bo"])) == rule
-  expect start.broken_by("ann", state => state.test_dots(["ann", "eve"])) == rule
 
   start.test_dots(["ann"])
   expect start.broken_by("ann", state => state.test_dots(["ann", "bo"])) == rule
@@ -144,15 +143,17 @@ test "hints are taken one by one, and what each shows is recorded" {
   expect start.broken_by("ann", state => state.force_hints(2, [])) == rule
 }
 
-test "a test leaves no teammate out" {
+test "a test goes to volunteers, and leaves no teammate out" {
+  rule = "a test goes to volunteers, and leaves no teammate out"
   var start = sample()
+  expect start.broken_by("ann", state => state.test_dots(["ann", "eve"])) == rule
+
   for id in ["ann", "bo"] {
     expect start.people.update(("h", id), person => person.team = "red")
   }
 
   expect start.broken_by("ann", state => state.test_dots(["ann", "bo"])) == ""
-  expect start.broken_by("ann", state => state.test_dots(["ann"]))
-    == "a test leaves no teammate out"
+  expect start.broken_by("ann", state => state.test_dots(["ann"])) == rule
 }
 
 // Ann's request to test "dots", which would leave the puzzle "sequel" this many fresh solvers.
