@@ -20,3 +20,36 @@
 5. Editors are warned of every puzzle that is running out of fresh solvers.
 6. A volunteer sees only the puzzles that they were assigned and the hints that they took, and only
    a hunt's editors can change its puzzles.
+
+## Other rules
+
+- Editors never test. One who steps down has seen every secret listed so far. A hunt always keeps an
+  editor.
+- An editor may add any account to a hunt by its name, and anyone may leave. Accounts can't be
+  deleted.
+- A puzzle's answer is a secret like any other, so it's protected only if editors list it. If they
+  left a secret off a revision, they record a leak for those who tested it.
+- Someone who tested an earlier revision may test a later one that relies on nothing they've seen.
+- A test keeps its revision and title if the puzzle changes meanwhile.
+- A volunteer has one open test at most. Tests never expire, but one is abandoned once none of its
+  solvers is a volunteer.
+- An abandoned test doesn't count toward those that a revision needs. One reported as unsolved does.
+- Nobody may join a team while they or it has an open test. Someone who leaves a team stays a solver
+  of its open test, and counts as seeing the hints that the others take.
+- Hints are taken in order. For costs, reserves and warnings, every hint of a test counts as taken
+  until that test is over.
+- When tests spoil equally many, the puzzle with the fewest fresh solvers goes first, and then the
+  oldest.
+- A puzzle's reserve never blocks its own tests. A draft keeps its reserve, and one that's done
+  doesn't. Leaks and departures need no consent.
+- Consent is for one revision, exactly those solvers and no greater loss than the request showed. It
+  lapses while its editor isn't one, and doesn't hold a place in the queue. A refused request isn't
+  made again, though an editor may still grant it.
+- A waiting request is withdrawn when one of its solvers begins a test, asks for another, or changes
+  team or role.
+- An account may found 20 hunts. A hunt may have 1,000 people (counting those removed), 2,000
+  secrets, 500 puzzles and 10,000 requests for consent. A team may have 20 members.
+- A puzzle may have 50 revisions, each wanting up to 100 tests. A revision relies on 1 to 20 secrets,
+  and may have 20 hints that reveal 10 each.
+- A title may have 120 characters. A secret's name may have 64 bytes, a puzzle 20,000, a hint 2,000
+  and feedback 10,000. A time is 1 to 100,000 minutes.
