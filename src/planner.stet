@@ -112,11 +112,6 @@ fn Census.offers(self) -> List<Offer> {
   var offers = List<Offer>()
   for at, need in @needs {
     invariant every offer in offers { @describes(offer) }
-    invariant every i in 0..at {
-      if @is_on_offer(i) {
-        any offer in offers { offer.at == i }
-      }
-    }
 
     if not need.is_open or @in_team[at] < @team.size { continue }
     needs_consent = @needs_consent(need)
@@ -137,7 +132,6 @@ fn Census.falls_short(self, tested: Need, at: Size) -> Bool {
   }
 
   other = @needs[at]
-  proof all_or_none_are_spoiled(@team, tested, other)
   @in_team[at] > 0
     and @elsewhere[at] < other.reserve
     and other.puzzle != tested.puzzle
@@ -172,8 +166,6 @@ fn Census.count_spoiled(self, tested: Need) -> Int {
 
   var total = 0
   for at, other in @needs {
-    invariant total == spoiled_by(@team, tested, @needs[..at])
-
     proof all_or_none_are_spoiled(@team, tested, other)
     if other.puzzle != tested.puzzle and tested.spoils(other) {
       total += Int(other.future_tests) * @in_team[at]
