@@ -65,6 +65,19 @@ pub fn choose(needs: [Need], team: [Solver], others: [Solver]) -> Choice {
     at < needs.size and may_take(team, needs[at]) and needs[at].ruling is not :refused
   }
 
+  // They're asked about the one that spoils least, and told just which reserves it would break.
+  claim if result is :ask(at, _) {
+    at < needs.size and every need in needs {
+      if may_take(team, need) and need.ruling is not :refused {
+        spoiled_by(team, needs[at], needs) <= spoiled_by(team, need, needs)
+      }
+    }
+  }
+
+  claim if result is :ask(at, shortfalls) {
+    at < needs.size and are_shortfalls(shortfalls, team, others, needs[at], needs)
+  }
+
   claim if result is :nothing {
     every need in needs { not may_take(team, need) or need.ruling is :refused }
   }
@@ -151,6 +164,8 @@ fn Census.needs_consent(self, tested: Need) -> Bool {
 }
 
 fn Census.shortfalls(self, tested: Need) -> List<Shortfall> {
+  claim are_shortfalls(result, @team, @others, tested, @needs)
+
   var shortfalls = List<Shortfall>()
   for at, other in @needs {
     if @falls_short(tested, at) {
@@ -190,6 +205,10 @@ pub fn Need.warning(self, fresh: Size) -> Warning? {
   // Editors hear before a reserve is broken, and whenever the tests to come can't all be filled.
   claim if @reserve > 0 and fresh - 1 < @reserve { result is not none }
   claim if fresh < @future_tests { result is not none }
+
+  claim if result is some(level) {
+    (level == :none_left) == (fresh == 0) and (level == :below_reserve) == (0 < fresh < @reserve)
+  }
 
   wanted = @reserve + Int(@future_tests)
   if wanted == 0 or fresh > wanted { return none }
@@ -240,6 +259,30 @@ spec fn keeps_reserves(team: [Solver], others: [Solver], tested: Need, needs: [N
   }
 }
 
+// Each is a puzzle that the test would drop below its reserve, with its true count, and no such
+// puzzle is left out.
+spec fn are_shortfalls(
+  shortfalls: [Shortfall],
+  team: [Solver],
+  others: [Solver],
+  tested: Need,
+  needs: [Need],
+) -> Bool {
+  are_real = every shortfall in shortfalls {
+    any other in needs {
+      drops_below_reserve(team, others, tested, other)
+        and shortfall.puzzle == other.puzzle
+        and shortfall.left == left_fresh(team, others, tested, other)
+    }
+  }
+
+  are_real and every other in needs {
+    if drops_below_reserve(team, others, tested, other) {
+      any shortfall in shortfalls { shortfall.puzzle == other.puzzle }
+    }
+  }
+}
+
 spec fn Census.is_on_offer(self, at: Int) -> Bool {
   need = @needs.get(at) else return false
   may_take(@team, need)
@@ -248,7 +291,7 @@ spec fn Census.is_on_offer(self, at: Int) -> Bool {
 
 spec fn Census.describes(self, offer: Offer) -> Bool {
   need = @needs.get(offer.at) else return false
-  may_take(@team, need)
+  @is_on_offer(offer.at)
     and offer.needs_consent == not keeps_reserves(@team, @others, need, @needs)
     and offer.tests_spoiled == spoiled_by(@team, need, @needs)
 }

@@ -76,6 +76,18 @@ test "a grant covers only as much as editors agreed to, and a refusal isn't aske
   expect choose([Need { ..granted, ruling: :refused }, reserved("a", 2)], [fresh], []) == :nothing
 }
 
+test "editors are asked about the cheapest test, and granting what they're shown is enough" {
+  var needs: List<Need> = [puzzle("a", ["x", "y", "z"]), puzzle("b", ["x", "y"])]
+  needs += [reserved("x", 3), reserved("y", 3), reserved("z", 3)]
+  (team, others) = ([knowing([])], [knowing([]), knowing(["y"])])
+  :ask(at, shortfalls) = choose(needs, team, others) else panic("nobody was asked")
+  expect at == 1
+  expect shortfalls == [Shortfall { puzzle: "x", left: 2 }, Shortfall { puzzle: "y", left: 1 }]
+
+  needs[at].ruling = :granted(Map.of(shortfalls, shortfall => (shortfall.puzzle, shortfall.left)))
+  expect choose(needs, team, others) == :assign(at)
+}
+
 test "a warning grows as fresh solvers run out, unless the puzzle needs none" {
   need = Need { ..puzzle("a", future_tests: 3), reserve: 2 }
   expect need.warning(6) is none
