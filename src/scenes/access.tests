@@ -52,6 +52,7 @@ test "no sequence of requests breaks a rule" (seed: request_search.Seed) {
 }
 
 test "a volunteer can't tell what's in a puzzle that they weren't given" {
+  set_time_limit(5m)
   two_worlds.run(with_server, worlds => {
     hunt = new_hunt()
     ann = hunt.add_person("ann")

@@ -62,7 +62,25 @@ pub State is saved_state.Stored {
       was is not none or (now is some(test) and before.are_whole_teams(hunt, test.solvers))
     })
 
-    tx.guard_rule("a test goes to volunteers, and leaves no teammate out", whole_teams)
+    kept_teams = tx.keeps_rule("a test goes to volunteers, and leaves no teammate out", whole_teams)
+    proved require kept_teams
+
+    teams_of_volunteers = people.all_changes(before.people, (_, was, now) => {
+      is_unchanged = was?.team == now?.team and was?.role == now?.role
+      is_unchanged or now?.team is none or now?.role == :volunteer
+    })
+
+    kept_members = tx.keeps_rule("only a volunteer is in a team", teams_of_volunteers)
+    proved require kept_members
+
+    joined_between_tests = people.all_changes(before.people, ((hunt, id), was, now) => {
+      team = now?.team else return true
+      was?.team == team or (id == tx.user_id and before.are_between_tests(hunt, id, team))
+    })
+
+    kept_joining =
+      tx.keeps_rule("you join a team yourself, while neither is testing", joined_between_tests)
+    proved require kept_joining
 
     all_recorded = tests.all_changes(before.tests, ((hunt, _), was, now) => {
       was is not none or (now is some(test) and after.has_recorded(hunt, test))
@@ -83,7 +101,8 @@ pub State is saved_state.Stored {
     proved require kept_hints
 
     only_open = tests.all_old_rows(before.tests, test => test.progress is :open)
-    tx.guard_rule("a test that's over never changes", only_open)
+    kept_endings = tx.keeps_rule("a test that's over never changes", only_open)
+    proved require kept_endings
 
     reserves_spared = tests.all_changes(before.tests, ((hunt, _), was, now) => {
       was is not none or (now is some(test) and spares_reserves(before, after, hunt, test))
@@ -116,12 +135,30 @@ fn State.are_fresh(self, hunt: Str, solvers: [Text], puzzle: Str, number: Int) -
 }
 
 fn State.are_whole_teams(self, hunt: Str, solvers: [Text]) -> Bool {
+  claim result == @leaves_no_teammate_out(hunt, solvers)
+
   solvers.all(id => {
     person = @people.get((hunt, id)) else return false
     if person.role != :volunteer { return false }
     team = person.team else return true
     @team_members(hunt, team).all(teammate => solvers.has(teammate))
   })
+}
+
+spec fn State.leaves_no_teammate_out(self, hunt: Str, solvers: [Text]) -> Bool {
+  every id in solvers {
+    @people.row((hunt, id)) is some(person) and person.role == :volunteer and every other: Text {
+      if person.team is some(team) and @people.row((hunt, other))?.team == team {
+        solvers.has(other)
+      }
+    }
+  }
+}
+
+// Forming a team gives nobody a teammate, so that can be done at any time.
+fn State.are_between_tests(self, hunt: Str, joiner: Str, team: Str) -> Bool {
+  @team_members(hunt, team)
+    .all(id => @open_test(hunt, id) is none and @open_test(hunt, joiner) is none)
 }
 
 fn State.has_recorded(self, hunt: Str, test: Test) -> Bool {

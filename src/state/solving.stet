@@ -27,6 +27,18 @@ data TestIndexes {
 
 TestIndexes is Indexes<InHunt, Test> {
   fn add_keys(edit self, key: InHunt, test: Test) {
+    claim every wanted: (Text, Text, Int) {
+      @place.has(wanted)
+        == ((old @place).has(wanted)
+          or (test.progress is not :abandoned and wanted == (key.0, test.puzzle, test.revision)))
+    }
+
+    claim every wanted: InHunt {
+      @busy_solver.has(wanted)
+        == ((old @busy_solver).has(wanted)
+          or (test.progress is :open and wanted.0 == key.0 and test.solvers.has(wanted.1)))
+    }
+
     hunt = key.0
     @puzzle.add((hunt, test.puzzle))
     if test.progress is not :abandoned { @place.add((hunt, test.puzzle, test.revision)) }
@@ -37,7 +49,19 @@ TestIndexes is Indexes<InHunt, Test> {
   }
 }
 
+spec fn Test.occupies(self, solver: Str) -> Bool { @progress is :open and @solvers.has(solver) }
+
 fn State.open_test(self, hunt: Str, solver: Str) -> (InHunt, Test)? {
+  claim if result is some((key, test)) {
+    key.0 == hunt and @tests.row(key) == test and test.occupies(solver)
+  }
+
+  claim every key: InHunt {
+    if key.0 == hunt and @tests.row(key) is some(test) and test.occupies(solver) {
+      result == some((key, test))
+    }
+  }
+
   @tests.find(it => it.busy_solver, (hunt, solver))
 }
 

@@ -143,17 +143,38 @@ test "hints are taken one by one, and what each shows is recorded" {
   expect start.broken_by("ann", state => state.force_hints(2, [])) == rule
 }
 
+fn State.force_team(edit self, id: Str, team: Text?) {
+  expect @people.update(("h", id), person => person.team = team)
+}
+
 test "a test goes to volunteers, and leaves no teammate out" {
   rule = "a test goes to volunteers, and leaves no teammate out"
   var start = sample()
   expect start.broken_by("ann", state => state.test_dots(["ann", "eve"])) == rule
 
-  for id in ["ann", "bo"] {
-    expect start.people.update(("h", id), person => person.team = "red")
-  }
-
+  for id in ["ann", "bo"] { start.force_team(id, "red") }
   expect start.broken_by("ann", state => state.test_dots(["ann", "bo"])) == ""
   expect start.broken_by("ann", state => state.test_dots(["ann"])) == rule
+}
+
+test "only a volunteer is in a team" {
+  var start = sample()
+  start.force_team("ann", "red")
+  expect start.broken_by("eve", state => state.force_role("ann", each(:editor, :removed)))
+    == "only a volunteer is in a team"
+}
+
+test "you join a team yourself, while neither is testing" {
+  rule = "you join a team yourself, while neither is testing"
+  var start = sample()
+  start.force_team("ann", "red")
+  expect start.broken_by("bo", state => state.force_team("bo", "red")) == ""
+  expect start.broken_by(each("ann", "eve"), state => state.force_team("bo", "red")) == rule
+
+  start.test_dots([each("ann", "bo")])
+  expect start.broken_by("bo", state => state.force_team("bo", "red")) == rule
+  expect start.broken_by("bo", state => state.force_team("bo", "new")) == ""
+  expect start.broken_by("ann", state => state.force_team("ann", none)) == ""
 }
 
 // Ann's request to test "dots", which would leave the puzzle "sequel" this many fresh solvers.

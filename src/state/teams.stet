@@ -8,13 +8,33 @@ const max_team_size = 20
 pub data Team { id: Text, names: List<Text> }
 
 fn State.team_members(self, hunt: Str, team: Str) -> List<Text> {
-  @people.all_with_key(it => it.team, (hunt, team)).map(row => row.key().1)
+  claim every id in result { @people.row((hunt, id))?.team == team }
+  claim every id: Text {
+    if @people.row((hunt, id))?.team == team { result.has(id) }
+  }
+
+  keys = @people.all_with_key(it => it.team, (hunt, team)).keys()
+  prove every key in keys { key.0 == hunt and @people.row(key)?.team == team }
+  keys.map(key => key.1)
 }
 
 // The volunteer and their teammates, in the order of their ids.
 fn State.solvers_with(self, volunteer: Volunteer) -> List<Text> {
-  team = @person(volunteer.hunt, volunteer.id).team else return [volunteer.id]
-  @team_members(volunteer.hunt, team)
+  claim result.has(volunteer.id)
+  claim @leaves_no_teammate_out(volunteer.hunt, result)
+
+  Volunteer { hunt, id } = volunteer
+  solvers: List<Text> = if @person(hunt, id).team is some(team) {
+    @team_members(hunt, team)
+  } else {
+    [id]
+  }
+
+  if not solvers.all(solver => @has_role(hunt, solver, :volunteer)) {
+    panic("only a volunteer is in a team")
+  }
+
+  solvers
 }
 
 pub fn State.team(self, volunteer: Volunteer) -> Team {
@@ -23,7 +43,9 @@ pub fn State.team(self, volunteer: Volunteer) -> Team {
 }
 
 pub fn State.form_team(edit self, edit tx: Tx, volunteer: Volunteer) {
-  @set_team(volunteer, tx.new_id())
+  team = tx.new_id()
+  if not @team_members(volunteer.hunt, team).is_empty() { panic("a new id isn't in use") }
+  @set_team(volunteer, team)
 }
 
 pub fn State.join_team(edit self, volunteer: Volunteer, team: Str) {
