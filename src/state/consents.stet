@@ -36,6 +36,21 @@ data ConsentIndexes {
 
 ConsentIndexes is Indexes<InHunt, Consent> {
   fn add_keys(edit self, key: InHunt, consent: Consent) {
+    claim every wanted: Subject {
+      @subject.has(wanted)
+        == ((old @subject).has(wanted)
+          or wanted
+            == subject(key.0, consent.terms.puzzle, consent.terms.revision, consent.terms.solvers))
+    }
+
+    claim every wanted: InHunt {
+      @waiting_solver.has(wanted)
+        == ((old @waiting_solver).has(wanted)
+          or (consent.status == :waiting
+            and wanted.0 == key.0
+            and consent.terms.solvers.has(wanted.1)))
+    }
+
     hunt = key.0
     terms = consent.terms
     @subject.add_unique(subject(hunt, terms.puzzle, terms.revision, terms.solvers))
@@ -46,13 +61,64 @@ ConsentIndexes is Indexes<InHunt, Consent> {
   }
 }
 
-// What's on file about these solvers taking the puzzle's latest revision.
+// The consent with this id, if it's about just these solvers taking the puzzle's latest revision.
+spec fn State.on_file(self, hunt: Str, id: Str, puzzle: Str, solvers: [Text]) -> Consent? {
+  consent = try @consents.row((hunt, id))
+  is_about_them = consent.terms.puzzle == puzzle
+    and @puzzles.row((hunt, puzzle))?.revision == consent.terms.revision
+    and consent.terms.solvers == solvers
+  if is_about_them { consent } else { none }
+}
+
+// `solvers` are in the order of their ids, as in every request.
 fn State.find_consent(self, hunt: Str, puzzle: Str, solvers: [Text]) -> (InHunt, Consent)? {
+  claim if result is some((key, consent)) {
+    key.0 == hunt and @on_file(hunt, key.1, puzzle, solvers) == consent
+  }
+
+  claim every id: Text {
+    if @on_file(hunt, id, puzzle, solvers) is some(consent) {
+      result is some((_, found)) and found == consent
+    }
+  }
+
   revision = @saved_puzzle(hunt, puzzle).revision
-  @consents.find(it => it.subject, subject(hunt, puzzle, revision, solvers))
+  found = try @consents.find(it => it.subject, subject(hunt, puzzle, revision, solvers))
+
+  // The index joins the ids, so this makes sure that they're the same people.
+  if found.1.terms.solvers == solvers { found } else { none }
+}
+
+// A grant lapses while whoever made it isn't an editor.
+spec fn State.is_in_force(self, hunt: Str, consent: Consent) -> Bool {
+  consent.status == :granted
+    and consent.decided_by is some(id)
+    and @people.row((hunt, id))?.role == :editor
+}
+
+spec fn Terms.has_floors(self, floors: Map<Text, Size>) -> Bool {
+  are_all_listed = every shortfall in @shortfalls { floors.has(shortfall.puzzle) }
+  are_all_listed and every puzzle, left in floors { @shortfalls.has(Shortfall { puzzle, left }) }
+}
+
+spec fn State.is_ruling(self, ruling: Ruling, hunt: Str, puzzle: Str, solvers: [Text]) -> Bool {
+  is_refused = any id: Text { @on_file(hunt, id, puzzle, solvers)?.status == :refused }
+  match ruling {
+    :refused => is_refused
+    :granted(floors) => not is_refused and any id: Text {
+      @on_file(hunt, id, puzzle, solvers) is some(consent)
+        and @is_in_force(hunt, consent)
+        and consent.terms.has_floors(floors)
+    }
+    :undecided => not is_refused and every id: Text {
+      if @on_file(hunt, id, puzzle, solvers) is some(consent) { not @is_in_force(hunt, consent) }
+    }
+  }
 }
 
 fn State.ruling(self, hunt: Str, puzzle: Str, solvers: [Text]) -> Ruling {
+  claim @is_ruling(result, hunt, puzzle, solvers)
+
   (_, consent) = @find_consent(hunt, puzzle, solvers) else return :undecided
   is_from_editor = consent.decided_by is some(id) and @has_role(hunt, id, :editor)
   match consent.status {
@@ -66,23 +132,52 @@ fn State.ruling(self, hunt: Str, puzzle: Str, solvers: [Text]) -> Ruling {
 // Returns the request's id. If its terms have changed it gets a new id, so that an editor can't
 // grant what they haven't read.
 fn State.ask_consent(edit self, edit tx: Tx, hunt: Str, take terms: Terms) -> Text {
-  if @find_consent(hunt, terms.puzzle, terms.solvers) is some((key, earlier)) {
-    if earlier.status == :waiting and earlier.terms == terms { return key.1 }
-    @consents.remove(key)
+  // It adds only this request, and removes only waiting ones and the one that it replaces.
+  claim every key: InHunt {
+    was = (old self).consents.row(key)
+    @consents.row(key) == was or match (was, @consents.row(key)) {
+      (none, some(asked)) => asked.status == :waiting and asked.terms == old terms
+      (some(gone), none) => gone.status == :waiting
+        or (gone.status != :used
+          and key.0 == hunt
+          and (old self).on_file(hunt, key.1, (old terms).puzzle, (old terms).solvers) == gone)
+      else => false
+    }
   }
 
+  earlier = @find_consent(hunt, terms.puzzle, terms.solvers)
+  if earlier is some((key, consent)) {
+    if consent.status == :waiting and consent.terms == terms { return key.1 }
+    if consent.status == :used { panic("those who took a test aren't fresh for it") }
+  }
+
+  id = tx.new_id()
+  if @consents.has((hunt, id)) { panic("a new id isn't in use") }
+  if earlier is some((key, _)) { @consents.remove(key) }
   @withdraw_requests(hunt, terms.solvers)
   if @consents.count_under(hunt) >= max_consents {
     fail error.conflict("this hunt has too many requests for consent", code: "quota")
   }
 
-  id = tx.new_id()
   @consents.insert((hunt, id), Consent { terms, asked_at: tx.now })
   id
 }
 
 // Brings the consents up to date as these solvers begin a test.
 fn State.settle_consents(edit self, hunt: Str, puzzle: Str, solvers: [Text]) {
+  // It removes only waiting requests, and uses only the grant for this test.
+  claim every key: InHunt {
+    was = (old self).consents.row(key)
+    @consents.row(key) == was or match (was, @consents.row(key)) {
+      (some(gone), none) => gone.status == :waiting
+      (some(grant), some(used)) => grant.status == :granted
+        and used == Consent { ..grant, status: :used }
+        and key.0 == hunt
+        and (old self).on_file(hunt, key.1, puzzle, solvers) == grant
+      else => false
+    }
+  }
+
   @withdraw_requests(hunt, solvers)
   if @find_consent(hunt, puzzle, solvers) is some((key, consent)) and consent.status == :granted {
     @consents.put(key, Consent { ..consent, status: :used })
@@ -90,6 +185,11 @@ fn State.settle_consents(edit self, hunt: Str, puzzle: Str, solvers: [Text]) {
 }
 
 fn State.withdraw_requests(edit self, hunt: Str, solvers: [Text]) {
+  claim every key: InHunt {
+    was = (old self).consents.row(key)
+    @consents.row(key) == was or (was?.status == :waiting and @consents.row(key) is none)
+  }
+
   for id in solvers {
     for key in @consents.all_with_key(it => it.waiting_solver, (hunt, id)).keys() {
       @consents.remove(key)

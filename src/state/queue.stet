@@ -32,6 +32,9 @@ fn State.next_puzzle(self, hunt: Str, solvers: [Text]) -> (Text, List<Shortfall>
       and @are_fresh(hunt, solvers, result.0, puzzle.revision)
   }
 
+  // Editors aren't asked again for what they've refused.
+  claim if succeeds and result.1 is not none { not @is_ruling(:refused, hunt, result.0, solvers) }
+
   needs = @needs(hunt, solvers)
   team = solvers.map(id => @person(hunt, id).seen)
   match planner.choose(needs, team, @pool(hunt, except: solvers)) {
@@ -60,6 +63,7 @@ pub fn State.supplies(self, editor: Editor) -> List<Supply> {
 // The puzzles that solvers are saved for, oldest first, with any rulings about `solvers`.
 fn State.needs(self, hunt: Str, solvers: [Text] = []) -> List<Need> {
   claim every need in result { @is_current(hunt, need) }
+  claim every need in result { @is_ruling(need.ruling, hunt, need.puzzle, solvers) }
 
   unfinished = @all_puzzles(hunt).filter(((_, puzzle)) => puzzle.plan.stage != :done)
   unfinished.map(((id, _)) => @need(hunt, id, solvers))
@@ -72,7 +76,7 @@ spec fn State.is_current(self, hunt: Str, need: Need) -> Bool {
 }
 
 fn State.need(self, hunt: Str, id: Str, solvers: [Text]) -> Need {
-  claim @is_current(hunt, result)
+  claim @is_current(hunt, result) and @is_ruling(result.ruling, hunt, result.puzzle, solvers)
 
   puzzle = @saved_puzzle(hunt, id)
   plan = puzzle.plan

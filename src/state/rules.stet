@@ -119,7 +119,36 @@ pub State is saved_state.Stored {
     kept_decisions =
       tx.keeps_rule("only an editor decides, on the terms that were asked", editors_decide)
     proved require kept_decisions
+
+    in_order = consents.all_changes(before.consents, (_, was, now) => match (was, now) {
+      (none, some(asked)) => asked.status == :waiting and asked.terms.solvers.has(tx.user_id)
+      (some(earlier), some(later)) =>
+        earlier.terms == later.terms and earlier.status != :used and later.status != :waiting
+      // Solvers give up a grant that no longer covers their test when they ask again.
+      (some(earlier), none) => earlier.status == :waiting
+        or (earlier.status == :granted and earlier.terms.solvers.has(tx.user_id))
+      (none, none) => true
+    })
+
+    kept_order = tx.keeps_rule("solvers ask for consent, and can't undo the answer", in_order)
+    proved require kept_order
+
+    used_by_its_test = consents.all_changes(before.consents, ((hunt, _), was, now) => {
+      consent = now else return true
+      if consent.status != :used { return true }
+      was?.status == :granted
+        and was?.decided_by == consent.decided_by
+        and after.open_test(hunt, tx.user_id) is some((_, test))
+        and consent.terms.are_for(test)
+    })
+
+    kept_grants = tx.keeps_rule("only a grant is used, and only by its test", used_by_its_test)
+    proved require kept_grants
   }
+}
+
+fn Terms.are_for(self, test: Test) -> Bool {
+  @puzzle == test.puzzle and @revision == test.revision and @solvers == test.solvers
 }
 
 fn Test.is_same_assignment(self, other: Test) -> Bool {

@@ -209,3 +209,45 @@ test "only an editor decides, on the terms that were asked" {
   expect start.broken_by("ann", state => state.force_consent(:granted, each("ann", "eve"))) == rule
   expect start.broken_by("eve", state => state.force_consent(:granted, "eve", left: 0)) == rule
 }
+
+test "solvers ask for consent, and can't undo the answer" {
+  rule = "solvers ask for consent, and can't undo the answer"
+  var start = sample()
+  expect start.broken_by("ann", state => state.force_consent(:waiting, none)) == ""
+  expect start.broken_by("bo", state => state.force_consent(:waiting, none)) == rule
+  expect start.broken_by("ann", state => state.force_consent(:used, "eve")) == rule
+
+  start.force_consent(:waiting, none)
+  expect start.broken_by("ann", state => state.consents.remove(("h", "c"))) == ""
+  expect start.broken_by("ann", state => state.force_consent(:waiting, none, left: 0)) == rule
+
+  start.force_consent(:granted, "eve")
+  expect start.broken_by("ann", state => state.consents.remove(("h", "c"))) == ""
+  expect start.broken_by("bo", state => state.consents.remove(("h", "c"))) == rule
+
+  start.force_consent(each(:refused, :used), "eve")
+  user = each("ann", "eve")
+  expect start.broken_by(user, state => state.consents.remove(("h", "c"))) == rule
+  expect start.broken_by(user, state => state.force_consent(:waiting, none)) == rule
+
+  start.force_consent(:used, "eve")
+  expect start.broken_by("eve", state => state.force_consent(:granted, "eve")) == rule
+}
+
+fn State.use_consent(edit self, solvers: [Text], decided_by: Text = "eve") {
+  @force_consent(:used, decided_by)
+  @test_dots(solvers)
+}
+
+test "only a grant is used, and only by its test" {
+  rule = "only a grant is used, and only by its test"
+  var start = sample()
+  start.force_consent(:granted, "eve")
+  expect start.broken_by("ann", state => state.use_consent(["ann"])) == ""
+  expect start.broken_by("ann", state => state.use_consent(["ann", "bo"])) == rule
+  expect start.broken_by("ann", state => state.use_consent(["ann"], decided_by: "bo")) == rule
+  expect start.broken_by("ann", state => state.force_consent(:used, "eve")) == rule
+
+  start.force_consent(:refused, "eve")
+  expect start.broken_by("ann", state => state.use_consent(["ann"])) == rule
+}
