@@ -124,7 +124,7 @@ fn State.change_role(edit self, edit tx: Tx, hunt: Str, id: Str, role: Role) {
   }
 
   // An editor can read everything, so they take it all with them.
-  if person.role == :editor { person.seen.extend(@secrets.all().under(hunt).values()) }
+  if person.role == :editor { person.seen.extend(@listed_secrets(hunt)) }
   person.role = role
   person.team = none
   @people.put((hunt, id), person)

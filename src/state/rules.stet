@@ -26,6 +26,16 @@ pub State is saved_state.Stored {
     kept_memory = tx.keeps_rule("what someone has seen is never erased", nothing_forgotten)
     proved require kept_memory
 
+    editors_saw_all = people.all_changes(before.people, ((hunt, _), was, now) => {
+      was?.role != :editor
+        or now?.role == :editor
+        or (now is some(person)
+          and after.listed_secrets(hunt).all(secret => person.seen.has(secret)))
+    })
+
+    kept_spoiled = tx.keeps_rule("an editor who steps down has seen every secret", editors_saw_all)
+    proved require kept_spoiled
+
     editors_list_secrets = secrets.all_changes(before.secrets, ((hunt, _), was, _) => {
       was is none and before.has_role(hunt, tx.user_id, :editor)
     })
@@ -99,6 +109,17 @@ pub State is saved_state.Stored {
     kept_hints =
       tx.keeps_rule("hints are taken one by one, and what each shows is recorded", hints_recorded)
     proved require kept_hints
+
+    solvers_act = tests.all_changes(before.tests, ((hunt, _), was, now) => {
+      test = now else return true
+      is_just_abandoned = was is some(earlier) and test == Test { ..earlier, progress: :abandoned }
+      test.solvers.has(tx.user_id)
+        or (is_just_abandoned and before.has_role(hunt, tx.user_id, :editor))
+    })
+
+    kept_solvers =
+      tx.keeps_rule("only its solvers take a test, but an editor may abandon it", solvers_act)
+    proved require kept_solvers
 
     only_open = tests.all_old_rows(before.tests, test => test.progress is :open)
     kept_endings = tx.keeps_rule("a test that's over never changes", only_open)

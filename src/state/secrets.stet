@@ -20,6 +20,14 @@ pub fn State.secrets_of(self, editor: Editor) -> List<Text> {
   @secrets.all().under(editor.hunt).map(row => row.key().1)
 }
 
+fn State.listed_secrets(self, hunt: Str) -> List<Secret> {
+  claim every name: Text {
+    if @secrets.row((hunt, name)) is some(secret) { result.has(secret) }
+  }
+
+  @secrets.all().under(hunt).values()
+}
+
 pub fn State.add_secrets(edit self, editor: Editor, names: [Text]) {
   for name in names {
     if @secrets.has((editor.hunt, name)) { continue }

@@ -56,6 +56,20 @@ test "what someone has seen is never erased" {
   expect start.broken_by("eve", state => state.people.remove(("h", "ann"))) == rule
 }
 
+test "an editor who steps down has seen every secret" {
+  var start = sample()
+  start.secrets.put(("h", "morse"), morse)
+  start.secrets.put(("h", "flags"), flags)
+  start.secrets.put(("another hunt", "theme"), theme)
+  start.force_seen("eve", [morse])
+  role = each(Role.volunteer, :removed)
+  expect start.broken_by("eve", state => state.force_role("eve", role))
+    == "an editor who steps down has seen every secret"
+
+  start.force_seen("eve", [morse, flags])
+  expect start.broken_by("eve", state => state.force_role("eve", role)) == ""
+}
+
 test "only an editor lists a secret, and it stays listed" {
   rule = "only an editor lists a secret, and it stays listed"
   var start = sample()
@@ -141,6 +155,23 @@ test "hints are taken one by one, and what each shows is recorded" {
   expect start.broken_by("ann", state => state.force_hints(1, [flags])) == ""
   expect start.broken_by("ann", state => state.force_hints(1, [])) == rule
   expect start.broken_by("ann", state => state.force_hints(2, [])) == rule
+}
+
+test "only its solvers take a test, but an editor may abandon it" {
+  rule = "only its solvers take a test, but an editor may abandon it"
+  var start = sample()
+  hints: List<Hint> = [Hint { text: "Listen." }]
+  start.force_puzzle("dots", Revision { content: "...", relies_on: [morse], hints })
+  other = each("bo", "eve")
+  expect start.broken_by(other, state => state.test_dots(["ann"])) == rule
+
+  start.test_dots(["ann"])
+  reported = Progress.reported(Report { minutes: 5, solved: true })
+  expect start.broken_by("ann", state => state.force_progress(reported)) == ""
+  expect start.broken_by(other, state => state.force_progress(reported)) == rule
+  expect start.broken_by(other, state => state.force_hints(1, [])) == rule
+  expect start.broken_by("bo", state => state.force_progress(:abandoned)) == rule
+  expect start.broken_by("eve", state => state.force_progress(:abandoned)) == ""
 }
 
 fn State.force_team(edit self, id: Str, team: Text?) {
