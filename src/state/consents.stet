@@ -61,15 +61,6 @@ ConsentIndexes is Indexes<InHunt, Consent> {
   }
 }
 
-// The consent with this id, if it's about just these solvers taking the puzzle's latest revision.
-spec fn State.on_file(self, hunt: Str, id: Str, puzzle: Str, solvers: [Text]) -> Consent? {
-  consent = try @consents.row((hunt, id))
-  is_about_them = consent.terms.puzzle == puzzle
-    and @puzzles.row((hunt, puzzle))?.revision == consent.terms.revision
-    and consent.terms.solvers == solvers
-  if is_about_them { consent } else { none }
-}
-
 // `solvers` are in the order of their ids, as in every request.
 fn State.find_consent(self, hunt: Str, puzzle: Str, solvers: [Text]) -> (InHunt, Consent)? {
   claim if result is some((key, consent)) {
@@ -87,33 +78,6 @@ fn State.find_consent(self, hunt: Str, puzzle: Str, solvers: [Text]) -> (InHunt,
 
   // The index joins the ids, so this makes sure that they're the same people.
   if found.1.terms.solvers == solvers { found } else { none }
-}
-
-// A grant lapses while whoever made it isn't an editor.
-spec fn State.is_in_force(self, hunt: Str, consent: Consent) -> Bool {
-  consent.status == :granted
-    and consent.decided_by is some(id)
-    and @people.row((hunt, id))?.role == :editor
-}
-
-spec fn Terms.has_floors(self, floors: Map<Text, Size>) -> Bool {
-  are_all_listed = every shortfall in @shortfalls { floors.has(shortfall.puzzle) }
-  are_all_listed and every puzzle, left in floors { @shortfalls.has(Shortfall { puzzle, left }) }
-}
-
-spec fn State.is_ruling(self, ruling: Ruling, hunt: Str, puzzle: Str, solvers: [Text]) -> Bool {
-  is_refused = any id: Text { @on_file(hunt, id, puzzle, solvers)?.status == :refused }
-  match ruling {
-    :refused => is_refused
-    :granted(floors) => not is_refused and any id: Text {
-      @on_file(hunt, id, puzzle, solvers) is some(consent)
-        and @is_in_force(hunt, consent)
-        and consent.terms.has_floors(floors)
-    }
-    :undecided => not is_refused and every id: Text {
-      if @on_file(hunt, id, puzzle, solvers) is some(consent) { not @is_in_force(hunt, consent) }
-    }
-  }
 }
 
 fn State.ruling(self, hunt: Str, puzzle: Str, solvers: [Text]) -> Ruling {

@@ -34,7 +34,11 @@ pub data Revision {
 // The secrets that a solver counts as having seen once they've been handed the revision.
 fn Revision.shown(self) -> List<Secret> { @relies_on + @reveals }
 
-fn Revision.hinted(self) -> List<Secret> { @hints.flat_map(hint => hint.reveals) }
+fn Revision.hinted(self) -> List<Secret> {
+  claim every secret: Secret { result.has(secret) == @hints_at(secret) }
+
+  @hints.flat_map(hint => hint.reveals)
+}
 
 fn State.saved_puzzle(self, hunt: Str, id: Str) -> Puzzle {
   @puzzles.get((hunt, id)) else panic("a puzzle is never removed")
@@ -48,7 +52,17 @@ pub fn State.puzzles_of(self, editor: Editor) -> List<(Text, Puzzle)> { @all_puz
 
 // The oldest comes first.
 fn State.all_puzzles(self, hunt: Str) -> List<(Text, Puzzle)> {
-  @puzzles.all().under(hunt).map(row => (row.key().1, row.value()))
+  claim every (id, puzzle) in result { @puzzles.row((hunt, id)) == puzzle }
+  claim every id: Text {
+    if @puzzles.row((hunt, id)) is some(puzzle) { result.has((id, puzzle)) }
+  }
+
+  claim result.all_distinct(entry => entry.0)
+
+  rows = @puzzles.all().under(hunt).to_list()
+  prove every (key, _) in rows { key.0 == hunt }
+  prove rows.all_distinct(row => row.0)
+  rows.map(((key, puzzle)) => (key.1, puzzle))
 }
 
 pub fn State.puzzle(self, editor: Editor, id: Str) -> Puzzle {

@@ -62,21 +62,24 @@ pub fn State.supplies(self, editor: Editor) -> List<Supply> {
 
 // The puzzles that solvers are saved for, oldest first, with any rulings about `solvers`.
 fn State.needs(self, hunt: Str, solvers: [Text] = []) -> List<Need> {
-  claim every need in result { @is_current(hunt, need) }
-  claim every need in result { @is_ruling(need.ruling, hunt, need.puzzle, solvers) }
+  claim every need in result { @is_true_of_rows(need, hunt, solvers) }
+
+  // It has each unfinished puzzle once, and no others.
+  claim every need in result { @is_unfinished(hunt, need.puzzle) }
+  claim every id: Text {
+    if @is_unfinished(hunt, id) {
+      any need in result { need.puzzle == id }
+    }
+  }
+
+  claim result.all_distinct(need => need.puzzle)
 
   unfinished = @all_puzzles(hunt).filter(((_, puzzle)) => puzzle.plan.stage != :done)
   unfinished.map(((id, _)) => @need(hunt, id, solvers))
 }
 
-spec fn State.is_current(self, hunt: Str, need: Need) -> Bool {
-  @puzzles.row((hunt, need.puzzle)) is some(puzzle)
-    and @revisions.row((hunt, need.puzzle, puzzle.revision)) is some(revision)
-    and need.relies_on == revision.relies_on
-}
-
 fn State.need(self, hunt: Str, id: Str, solvers: [Text]) -> Need {
-  claim @is_current(hunt, result) and @is_ruling(result.ruling, hunt, result.puzzle, solvers)
+  claim result.puzzle == id and @is_true_of_rows(result, hunt, solvers)
 
   puzzle = @saved_puzzle(hunt, id)
   plan = puzzle.plan

@@ -195,16 +195,6 @@ fn State.are_whole_teams(self, hunt: Str, solvers: [Text]) -> Bool {
   })
 }
 
-spec fn State.leaves_no_teammate_out(self, hunt: Str, solvers: [Text]) -> Bool {
-  every id in solvers {
-    @people.row((hunt, id)) is some(person) and person.role == :volunteer and every other: Text {
-      if person.team is some(team) and @people.row((hunt, other))?.team == team {
-        solvers.has(other)
-      }
-    }
-  }
-}
-
 // Forming a team gives nobody a teammate, so that can be done at any time.
 fn State.are_between_tests(self, hunt: Str, joiner: Str, team: Str) -> Bool {
   @team_members(hunt, team)

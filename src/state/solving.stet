@@ -49,8 +49,6 @@ TestIndexes is Indexes<InHunt, Test> {
   }
 }
 
-spec fn Test.occupies(self, solver: Str) -> Bool { @progress is :open and @solvers.has(solver) }
-
 fn State.open_test(self, hunt: Str, solver: Str) -> (InHunt, Test)? {
   claim if result is some((key, test)) {
     key.0 == hunt and @tests.row(key) == test and test.occupies(solver)
