@@ -133,6 +133,8 @@ fn State.change_role(edit self, edit tx: Tx, hunt: Str, id: Str, role: Role) {
   tx.withhold_stored_responses(id)
 }
 
+fn State.everyone(self, hunt: Str) -> List<InHunt> { @people.keys_in(:under(hunt)) }
+
 fn State.person(self, hunt: Str, id: Str) -> Person {
   @people.get((hunt, id)) else panic("a person's row is never removed")
 }

@@ -37,7 +37,8 @@ fn State.next_puzzle(self, hunt: Str, solvers: [Text]) -> (Text, List<Shortfall>
 
   needs = @needs(hunt, solvers)
   team = solvers.map(id => @person(hunt, id).seen)
-  match planner.choose(needs, team, @pool(hunt, except: solvers)) {
+  others = @pool(@everyone(hunt).filter(key => not solvers.has(key.1)))
+  match planner.choose(needs, team, others) {
     :assign(at) => (needs[at].puzzle, none)
     :ask(at, shortfalls) => (needs[at].puzzle, some(shortfalls))
     :nothing => fail error.conflict("there's no test for you now", code: "nothing_to_test")
@@ -48,7 +49,13 @@ pub data Supply { puzzle: Text, fresh_solvers: Size, future_tests: Int, warning:
 
 // How each unfinished puzzle stands.
 pub fn State.supplies(self, editor: Editor) -> List<Supply> {
-  pool = @pool(editor.hunt)
+  claim every id: Text {
+    @is_unfinished(editor.hunt, id) == any supply in result { supply.puzzle == id }
+  }
+
+  claim every supply in result { @is_true_supply(supply, editor.hunt) }
+
+  pool = @pool(@everyone(editor.hunt))
   @needs(editor.hunt).map(need => {
     fresh_solvers = planner.count_fresh(pool, need.relies_on)
     Supply {
@@ -98,20 +105,42 @@ fn State.need(self, hunt: Str, id: Str, solvers: [Text]) -> Need {
   }
 }
 
-// What each of the hunt's volunteers has seen, or may yet see in the hints of an open test.
-// Counting those now means that taking a hint never costs a puzzle a solver whom it was relying on.
-fn State.pool(self, hunt: Str, except: [Text] = []) -> List<Solver> {
+// Those of these people who are volunteers, as the planner sees them.
+fn State.pool(self, people: [InHunt]) -> List<Solver> {
+  claim every relies_on: List<Secret> {
+    planner.count_fresh(result, relies_on) == @fresh_among(people, relies_on)
+  }
+
   var pool = List<Solver>()
-  for row in @people.all().under(hunt) {
-    id = row.key().1
-    var person = row.value()
-    if person.role != :volunteer or except.has(id) { continue }
-    if @open_test(hunt, id) is some((_, test)) {
-      person.seen.extend(@saved_revision(hunt, test.puzzle, test.revision).hinted())
+  for at, key in people {
+    invariant every relies_on: List<Secret> {
+      planner.count_fresh(pool, relies_on) == @fresh_among(people[..at], relies_on)
     }
 
-    pool.push(person.seen)
+    pool.push(@as_solver(key) else continue)
   }
 
   pool
+}
+
+// What a volunteer has seen, or may yet see in the hints of an open test. Counting those now means
+// that taking a hint never costs a puzzle a solver whom it was relying on.
+fn State.as_solver(self, key: InHunt) -> Solver? {
+  claim every relies_on: List<Secret> {
+    @is_fresh_solver(key, relies_on)
+      == (result is some(solver) and planner.is_fresh(solver, relies_on))
+  }
+
+  (hunt, id) = key
+  var person = @person(hunt, id)
+  if person.role != :volunteer { return none }
+  if @open_test(hunt, id) is some((_, test)) {
+    person.seen.extend(@saved_revision(hunt, test.puzzle, test.revision).hinted())
+  }
+
+  prove every secret: Secret {
+    person.seen.has(secret) == (@person(hunt, id).seen.has(secret) or @may_yet_see(key, secret))
+  }
+
+  person.seen
 }

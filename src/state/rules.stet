@@ -220,7 +220,7 @@ fn State.have_seen(self, hunt: Str, ids: [Text], secrets: [Secret]) -> Bool {
 
 // Counts each other puzzle's fresh solvers again, from the rows as they were and as they are now.
 fn spares_reserves(before: State, after: State, hunt: Str, test: Test) -> Bool {
-  (pool_before, pool_after) = (before.pool(hunt), after.pool(hunt))
+  (pool_before, pool_after) = (before.pool(before.everyone(hunt)), after.pool(after.everyone(hunt)))
   ruling = before.ruling(hunt, test.puzzle, test.solvers)
   before.all_puzzles(hunt).all(((id, puzzle)) => {
     if id == test.puzzle or puzzle.plan.stage == :done { return true }

@@ -16,6 +16,29 @@ spec fn State.leaves_no_teammate_out(self, hunt: Str, solvers: [Text]) -> Bool {
   }
 }
 
+// Whether a hint of the person's open test reveals the secret.
+spec fn State.may_yet_see(self, person: InHunt, secret: Secret) -> Bool {
+  (hunt, id) = person
+  any key: InHunt {
+    key.0 == hunt
+      and @tests.row(key) is some(test)
+      and test.occupies(id)
+      and @revisions.row((hunt, test.puzzle, test.revision)) is some(revision)
+      and revision.hints_at(secret)
+  }
+}
+
+spec fn State.is_fresh_solver(self, key: InHunt, relies_on: [Secret]) -> Bool {
+  person = @people.row(key) else return false
+  person.role == :volunteer and every secret in relies_on {
+    not person.seen.has(secret) and not @may_yet_see(key, secret)
+  }
+}
+
+spec fn State.fresh_among(self, people: [InHunt], relies_on: [Secret]) -> Int {
+  people.count(key => @is_fresh_solver(key, relies_on))
+}
+
 // ## Consent
 
 // The consent with this id, if it's about just these solvers taking the puzzle's latest revision.
@@ -68,19 +91,45 @@ spec fn Revision.could_show(self, secret: Secret) -> Bool {
   @relies_on.has(secret) or @reveals.has(secret) or @hints_at(secret)
 }
 
-// Whether each of the need's fields is what the rows say. `add_keys` claims which tests hold a
-// place.
+spec fn State.latest_revision(self, hunt: Str, id: Str) -> Revision? {
+  puzzle = try @puzzles.row((hunt, id))
+  @revisions.row((hunt, id, puzzle.revision))
+}
+
+// The latest revision's tests that weren't abandoned, as `TestIndexes.add_keys` claims.
+spec fn State.tests_held(self, hunt: Str, id: Str, puzzle: Puzzle) -> Int {
+  @tests.rows_with(it => it.place, (hunt, id, puzzle.revision)).size()
+}
+
+spec fn State.tests_to_come(self, hunt: Str, id: Str, puzzle: Puzzle) -> Int {
+  wanted = puzzle.plan.tests_per_revision
+  revisions = max(puzzle.plan.expected_revisions, puzzle.revision) - puzzle.revision + 1
+  revisions * wanted - min(@tests_held(hunt, id, puzzle), wanted)
+}
+
 spec fn State.is_true_of_rows(self, need: Need, hunt: Str, solvers: [Text]) -> Bool {
   puzzle = @puzzles.row((hunt, need.puzzle)) else return false
-  revision = @revisions.row((hunt, need.puzzle, puzzle.revision)) else return false
-  plan = puzzle.plan
-  held = @tests.rows_with(it => it.place, (hunt, need.puzzle, puzzle.revision)).size()
-  revisions_to_test = max(plan.expected_revisions, puzzle.revision) - puzzle.revision + 1
+  revision = @latest_revision(hunt, need.puzzle) else return false
+  has_room = @tests_held(hunt, need.puzzle, puzzle) < puzzle.plan.tests_per_revision
   need.relies_on == revision.relies_on
-    and need.reserve == plan.reserve
-    and need.is_open == (plan.stage == :testing and held < plan.tests_per_revision)
-    and need.future_tests
-      == revisions_to_test * plan.tests_per_revision - min(held, plan.tests_per_revision)
+    and need.reserve == puzzle.plan.reserve
+    and need.is_open == (puzzle.plan.stage == :testing and has_room)
+    and need.future_tests == @tests_to_come(hunt, need.puzzle, puzzle)
     and @is_ruling(need.ruling, hunt, need.puzzle, solvers)
     and every secret: Secret { need.exposes.has(secret) == revision.could_show(secret) }
+}
+
+spec fn State.is_true_supply(self, supply: Supply, hunt: Str) -> Bool {
+  puzzle = @puzzles.row((hunt, supply.puzzle)) else return false
+  revision = @latest_revision(hunt, supply.puzzle) else return false
+  fresh = @fresh_among(@people.keys_in(:under(hunt)), revision.relies_on)
+  wanted = puzzle.plan.reserve + supply.future_tests
+  supply.fresh_solvers == fresh
+    and supply.future_tests == @tests_to_come(hunt, supply.puzzle, puzzle)
+    and match supply.warning {
+      none => fresh > wanted or wanted == 0
+      some(:running_low) => max(puzzle.plan.reserve, 1) <= fresh <= wanted
+      some(:below_reserve) => 0 < fresh < puzzle.plan.reserve
+      some(:none_left) => fresh == 0 and wanted > 0
+    }
 }
