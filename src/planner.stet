@@ -217,14 +217,14 @@ pub fn Need.warning(self, fresh: Size) -> Warning? {
 
 // ## The terms of the claims
 
-spec fn may_take(team: [Solver], need: Need) -> Bool {
+pub spec fn may_take(team: [Solver], need: Need) -> Bool {
   need.is_open and every solver in team {
     every secret in need.relies_on { not solver.has(secret) }
   }
 }
 
 // How many of the team would still be fresh for `other` after a test of `tested`.
-spec fn still_fresh(team: [Solver], tested: Need, other: Need) -> Int {
+pub spec fn still_fresh(team: [Solver], tested: Need, other: Need) -> Int {
   team.count(solver => every secret in other.relies_on {
     not solver.has(secret) and not tested.exposes.has(secret)
   })
@@ -239,17 +239,22 @@ spec fn spoiled_by(team: [Solver], tested: Need, needs: [Need]) -> Int {
   })
 }
 
-spec fn left_fresh(team: [Solver], others: [Solver], tested: Need, other: Need) -> Int {
+pub spec fn left_fresh(team: [Solver], others: [Solver], tested: Need, other: Need) -> Int {
   count_fresh(others, other.relies_on) + still_fresh(team, tested, other)
 }
 
-spec fn drops_below_reserve(team: [Solver], others: [Solver], tested: Need, other: Need) -> Bool {
+pub spec fn drops_below_reserve(
+  team: [Solver],
+  others: [Solver],
+  tested: Need,
+  other: Need,
+) -> Bool {
   had = count_fresh(others, other.relies_on) + count_fresh(team, other.relies_on)
   other.puzzle != tested.puzzle
     and left_fresh(team, others, tested, other) < min(had, other.reserve)
 }
 
-spec fn keeps_reserves(team: [Solver], others: [Solver], tested: Need, needs: [Need]) -> Bool {
+pub spec fn keeps_reserves(team: [Solver], others: [Solver], tested: Need, needs: [Need]) -> Bool {
   every other in needs {
     if drops_below_reserve(team, others, tested, other) {
       tested.ruling is :granted(floors)
@@ -296,7 +301,7 @@ spec fn Census.describes(self, offer: Offer) -> Bool {
     and offer.tests_spoiled == spoiled_by(@team, need, @needs)
 }
 
-proof fn all_or_none_are_spoiled(team: [Solver], tested: Need, other: Need) {
+pub proof fn all_or_none_are_spoiled(team: [Solver], tested: Need, other: Need) {
   claim still_fresh(team, tested, other)
     == if tested.spoils(other) { 0 } else { count_fresh(team, other.relies_on) }
 }

@@ -6,6 +6,12 @@ pub type Claimed = began(Text) | awaits_consent(Text)
 
 // Claims the next test for the volunteer and their team.
 pub fn State.claim_test(edit self, edit tx: Tx, volunteer: Volunteer) -> Claimed {
+  claim every key: InHunt {
+    if (old self).tests.row(key) is none and @tests.row(key) is some(test) {
+      keeps_reserves(old self, self, key.0, test.puzzle, test.solvers)
+    }
+  }
+
   hunt = volunteer.hunt
   solvers = @solvers_with(volunteer)
   @check_idle(hunt, solvers)
@@ -22,7 +28,9 @@ pub fn State.claim_test(edit self, edit tx: Tx, volunteer: Volunteer) -> Claimed
   }
 
   @settle_consents(hunt, puzzle, solvers)
-  :began(@begin_test(edit tx, hunt, puzzle, solvers))
+  id = @begin_test(edit tx, hunt, puzzle, solvers)
+  proof affordable_test_keeps_reserves(old self, self, hunt, puzzle, solvers)
+  :began(id)
 }
 
 // The planner's choice, with its shortfalls if editors have yet to consent to them.
@@ -32,6 +40,8 @@ fn State.next_puzzle(self, hunt: Str, solvers: [Text]) -> (Text, List<Shortfall>
       and @are_fresh(hunt, solvers, result.0, puzzle.revision)
   }
 
+  claim if succeeds and result.1 is none { @can_afford(hunt, result.0, solvers) }
+
   // Editors aren't asked again for what they've refused.
   claim if succeeds and result.1 is not none { not @is_ruling(:refused, hunt, result.0, solvers) }
 
@@ -39,7 +49,10 @@ fn State.next_puzzle(self, hunt: Str, solvers: [Text]) -> (Text, List<Shortfall>
   team = solvers.map(id => @person(hunt, id).seen)
   others = @pool(@everyone(hunt).filter(key => not solvers.has(key.1)))
   match planner.choose(needs, team, others) {
-    :assign(at) => (needs[at].puzzle, none)
+    :assign(at) => {
+      proof affords_alike(self, hunt, solvers, team, others, needs[at], needs)
+      (needs[at].puzzle, none)
+    }
     :ask(at, shortfalls) => (needs[at].puzzle, some(shortfalls))
     :nothing => fail error.conflict("there's no test for you now", code: "nothing_to_test")
   }

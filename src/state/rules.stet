@@ -129,7 +129,9 @@ pub State is saved_state.Stored {
       was is not none or (now is some(test) and spares_reserves(before, after, hunt, test))
     })
 
-    tx.guard_rule("a test breaks a reserve only with an editor's consent", reserves_spared)
+    kept_reserves =
+      tx.keeps_rule("a test breaks a reserve only with an editor's consent", reserves_spared)
+    proved require kept_reserves
 
     editors_decide = consents.all_changes(before.consents, ((hunt, _), was, now) => {
       consent = now else return true
@@ -220,14 +222,29 @@ fn State.have_seen(self, hunt: Str, ids: [Text], secrets: [Secret]) -> Bool {
 
 // Counts each other puzzle's fresh solvers again, from the rows as they were and as they are now.
 fn spares_reserves(before: State, after: State, hunt: Str, test: Test) -> Bool {
-  (pool_before, pool_after) = (before.pool(before.everyone(hunt)), after.pool(after.everyone(hunt)))
-  ruling = before.ruling(hunt, test.puzzle, test.solvers)
+  claim result == keeps_reserves(before, after, hunt, test.puzzle, test.solvers)
+
+  everyone = before.everyone(hunt)
+  (pool_before, pool_after) = (before.pool(everyone), after.pool(everyone))
+  agreed = before.agreed_shortfalls(hunt, test)
   before.all_puzzles(hunt).all(((id, puzzle)) => {
     if id == test.puzzle or puzzle.plan.stage == :done { return true }
     relies_on = before.saved_revision(hunt, id, puzzle.revision).relies_on
     left = planner.count_fresh(pool_after, relies_on)
     left >= puzzle.plan.reserve
-      or ruling.allows(id, left)
-      or left == planner.count_fresh(pool_before, relies_on)
+      or agreed.any(shortfall => shortfall.puzzle == id and left >= shortfall.left)
+      or left >= planner.count_fresh(pool_before, relies_on)
   })
+}
+
+fn State.agreed_shortfalls(self, hunt: Str, test: Test) -> List<Shortfall> {
+  claim every other: Text {
+    every left: Size {
+      @has_consent(hunt, test.puzzle, test.solvers, other, left) == covers(result, other, left)
+    }
+  }
+
+  (_, consent) = @find_consent(hunt, test.puzzle, test.solvers) else return []
+  is_by_editor = consent.decided_by is some(id) and @has_role(hunt, id, :editor)
+  if consent.status == :granted and is_by_editor { consent.terms.shortfalls } else { [] }
 }

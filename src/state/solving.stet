@@ -71,6 +71,9 @@ fn State.check_idle(self, hunt: Str, solvers: [Text]) {
 
 // The solvers count as having seen the secrets from now on, however far they get.
 fn State.begin_test(edit self, edit tx: Tx, hunt: Str, puzzle: Str, solvers: [Text]) -> Text {
+  claim @latest_revision(hunt, puzzle) is some(shown)
+    and spoils_only(old self, self, hunt, solvers, shown)
+
   Puzzle { plan, revision } = @saved_puzzle(hunt, puzzle)
   id = tx.new_id()
   test = Test { puzzle, revision, title: plan.title, solvers, started_at: tx.now }

@@ -28,6 +28,11 @@ spec fn State.may_yet_see(self, person: InHunt, secret: Secret) -> Bool {
   }
 }
 
+spec fn State.knows_none(self, hunt: Str, id: Str, secrets: [Secret]) -> Bool {
+  @people.row((hunt, id)) is some(person)
+    and every secret in secrets { not person.seen.has(secret) }
+}
+
 spec fn State.is_fresh_solver(self, key: InHunt, relies_on: [Secret]) -> Bool {
   person = @people.row(key) else return false
   person.role == :volunteer and every secret in relies_on {
@@ -132,4 +137,106 @@ spec fn State.is_true_supply(self, supply: Supply, hunt: Str) -> Bool {
       some(:below_reserve) => 0 < fresh < puzzle.plan.reserve
       some(:none_left) => fresh == 0 and wanted > 0
     }
+}
+
+// ## Reserves
+
+spec fn covers(shortfalls: [Shortfall], puzzle: Str, left: Int) -> Bool {
+  any shortfall in shortfalls { shortfall.puzzle == puzzle and left >= shortfall.left }
+}
+
+// Whether an editor agreed that these solvers' test may leave `other` so few fresh solvers.
+spec fn State.has_consent(
+  self,
+  hunt: Str,
+  tested: Str,
+  solvers: [Text],
+  other: Str,
+  left: Int,
+) -> Bool {
+  any id: Text {
+    @on_file(hunt, id, tested, solvers) is some(consent)
+      and @is_in_force(hunt, consent)
+      and covers(consent.terms.shortfalls, other, left)
+  }
+}
+
+// The brief's rule, for a change in which these solvers begin a test.
+spec fn keeps_reserves(
+  before: State,
+  after: State,
+  hunt: Str,
+  tested: Str,
+  solvers: [Text],
+) -> Bool {
+  everyone = before.people.keys_in(:under(hunt))
+  every other: Text {
+    if other != tested
+        and before.puzzles.row((hunt, other)) is some(puzzle)
+        and puzzle.plan.stage != :done
+        and before.latest_revision(hunt, other) is some(revision) {
+      had = before.fresh_among(everyone, revision.relies_on)
+      left = after.fresh_among(everyone, revision.relies_on)
+      left >= min(had, puzzle.plan.reserve)
+        or before.has_consent(hunt, tested, solvers, other, left)
+    }
+  }
+}
+
+// Whether a test of `shown` would cost a puzzle that relies on these secrets none of the solvers.
+spec fn State.costs_nobody(
+  self,
+  hunt: Str,
+  solvers: [Text],
+  shown: Revision,
+  relies_on: [Secret],
+) -> Bool {
+  is_unrelated = every secret in relies_on { not shown.could_show(secret) }
+  is_unrelated or every id in solvers { not @knows_none(hunt, id, relies_on) }
+}
+
+spec fn State.fresh_outside(self, people: [InHunt], solvers: [Text], relies_on: [Secret]) -> Int {
+  people.count(key => not solvers.has(key.1) and @is_fresh_solver(key, relies_on))
+}
+
+// How many fresh solvers these solvers' test would leave `other`, if it would drop below its
+// reserve.
+spec fn State.shortfall(self, hunt: Str, tested: Str, solvers: [Text], other: Str) -> Int? {
+  shown = try @latest_revision(hunt, tested)
+  plan = (try @puzzles.row((hunt, other))).plan
+  relies_on = (try @latest_revision(hunt, other)).relies_on
+  left = @fresh_outside(@people.keys_in(:under(hunt)), solvers, relies_on)
+  is_safe = other == tested
+    or plan.stage == :done
+    or left >= plan.reserve
+    or @costs_nobody(hunt, solvers, shown, relies_on)
+  if is_safe { none } else { left }
+}
+
+spec fn State.spares(self, hunt: Str, tested: Str, solvers: [Text], other: Str) -> Bool {
+  left = @shortfall(hunt, tested, solvers, other) else return true
+  @has_consent(hunt, tested, solvers, other, left)
+}
+
+spec fn State.can_afford(self, hunt: Str, tested: Str, solvers: [Text]) -> Bool {
+  every other: Text { @spares(hunt, tested, solvers, other) }
+}
+
+// Whether the change spoils nobody but the solvers, and them only by what `shown` could show.
+spec fn spoils_only(
+  before: State,
+  after: State,
+  hunt: Str,
+  solvers: [Text],
+  shown: Revision,
+) -> Bool {
+  every key: InHunt {
+    every relies_on: List<Secret> {
+      if before.is_fresh_solver(key, relies_on) and not after.is_fresh_solver(key, relies_on) {
+        key.0 == hunt
+          and solvers.has(key.1)
+          and any secret in relies_on { shown.could_show(secret) }
+      }
+    }
+  }
 }

@@ -232,6 +232,32 @@ test "a test breaks a reserve only with an editor's consent" {
   expect start.broken_by("ann", state => state.test_dots(["ann"])) == rule
 }
 
+// Ann's test of "dots" could show her what "sequel" relies on, but only in a hint.
+fn with_sequel() -> State {
+  var state = sample()
+  hints: List<Hint> = [Hint { text: "Wave.", reveals: [flags] }]
+  state.force_puzzle("dots", Revision { content: "...", relies_on: [morse], hints })
+  state.force_puzzle("sequel", Revision { content: "...", relies_on: [flags] })
+  state
+}
+
+test "only a grant by someone who is still an editor counts as consent" {
+  var start = with_sequel()
+  (status, by) =
+    each((ConsentStatus.waiting, "eve"), (:refused, "eve"), (:used, "eve"), (:granted, "bo"))
+  start.force_consent(status, by)
+  expect start.broken_by("ann", state => state.test_dots(["ann"]))
+    == "a test breaks a reserve only with an editor's consent"
+}
+
+test "a puzzle that's below its reserve needs consent only to lose someone else" {
+  var start = with_sequel()
+  start.force_seen("bo", [flags])
+  expect start.broken_by("bo", state => state.test_dots(["bo"])) == ""
+  expect start.broken_by("ann", state => state.test_dots(["ann"]))
+    == "a test breaks a reserve only with an editor's consent"
+}
+
 test "only an editor decides, on the terms that were asked" {
   rule = "only an editor decides, on the terms that were asked"
   var start = sample()
