@@ -231,12 +231,13 @@ pub spec fn still_fresh(team: [Solver], tested: Need, other: Need) -> Int {
 }
 
 // Each future test of another puzzle counts once for each solver who could no longer take it.
-spec fn spoiled_by(team: [Solver], tested: Need, needs: [Need]) -> Int {
-  needs.sum(other => if other.puzzle == tested.puzzle {
-    0
-  } else {
-    other.future_tests * (count_fresh(team, other.relies_on) - still_fresh(team, tested, other))
-  })
+pub spec fn cost_to(team: [Solver], tested: Need, other: Need) -> Int {
+  if other.puzzle == tested.puzzle { return 0 }
+  other.future_tests * (count_fresh(team, other.relies_on) - still_fresh(team, tested, other))
+}
+
+pub spec fn spoiled_by(team: [Solver], tested: Need, needs: [Need]) -> Int {
+  needs.sum(other => cost_to(team, tested, other))
 }
 
 pub spec fn left_fresh(team: [Solver], others: [Solver], tested: Need, other: Need) -> Int {
@@ -254,19 +255,20 @@ pub spec fn drops_below_reserve(
     and left_fresh(team, others, tested, other) < min(had, other.reserve)
 }
 
+pub spec fn spares(team: [Solver], others: [Solver], tested: Need, other: Need) -> Bool {
+  if not drops_below_reserve(team, others, tested, other) { return true }
+  tested.ruling is :granted(floors)
+    and floors.get(other.puzzle) is some(floor)
+    and left_fresh(team, others, tested, other) >= floor
+}
+
 pub spec fn keeps_reserves(team: [Solver], others: [Solver], tested: Need, needs: [Need]) -> Bool {
-  every other in needs {
-    if drops_below_reserve(team, others, tested, other) {
-      tested.ruling is :granted(floors)
-        and floors.get(other.puzzle) is some(floor)
-        and left_fresh(team, others, tested, other) >= floor
-    }
-  }
+  every other in needs { spares(team, others, tested, other) }
 }
 
 // Each is a puzzle that the test would drop below its reserve, with its true count, and no such
 // puzzle is left out.
-spec fn are_shortfalls(
+pub spec fn are_shortfalls(
   shortfalls: [Shortfall],
   team: [Solver],
   others: [Solver],

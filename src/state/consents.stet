@@ -80,14 +80,21 @@ fn State.find_consent(self, hunt: Str, puzzle: Str, solvers: [Text]) -> (InHunt,
   if found.1.terms.solvers == solvers { found } else { none }
 }
 
+fn Terms.floors(self) -> Map<Text, Size> {
+  claim @has_floors(result)
+
+  floors = Map.of(@shortfalls, shortfall => (shortfall.puzzle, shortfall.left))
+  if floors.size < @shortfalls.size { panic("a request lists each puzzle once") }
+  floors
+}
+
 fn State.ruling(self, hunt: Str, puzzle: Str, solvers: [Text]) -> Ruling {
   claim @is_ruling(result, hunt, puzzle, solvers)
 
   (_, consent) = @find_consent(hunt, puzzle, solvers) else return :undecided
   is_from_editor = consent.decided_by is some(id) and @has_role(hunt, id, :editor)
   match consent.status {
-    :granted if is_from_editor =>
-      :granted(Map.of(consent.terms.shortfalls, shortfall => (shortfall.puzzle, shortfall.left)))
+    :granted if is_from_editor => :granted(consent.terms.floors())
     :refused => :refused
     :waiting | :granted | :used => :undecided
   }

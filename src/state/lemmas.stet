@@ -1,6 +1,7 @@
-// Why a test that the planner chose keeps the reserves once it has begun. The planner foresees what
-// the test will cost, and the rule counts what it did cost.
+// Lemmas that carry the planner's claims over to the stored rows.
 part of state
+
+// ## From what a test will cost to what it did cost
 
 proof fn others_stay_fresh(
   before: State,
@@ -46,80 +47,133 @@ proof fn affordable_test_keeps_reserves(
 
 // ## From the planner's terms to the stored rows
 
-spec fn State.is_team(self, team: [Solver], hunt: Str, solvers: [Text]) -> Bool {
-  team.size == solvers.size and every at, id in solvers {
-    @people.row((hunt, id)) is some(person) and identical(team[at], person.seen)
+// What the planner is told when these solvers claim a test.
+type Briefing { hunt: Str, solvers: [Text], needs: [Need], team: [Solver], others: [Solver] }
+
+spec fn Briefing.has_true_team(self, state: State) -> Bool {
+  @team.size == @solvers.size and every at, id in @solvers {
+    state.people.row((@hunt, id)) is some(person) and identical(@team[at], person.seen)
   }
 }
 
-spec fn State.are_others(self, others: [Solver], hunt: Str, solvers: [Text]) -> Bool {
+spec fn Briefing.has_true_others(self, state: State) -> Bool {
   every relies_on: List<Secret> {
-    planner.count_fresh(others, relies_on)
-      == @fresh_outside(@people.keys_in(:under(hunt)), solvers, relies_on)
+    planner.count_fresh(@others, relies_on)
+      == state.fresh_outside(state.people.keys_in(:under(@hunt)), @solvers, relies_on)
   }
 }
 
-proof fn drops_alike(
-  state: State,
-  hunt: Str,
-  solvers: [Text],
-  team: [Solver],
-  others: [Solver],
-  tested: Need,
-  other: Need,
-) {
-  require state.is_team(team, hunt, solvers), state.are_others(others, hunt, solvers)
-  require state.is_true_of_rows(tested, hunt, solvers)
+spec fn Briefing.is_true(self, state: State) -> Bool {
+  @has_true_team(state) and @has_true_others(state) and state.are_needs(@needs, @hunt, @solvers)
+}
 
-  spec left = state.fresh_outside(state.people.keys_in(:under(hunt)), solvers, other.relies_on)
-  claim planner.drops_below_reserve(team, others, tested, other)
+// The planner's terms and those of specs.stet agree about each puzzle.
+proof fn judged_alike(state: State, told: Briefing) {
+  require state.people.keys_in(:under(told.hunt)) returns _
+  require told.is_true(state)
+  claim every need in told.needs {
+    planner.may_take(told.team, need) == state.may_take(told.hunt, need.puzzle, told.solvers)
+  }
+
+  claim every need in told.needs {
+    planner.keeps_reserves(told.team, told.others, need, told.needs)
+      == state.can_afford(told.hunt, need.puzzle, told.solvers)
+  } by {
+    affords_alike(state, told, need)
+  }
+
+  claim every need in told.needs {
+    planner.spoiled_by(told.team, need, told.needs)
+      == state.cost(told.hunt, need.puzzle, told.solvers)
+  } by {
+    costs_alike(state, told, need)
+  }
+}
+
+proof fn affords_alike(state: State, told: Briefing, tested: Need) {
+  require state.people.keys_in(:under(told.hunt)) returns _
+  require told.is_true(state), state.is_true_of_rows(tested, told.hunt, told.solvers)
+  claim planner.keeps_reserves(told.team, told.others, tested, told.needs)
+    == state.can_afford(told.hunt, tested.puzzle, told.solvers)
+
+  prove every other in told.needs {
+    planner.spares(told.team, told.others, tested, other)
+      == state.spares(told.hunt, tested.puzzle, told.solvers, other.puzzle)
+  } by {
+    drops_alike(state, told, tested, other)
+    grants_alike(state, told.hunt, told.solvers, tested)
+  }
+}
+
+proof fn shortfalls_alike(state: State, told: Briefing, tested: Need, shortfalls: [Shortfall]) {
+  require state.people.keys_in(:under(told.hunt)) returns _
+  require told.is_true(state), state.is_true_of_rows(tested, told.hunt, told.solvers)
+  require planner.are_shortfalls(shortfalls, told.team, told.others, tested, told.needs)
+  claim state.are_shortfalls(shortfalls, told.hunt, tested.puzzle, told.solvers)
+
+  prove every other in told.needs {
+    drops = planner.drops_below_reserve(told.team, told.others, tested, other)
+    match state.shortfall(told.hunt, tested.puzzle, told.solvers, other.puzzle) {
+      some(left) => drops and left == planner.left_fresh(told.team, told.others, tested, other)
+      none => not drops
+    }
+  } by {
+    drops_alike(state, told, tested, other)
+  }
+}
+
+proof fn drops_alike(state: State, told: Briefing, tested: Need, other: Need) {
+  require told.has_true_team(state), told.has_true_others(state)
+  require state.is_true_of_rows(tested, told.hunt, told.solvers)
+
+  spec drops = planner.drops_below_reserve(told.team, told.others, tested, other)
+  spec left =
+    state.fresh_outside(state.people.keys_in(:under(told.hunt)), told.solvers, other.relies_on)
+  claim drops
     == (other.puzzle != tested.puzzle
       and left < other.reserve
-      and state.latest_revision(hunt, tested.puzzle) is some(shown)
-      and not state.costs_nobody(hunt, solvers, shown, other.relies_on))
-  claim if planner.drops_below_reserve(team, others, tested, other) {
-    planner.left_fresh(team, others, tested, other) == left
+      and state.latest_revision(told.hunt, tested.puzzle) is some(shown)
+      and not state.costs_nobody(told.hunt, told.solvers, shown, other.relies_on))
+  claim if drops {
+    planner.left_fresh(told.team, told.others, tested, other) == left
   }
 
-  planner.all_or_none_are_spoiled(team, tested, other)
-  prove (planner.count_fresh(team, other.relies_on) == 0)
-    == every id in solvers { not state.knows_none(hunt, id, other.relies_on) }
+  planner.all_or_none_are_spoiled(told.team, tested, other)
+  prove (planner.count_fresh(told.team, other.relies_on) == 0)
+    == every id in told.solvers { not state.knows_none(told.hunt, id, other.relies_on) }
 }
 
 proof fn grants_alike(state: State, hunt: Str, solvers: [Text], tested: Need) {
   require state.is_ruling(tested.ruling, hunt, tested.puzzle, solvers)
   claim every other: Text {
     every left: Size {
-      if tested.ruling.allows(other, left) {
-        state.has_consent(hunt, tested.puzzle, solvers, other, left)
-      }
+      tested.ruling.allows(other, left)
+        == state.has_consent(hunt, tested.puzzle, solvers, other, left)
     }
   }
 }
 
-proof fn affords_alike(
-  state: State,
-  hunt: Str,
-  solvers: [Text],
-  team: [Solver],
-  others: [Solver],
-  tested: Need,
-  needs: [Need],
-) {
-  require state.is_team(team, hunt, solvers), state.are_others(others, hunt, solvers)
-  require state.is_true_of_rows(tested, hunt, solvers)
-  require every need in needs { state.is_true_of_rows(need, hunt, solvers) }
-  require every id: Text {
-    if state.is_unfinished(hunt, id) {
-      any need in needs { need.puzzle == id }
-    }
+proof fn costs_alike(state: State, told: Briefing, tested: Need) {
+  require told.has_true_team(state), state.are_needs(told.needs, told.hunt, told.solvers)
+  require state.is_true_of_rows(tested, told.hunt, told.solvers)
+  claim planner.spoiled_by(told.team, tested, told.needs)
+    == state.cost(told.hunt, tested.puzzle, told.solvers)
+
+  prove every other in told.needs {
+    planner.cost_to(told.team, tested, other)
+      == state.cost_to(told.hunt, tested.puzzle, told.solvers, other.puzzle)
+  } by {
+    planner.all_or_none_are_spoiled(told.team, tested, other)
+    team_counts_alike(state, told, other)
   }
 
-  require planner.keeps_reserves(team, others, tested, needs)
-  claim state.can_afford(hunt, tested.puzzle, solvers)
+  prove told.needs.map(other => planner.cost_to(told.team, tested, other))
+    == state.unfinished(told.hunt)
+      .map(key => state.cost_to(told.hunt, tested.puzzle, told.solvers, key.1))
+}
 
-  prove every other in needs { state.spares(hunt, tested.puzzle, solvers, other.puzzle) } by {
-    drops_alike(state, hunt, solvers, team, others, tested, other)
-    grants_alike(state, hunt, solvers, tested)
-  }
+proof fn team_counts_alike(state: State, told: Briefing, need: Need) {
+  require told.has_true_team(state)
+  claim planner.count_fresh(told.team, need.relies_on)
+    == told.solvers.count(id => state.knows_none(told.hunt, id, need.relies_on))
 }

@@ -57,12 +57,7 @@ fn State.all_puzzles(self, hunt: Str) -> List<(Text, Puzzle)> {
     if @puzzles.row((hunt, id)) is some(puzzle) { result.has((id, puzzle)) }
   }
 
-  claim result.all_distinct(entry => entry.0)
-
-  rows = @puzzles.all().under(hunt).to_list()
-  prove every (key, _) in rows { key.0 == hunt }
-  prove rows.all_distinct(row => row.0)
-  rows.map(((key, puzzle)) => (key.1, puzzle))
+  @puzzles.all().under(hunt).to_list().map(((key, puzzle)) => (key.1, puzzle))
 }
 
 pub fn State.puzzle(self, editor: Editor, id: Str) -> Puzzle {

@@ -35,25 +35,36 @@ pub fn State.claim_test(edit self, edit tx: Tx, volunteer: Volunteer) -> Claimed
 
 // The planner's choice, with its shortfalls if editors have yet to consent to them.
 fn State.next_puzzle(self, hunt: Str, solvers: [Text]) -> (Text, List<Shortfall>?) {
-  claim if succeeds {
-    @puzzles.row((hunt, result.0)) is some(puzzle)
-      and @are_fresh(hunt, solvers, result.0, puzzle.revision)
+  claim if succeeds { @may_take(hunt, result.0, solvers) }
+
+  // They get a test whenever they may begin one, and none of those spoils less.
+  claim if succeeds and result.1 is none { @can_afford(hunt, result.0, solvers) }
+  claim every id: Text {
+    if @may_begin(hunt, id, solvers) {
+      succeeds and result.1 is none and @cost(hunt, result.0, solvers) <= @cost(hunt, id, solvers)
+    }
   }
 
-  claim if succeeds and result.1 is none { @can_afford(hunt, result.0, solvers) }
+  // Otherwise editors are told the true loss of a test that they haven't refused, if there is one.
+  claim every id: Text {
+    if @may_ask(hunt, id, solvers) { succeeds }
+  }
 
-  // Editors aren't asked again for what they've refused.
-  claim if succeeds and result.1 is not none { not @is_ruling(:refused, hunt, result.0, solvers) }
+  claim if succeeds and result.1 is some(shortfalls) {
+    @may_ask(hunt, result.0, solvers) and @are_shortfalls(shortfalls, hunt, result.0, solvers)
+  }
 
   needs = @needs(hunt, solvers)
   team = solvers.map(id => @person(hunt, id).seen)
   others = @pool(@everyone(hunt).filter(key => not solvers.has(key.1)))
+  spec told = Briefing { hunt, solvers, needs, team, others }
+  proof judged_alike(self, told)
   match planner.choose(needs, team, others) {
-    :assign(at) => {
-      proof affords_alike(self, hunt, solvers, team, others, needs[at], needs)
-      (needs[at].puzzle, none)
+    :assign(at) => (needs[at].puzzle, none)
+    :ask(at, shortfalls) => {
+      proof shortfalls_alike(self, told, needs[at], shortfalls)
+      (needs[at].puzzle, some(shortfalls))
     }
-    :ask(at, shortfalls) => (needs[at].puzzle, some(shortfalls))
     :nothing => fail error.conflict("there's no test for you now", code: "nothing_to_test")
   }
 }
@@ -82,20 +93,29 @@ pub fn State.supplies(self, editor: Editor) -> List<Supply> {
 
 // The puzzles that solvers are saved for, oldest first, with any rulings about `solvers`.
 fn State.needs(self, hunt: Str, solvers: [Text] = []) -> List<Need> {
-  claim every need in result { @is_true_of_rows(need, hunt, solvers) }
+  claim @are_needs(result, hunt, solvers)
 
-  // It has each unfinished puzzle once, and no others.
-  claim every need in result { @is_unfinished(hunt, need.puzzle) }
-  claim every id: Text {
-    if @is_unfinished(hunt, id) {
-      any need in result { need.puzzle == id }
+  keys = @puzzles.keys_in(:under(hunt))
+  unfinished = keys.filter(key => @saved_puzzle(hunt, key.1).plan.stage != :done)
+  needs = unfinished.map(key => @need(hunt, key.1, solvers))
+
+  // The proof is many times slower without these steps.
+  proof {
+    prove unfinished == @unfinished(hunt)
+    prove every need in needs { @is_unfinished(hunt, need.puzzle) }
+    prove every need in needs { @is_true_of_rows(need, hunt, solvers) }
+    prove every id: Text {
+      if @is_unfinished(hunt, id) { unfinished.has((hunt, id)) }
+    }
+
+    prove every id: Text {
+      if @is_unfinished(hunt, id) {
+        any need in needs { need.puzzle == id }
+      }
     }
   }
 
-  claim result.all_distinct(need => need.puzzle)
-
-  unfinished = @all_puzzles(hunt).filter(((_, puzzle)) => puzzle.plan.stage != :done)
-  unfinished.map(((id, _)) => @need(hunt, id, solvers))
+  needs
 }
 
 fn State.need(self, hunt: Str, id: Str, solvers: [Text]) -> Need {

@@ -63,21 +63,19 @@ spec fn State.is_in_force(self, hunt: Str, consent: Consent) -> Bool {
 }
 
 spec fn Terms.has_floors(self, floors: Map<Text, Size>) -> Bool {
-  are_all_listed = every shortfall in @shortfalls { floors.has(shortfall.puzzle) }
+  are_all_listed = every shortfall in @shortfalls { floors.get(shortfall.puzzle) == shortfall.left }
   are_all_listed and every puzzle, left in floors { @shortfalls.has(Shortfall { puzzle, left }) }
 }
 
 spec fn State.is_ruling(self, ruling: Ruling, hunt: Str, puzzle: Str, solvers: [Text]) -> Bool {
-  is_refused = any id: Text { @on_file(hunt, id, puzzle, solvers)?.status == :refused }
-  match ruling {
-    :refused => is_refused
-    :granted(floors) => not is_refused and any id: Text {
-      @on_file(hunt, id, puzzle, solvers) is some(consent)
-        and @is_in_force(hunt, consent)
-        and consent.terms.has_floors(floors)
-    }
-    :undecided => not is_refused and every id: Text {
-      if @on_file(hunt, id, puzzle, solvers) is some(consent) { not @is_in_force(hunt, consent) }
+  is_on_file = any id: Text { @on_file(hunt, id, puzzle, solvers) is not none }
+  (is_on_file or ruling is :undecided) and every id: Text {
+    if @on_file(hunt, id, puzzle, solvers) is some(consent) {
+      match ruling {
+        :refused => consent.status == :refused
+        :granted(floors) => @is_in_force(hunt, consent) and consent.terms.has_floors(floors)
+        :undecided => consent.status != :refused and not @is_in_force(hunt, consent)
+      }
     }
   }
 }
@@ -86,6 +84,10 @@ spec fn State.is_ruling(self, ruling: Ruling, hunt: Str, puzzle: Str, solvers: [
 
 spec fn State.is_unfinished(self, hunt: Str, id: Str) -> Bool {
   @puzzles.row((hunt, id)) is some(puzzle) and puzzle.plan.stage != :done
+}
+
+spec fn State.unfinished(self, hunt: Str) -> [InHunt] {
+  @puzzles.keys_in(:under(hunt)).filter(key => @is_unfinished(hunt, key.1))
 }
 
 spec fn Revision.hints_at(self, secret: Secret) -> Bool {
@@ -106,6 +108,11 @@ spec fn State.tests_held(self, hunt: Str, id: Str, puzzle: Puzzle) -> Int {
   @tests.rows_with(it => it.place, (hunt, id, puzzle.revision)).size()
 }
 
+spec fn State.wants_test(self, hunt: Str, id: Str) -> Bool {
+  puzzle = @puzzles.row((hunt, id)) else return false
+  puzzle.plan.stage == :testing and @tests_held(hunt, id, puzzle) < puzzle.plan.tests_per_revision
+}
+
 spec fn State.tests_to_come(self, hunt: Str, id: Str, puzzle: Puzzle) -> Int {
   wanted = puzzle.plan.tests_per_revision
   revisions = max(puzzle.plan.expected_revisions, puzzle.revision) - puzzle.revision + 1
@@ -115,13 +122,28 @@ spec fn State.tests_to_come(self, hunt: Str, id: Str, puzzle: Puzzle) -> Int {
 spec fn State.is_true_of_rows(self, need: Need, hunt: Str, solvers: [Text]) -> Bool {
   puzzle = @puzzles.row((hunt, need.puzzle)) else return false
   revision = @latest_revision(hunt, need.puzzle) else return false
-  has_room = @tests_held(hunt, need.puzzle, puzzle) < puzzle.plan.tests_per_revision
   need.relies_on == revision.relies_on
     and need.reserve == puzzle.plan.reserve
-    and need.is_open == (puzzle.plan.stage == :testing and has_room)
+    and need.is_open == @wants_test(hunt, need.puzzle)
     and need.future_tests == @tests_to_come(hunt, need.puzzle, puzzle)
     and @is_ruling(need.ruling, hunt, need.puzzle, solvers)
     and every secret: Secret { need.exposes.has(secret) == revision.could_show(secret) }
+}
+
+// Whether there's one need for each unfinished puzzle, and no others.
+spec fn State.are_needs(self, needs: [Need], hunt: Str, solvers: [Text]) -> Bool {
+  unfinished = @unfinished(hunt)
+  are_in_order = needs.size == unfinished.size
+    and every at, key in unfinished { needs[at].puzzle == key.1 }
+  are_true = every need in needs {
+    @is_unfinished(hunt, need.puzzle) and @is_true_of_rows(need, hunt, solvers)
+  }
+
+  are_in_order and are_true and every id: Text {
+    if @is_unfinished(hunt, id) {
+      any need in needs { need.puzzle == id }
+    }
+  }
 }
 
 spec fn State.is_true_supply(self, supply: Supply, hunt: Str) -> Bool {
@@ -202,15 +224,12 @@ spec fn State.fresh_outside(self, people: [InHunt], solvers: [Text], relies_on: 
 // How many fresh solvers these solvers' test would leave `other`, if it would drop below its
 // reserve.
 spec fn State.shortfall(self, hunt: Str, tested: Str, solvers: [Text], other: Str) -> Int? {
+  if other == tested or not @is_unfinished(hunt, other) { return none }
   shown = try @latest_revision(hunt, tested)
-  plan = (try @puzzles.row((hunt, other))).plan
+  reserve = (try @puzzles.row((hunt, other))).plan.reserve
   relies_on = (try @latest_revision(hunt, other)).relies_on
   left = @fresh_outside(@people.keys_in(:under(hunt)), solvers, relies_on)
-  is_safe = other == tested
-    or plan.stage == :done
-    or left >= plan.reserve
-    or @costs_nobody(hunt, solvers, shown, relies_on)
-  if is_safe { none } else { left }
+  if left >= reserve or @costs_nobody(hunt, solvers, shown, relies_on) { none } else { left }
 }
 
 spec fn State.spares(self, hunt: Str, tested: Str, solvers: [Text], other: Str) -> Bool {
@@ -239,4 +258,53 @@ spec fn spoils_only(
       }
     }
   }
+}
+
+// ## Choosing a test
+
+spec fn State.may_take(self, hunt: Str, tested: Str, solvers: [Text]) -> Bool {
+  revision = @latest_revision(hunt, tested) else return false
+  @wants_test(hunt, tested) and every id in solvers { @knows_none(hunt, id, revision.relies_on) }
+}
+
+spec fn State.may_begin(self, hunt: Str, tested: Str, solvers: [Text]) -> Bool {
+  @may_take(hunt, tested, solvers) and @can_afford(hunt, tested, solvers)
+}
+
+spec fn State.may_ask(self, hunt: Str, tested: Str, solvers: [Text]) -> Bool {
+  @may_take(hunt, tested, solvers)
+    and every id: Text { @on_file(hunt, id, tested, solvers)?.status != :refused }
+}
+
+spec fn State.are_shortfalls(
+  self,
+  shortfalls: [Shortfall],
+  hunt: Str,
+  tested: Str,
+  solvers: [Text],
+) -> Bool {
+  are_real = every listed in shortfalls {
+    @shortfall(hunt, tested, solvers, listed.puzzle) == listed.left
+  }
+
+  are_real and every other: Text {
+    if @shortfall(hunt, tested, solvers, other) is not none {
+      any listed in shortfalls { listed.puzzle == other }
+    }
+  }
+}
+
+// Each future test of `other` counts once for each solver who could no longer take it.
+spec fn State.cost_to(self, hunt: Str, tested: Str, solvers: [Text], other: Str) -> Int {
+  shown = @latest_revision(hunt, tested) else return 0
+  puzzle = @puzzles.row((hunt, other)) else return 0
+  revision = @latest_revision(hunt, other) else return 0
+  is_spoiled = other != tested and any secret in revision.relies_on { shown.could_show(secret) }
+  if not is_spoiled { return 0 }
+  @tests_to_come(hunt, other, puzzle)
+    * solvers.count(id => @knows_none(hunt, id, revision.relies_on))
+}
+
+spec fn State.cost(self, hunt: Str, tested: Str, solvers: [Text]) -> Int {
+  @unfinished(hunt).sum(key => @cost_to(hunt, tested, solvers, key.1))
 }
