@@ -8,7 +8,23 @@ pub type Claimed = began(Text) | awaits_consent(Text)
 pub fn State.claim_test(edit self, edit tx: Tx, volunteer: Volunteer) -> Claimed {
   claim every key: InHunt {
     if (old self).tests.row(key) is none and @tests.row(key) is some(test) {
-      keeps_reserves(old self, self, key.0, test.puzzle, test.solvers)
+      (old self).is_best_test(key.0, test)
+        and keeps_reserves(old self, self, key.0, test.puzzle, test.solvers)
+    }
+  }
+
+  claim every key: InHunt {
+    if (old self).consents.row(key) is none and @consents.row(key) is some(consent) {
+      (old self).are_true_terms(key.0, consent.terms)
+    }
+  }
+
+  // A team that isn't testing is never turned away from a test that it may begin.
+  claim every id: Text {
+    team = (old self).solvers_with(volunteer)
+    if (old self).are_idle(volunteer.hunt, team)
+        and (old self).may_begin(volunteer.hunt, id, team) {
+      succeeds and result is :began(test) and @tests.row((volunteer.hunt, test))?.solvers == team
     }
   }
 

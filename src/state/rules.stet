@@ -68,6 +68,13 @@ pub State is saved_state.Stored {
     kept_fresh = tx.keeps_rule("a test goes only to fresh solvers, and stays on record", only_fresh)
     proved require kept_fresh
 
+    only_wanted = tests.all_changes(before.tests, ((hunt, _), was, now) => {
+      was is not none or (now is some(test) and before.has_place_for(hunt, test))
+    })
+
+    kept_places = tx.keeps_rule("a test is of a latest revision that wants one", only_wanted)
+    proved require kept_places
+
     whole_teams = tests.all_changes(before.tests, ((hunt, _), was, now) => {
       was is not none or (now is some(test) and before.are_whole_teams(hunt, test.solvers))
     })
@@ -184,6 +191,13 @@ fn State.are_fresh(self, hunt: Str, solvers: [Text], puzzle: Str, number: Int) -
     @people.get((hunt, id)) is some(person)
       and revision.relies_on.all(secret => not person.seen.has(secret))
   })
+}
+
+fn State.has_place_for(self, hunt: Str, test: Test) -> Bool {
+  Puzzle { plan, revision } = @puzzles.get((hunt, test.puzzle)) else return false
+  plan.stage == :testing
+    and test.revision == revision
+    and @tests.count_by(it => it.place, (hunt, test.puzzle, revision)) < plan.tests_per_revision
 }
 
 fn State.are_whole_teams(self, hunt: Str, solvers: [Text]) -> Bool {

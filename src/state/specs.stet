@@ -6,6 +6,14 @@ part of state
 
 spec fn Test.occupies(self, solver: Str) -> Bool { @progress is :open and @solvers.has(solver) }
 
+spec fn State.are_idle(self, hunt: Str, solvers: [Text]) -> Bool {
+  every key: InHunt {
+    if key.0 == hunt and @tests.row(key) is some(test) {
+      every id in solvers { not test.occupies(id) }
+    }
+  }
+}
+
 spec fn State.leaves_no_teammate_out(self, hunt: Str, solvers: [Text]) -> Bool {
   every id in solvers {
     @people.row((hunt, id)) is some(person) and person.role == :volunteer and every other: Text {
@@ -307,4 +315,21 @@ spec fn State.cost_to(self, hunt: Str, tested: Str, solvers: [Text], other: Str)
 
 spec fn State.cost(self, hunt: Str, tested: Str, solvers: [Text]) -> Int {
   @unfinished(hunt).sum(key => @cost_to(hunt, tested, solvers, key.1))
+}
+
+// Whether it's of a latest revision that its solvers may begin, and no other such costs less.
+spec fn State.is_best_test(self, hunt: Str, test: Test) -> Bool {
+  @puzzles.row((hunt, test.puzzle))?.revision == test.revision
+    and @may_begin(hunt, test.puzzle, test.solvers)
+    and every id: Text {
+      if @may_begin(hunt, id, test.solvers) {
+        @cost(hunt, test.puzzle, test.solvers) <= @cost(hunt, id, test.solvers)
+      }
+    }
+}
+
+spec fn State.are_true_terms(self, hunt: Str, terms: Terms) -> Bool {
+  @puzzles.row((hunt, terms.puzzle))?.revision == terms.revision
+    and @may_ask(hunt, terms.puzzle, terms.solvers)
+    and @are_shortfalls(terms.shortfalls, hunt, terms.puzzle, terms.solvers)
 }

@@ -91,8 +91,8 @@ test "only an editor changes a puzzle, and nobody changes a revision" {
     == rule
 }
 
-fn State.force_test(edit self, puzzle: Str, solvers: [Text]) {
-  @tests.put(("h", "t"), Test {
+fn State.force_test(edit self, puzzle: Str, solvers: [Text], id: Str = "t") {
+  @tests.put(("h", id), Test {
     puzzle,
     revision: 1,
     title: puzzle,
@@ -116,6 +116,26 @@ test "a test goes only to fresh solvers, and stays on record" {
   start.test_dots(["ann"])
   expect start.broken_by("ann", state => state.test_dots(["ann", "bo"])) == rule
   expect start.broken_by("ann", state => state.tests.remove(("h", "t"))) == rule
+}
+
+test "a test is of a latest revision that wants one" {
+  rule = "a test is of a latest revision that wants one"
+  var start = sample()
+  plan = Plan { title: "dots" }
+  start.puzzles.put(
+    ("h", "dots"),
+    each(
+      Puzzle { plan: Plan { ..plan, stage: :draft } },
+      Puzzle { plan: Plan { ..plan, stage: :done } },
+      Puzzle { plan, revision: 2 },
+      Puzzle { plan: Plan { ..plan, tests_per_revision: 1 } },
+    ),
+  )
+
+  start.force_test("dots", ["bo"], id: "earlier")
+  expect start.broken_by("ann", state => state.test_dots(["ann"])) == rule
+  start.puzzles.put(("h", "dots"), Puzzle { plan })
+  expect start.broken_by("ann", state => state.test_dots(["ann"])) == ""
 }
 
 test "what a test shows is recorded for each solver" {

@@ -22,6 +22,11 @@ fn State.team_members(self, hunt: Str, team: Str) -> List<Text> {
 fn State.solvers_with(self, volunteer: Volunteer) -> List<Text> {
   claim result.has(volunteer.id)
   claim @leaves_no_teammate_out(volunteer.hunt, result)
+  claim every solver in result {
+    team = @people.row((volunteer.hunt, volunteer.id))?.team
+    solver == volunteer.id
+      or (team is not none and @people.row((volunteer.hunt, solver))?.team == team)
+  }
 
   Volunteer { hunt, id } = volunteer
   solvers: List<Text> = if @person(hunt, id).team is some(team) {
