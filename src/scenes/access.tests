@@ -1,10 +1,8 @@
 // These tests find every route by themselves. If one can't make a route work, send that route a
 // request in `set_up_hunt`.
-import json
 import server/access_test { Customer }
 import server/request_search
-import server/scenarios { anonymous }
-import server/two_worlds
+import server/scenarios
 import ./steps { Draft, Hint, new_hunt, with_server }
 
 with scenarios
@@ -49,21 +47,4 @@ test "each route keeps hunts apart, and volunteers out of what's for editors" {
 test "no sequence of requests breaks a rule" (seed: request_search.Seed) {
   set_time_limit(5m)
   request_search.run(with_server, seed, set_up_hunt)
-}
-
-test "a volunteer can't tell what's in a puzzle that they weren't given" {
-  set_time_limit(5m)
-  two_worlds.run(with_server, worlds => {
-    hunt = new_hunt()
-    ann = hunt.add_person("ann")
-    hunt.list_secrets(["morse"])
-    draft = json.encode(Draft { title: "Dots", relies_on: ["morse"], stage: "draft" })
-    _ = worlds.secretly(
-      owner: hunt.editor,
-      outsiders: [ann, anonymous()],
-      () => hunt.editor.post("{hunt.path}/puzzles", draft),
-    )
-
-    for client in [ann, anonymous(), hunt.editor] { _ = hunt.claim_test(client) }
-  })
 }

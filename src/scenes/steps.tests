@@ -64,10 +64,14 @@ pub data Draft is json.Json {
   expected_revisions: Int = 1,
 }
 
+pub fn Hunt.post_puzzle(self, draft: Draft) -> Reply {
+  @editor.post("{@path}/puzzles", json.encode(draft))
+}
+
 // Lists the draft's secrets, adds it, and returns its path.
 pub fn Hunt.add_puzzle(self, draft: Draft) -> Text {
   @list_secrets(draft.relies_on + draft.reveals + draft.hints.flat_map(hint => hint.reveals))
-  "{@path}/puzzles/{@editor.post("{@path}/puzzles", json.encode(draft)).text_at("id")}"
+  "{@path}/puzzles/{@post_puzzle(draft).text_at("id")}"
 }
 
 pub fn Hunt.revise(self, puzzle: Str, relies_on: [Text]) -> Reply {

@@ -40,6 +40,11 @@ fn State.has_role(self, hunt: Str, id: Str, role: Role) -> Bool {
 
 // To anyone outside it, a hunt doesn't exist.
 pub fn State.member(self, hunt: Str, id: Str) -> Member {
+  claim succeeds == (@people.row((hunt, id))?.role is some(:editor | :volunteer))
+  claim if succeeds {
+    result.hunt == hunt and result.id == id and @people.row((hunt, id))?.role == result.role
+  }
+
   role = error.found(@people.get((hunt, id))).role
   if role == :removed { fail error.not_found() }
   Member { hunt, id, role }

@@ -153,6 +153,9 @@ fn State.visible_test(self, member: Member, id: Str) -> Test {
 }
 
 pub fn State.handout(self, member: Member, id: Str) -> Handout {
+  claim succeeds == (@tests.row((member.hunt, id)) is some(test) and member.may_see(test))
+  claim if succeeds { result.id == id and @is_fair_handout(result, member) }
+
   test = @visible_test(member, id)
   revision = @saved_revision(member.hunt, test.puzzle, test.revision)
   solver_names = @names_of(member.hunt, test.solvers)

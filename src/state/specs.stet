@@ -333,3 +333,18 @@ spec fn State.are_true_terms(self, hunt: Str, terms: Terms) -> Bool {
     and @may_ask(hunt, terms.puzzle, terms.solvers)
     and @are_shortfalls(terms.shortfalls, hunt, terms.puzzle, terms.solvers)
 }
+
+// ## What a solver is shown
+
+spec fn Member.may_see(self, test: Test) -> Bool { @role == :editor or test.solvers.has(@id) }
+
+// Whether it has the revision that the test began with, and just the hints that were taken.
+spec fn State.is_fair_handout(self, handout: Handout, member: Member) -> Bool {
+  test = @tests.row((member.hunt, handout.id)) else return false
+  revision = @revisions.row((member.hunt, test.puzzle, test.revision)) else return false
+  member.may_see(test)
+    and handout.test == test
+    and handout.content == revision.content
+    and handout.hints.size == test.hints_taken
+    and every at, text in handout.hints { revision.hints.get(at)?.text == text }
+}

@@ -1,6 +1,6 @@
 // The stored data. Its tables are private, so routes reach rows only through State's methods, which
 // take an Editor, a Volunteer or a Member to show who is asking.
-part hunts, secrets, puzzles, teams, solving, consents, queue, rules, specs, lemmas
+part hunts, secrets, puzzles, teams, solving, consents, queue, rules, specs, lemmas, privacy
 
 import error
 import json { Json }
