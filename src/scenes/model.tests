@@ -7,48 +7,79 @@ import ./steps { Draft, Hint, Hunt, new_hunt, with_server }
 
 with scenarios
 
-const names: List<Text> = ["ann", "bo", "cy", "di", "flo"]
+const names: List<Text> = ["ann", "bo", "cy", "di", "flo", "gus"]
 const secret_count = 14
 
-// Ann and Bo are a team, and the rest test alone.
-const teams: List<List<Size>> = [[0, 1], [2], [3], [4]]
+// Someone's place among the model's people.
+type Who = Size
+
+// She is always an editor. The others' roles and teams change.
+const founder: Who = 0
+
+data Person { client: TestClient, role: Text, seen: List<Text> = [], team: Text? = none }
 
 data Puzzle { id: Text, draft: Draft, revision: Int = 1 }
 
 data Run {
   claimed: Reply,
   puzzle: Puzzle,
-  team: Size,
+  solvers: List<Who>,
   hints_taken: Size = 0,
   status: Text = "open",
 }
 
-// `losses` has how many fresh solvers each endangered puzzle would be left.
-data Ruling { is_granted: Bool, losses: Map<Text, Int> }
+// A request for consent. `losses` has how many fresh solvers each endangered puzzle would be left.
+data Request { run: Run, losses: Map<Text, Int>, status: Text = "waiting", decided_by: Who? = none }
+
+fn Request.is_for(self, run: Run) -> Bool {
+  @run.puzzle.id == run.puzzle.id
+    and @run.puzzle.revision == run.puzzle.revision
+    and @run.solvers == run.solvers
+}
 
 type Model {
-  seen: List<List<Text>> = List.filled(names.size, List<Text>()),
+  people: List<Person>,
+  secrets: List<Text> = [],
   puzzles: List<Puzzle> = [],
   runs: List<Run> = [],
-  rulings: Map<(Text, Int, Size), Ruling> = Map(),  // by puzzle, revision and team
+  requests: List<Request> = [],
 }
 
-fn Model.is_fresh(self, person: Size, puzzle: Puzzle) -> Bool {
-  open = @runs.filter(run => run.status == "open" and teams[run.team].has(person))
-  within_reach = open.flat_map(run => run.puzzle.draft.hints.flat_map(hint => hint.reveals))
-  not (@seen[person] + within_reach).any(secret => puzzle.draft.relies_on.has(secret))
+// ## The rules
+
+fn Model.those_who(self, matches: fn(Who) -> Bool) -> List<Who> {
+  List.filled_by(@people.size, at => Who(at)).filter(who => matches(who))
 }
 
-fn Model.fresh(self, puzzle: Puzzle) -> Int {
-  teams.sum(team => team.count(person => @is_fresh(person, puzzle)))
+fn Model.team_of(self, who: Who) -> List<Who> {
+  team = @people[who].team else return [who]
+  @those_who(other => @people[other].team == team)
 }
+
+fn Model.open_run(self, who: Who) -> Size? {
+  @runs.find_where(run => run.status == "open" and run.solvers.has(who))
+}
+
+fn Model.is_fresh(self, who: Who, puzzle: Puzzle) -> Bool {
+  var within_reach = copy @people[who].seen
+  if @open_run(who) is some(at) {
+    within_reach += @runs[at].puzzle.draft.hints.flat_map(hint => hint.reveals)
+  }
+
+  @people[who].role == "volunteer"
+    and not within_reach.any(secret => puzzle.draft.relies_on.has(secret))
+}
+
+fn Model.fresh(self, puzzle: Puzzle) -> Int { @those_who(who => @is_fresh(who, puzzle)).size }
 
 fn Model.unfilled(self, puzzle: Puzzle) -> Int {
-  puzzle.draft.tests_per_revision - @runs.count(run => {
+  held = @runs.count(run => {
     run.puzzle.id == puzzle.id
       and run.puzzle.revision == puzzle.revision
       and run.status != "abandoned"
   })
+
+  max(puzzle.draft.tests_per_revision - held, 0)
 }
 
 fn Model.future_tests(self, puzzle: Puzzle) -> Int {
@@ -60,9 +91,28 @@ fn Model.unfinished(self) -> List<Puzzle> {
   @puzzles.filter(puzzle => puzzle.draft.stage != "done")
 }
 
+fn Model.warning(self, puzzle: Puzzle) -> Text? {
+  (fresh, wanted) = (@fresh(puzzle), puzzle.draft.reserve + @future_tests(puzzle))
+  if wanted == 0 { return none }
+  if fresh == 0 { return "none_left" }
+  if fresh < puzzle.draft.reserve { return "below_reserve" }
+  if fresh <= wanted { "running_low" } else { none }
+}
+
+fn Model.withdraw_requests(edit self, solvers: [Who]) {
+  @requests.retain(
+    request => request.status != "waiting" or not request.run.solvers.any(who => solvers.has(who))
+  )
+}
+
 fn Model.assign(edit self, run: Run) {
-  for person in teams[run.team] {
-    @seen[person] += run.puzzle.draft.relies_on + run.puzzle.draft.reveals
+  for who in run.solvers {
+    @people[who].seen += run.puzzle.draft.relies_on + run.puzzle.draft.reveals
+  }
+
+  @withdraw_requests(run.solvers)
+  for edit request in @requests {
+    if request.is_for(run) and request.status == "granted" { request.status = "used" }
   }
 
   @runs.push(run)
@@ -74,7 +124,7 @@ data Option { run: Run, rank: (Bool, Int, Int), losses: Map<Text, Int> }
 fn Model.weigh(self, run: Run) -> Option? {
   puzzle = run.puzzle
   if puzzle.draft.stage != "testing" or @unfilled(puzzle) == 0 { return none }
-  if not teams[run.team].all(person => @is_fresh(person, puzzle)) { return none }
+  if not run.solvers.all(who => @is_fresh(who, puzzle)) { return none }
 
   var later = copy self, cost = 0, losses = Map<Text, Int>()
   later.assign(run)
@@ -85,18 +135,31 @@ fn Model.weigh(self, run: Run) -> Option? {
     if left < other.draft.reserve { losses[other.id] = left }
   }
 
-  ruling = @rulings.get((puzzle.id, puzzle.revision, run.team))
-  if ruling?.is_granted == false and not losses.is_empty() { return none }
+  asked = @requests.filter(request => request.is_for(run))
+  if asked.any(request => request.status == "refused") and not losses.is_empty() { return none }
+  grants = asked.filter(request => {
+    request.status == "granted"
+      and request.decided_by is some(who)
+      and @people[who].role == "editor"
+  })
+
   is_covered = losses.all(
-    (id, left) => ruling is some(grant) and grant.losses.get(id) is some(agreed) and left >= agreed
+    (id, left) => grants.any(grant => grant.losses.get(id) is some(agreed) and left >= agreed)
   )
   Option { run, rank: (not is_covered, cost, @fresh(puzzle)), losses }
 }
 
-// The team claims a test. If that needs consent, an editor decides at random.
-fn Model.play_claim(edit self, hunt: Hunt, client: TestClient, team: Size, edit rng: Rng) {
-  claimed = hunt.claim_test(client)
-  options = @puzzles.filter_map(puzzle => @weigh(Run { claimed, puzzle, team }))
+// ## What volunteers do
+
+fn Model.play_claim(edit self, hunt: Hunt, who: Who) {
+  solvers = @team_of(who)
+  claimed = hunt.claim_test(@people[who].client)
+  if solvers.any(solver => @open_run(solver) is not none) {
+    expect claimed.text_at("error") == "already_testing"
+    return
+  }
+
+  options = @puzzles.filter_map(puzzle => @weigh(Run { claimed, puzzle, solvers }))
   best = options.min_by(option => option.rank) else {
     expect claimed.text_at("error") == "nothing_to_test"
     return
@@ -108,25 +171,26 @@ fn Model.play_claim(edit self, hunt: Hunt, client: TestClient, team: Size, edit 
     return @assign(best.run)
   }
 
-  asked = hunt.editor.get("{hunt.path}/consents")
-  expect claimed.status() == 202 and asked.text_at("items.0.puzzle") == puzzle.id
-  expect asked.int_at("items.0.shortfalls.size") == best.losses.size
-  for at, loss in best.losses.entry_list() {
-    expect asked.text_at("items.0.shortfalls.{at}.puzzle") == loss.key
-    expect asked.int_at("items.0.shortfalls.{at}.fresh_solvers_left") == loss.value
-  }
+  // A request keeps its id only while it's waiting on the same terms.
+  expect claimed.status() == 202
+  same = @requests.find_where(request => {
+    request.is_for(best.run) and request.status == "waiting" and request.losses == best.losses
+  })
 
-  is_granted = rng.below(4) > 0
-  expect hunt.decide(hunt.editor, claimed, if is_granted { "grant" } else { "refuse" }) == 204
-  @rulings[(puzzle.id, puzzle.revision, team)] = Ruling { is_granted, losses: best.losses }
+  expect @requests.find_where(request => request.run.claimed.body == claimed.body) == same
+  if same is not none { return }
+  @requests.retain(request => not request.is_for(best.run))
+  @withdraw_requests(solvers)
+  @requests.push(Request { run: best.run, losses: best.losses })
 }
 
-// The team takes a hint, or ends its test.
-fn Model.play_on(edit self, hunt: Hunt, client: TestClient, at: Size, edit rng: Rng) {
+// A solver takes a hint, or ends their test.
+fn Model.play_on(edit self, hunt: Hunt, who: Who, at: Size, edit rng: Rng) {
+  client = copy @people[who].client
   edit run = @runs[at]
   if rng.below(2) == 0 and run.hints_taken < run.puzzle.draft.hints.size {
-    for person in teams[run.team] {
-      @seen[person] += run.puzzle.draft.hints[run.hints_taken].reveals
+    for solver in run.solvers {
+      @people[solver].seen += run.puzzle.draft.hints[run.hints_taken].reveals
     }
 
     run.hints_taken += 1
@@ -140,93 +204,218 @@ fn Model.play_on(edit self, hunt: Hunt, client: TestClient, at: Size, edit rng: 
   }
 }
 
-fn some_secrets(count: Int, edit rng: Rng) -> List<Text> {
-  List.filled_by(count, _ => "secret {rng.below(secret_count)}")
+// A volunteer joins someone else's team, leaves their own or forms one.
+fn Model.play_team(edit self, hunt: Hunt, who: Who, edit rng: Rng) {
+  Person { client, team, .. } = copy @people[who]
+  hosts = @those_who(other => @people[other].team is not none and @people[other].team != team)
+  if rng.below(3) > 0 and rng.choice(hosts) is some(host) and @people[host].team is some(wanted) {
+    is_testing = (@team_of(host) + [who]).any(solver => @open_run(solver) is not none)
+    expect hunt.join_team(client, wanted).status() == if is_testing { 409 } else { 200 }
+    if is_testing { return }
+    @people[who].team = wanted
+  } else if team is not none {
+    expect client.delete("{hunt.path}/me/team").status() == 204
+    @people[who].team = none
+  } else {
+    @people[who].team = hunt.form_team([client])
+  }
+
+  @withdraw_requests([who])
+}
+
+fn Model.play_volunteer(edit self, hunt: Hunt, edit rng: Rng) {
+  who = rng.below(@people.size)
+  if @people[who].role != "volunteer" {
+    expect hunt.claim_test(@people[who].client).status()
+      == if @people[who].role == "editor" { 403 } else { 404 }
+  } else if rng.below(6) == 0 {
+    @play_team(hunt, who, edit rng)
+  } else if @open_run(who) is some(at) and rng.below(8) > 0 {
+    @play_on(hunt, who, at, edit rng)
+  } else {
+    @play_claim(hunt, who)
+  }
+}
+
+// ## What editors do
+
+fn Model.list_some_secrets(edit self, hunt: Hunt, count: Int, edit rng: Rng) -> List<Text> {
+  secrets: List<Text> = List.filled_by(count, _ => "secret {rng.below(secret_count)}")
+  if not secrets.all(secret => @secrets.has(secret)) { hunt.list_secrets(secrets) }
+  @secrets += secrets
+  secrets
 }
 
 fn Model.add_puzzle(edit self, hunt: Hunt, edit rng: Rng) {
   draft = Draft {
     title: "Puzzle",
-    relies_on: some_secrets(1 + rng.below(2), edit rng),
-    reveals: some_secrets(rng.below(3), edit rng),
+    relies_on: @list_some_secrets(hunt, 1 + rng.below(2), edit rng),
+    reveals: @list_some_secrets(hunt, rng.below(3), edit rng),
     hints: List.filled_by(rng.below(3), _ => Hint {
       text: "Look.",
-      reveals: some_secrets(1, edit rng),
+      reveals: @list_some_secrets(hunt, 1, edit rng),
     }),
     reserve: rng.below(6),
     tests_per_revision: 1 + rng.below(3),
     expected_revisions: 1 + rng.below(3),
   }
 
-  @puzzles.push(Puzzle { id: hunt.add_puzzle(draft).trim_prefix("{hunt.path}/puzzles/"), draft })
+  @puzzles.push(Puzzle { id: hunt.post_puzzle(draft).text_at("id"), draft })
+}
+
+fn Model.revise(edit self, hunt: Hunt, edit rng: Rng) {
+  relies_on = @list_some_secrets(hunt, 1, edit rng)
+  edit puzzle = @puzzles[rng.below(@puzzles.size)]
+  expect hunt.revise("{hunt.path}/puzzles/{puzzle.id}", relies_on).status() == 201
+  puzzle.revision += 1
+  puzzle.draft = Draft { ..puzzle.draft, relies_on, reveals: [], hints: [] }
+}
+
+fn Model.replan(edit self, hunt: Hunt, edit rng: Rng) {
+  edit puzzle = @puzzles[rng.below(@puzzles.size)]
+  stage = ["draft", "testing", "done"][rng.below(3)]
+  (reserve, tests_per_revision) = (rng.below(6), 1 + rng.below(3))
+  plan = json.object()
+    .put("stage", stage)
+    .put("reserve", reserve)
+    .put("tests_per_revision", tests_per_revision)
+  expect hunt.editor.patch("{hunt.path}/puzzles/{puzzle.id}", plan.finish()).status() == 200
+  puzzle.draft = Draft { ..puzzle.draft, stage, reserve, tests_per_revision }
+}
+
+fn Model.leak(edit self, hunt: Hunt, edit rng: Rng) {
+  secrets = @list_some_secrets(hunt, 1, edit rng)
+  edit person = @people[rng.below(@people.size)]
+  expect hunt.leak(person.client.name, secrets).status() == 200
+  person.seen += secrets
+}
+
+// Those who aren't volunteers are likelier to be picked, so that the hunt doesn't run out of them.
+fn Model.change_role(edit self, hunt: Hunt, edit rng: Rng) {
+  anyone = 1 + rng.below(names.size)
+  candidates = @those_who(
+    other => other == anyone or (other != founder and @people[other].role != "volunteer")
+  )
+  who = candidates[rng.below(candidates.size)]
+  role = ["volunteer", "volunteer", "editor", "editor", "removed"][rng.below(5)]
+  edit person = @people[who]
+  expect hunt.set_role(person.client.name, role).status() == 200
+  if person.role == role { return }
+  if person.role == "editor" { person.seen += @secrets }
+  person.role = role
+  person.team = none
+  @withdraw_requests([who])
+  if @open_run(who) is some(at)
+      and @runs[at].solvers.all(solver => @people[solver].role != "volunteer") {
+    @runs[at].status = "abandoned"
+  }
 }
 
 fn Model.play_editor(edit self, hunt: Hunt, edit rng: Rng) {
-  at = rng.below(@puzzles.size)
-  path = "{hunt.path}/puzzles/{@puzzles[at].id}"
-  secrets = some_secrets(1, edit rng)
-  match rng.below(4) {
+  match rng.below(6) {
     0 => @add_puzzle(hunt, edit rng)
-    1 => {
-      expect hunt.revise(path, secrets).status() == 201
-      @puzzles[at].revision += 1
-      @puzzles[at].draft = Draft {
-        ..@puzzles[at].draft,
-        relies_on: secrets,
-        reveals: [],
-        hints: [],
-      }
-    }
-    2 => {
-      stage = ["draft", "testing", "done"][rng.below(3)]
-      expect hunt.editor.patch(path, json.object().put("stage", stage).finish()).status() == 200
-      @puzzles[at].draft.stage = stage
-    }
-    else => {
-      person = rng.below(names.size)
-      hunt.list_secrets(secrets)
-      expect hunt.leak(names[person], secrets).status() == 200
-      @seen[person] += secrets
+    1 => @revise(hunt, edit rng)
+    2 => @replan(hunt, edit rng)
+    3 => @leak(hunt, edit rng)
+    else => @change_role(hunt, edit rng)
+  }
+}
+
+// An editor answers a request that may have waited through other steps, or changes an answer.
+fn Model.play_decision(edit self, hunt: Hunt, edit rng: Rng) {
+  if @requests.is_empty() { return }
+  editors = @those_who(other => @people[other].role == "editor")
+  who = editors[rng.below(editors.size)]
+  oldest = @requests.find_where(asked => asked.status == "waiting")
+  at = if oldest is some(waiting) and rng.below(4) > 0 {
+    waiting
+  } else {
+    rng.below(@requests.size)
+  }
+
+  (decision, status) = if rng.below(4) > 0 { ("grant", "granted") } else { ("refuse", "refused") }
+  edit request = @requests[at]
+  is_too_late = request.status == "used"
+  expect hunt.decide(@people[who].client, request.run.claimed, decision)
+    == if is_too_late { 409 } else { 204 }
+  if is_too_late { return }
+  request.status = status
+  request.decided_by = who
+}
+
+// ## What editors are shown
+
+fn Model.check_supplies(self, listed: Reply, puzzles: [Puzzle]) {
+  expect listed.int_at("items.size") == puzzles.size
+  for at, puzzle in puzzles {
+    expect listed.text_at("items.{at}.puzzle") == puzzle.id
+    expect listed.int_at("items.{at}.fresh_solvers") == @fresh(puzzle)
+    expect listed.int_at("items.{at}.future_tests") == @future_tests(puzzle)
+    expect listed.int_at("items.{at}.reserve") == puzzle.draft.reserve
+    if @warning(puzzle) is some(level) { expect listed.text_at("items.{at}.warning") == level }
+  }
+}
+
+fn Model.check_warnings(self, hunt: Hunt) {
+  levels: List<Text> = ["none_left", "below_reserve", "running_low"]
+  warned = levels.flat_map(level => @unfinished().filter(puzzle => @warning(puzzle) == level))
+  @check_supplies(hunt.editor.get("{hunt.path}/warnings"), warned)
+}
+
+fn Model.check_requests(self, hunt: Hunt, status: Str) {
+  listed = hunt.editor.get("{hunt.path}/consents?status={status}")
+  requests = @requests.filter(request => request.status == status)
+  expect listed.int_at("items.size") == requests.size
+  for at, request in requests {
+    item = "items.{at}"
+    expect listed.text_at("{item}.id") == request.run.claimed.text_at("consent")
+    expect listed.text_at("{item}.puzzle") == request.run.puzzle.id
+    expect listed.int_at("{item}.revision") == request.run.puzzle.revision
+    expect listed.json_at("{item}.solvers")
+      == json.encode(request.run.solvers.map(who => @people[who].client.name))
+    expect listed.int_at("{item}.shortfalls.size") == request.losses.size
+    for place, loss in request.losses.entry_list() {
+      expect listed.text_at("{item}.shortfalls.{place}.puzzle") == loss.key
+      expect listed.int_at("{item}.shortfalls.{place}.fresh_solvers_left") == loss.value
     }
   }
 }
 
-fn Model.check_supply(self, hunt: Hunt) {
-  supply = hunt.editor.get("{hunt.path}/supply")
-  expect supply.int_at("items.size") == @unfinished().size
-  for at, puzzle in @unfinished() {
-    expect supply.int_at("items.{at}.fresh_solvers") == @fresh(puzzle)
-    expect supply.int_at("items.{at}.future_tests") == @future_tests(puzzle)
+// Ann and Bo begin as a team, and Gus as a second editor.
+fn Model.new(hunt: Hunt, edit rng: Rng) -> Model {
+  var model = Model { people: [Person { client: hunt.editor, role: "editor" }] }
+  for name in names {
+    role = if name == "gus" { "editor" } else { "volunteer" }
+    model.people.push(Person { client: hunt.add_person(name, role), role })
   }
+
+  team = hunt.form_team(model.people[1..3].map(person => person.client))
+  for edit person in model.people[1..3] { person.team = team }
+  for _ in 0..5 { model.add_puzzle(hunt, edit rng) }
+  model
 }
 
 test "the server agrees with the model" {
-  set_time_limit(5m)
+  set_time_limit(10m)
   var rng = random.new(u64(each(0..40)))
   with_server(() => {
     hunt = new_hunt()
-    clients = names.map(name => hunt.add_person(name))
-    _ = hunt.form_team(clients[..2])
-
-    var model = Model {}
-    for _ in 0..5 { model.add_puzzle(hunt, edit rng) }
-    for _ in 0..50 {
-      team = rng.below(teams.size)
-      client = clients[teams[team][rng.below(teams[team].size)]]
-      if rng.below(4) == 0 {
-        model.play_editor(hunt, edit rng)
-      } else if model.runs.find_where(run => run.team == team and run.status == "open")
-          is some(at) {
-        model.play_on(hunt, client, at, edit rng)
-      } else {
-        model.play_claim(hunt, client, team, edit rng)
+    var model = Model(hunt, edit rng)
+    for _ in 0..100 {
+      match rng.below(8) {
+        0 | 1 => model.play_editor(hunt, edit rng)
+        2 => model.play_decision(hunt, edit rng)
+        else => model.play_volunteer(hunt, edit rng)
       }
 
-      model.check_supply(hunt)
+      model.check_supplies(hunt.editor.get("{hunt.path}/supply"), model.unfinished())
+      model.check_warnings(hunt)
+      model.check_requests(hunt, "waiting")
     }
 
-    for at, name in names {
-      expect Set.of(hunt.person(name).seen) == Set.of(model.seen[at])
+    for status in ["granted", "refused", "used"] { model.check_requests(hunt, status) }
+    for person in model.people {
+      expect Set.of(hunt.person(person.client.name).seen) == Set.of(person.seen)
     }
   })
 }
