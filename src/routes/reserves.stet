@@ -43,10 +43,15 @@ fn list_supply(caller: SignedIn<Text>, request: Request, hunt: Str) -> Listing<S
 }
 
 fn list_warnings(caller: SignedIn<Text>, request: Request, hunt: Str) -> Listing<SupplyView> {
-  supplies = list_supply(caller, request, hunt).items
-  Listing {
-    items: Warning.all.flat_map(warning => supplies.filter(supply => supply.warning == warning)),
-  }
+  Listing { items: most_urgent_first(list_supply(caller, request, hunt).items) }
+}
+
+// It keeps just those that have a warning.
+fn most_urgent_first(supplies: [SupplyView]) -> List<SupplyView> {
+  claim every supply in result { supply.warning is not none and supplies.has(supply) }
+  claim every supply in supplies { supply.warning is none or result.has(supply) }
+
+  Warning.all.flat_map(warning => supplies.filter(supply => supply.warning == warning))
 }
 
 data ShortfallView { puzzle: Text, title: Text, reserve: Int, fresh_solvers_left: Int }

@@ -45,6 +45,9 @@ pub fn State.claim_test(edit self, edit tx: Tx, volunteer: Volunteer) -> Claimed
 
   @settle_consents(hunt, puzzle, solvers)
   id = @begin_test(edit tx, hunt, puzzle, solvers)
+
+  // The proof is many times slower without this step.
+  prove @tests.row((hunt, id)) is some(test) and (old self).is_best_test(hunt, test)
   proof affordable_test_keeps_reserves(old self, self, hunt, puzzle, solvers)
   :began(id)
 }
