@@ -297,7 +297,10 @@ fn Model.change_role(edit self, hunt: Hunt, edit rng: Rng) {
     other => other == anyone or (other != founder and @people[other].role != "volunteer")
   )
   who = candidates[rng.below(candidates.size)]
-  role = ["volunteer", "volunteer", "editor", "editor", "removed"][rng.below(5)]
+  @set_role(hunt, who, ["volunteer", "volunteer", "editor", "editor", "removed"][rng.below(5)])
+}
+
+fn Model.set_role(edit self, hunt: Hunt, who: Who, role: Str) {
   edit person = @people[who]
   expect hunt.set_role(person.client.name, role).status() == 200
   if person.role == role { return }
@@ -341,6 +344,9 @@ fn Model.play_decision(edit self, hunt: Hunt, edit rng: Rng) {
   if is_too_late { return }
   request.status = status
   request.decided_by = who
+
+  // By chance alone, a grant would hardly ever lapse before it's used.
+  if who != founder and rng.below(3) == 0 { @set_role(hunt, who, "volunteer") }
 }
 
 // ## What editors are shown
