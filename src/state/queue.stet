@@ -9,6 +9,7 @@ pub fn State.claim_test(edit self, edit tx: Tx, volunteer: Volunteer) -> Claimed
   claim every key: InHunt {
     if (old self).tests.row(key) is none and @tests.row(key) is some(test) {
       (old self).is_best_test(key.0, test)
+        and (old self).are_fresh(key.0, test.solvers, test.puzzle, test.revision)
         and keeps_reserves(old self, self, key.0, test.puzzle, test.solvers)
     }
   }
@@ -55,6 +56,10 @@ pub fn State.claim_test(edit self, edit tx: Tx, volunteer: Volunteer) -> Claimed
 // The planner's choice, with its shortfalls if editors have yet to consent to them.
 fn State.next_puzzle(self, hunt: Str, solvers: [Text]) -> (Text, List<Shortfall>?) {
   claim if succeeds { @may_take(hunt, result.0, solvers) }
+  claim if succeeds {
+    @puzzles.row((hunt, result.0)) is some(puzzle)
+      and @are_fresh(hunt, solvers, result.0, puzzle.revision)
+  }
 
   // They get a test whenever they may begin one, and none of those spoils less.
   claim if succeeds and result.1 is none { @can_afford(hunt, result.0, solvers) }
