@@ -10,6 +10,8 @@
 - **Are there tests that aren't fresh,** such as a fact check by a spoiled solver? Taken as no.
 - **What if a puzzle is already below its reserve?** Lowering it further needs consent too. An
   assignment that costs it nobody doesn't.
+- **What if a solver is spoiled during a test,** by a leak or by being made an editor? Freshness is
+  taken to be judged when the test is claimed, so the team carries on, and its report counts.
 
 ## What must always hold
 
@@ -20,11 +22,12 @@
 5. Editors are warned of every puzzle that is running out of fresh solvers.
 6. A volunteer sees only the puzzles that they were assigned and the hints that they took, and only
    a hunt's editors can change its puzzles.
+7. An editor who steps down has seen every secret listed so far.
+8. Only an editor can undo a refusal of consent, by granting it.
 
 ## Other rules
 
-- Editors never test. One who steps down has seen every secret listed so far. A hunt always keeps an
-  editor.
+- Editors never test. A hunt always keeps an editor.
 - An editor may add any account to a hunt by its name, and anyone may leave. Accounts can't be
   deleted.
 - A puzzle's answer is a secret like any other, so it's protected only if editors list it. If they

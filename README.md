@@ -87,22 +87,42 @@ NOTES.md has the limits.
 
 ## What's proved and what's tested
 
-Proved of every change that any route can save, trusting the server library's store and sign-in:
-- A test goes only to solvers who aren't on record as having seen a secret that it relies on.
-- The secrets of a test, and of each hint that's taken, are recorded for all of its solvers. Nothing
-  that's recorded as seen is ever erased.
+The proofs trust the server library's store and sign-in. They say nothing of a request that panics,
+which saves nothing, and they know only what editors have listed and what's on record as seen.
+
+**Proved of every change that any route can save,** and checked again as it's saved:
+- A test goes only to whole teams of volunteers, none of whom has seen a secret that it relies on.
+  Only you can put yourself in a team, and you can't join one while you or it is testing.
+- A test drops no other unfinished puzzle below its reserve, or further below it, unless someone who
+  is still an editor granted that much loss for that revision and those solvers.
+- A test is of the latest revision of a puzzle that's in testing and has a place free. Only its
+  solvers take its hints or report on it, and it never changes once it's over.
+- The secrets of a test, and of each hint that's taken, are recorded for all of its solvers. An
+  editor who steps down has seen every secret listed so far. Nothing that's seen is ever erased.
 - Only a hunt's editors change its secrets and puzzles, give other people roles, or grant or refuse
-  consent. A revision never changes.
+  consent. A revision never changes, and nor do a request's terms.
+- A refusal stands until an editor grants the request. A grant is used up only by its own test.
 
-Proved of the planner, for the puzzles, solvers and consents that it's given. Gathering those from
-the stored hunt is only tested.
-- It assigns a test whenever one is open, fresh for the team, and breaks no reserve by more than was
-  granted. It assigns only such a test, and none of them spoils fewer future tests.
-- It has a warning for just those puzzles that want solvers and are running low, or worse.
+**Proved of the functions that the routes call,** on the stored rows. A new route that went around
+one wouldn't be covered. That each handler passes the real caller and sends what it's given is only
+tested.
+- A team that isn't testing gets a test whenever one is open, fresh for it, and breaks no reserve by
+  more than was granted. No other such test spoils fewer future tests.
+- A new request for consent lists just the puzzles that its test would drop below their reserves,
+  each with the number of fresh solvers that it would have left.
+- Each unfinished puzzle's fresh solvers and future tests are counted as described above. It has a
+  warning, of the right level, just when it wants solvers and is running low, or worse.
+- A test is shown only to editors and its solvers, with the revision that it began with and the hints
+  that were taken. Whether anyone but an editor is shown it or refused, the answer doesn't depend on
+  what's in its other hints, on other revisions, on secrets or on other people's tests.
 
-Checked at every change, but not proved: a test goes to whole teams of volunteers, it breaks no
-reserve without consent when the stored rows are counted again, and it never changes once it's over.
-
-Only tested: who may read what, which consent is asked for and what editors are shown of it, each
-warning's level, claims made at the same time, and crashes. Random hunts are played against a slow
-model, and a hunt at its limits against the built server.
+**Only tested:**
+- Who may read through the other routes, and that a volunteer's lists and writes give nothing away.
+  Scenes hide a draft, a hint that wasn't taken, a later revision, the names of secrets and another
+  solver's report. They don't compare how long a reply takes. Which test a volunteer gets, if any,
+  does depend on hidden puzzles, and ids may hint at how many rows were made.
+- How ties are broken, which test editors are asked about, when a request is withdrawn, and the order
+  of warnings. Random hunts are played against a slow model, while teams and roles change and
+  requests wait.
+- Requests made at the same time, crashes, quotas, that a hunt keeps an editor, and a hunt at its
+  limits on the built server.

@@ -2,13 +2,14 @@
 // will need them. routes/ has the HTTP API, and state/ has the stored data and its rules.
 //
 // What must never happen, and what stops it:
-// - Someone tests a puzzle whose secret they or a teammate have seen, or what they saw is
-//   forgotten. The rules in state/rules.stet refuse that, whichever route tries.
-// - A test breaks a reserve without consent, or spoils more than it has to. `planner.choose` claims
-//   that it doesn't, and state/rules.stet counts the reserves again.
-// - A puzzle runs out of solvers unnoticed. `Need.warning` claims when editors are warned.
+// - Someone tests a puzzle whose secret they or a teammate have seen, what they saw is forgotten,
+//   or a test breaks a reserve without consent. The rules in state/rules.stet refuse that, and it's
+//   proved that no route tries.
+// - A test spoils more than it has to. `State.claim_test` claims that it doesn't.
+// - A puzzle runs out of solvers unnoticed. `State.supplies` claims when editors are warned.
 // - A volunteer reads a puzzle or a hint that they weren't given. State's tables are private, and
-//   only a `Handout` shows part of a puzzle without an `Editor`.
+//   only a `Handout` shows part of a puzzle without an `Editor`. state/privacy.stet proves that one
+//   gives nothing else away.
 
 import cores
 import settings

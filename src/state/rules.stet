@@ -235,6 +235,7 @@ fn State.have_seen(self, hunt: Str, ids: [Text], secrets: [Secret]) -> Bool {
 }
 
 // Counts each other puzzle's fresh solvers again, from the rows as they were and as they are now.
+// Only those who were already in the hunt count.
 fn spares_reserves(before: State, after: State, hunt: Str, test: Test) -> Bool {
   claim result == keeps_reserves(before, after, hunt, test.puzzle, test.solvers)
 
