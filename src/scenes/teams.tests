@@ -61,3 +61,16 @@ test "a team may have twenty members" {
     expect hunt.join_team(hunt.add_person("late"), team).text_at("error") == "quota"
   })
 }
+
+test "a team isn't spent on a puzzle that will need its members again, if another test is free" {
+  with_server(() => {
+    hunt = new_hunt()
+    team = ["ann", "bo", "cy"].map(name => hunt.add_person(name))
+    _ = hunt.form_team(team)
+    (tests_per_revision, expected_revisions) = each((1, 3), (3, 1))
+    dots = Draft { title: "Dots", relies_on: ["morse"], tests_per_revision, expected_revisions }
+    _ = hunt.add_puzzle(dots)
+    _ = hunt.add_puzzle(Draft { title: "Bumps", relies_on: ["braille"] })
+    expect hunt.claim_test(team[0]).text_at("title") == "Bumps"
+  })
+}
