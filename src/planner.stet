@@ -307,3 +307,28 @@ pub proof fn all_or_none_are_spoiled(team: [Solver], tested: Need, other: Need) 
   claim still_fresh(team, tested, other)
     == if tested.spoils(other) { 0 } else { count_fresh(team, other.relies_on) }
 }
+
+// ## What a cost stands for
+
+// How many more of `other`'s tests would have nobody left to take them after a test of `tested`,
+// even were each to take just one solver.
+spec fn stranded(team: [Solver], others: [Solver], tested: Need, other: Need) -> Int {
+  had = count_fresh(others, other.relies_on) + count_fresh(team, other.relies_on)
+  still_wanted = other.future_tests - if other.puzzle == tested.puzzle { 1 } else { 0 }
+  max(still_wanted - left_fresh(team, others, tested, other), 0) - max(other.future_tests - had, 0)
+}
+
+pub proof fn costs_count_stranded_tests(
+  team: [Solver],
+  others: [Solver],
+  tested: Need,
+  other: Need,
+) {
+  // No test that an assignment makes impossible goes uncounted, whichever puzzle it's of.
+  claim stranded(team, others, tested, other) <= cost_to(team, tested, other)
+
+  // And an assignment costs nothing if it would strand none, even with no other volunteers.
+  claim if stranded(team, [], tested, other) <= 0 { cost_to(team, tested, other) == 0 }
+
+  all_or_none_are_spoiled(team, tested, other)
+}

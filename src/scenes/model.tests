@@ -130,9 +130,10 @@ fn Model.weigh(self, run: Run) -> Option? {
   later.assign(run)
   for other in @unfinished() {
     (had, left) = (@fresh(other), later.fresh(other))
-    if other.id == puzzle.id or left == had { continue }
-    cost += (had - left) * @future_tests(other)
-    if left < other.draft.reserve { losses[other.id] = left }
+    is_own = other.id == puzzle.id
+    wasted = had - left - if is_own { 1 } else { 0 }  // Any test has to use up one solver.
+    cost += wasted * later.future_tests(other)
+    if not is_own and left < min(had, other.draft.reserve) { losses[other.id] = left }
   }
 
   asked = @requests.filter(request => request.is_for(run))
