@@ -42,8 +42,9 @@ curl -s 127.0.0.1:8080$hunt/warnings -H "Authorization: Bearer $eve"
 - A puzzle's **future tests** are those that its latest revision still needs, and those of the
   revisions that are still expected.
 - A claim is for the volunteer and their whole team. Of the puzzles that need a test and that they're
-  all fresh for, they get the one that **spoils the fewest future tests** of other puzzles, counting
-  each such test once for each solver who could no longer take it.
+  all fresh for, they get the one that **spoils the fewest future tests**, counting each such test
+  once for each solver who could no longer take it. A puzzle's own later tests count too, but not for
+  the one solver whom any test of it would use up.
 - A test that would drop another puzzle below its **reserve** is passed over. If only such tests are
   left, the claim asks the editors for consent, and the team claims again once they've granted it.
 - A puzzle is `running_low` once it has no more fresh solvers than its reserve plus its future tests.

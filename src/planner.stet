@@ -182,9 +182,9 @@ fn Census.count_spoiled(self, tested: Need) -> Int {
   var total = 0
   for at, other in @needs {
     proof all_or_none_are_spoiled(@team, tested, other)
-    if other.puzzle != tested.puzzle and tested.spoils(other) {
-      total += Int(other.future_tests) * @in_team[at]
-    }
+    if not tested.spoils(other) { continue }
+    filled = if other.puzzle == tested.puzzle { 1 } else { 0 }
+    total += max(Int(other.future_tests) - filled, 0) * max(@in_team[at] - filled, 0)
   }
 
   total
@@ -230,10 +230,12 @@ pub spec fn still_fresh(team: [Solver], tested: Need, other: Need) -> Int {
   })
 }
 
-// Each future test of another puzzle counts once for each solver who could no longer take it.
+// Each future test counts once for each solver who could no longer take it. For the tested puzzle,
+// that leaves out this test, and the one solver whom any test of it would use up.
 pub spec fn cost_to(team: [Solver], tested: Need, other: Need) -> Int {
-  if other.puzzle == tested.puzzle { return 0 }
-  other.future_tests * (count_fresh(team, other.relies_on) - still_fresh(team, tested, other))
+  lost = count_fresh(team, other.relies_on) - still_fresh(team, tested, other)
+  if other.puzzle != tested.puzzle { return other.future_tests * lost }
+  max(other.future_tests - 1, 0) * max(lost - 1, 0)
 }
 
 pub spec fn spoiled_by(team: [Solver], tested: Need, needs: [Need]) -> Int {

@@ -39,6 +39,14 @@ test "solvers are saved for the puzzle with more tests to come" {
   expect chosen(needs, [knowing([]), knowing(["x"])]) == "a"
 }
 
+test "a puzzle's own later tests count against each solver but one" {
+  needs = [puzzle("a", future_tests: 4), puzzle("b", ["x"]), Need { ..puzzle("x"), is_open: false }]
+  expect chosen(needs, [knowing([])]) == "a"
+
+  // For two, a costs three tests and b costs two.
+  expect chosen(needs, [knowing([]), knowing([])]) == "b"
+}
+
 test "a tie goes to the puzzle that the fewest others could test" {
   needs = [puzzle("a"), puzzle("b")]
   expect chosen(needs, [knowing([])], [knowing(["b"])]) == "b"

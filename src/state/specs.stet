@@ -302,15 +302,17 @@ spec fn State.are_shortfalls(
   }
 }
 
-// Each future test of `other` counts once for each solver who could no longer take it.
+// Each future test of `other` counts once for each solver who could no longer take it. For the
+// tested puzzle, that leaves out this test and one of its solvers.
 spec fn State.cost_to(self, hunt: Str, tested: Str, solvers: [Text], other: Str) -> Int {
   shown = @latest_revision(hunt, tested) else return 0
   puzzle = @puzzles.row((hunt, other)) else return 0
   revision = @latest_revision(hunt, other) else return 0
-  is_spoiled = other != tested and any secret in revision.relies_on { shown.could_show(secret) }
+  is_spoiled = any secret in revision.relies_on { shown.could_show(secret) }
   if not is_spoiled { return 0 }
-  @tests_to_come(hunt, other, puzzle)
-    * solvers.count(id => @knows_none(hunt, id, revision.relies_on))
+  tests = @tests_to_come(hunt, other, puzzle)
+  lost = solvers.count(id => @knows_none(hunt, id, revision.relies_on))
+  if other == tested { max(tests - 1, 0) * max(lost - 1, 0) } else { tests * lost }
 }
 
 spec fn State.cost(self, hunt: Str, tested: Str, solvers: [Text]) -> Int {
