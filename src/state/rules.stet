@@ -128,6 +128,19 @@ pub State is saved_state.Stored {
       tx.keeps_rule("only its solvers take a test, but an editor may abandon it", solvers_act)
     proved require kept_solvers
 
+    own_team = tests.all_changes(before.tests, ((hunt, _), was, now) => {
+      if was is not none { return true }
+      team = before.people.get((hunt, tx.user_id))?.team
+      after.people.get((hunt, tx.user_id))?.team == team
+        and now is some(test)
+        and test.solvers.all(id => {
+          id == tx.user_id or (team is not none and before.people.get((hunt, id))?.team == team)
+        })
+    })
+
+    kept_to_team = tx.keeps_rule("you claim a test just for the team that you're in", own_team)
+    proved require kept_to_team
+
     only_open = tests.all_old_rows(before.tests, test => test.progress is :open)
     kept_endings = tx.keeps_rule("a test that's over never changes", only_open)
     proved require kept_endings

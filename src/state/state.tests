@@ -208,6 +208,21 @@ test "a test goes to volunteers, and leaves no teammate out" {
   expect start.broken_by("ann", state => state.test_dots(["ann"])) == rule
 }
 
+test "you claim a test just for the team that you're in" {
+  rule = "you claim a test just for the team that you're in"
+  var start = sample()
+  expect start.broken_by("ann", state => state.test_dots(["ann", "bo"])) == rule
+
+  start.force_team("bo", "red")
+  expect start.broken_by(each("ann", "bo"), state => state.test_dots(["ann", "bo"])) == rule
+
+  start.force_seen("bo", [morse])
+  expect rule == start.broken_by("ann", state => {
+    state.test_dots(["ann"])
+    state.force_team("ann", "red")
+  })
+}
+
 test "only a volunteer is in a team" {
   var start = sample()
   start.force_team("ann", "red")
@@ -321,9 +336,12 @@ test "only a grant is used, and only by its test" {
   var start = sample()
   start.force_consent(:granted, "eve")
   expect start.broken_by("ann", state => state.use_consent(["ann"])) == ""
-  expect start.broken_by("ann", state => state.use_consent(["ann", "bo"])) == rule
   expect start.broken_by("ann", state => state.use_consent(["ann"], decided_by: "bo")) == rule
   expect start.broken_by("ann", state => state.force_consent(:used, "eve")) == rule
+
+  var teamed = copy start
+  for id in ["ann", "bo"] { teamed.force_team(id, "red") }
+  expect teamed.broken_by("ann", state => state.use_consent(["ann", "bo"])) == rule
 
   start.force_consent(:refused, "eve")
   expect start.broken_by("ann", state => state.use_consent(["ann"])) == rule
