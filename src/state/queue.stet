@@ -20,6 +20,8 @@ pub fn State.claim_test(edit self, edit tx: Tx, volunteer: Volunteer) -> Claimed
     }
   }
 
+  claim every key: InHunt { is_spoiled_only_by_test(old self, self, key) }
+
   // A team that isn't testing is never turned away from a test that it may begin.
   claim every id: Text {
     team = (old self).solvers_with(volunteer)

@@ -153,6 +153,15 @@ pub State is saved_state.Stored {
       tx.keeps_rule("a test breaks a reserve only with an editor's consent", reserves_spared)
     proved require kept_reserves
 
+    // Reserves are judged as a test begins, so a volunteer mustn't spoil anyone in another way.
+    spoiled_by_tests = people.all_changes(before.people, (key, _, _) => {
+      before.has_role(key.0, tx.user_id, :editor) or learns_only_by_testing(before, after, key)
+    })
+
+    kept_unspoiled =
+      tx.keeps_rule("only an editor records a secret from outside a test", spoiled_by_tests)
+    proved require kept_unspoiled
+
     editors_decide = consents.all_changes(before.consents, ((hunt, _), was, now) => {
       consent = now else return true
       is_by_editor = consent.decided_by == tx.user_id and before.has_role(hunt, tx.user_id, :editor)
@@ -239,6 +248,27 @@ fn State.has_recorded(self, hunt: Str, test: Test) -> Bool {
 fn State.has_recorded_hint(self, hunt: Str, test: Test, at: Int) -> Bool {
   revision = @revisions.get((hunt, test.puzzle, test.revision)) else return false
   revision.hints.get(at) is some(hint) and @have_seen(hunt, test.solvers, hint.reveals)
+}
+
+fn learns_only_by_testing(before: State, after: State, key: InHunt) -> Bool {
+  claim result == is_spoiled_only_by_test(before, after, key)
+
+  later = after.people.get(key) else return true
+  earlier = before.people.get(key)
+  shown = after.just_shown(key)
+  later.seen.all(
+    secret => (earlier is some(person) and person.seen.has(secret)) or shown.has(secret)
+  )
+}
+
+fn State.just_shown(self, key: InHunt) -> Set<Secret> {
+  claim every secret: Secret { result.has(secret) == @is_just_shown(key, secret) }
+
+  (_, test) = @open_test(key.0, key.1) else return Set()
+  revision = @saved_revision(key.0, test.puzzle, test.revision)
+  var shown = Set.of(revision.shown())
+  if revision.hints.get(test.hints_taken - 1) is some(hint) { shown.extend(hint.reveals) }
+  shown
 }
 
 fn State.have_seen(self, hunt: Str, ids: [Text], secrets: [Secret]) -> Bool {

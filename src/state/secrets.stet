@@ -72,6 +72,13 @@ pub fn State.record_leak(edit self, editor: Editor, id: Str, names: [Text]) -> P
 
 fn State.show_secrets(edit self, hunt: Str, ids: [Text], secrets: [Secret]) {
   claim @have_seen(hunt, ids, secrets)
+  claim every key: InHunt {
+    every secret: Secret {
+      if @knows(key, secret) and not (old self).knows(key, secret) {
+        key.0 == hunt and ids.has(key.1) and secrets.has(secret)
+      }
+    }
+  }
 
   for id in ids {
     var person = @person(hunt, id)

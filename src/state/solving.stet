@@ -73,6 +73,7 @@ fn State.check_idle(self, hunt: Str, solvers: [Text]) {
 fn State.begin_test(edit self, edit tx: Tx, hunt: Str, puzzle: Str, solvers: [Text]) -> Text {
   claim @latest_revision(hunt, puzzle) is some(shown)
     and spoils_only(old self, self, hunt, solvers, shown)
+  claim every key: InHunt { is_spoiled_only_by_test(old self, self, key) }
 
   Puzzle { plan, revision } = @saved_puzzle(hunt, puzzle)
   id = tx.new_id()

@@ -36,6 +36,32 @@ spec fn State.may_yet_see(self, person: InHunt, secret: Secret) -> Bool {
   }
 }
 
+spec fn State.knows(self, key: InHunt, secret: Secret) -> Bool {
+  @people.row(key) is some(person) and person.seen.has(secret)
+}
+
+// Whether the person's open test, or the last hint that it took, shows the secret.
+spec fn State.is_just_shown(self, person: InHunt, secret: Secret) -> Bool {
+  (hunt, id) = person
+  any key: InHunt {
+    key.0 == hunt
+      and @tests.row(key) is some(test)
+      and test.occupies(id)
+      and @revisions.row((hunt, test.puzzle, test.revision)) is some(revision)
+      and (revision.relies_on.has(secret)
+        or revision.reveals.has(secret)
+        or (revision.hints.get(test.hints_taken - 1) is some(hint) and hint.reveals.has(secret)))
+  }
+}
+
+spec fn is_spoiled_only_by_test(before: State, after: State, key: InHunt) -> Bool {
+  every secret: Secret {
+    if after.knows(key, secret) {
+      before.knows(key, secret) or after.is_just_shown(key, secret)
+    }
+  }
+}
+
 spec fn State.knows_none(self, hunt: Str, id: Str, secrets: [Secret]) -> Bool {
   @people.row((hunt, id)) is some(person)
     and every secret in secrets { not person.seen.has(secret) }

@@ -276,6 +276,19 @@ fn with_sequel() -> State {
   state
 }
 
+test "only an editor records a secret from outside a test" {
+  rule = "only an editor records a secret from outside a test"
+  var start = with_sequel()
+  user = each("ann", "bo", "stranger")
+  expect start.broken_by("eve", state => state.force_seen("ann", [morse])) == ""
+  expect start.broken_by(user, state => state.force_seen("ann", [morse])) == rule
+
+  start.test_dots(["ann"])
+  expect start.broken_by("ann", state => state.force_hints(1, [flags])) == ""
+  expect start.broken_by("ann", state => state.force_hints(1, [flags, theme])) == rule
+  expect start.broken_by(user, state => state.force_seen("ann", [morse, flags])) == rule
+}
+
 test "only a grant by someone who is still an editor counts as consent" {
   var start = with_sequel()
   (status, by) =
