@@ -20,7 +20,22 @@ pub fn State.claim_test(edit self, edit tx: Tx, volunteer: Volunteer) -> Claimed
     }
   }
 
+  // It uses up only its own test's grant, spoils only by that test, and changes nobody's role.
+  claim every key: InHunt {
+    if @consents.row(key) is some(consent)
+        and consent.status == :used
+        and (old self).consents.row(key) != consent {
+      key.0 == volunteer.hunt
+        and succeeds
+        and result is :began(id)
+        and @tests.row((key.0, id)) is some(test)
+        and test.occupies(volunteer.id)
+        and consent.terms.are_for(test)
+    }
+  }
+
   claim every key: InHunt { is_spoiled_only_by_test(old self, self, key) }
+  claim every key: InHunt { @people.row(key)?.role == (old self).people.row(key)?.role }
 
   // A team that isn't testing is never turned away from a test that it may begin.
   claim every id: Text {

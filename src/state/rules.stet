@@ -7,7 +7,12 @@ pub State is saved_state.Stored {
 
   fn rules(before: State, after: State, edit tx: Tx) {
     // A new table won't compile until it's listed here.
-    State { hunts: _, people, secrets, puzzles, revisions, tests, consents } = after
+    State { hunts, people, secrets, puzzles, revisions, tests, consents } = after
+
+    // Whoever founds a hunt gives themself a role, so one mustn't be founded twice.
+    hunts_stay = hunts.all_changes(before.hunts, (_, _, now) => now is not none)
+    kept_hunts = tx.keeps_rule("a hunt is never removed", hunts_stay)
+    proved require kept_hunts
 
     editors_give_roles = people.all_changes(before.people, ((hunt, id), was, now) => {
       was?.role == now?.role
@@ -35,6 +40,15 @@ pub State is saved_state.Stored {
 
     kept_spoiled = tx.keeps_rule("an editor who steps down has seen every secret", editors_saw_all)
     proved require kept_spoiled
+
+    editor_remains = people.all_changes(before.people, ((hunt, _), was, now) => {
+      was?.role != :editor
+        or now?.role == :editor
+        or people.count_by(it => it.edited_hunt, hunt) > 0
+    })
+
+    kept_editor = tx.keeps_rule("a hunt keeps an editor", editor_remains)
+    proved require kept_editor
 
     editors_list_secrets = secrets.all_changes(before.secrets, ((hunt, _), was, _) => {
       was is none and before.has_role(hunt, tx.user_id, :editor)

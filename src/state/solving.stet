@@ -74,6 +74,7 @@ fn State.begin_test(edit self, edit tx: Tx, hunt: Str, puzzle: Str, solvers: [Te
   claim @latest_revision(hunt, puzzle) is some(shown)
     and spoils_only(old self, self, hunt, solvers, shown)
   claim every key: InHunt { is_spoiled_only_by_test(old self, self, key) }
+  claim every key: InHunt { @people.row(key)?.role == (old self).people.row(key)?.role }
 
   Puzzle { plan, revision } = @saved_puzzle(hunt, puzzle)
   id = tx.new_id()

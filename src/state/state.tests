@@ -43,6 +43,19 @@ test "only an editor gives someone a role" {
   expect sample().broken_by("ann", state => state.force_role("bo", :removed)) == rule
 }
 
+test "a hunt is never removed" {
+  expect sample().broken_by("eve", state => state.hunts.remove("h")) == "a hunt is never removed"
+}
+
+test "a hunt keeps an editor" {
+  var start = sample()
+  role = each(Role.volunteer, :removed)
+  expect start.broken_by("eve", state => state.force_role("eve", role)) == "a hunt keeps an editor"
+
+  start.force_role("bo", :editor)
+  expect start.broken_by("eve", state => state.force_role("eve", role)) == ""
+}
+
 fn State.force_seen(edit self, id: Str, secrets: [Secret]) {
   expect @people.update(("h", id), person => person.seen = Set.of(secrets))
 }
@@ -61,6 +74,7 @@ test "an editor who steps down has seen every secret" {
   start.secrets.put(("h", "morse"), morse)
   start.secrets.put(("h", "flags"), flags)
   start.secrets.put(("another hunt", "theme"), theme)
+  start.force_role("bo", :editor)
   start.force_seen("eve", [morse])
   role = each(Role.volunteer, :removed)
   expect start.broken_by("eve", state => state.force_role("eve", role))
