@@ -83,7 +83,7 @@ pub State is saved_state.Stored {
     proved require kept_fresh
 
     only_wanted = tests.all_changes(before.tests, ((hunt, _), was, now) => {
-      was is not none or (now is some(test) and before.has_place_for(hunt, test))
+      was is not none or (now is some(test) and has_place(before, after, hunt, test))
     })
 
     kept_places = tx.keeps_rule("a test is of a latest revision that wants one", only_wanted)
@@ -134,7 +134,7 @@ pub State is saved_state.Stored {
     solvers_act = tests.all_changes(before.tests, ((hunt, _), was, now) => {
       test = now else return true
       is_just_abandoned = was is some(earlier) and test == Test { ..earlier, progress: :abandoned }
-      test.solvers.has(tx.user_id)
+      (test.solvers.has(tx.user_id) and before.has_role(hunt, tx.user_id, :volunteer))
         or (is_just_abandoned and before.has_role(hunt, tx.user_id, :editor))
     })
 
@@ -218,7 +218,10 @@ fn Terms.are_for(self, test: Test) -> Bool {
 }
 
 fn Test.is_same_assignment(self, other: Test) -> Bool {
-  @puzzle == other.puzzle and @revision == other.revision and @solvers == other.solvers
+  @puzzle == other.puzzle
+    and @revision == other.revision
+    and @title == other.title
+    and @solvers == other.solvers
 }
 
 fn State.are_fresh(self, hunt: Str, solvers: [Text], puzzle: Str, number: Int) -> Bool {
@@ -229,11 +232,14 @@ fn State.are_fresh(self, hunt: Str, solvers: [Text], puzzle: Str, number: Int) -
   })
 }
 
-fn State.has_place_for(self, hunt: Str, test: Test) -> Bool {
-  Puzzle { plan, revision } = @puzzles.get((hunt, test.puzzle)) else return false
+// Tests are counted afterward too, in case the change begins several.
+fn has_place(before: State, after: State, hunt: Str, test: Test) -> Bool {
+  Puzzle { plan, revision } = before.puzzles.get((hunt, test.puzzle)) else return false
+  place = (hunt, test.puzzle, revision)
   plan.stage == :testing
     and test.revision == revision
-    and @tests.count_by(it => it.place, (hunt, test.puzzle, revision)) < plan.tests_per_revision
+    and before.tests.count_by(it => it.place, place) < plan.tests_per_revision
+    and after.tests.count_by(it => it.place, place) <= plan.tests_per_revision
 }
 
 fn State.are_whole_teams(self, hunt: Str, solvers: [Text]) -> Bool {

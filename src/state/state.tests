@@ -130,6 +130,9 @@ test "a test goes only to fresh solvers, and stays on record" {
   start.test_dots(["ann"])
   expect start.broken_by("ann", state => state.test_dots(["ann", "bo"])) == rule
   expect start.broken_by("ann", state => state.tests.remove(("h", "t"))) == rule
+  expect rule == start.broken_by("ann", state => {
+    expect state.tests.update(("h", "t"), test => test.title = "A later title")
+  })
 }
 
 test "a test is of a latest revision that wants one" {
@@ -150,6 +153,18 @@ test "a test is of a latest revision that wants one" {
   expect start.broken_by("ann", state => state.test_dots(["ann"])) == rule
   start.puzzles.put(("h", "dots"), Puzzle { plan })
   expect start.broken_by("ann", state => state.test_dots(["ann"])) == ""
+}
+
+test "two tests that begin in one change can't share the last place" {
+  var start = sample()
+  start.force_test("dots", ["bo"], id: "earlier")
+  broken = start.broken_by("ann", state => {
+    state.test_dots(["ann"])
+    state.force_progress(:reported(Report { minutes: 5, solved: true }))
+    state.force_test("dots", ["ann"], id: "another")
+  })
+
+  expect broken == "a test is of a latest revision that wants one"
 }
 
 test "what a test shows is recorded for each solver" {
@@ -206,6 +221,10 @@ test "only its solvers take a test, but an editor may abandon it" {
   expect start.broken_by(other, state => state.force_hints(1, [])) == rule
   expect start.broken_by("bo", state => state.force_progress(:abandoned)) == rule
   expect start.broken_by("eve", state => state.force_progress(:abandoned)) == ""
+
+  start.force_role("ann", each(:editor, :removed))
+  expect start.broken_by("ann", state => state.force_progress(reported)) == rule
+  expect start.broken_by("ann", state => state.force_hints(1, [])) == rule
 }
 
 fn State.force_team(edit self, id: Str, team: Text?) {
