@@ -2,16 +2,28 @@
 
 ## Open questions
 
+- **Who may found a hunt?** Taken as anyone who signs up. But one hunt's limits allow over a gigabyte,
+  and nothing can be deleted, so a stranger can fill the server and stop every hunt's claims. They can
+  also leave you as a hunt's only editor. The alternative is a list of founders that an operator sets.
 - **Who is a teammate?** Taken as whoever is in your team when you claim a test. A volunteer is in
   one team at most, and a team always tests together. What a former teammate has seen doesn't count
   against you, or one team could spoil a whole hunt.
 - **Which secrets are a puzzle's own?** Taken as those that it relies on. Knowing one that it only
   reveals doesn't rule you out, so someone who solved the early puzzles can still test the final.
+  So a puzzle isn't protected from a final if its answer is listed only under what it reveals.
+- **May a team use up a puzzle's own reserve?** Taken as yes, with no consent, since the spec asks
+  that only for another puzzle. That counts in the test's cost, but if it's still their best, a large
+  team can take a puzzle from no warning to nobody left for its next revision.
+- **Is someone with a spoiled teammate a fresh solver?** For reserves and warnings, taken as yes,
+  since they can leave the team. So a puzzle that no present team can take may have no warning.
 - **Are there tests that aren't fresh,** such as a fact check by a spoiled solver? Taken as no.
 - **What if a puzzle is already below its reserve?** Lowering it further needs consent too. An
   assignment that costs it nobody doesn't.
+- **Does a grant lapse if the endangered puzzle is revised, or its reserve is raised?** Taken as no.
+  A grant to leave it one of its two fresh solvers still holds once it has four, unless it's refused.
 - **What if a solver is spoiled during a test,** by a leak or by being made an editor? Freshness is
   taken to be judged when the test is claimed, so the team carries on, and its report counts.
+  An editor can abandon the test, but only until it's reported. The alternative is to end it at once.
 
 ## What must always hold
 
@@ -43,13 +55,13 @@
   until that test is over.
 - When tests spoil equally many, the puzzle with the fewest fresh solvers goes first, and then the
   oldest.
-- A puzzle's reserve never blocks its own tests. A draft keeps its reserve, and one that's done
-  doesn't. Leaks and departures need no consent.
-- Consent is for one revision, exactly those solvers and no greater loss than the request showed. It
-  lapses while its editor isn't one, and doesn't hold a place in the queue. A refused request isn't
-  made again, though an editor may still grant it.
+- A draft keeps its reserve, and a puzzle that's done doesn't. Leaks and departures need no consent.
+- Consent is for one revision and exactly those solvers, and leaves each puzzle at least the fresh
+  solvers that the request showed. It lapses while its editor isn't one, and doesn't hold a place in
+  the queue. A refused request isn't made again, though an editor may still grant it. Its test may be
+  handed out anyway once it would break no reserve.
 - A waiting request is withdrawn when one of its solvers begins a test, asks for another, or changes
-  team or role.
+  team or role. It stays listed if its puzzle is revised or finished.
 - An account may found 20 hunts. A hunt may have 1,000 people (counting those removed), 2,000
   secrets, 500 puzzles and 10,000 requests for consent. A team may have 20 members.
 - A puzzle may have 50 revisions, each wanting up to 100 tests. A revision relies on 1 to 20 secrets,

@@ -8,7 +8,8 @@ running out of fresh solvers.
     tmp/main
 
 It listens on `HOST` and `PORT` (127.0.0.1:8080), and keeps its data in the folder `DATA` (data/).
-Set `HOSTS` to the names that it's served under.
+Set `HOSTS` to the names that it's served under. Anyone who can reach it can sign up, found hunts and
+fill its memory, so keep it where only people whom you trust can.
 
 ## A first test
 
@@ -92,23 +93,26 @@ The proofs trust the server library's store and sign-in. They say nothing of a r
 which saves nothing, and they know only what editors have listed and what's on record as seen.
 
 **Proved of every change that any route can save,** and checked again as it's saved:
-- A test goes only to whole teams of volunteers, none of whom has seen a secret that it relies on.
-  Only you can put yourself in a team, and you can't join one while you or it is testing.
+- A test goes only to the volunteer who claims it and their whole team, none of whom has by then seen
+  a secret that it relies on. Only you can put yourself in a team, and you can't join one while you or
+  it is testing.
 - A test drops no other unfinished puzzle below its reserve, or further below it, unless someone who
-  is still an editor granted that much loss for that revision and those solvers.
+  is still an editor agreed to leave it that few solvers, for that revision and that team.
 - A test is of the latest revision of a puzzle that's in testing and has a place free. Only its
-  solvers take its hints or report on it, and it never changes once it's over.
+  solvers take its hints or report on it, while they're volunteers. It never changes once it's over.
 - The secrets of a test, and of each hint that's taken, are recorded for all of its solvers. An
   editor who steps down has seen every secret listed so far. Nothing that's seen is ever erased.
+  Only an editor can record a secret that someone's test didn't show them.
 - Only a hunt's editors change its secrets and puzzles, give other people roles, or grant or refuse
-  consent. A revision never changes, and nor do a request's terms.
-- A refusal stands until an editor grants the request. A grant is used up only by its own test.
+  consent. A revision never changes, and nor do a request's terms. A hunt's last editor stays one.
+- A refused request stays refused until an editor grants it. A grant is used up only by its own test.
 
 **Proved of the functions that the routes call,** on the stored rows. A new route that went around
 one wouldn't be covered. That each handler passes the real caller and sends what it's given is only
 tested.
 - A team that isn't testing gets a test whenever one is open, fresh for it, and breaks no reserve by
-  more than was granted. No other such test spoils fewer future tests.
+  more than was granted. No other such test spoils fewer future tests, as they're counted above. That
+  count is at least the number of tests, of any puzzle, that it would leave with no fresh solver.
 - A new request for consent lists just the puzzles that its test would drop below their reserves,
   each with the number of fresh solvers that it would have left.
 - Each unfinished puzzle's fresh solvers and future tests are counted as described above. It has a
@@ -121,9 +125,8 @@ tested.
 - Who may read through the other routes, and that a volunteer's lists and writes give nothing away.
   Scenes hide a draft, a hint that wasn't taken, a later revision, the names of secrets and another
   solver's report. They don't compare how long a reply takes. Which test a volunteer gets, if any,
-  does depend on hidden puzzles, and ids may hint at how many rows were made.
+  does depend on hidden puzzles, and an id shows when its puzzle or test was made.
 - How ties are broken, which test editors are asked about, when a request is withdrawn, and the order
   of warnings. Random hunts are played against a slow model, while teams and roles change and
   requests wait.
-- Requests made at the same time, crashes, quotas, that a hunt keeps an editor, and a hunt at its
-  limits on the built server.
+- Requests made at the same time, crashes, quotas, and a hunt at its limits on the built server.

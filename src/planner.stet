@@ -202,7 +202,8 @@ pub type Warning = none_left | below_reserve | running_low
 pub fn Need.warning(self, fresh: Size) -> Warning? {
   claim (result is none) == (fresh > @reserve + @future_tests or @reserve + @future_tests == 0)
 
-  // Editors hear before a reserve is broken, and whenever the tests to come can't all be filled.
+  // Editors hear once losing one solver would break a reserve, and whenever there are fewer solvers
+  // than tests to come. A team can take several at once.
   claim if @reserve > 0 and fresh - 1 < @reserve { result is not none }
   claim if fresh < @future_tests { result is not none }
 
