@@ -332,6 +332,4 @@ pub proof fn costs_count_stranded_tests(
 
   // And an assignment costs nothing if it would strand none, even with no other volunteers.
   claim if stranded(team, [], tested, other) <= 0 { cost_to(team, tested, other) == 0 }
-
-  all_or_none_are_spoiled(team, tested, other)
 }

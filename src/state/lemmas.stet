@@ -167,6 +167,7 @@ proof fn costs_alike(state: State, told: Briefing, tested: Need) {
     team_counts_alike(state, told, other)
   }
 
+  // The two sums have the same terms, in the same order.
   prove told.needs.map(other => planner.cost_to(told.team, tested, other))
     == state.unfinished(told.hunt)
       .map(key => state.cost_to(told.hunt, tested.puzzle, told.solvers, key.1))
