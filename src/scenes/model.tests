@@ -285,10 +285,21 @@ fn Model.replan(edit self, hunt: Hunt, edit rng: Rng) {
 }
 
 fn Model.leak(edit self, hunt: Hunt, edit rng: Rng) {
-  secrets = @list_some_secrets(hunt, 1, edit rng)
-  edit person = @people[rng.below(@people.size)]
-  expect hunt.leak(person.client.name, secrets).status() == 200
-  person.seen += secrets
+  who = rng.below(@people.size)
+  var secrets = @list_some_secrets(hunt, 1, edit rng)
+
+  // By chance alone, a leak would seldom be about the solver's latest test.
+  if rng.below(2) == 0 and @runs.last_where(run => run.solvers.has(who)) is some(run) {
+    shown = run.puzzle.draft.relies_on + run.puzzle.draft.reveals
+    secrets.push(shown[rng.below(shown.size)])
+  }
+
+  expect hunt.leak(@people[who].client.name, secrets).status() == 200
+  @people[who].seen += secrets
+  if @open_run(who) is some(at)
+      and @runs[at].puzzle.draft.relies_on.any(secret => secrets.has(secret)) {
+    @runs[at].status = "abandoned"
+  }
 }
 
 // Those who aren't volunteers are likelier to be picked, so that the hunt doesn't run out of them.
@@ -310,7 +321,8 @@ fn Model.set_role(edit self, hunt: Hunt, who: Who, role: Str) {
   person.team = none
   @withdraw_requests([who])
   if @open_run(who) is some(at)
-      and @runs[at].solvers.all(solver => @people[solver].role != "volunteer") {
+      and (role == "editor"
+        or @runs[at].solvers.all(solver => @people[solver].role != "volunteer")) {
     @runs[at].status = "abandoned"
   }
 }
@@ -369,6 +381,13 @@ fn Model.check_warnings(self, hunt: Hunt) {
   @check_supplies(hunt.editor.get("{hunt.path}/warnings"), warned)
 }
 
+// The newest is listed first.
+fn Model.check_runs(self, hunt: Hunt) {
+  listed = hunt.editor.get("{hunt.path}/tests?limit=200")
+  expect listed.int_at("items.size") == @runs.size
+  for at, run in @runs.reversed() { expect listed.text_at("items.{at}.status") == run.status }
+}
+
 fn Model.check_requests(self, hunt: Hunt, status: Str) {
   listed = hunt.editor.get("{hunt.path}/consents?status={status}")
   requests = @requests.filter(request => request.status == status)
@@ -420,6 +439,7 @@ test "the server agrees with the model" {
       model.check_requests(hunt, "waiting")
     }
 
+    model.check_runs(hunt)
     for status in ["granted", "refused", "used"] { model.check_requests(hunt, status) }
     for person in model.people {
       expect Set.of(hunt.person(person.client.name).seen) == Set.of(person.seen)

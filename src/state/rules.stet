@@ -159,6 +159,29 @@ pub State is saved_state.Stored {
     kept_endings = tx.keeps_rule("a test that's over never changes", only_open)
     proved require kept_endings
 
+    // A leak may change no row, as the test has shown the secret. `record_leak` claims that half.
+    editors_stop_testing = people.all_changes(before.people, ((hunt, id), was, now) => {
+      if was is none or (was?.role == :editor) == (now?.role == :editor) { return true }
+      (key, _) = before.open_test(hunt, id) else return true
+      after.tests.get(key)?.progress is some(:abandoned)
+    })
+
+    kept_editors_out = tx.keeps_rule(
+      "a test is abandoned when a solver becomes an editor, or steps down",
+      editors_stop_testing,
+    )
+    proved require kept_editors_out
+
+    no_editor_solved = tests.all_changes(before.tests, ((hunt, _), _, now) => {
+      test = now else return true
+      test.progress is not :reported(_)
+        or test.solvers.all(id => not after.has_role(hunt, id, :editor))
+    })
+
+    kept_reports =
+      tx.keeps_rule("no report is accepted while a solver is an editor", no_editor_solved)
+    proved require kept_reports
+
     reserves_spared = tests.all_changes(before.tests, ((hunt, _), was, now) => {
       was is not none or (now is some(test) and spares_reserves(before, after, hunt, test))
     })

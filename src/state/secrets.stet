@@ -65,6 +65,20 @@ pub fn State.secret_names(self, editor: Editor, secrets: [Secret]) -> List<Secre
 
 // Records what someone learned outside a test, as by writing the puzzle or overhearing its answer.
 pub fn State.record_leak(edit self, editor: Editor, id: Str, names: [Text]) -> Person {
+  // It abandons just the test that the leak spoils.
+  claim every key: InHunt {
+    if succeeds {
+      was = (old self).tests.row(key)
+      if was is some(test)
+          and key.0 == editor.hunt
+          and (old self).leak_spoils(key.0, id, names, test) {
+        @tests.row(key) == Test { ..test, progress: :abandoned }
+      } else {
+        @tests.row(key) == was
+      }
+    }
+  }
+
   if not @people.has((editor.hunt, id)) { fail error.not_found() }
   @show_secrets(editor.hunt, [id], @secrets_named(editor, names, "secrets"))
   @person(editor.hunt, id)

@@ -62,6 +62,14 @@ spec fn is_spoiled_only_by_test(before: State, after: State, key: InHunt) -> Boo
   }
 }
 
+// Whether the solver is taking this test, and its own revision relies on one of the named secrets.
+spec fn State.leak_spoils(self, hunt: Str, solver: Str, names: [Text], test: Test) -> Bool {
+  revision = @revisions.row((hunt, test.puzzle, test.revision)) else return false
+  test.occupies(solver) and any name in names {
+    @secrets.row((hunt, name)) is some(secret) and revision.relies_on.has(secret)
+  }
+}
+
 spec fn State.knows_none(self, hunt: Str, id: Str, secrets: [Secret]) -> Bool {
   @people.row((hunt, id)) is some(person)
     and every secret in secrets { not person.seen.has(secret) }

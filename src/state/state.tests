@@ -190,6 +190,31 @@ test "a test that's over never changes" {
     == "a test that's over never changes"
 }
 
+test "a test is abandoned when a solver becomes an editor, or steps down" {
+  var start = sample()
+  start.test_dots(["ann", "bo"])
+  (was, now) = each((Role.volunteer, Role.editor), (:removed, :editor), (:editor, :volunteer))
+  start.force_role("bo", was)
+  expect start.broken_by("eve", state => state.force_role("bo", now))
+    == "a test is abandoned when a solver becomes an editor, or steps down"
+  expect "" == start.broken_by("eve", state => {
+    state.force_role("bo", now)
+    state.force_progress(:abandoned)
+  })
+}
+
+test "no report is accepted while a solver is an editor" {
+  var start = sample()
+  start.test_dots(["ann", "bo"])
+  reported = Progress.reported(Report { minutes: 5, solved: true })
+  start.force_role("bo", :removed)
+  expect start.broken_by("ann", state => state.force_progress(reported)) == ""
+
+  start.force_role("bo", :editor)
+  expect start.broken_by("ann", state => state.force_progress(reported))
+    == "no report is accepted while a solver is an editor"
+}
+
 fn State.force_hints(edit self, taken: Size, recorded: [Secret]) {
   expect @tests.update(("h", "t"), test => test.hints_taken = taken)
   @show_secrets("h", ["ann"], recorded)
