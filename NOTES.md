@@ -21,9 +21,6 @@
   assignment that costs it nobody doesn't.
 - **Does a grant lapse if the endangered puzzle is revised, or its reserve is raised?** Taken as no.
   A grant to leave it one of its two fresh solvers still holds once it has four, unless it's refused.
-- **What if a solver is spoiled during a test,** by a leak or by being made an editor? Freshness is
-  taken to be judged when the test is claimed, so the team carries on, and its report counts.
-  An editor can abandon the test, but only until it's reported. The alternative is to end it at once.
 
 ## What must always hold
 
@@ -36,6 +33,8 @@
    a hunt's editors can change its puzzles.
 7. An editor who steps down has seen every secret listed so far.
 8. Only an editor can undo a refusal of consent, by granting it.
+9. No report is accepted for a test once one of its solvers has been made an editor, or has had a
+   leak recorded of a secret that the test's own revision relies on.
 
 ## Other rules
 
@@ -48,6 +47,9 @@
 - A test keeps its revision and title if the puzzle changes meanwhile.
 - A volunteer has one open test at most. Tests never expire, but one is abandoned once none of its
   solvers is a volunteer.
+- An open test is abandoned in the change that spoils a solver as in rule 9, though it has shown them
+  that secret already, or they've left the team or the hunt. Any other leak leaves it open, and a test
+  that's over stays as it is.
 - An abandoned test doesn't count toward those that a revision needs. One reported as unsolved does.
 - Nobody may join a team while they or it has an open test. Someone who leaves a team stays a solver
   of its open test, and counts as seeing the hints that the others take.

@@ -128,7 +128,8 @@ fn State.change_role(edit self, edit tx: Tx, hunt: Str, id: Str, role: Role) {
     fail error.conflict("a hunt needs an editor", code: "last_editor")
   }
 
-  // An editor can read everything, so they take it all with them.
+  // An editor can read everything, which spoils any test of theirs, and they take it all with them.
+  if role == :editor or person.role == :editor { @abandon_test_of(hunt, id) }
   if person.role == :editor { person.seen.extend(@listed_secrets(hunt)) }
   person.role = role
   person.team = none

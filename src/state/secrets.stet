@@ -80,7 +80,9 @@ pub fn State.record_leak(edit self, editor: Editor, id: Str, names: [Text]) -> P
   }
 
   if not @people.has((editor.hunt, id)) { fail error.not_found() }
-  @show_secrets(editor.hunt, [id], @secrets_named(editor, names, "secrets"))
+  leaked = @secrets_named(editor, names, "secrets")
+  @show_secrets(editor.hunt, [id], leaked)
+  @abandon_if_spoiled(editor.hunt, id, leaked)
   @person(editor.hunt, id)
 }
 

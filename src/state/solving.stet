@@ -115,6 +115,12 @@ pub fn State.take_hint(edit self, volunteer: Volunteer, id: Str, number: Int) {
 pub fn State.report(edit self, volunteer: Volunteer, id: Str, take report: Report) {
   test = @own_test(volunteer, id)
   test.check_open()
+
+  // Older data may have a test that stayed open when a solver was made an editor.
+  if test.solvers.any(solver => @has_role(volunteer.hunt, solver, :editor)) {
+    fail error.conflict("one of its solvers is an editor, so abandon it", code: "test_over")
+  }
+
   @tests.put((volunteer.hunt, id), Test { ..test, progress: :reported(report) })
 }
 
@@ -127,10 +133,20 @@ pub fn State.abandon(edit self, member: Member, id: Str) {
 
 // Abandons the person's open test if none of its solvers is still a volunteer.
 fn State.abandon_if_deserted(edit self, hunt: Str, solver: Str) {
+  (_, test) = @open_test(hunt, solver) else return
+  if not test.solvers.any(id => @has_role(hunt, id, :volunteer)) { @abandon_test_of(hunt, solver) }
+}
+
+// Abandons the person's open test if its own revision relies on one of these secrets.
+fn State.abandon_if_spoiled(edit self, hunt: Str, solver: Str, leaked: [Secret]) {
+  (_, test) = @open_test(hunt, solver) else return
+  relies_on = @saved_revision(hunt, test.puzzle, test.revision).relies_on
+  if relies_on.any(secret => leaked.has(secret)) { @abandon_test_of(hunt, solver) }
+}
+
+fn State.abandon_test_of(edit self, hunt: Str, solver: Str) {
   (key, test) = @open_test(hunt, solver) else return
-  if not test.solvers.any(id => @has_role(hunt, id, :volunteer)) {
-    @tests.put(key, Test { ..test, progress: :abandoned })
-  }
+  @tests.put(key, Test { ..test, progress: :abandoned })
 }
 
 // ## Reading tests

@@ -215,6 +215,17 @@ test "no report is accepted while a solver is an editor" {
     == "no report is accepted while a solver is an editor"
 }
 
+test "an editor's test that older data has left open gets no report, even if they step down" {
+  var state = sample(), tx = saved_state.fake_tx("eve", Moment.epoch())
+  state.test_dots(["ann", "bo"])
+  state.force_role("bo", :editor)
+  if each(false, true) { state.change_role(edit tx, "h", "bo", :volunteer) }
+  expect state.report(state.volunteer("h", "ann"), "t", Report {
+    minutes: 5,
+    solved: true,
+  }) fails error.Error { status: 409, .. }
+}
+
 fn State.force_hints(edit self, taken: Size, recorded: [Secret]) {
   expect @tests.update(("h", "t"), test => test.hints_taken = taken)
   @show_secrets("h", ["ann"], recorded)
