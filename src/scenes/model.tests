@@ -105,6 +105,10 @@ fn Model.withdraw_requests(edit self, solvers: [Who]) {
   )
 }
 
+fn Model.withdraw_outdated(edit self, is_outdated: fn(Request) -> Bool) {
+  @requests.retain(request => request.status is "refused" | "used" or not is_outdated(request))
+}
+
 fn Model.assign(edit self, run: Run) {
   for who in run.solvers {
     @people[who].seen += run.puzzle.draft.relies_on + run.puzzle.draft.reveals
@@ -270,6 +274,8 @@ fn Model.revise(edit self, hunt: Hunt, edit rng: Rng) {
   expect hunt.revise("{hunt.path}/puzzles/{puzzle.id}", relies_on).status() == 201
   puzzle.revision += 1
   puzzle.draft = Draft { ..puzzle.draft, relies_on, reveals: [], hints: [] }
+  id = copy puzzle.id
+  @withdraw_outdated(request => request.run.puzzle.id == id or request.losses.has(id))
 }
 
 fn Model.replan(edit self, hunt: Hunt, edit rng: Rng) {
@@ -281,7 +287,13 @@ fn Model.replan(edit self, hunt: Hunt, edit rng: Rng) {
     .put("reserve", reserve)
     .put("tests_per_revision", tests_per_revision)
   expect hunt.editor.patch("{hunt.path}/puzzles/{puzzle.id}", plan.finish()).status() == 200
-  puzzle.draft = Draft { ..puzzle.draft, stage, reserve, tests_per_revision }
+  Puzzle { id, draft: was, .. } = copy puzzle
+  puzzle.draft = Draft { ..was, stage, reserve, tests_per_revision }
+  if stage == "done" and was.stage != "done" {
+    @withdraw_outdated(request => request.run.puzzle.id == id)
+  }
+
+  if reserve > was.reserve { @withdraw_outdated(request => request.losses.has(id)) }
 }
 
 fn Model.leak(edit self, hunt: Hunt, edit rng: Rng) {
@@ -436,11 +448,11 @@ test "the server agrees with the model" {
 
       model.check_supplies(hunt.editor.get("{hunt.path}/supply"), model.unfinished())
       model.check_warnings(hunt)
-      model.check_requests(hunt, "waiting")
+      for status in ["waiting", "granted"] { model.check_requests(hunt, status) }
     }
 
     model.check_runs(hunt)
-    for status in ["granted", "refused", "used"] { model.check_requests(hunt, status) }
+    for status in ["refused", "used"] { model.check_requests(hunt, status) }
     for person in model.people {
       expect Set.of(hunt.person(person.client.name).seen) == Set.of(person.seen)
     }

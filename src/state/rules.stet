@@ -209,13 +209,14 @@ pub State is saved_state.Stored {
       tx.keeps_rule("only an editor decides, on the terms that were asked", editors_decide)
     proved require kept_decisions
 
-    in_order = consents.all_changes(before.consents, (_, was, now) => match (was, now) {
+    in_order = consents.all_changes(before.consents, ((hunt, _), was, now) => match (was, now) {
       (none, some(asked)) => asked.status == :waiting and asked.terms.solvers.has(tx.user_id)
       (some(earlier), some(later)) =>
         earlier.terms == later.terms and earlier.status != :used and later.status != :waiting
       // Solvers give up a grant that no longer covers their test when they ask again.
       (some(earlier), none) => earlier.status == :waiting
         or (earlier.status == :granted and earlier.terms.solvers.has(tx.user_id))
+        or outdates(before, after, hunt, earlier)
       (none, none) => true
     })
 
@@ -233,7 +234,35 @@ pub State is saved_state.Stored {
 
     kept_grants = tx.keeps_rule("only a grant is used, and only by its test", used_by_its_test)
     proved require kept_grants
+
+    none_outdated = puzzles.all_changes(before.puzzles, ((hunt, id), was, now) => {
+      consents.keys_in(:under(hunt)).all(key => {
+        consents.read(key, consent => consent.is_outdated_by(id, was, now)) == false
+      })
+    })
+
+    kept_current = tx.keeps_rule("a request doesn't outlast what it was about", none_outdated)
+    proved require kept_current
   }
+}
+
+// Whether the request could still let a test begin, on terms that this edit of a puzzle has made
+// stale.
+fn Consent.is_outdated_by(self, puzzle: Str, was: Puzzle?, now: Puzzle?) -> Bool {
+  (some(earlier), some(later)) = (was, now) else return false
+  if @status is :refused | :used { return false }
+  is_revised = later.revision != earlier.revision
+  is_finished = later.plan.stage == :done and earlier.plan.stage != :done
+  wants_more = later.plan.reserve > earlier.plan.reserve
+  ((is_revised or is_finished) and @terms.puzzle == puzzle)
+    or ((is_revised or wants_more)
+      and @terms.shortfalls.any(shortfall => shortfall.puzzle == puzzle))
+}
+
+fn outdates(before: State, after: State, hunt: Str, consent: Consent) -> Bool {
+  not after.puzzles.all_changes(before.puzzles, (key, was, now) => {
+    key.0 != hunt or not consent.is_outdated_by(key.1, was, now)
+  })
 }
 
 fn Terms.are_for(self, test: Test) -> Bool {

@@ -408,6 +408,39 @@ test "solvers ask for consent, and can't undo the answer" {
   expect start.broken_by("eve", state => state.force_consent(:granted, "eve")) == rule
 }
 
+fn State.force_edit(edit self, id: Str, change: fn(edit Puzzle)) {
+  expect @puzzles.update(("h", id), puzzle => change(edit puzzle))
+}
+
+type PuzzleEdit = revise | finish | raise_reserve | lower_reserve
+
+test "a request doesn't outlast what it was about, and no other edit removes a grant" {
+  var start = with_sequel()
+  start.force_puzzle("other", Revision { content: "...", relies_on: [theme] })
+  (status, id, how) =
+    (each(ConsentStatus.all), each("dots", "sequel", "other"), each(PuzzleEdit.all))
+  start.force_consent(status, "eve")
+  is_withdrawn = each(false, true)
+  broken = start.broken_by("eve", state => {
+    state.force_edit(id, puzzle => match how {
+      :revise => puzzle.revision = 2
+      :finish => puzzle.plan.stage = :done
+      :raise_reserve => puzzle.plan.reserve = 3
+      :lower_reserve => puzzle.plan.reserve = 1
+    })
+
+    if is_withdrawn { state.consents.remove(("h", "c")) }
+  })
+
+  is_outdated = status is :waiting | :granted
+    and (id, how) is ("dots", :revise | :finish) | ("sequel", :revise | :raise_reserve)
+  expect broken == match (is_outdated, is_withdrawn) {
+    (true, false) => "a request doesn't outlast what it was about"
+    (false, true) if status != :waiting => "solvers ask for consent, and can't undo the answer"
+    else => ""
+  }
+}
+
 fn State.use_consent(edit self, solvers: [Text], decided_by: Text = "eve") {
   @force_consent(:used, decided_by)
   @test_dots(solvers)
