@@ -19,8 +19,6 @@
 - **Are there tests that aren't fresh,** such as a fact check by a spoiled solver? Taken as no.
 - **What if a puzzle is already below its reserve?** Lowering it further needs consent too. An
   assignment that costs it nobody doesn't.
-- **Does a grant lapse if the endangered puzzle is revised, or its reserve is raised?** Taken as no.
-  A grant to leave it one of its two fresh solvers still holds once it has four, unless it's refused.
 
 ## What must always hold
 
@@ -35,6 +33,8 @@
 8. Only an editor can undo a refusal of consent, by granting it.
 9. No report is accepted for a test once one of its solvers has been made an editor, or has had a
    leak recorded of a secret that the test's own revision relies on.
+10. No grant lets a test break a puzzle's reserve if that puzzle was revised, or its reserve raised,
+    after the grant was given.
 
 ## Other rules
 
@@ -63,7 +63,12 @@
   the queue. A refused request isn't made again, though an editor may still grant it. Its test may be
   handed out anyway once it would break no reserve.
 - A waiting request is withdrawn when one of its solvers begins a test, asks for another, or changes
-  team or role. It stays listed if its puzzle is revised or finished.
+  team or role.
+- A waiting or granted request is withdrawn when the puzzle to be tested is revised or becomes done,
+  or a puzzle among its shortfalls is revised or has its reserve raised. No other change to a puzzle
+  withdraws it. It's then in no list, deciding it gives 404, and the next claim is judged afresh.
+- Refused and used requests stay. A later grant of a refused one is like any other, and is for the
+  counts that it first showed, even if the puzzles have changed since.
 - An account may found 20 hunts. A hunt may have 1,000 people (counting those removed), 2,000
   secrets, 500 puzzles and 10,000 requests for consent. A team may have 20 members.
 - A puzzle may have 50 revisions, each wanting up to 100 tests. A revision relies on 1 to 20 secrets,

@@ -48,6 +48,8 @@ curl -s 127.0.0.1:8080$hunt/warnings -H "Authorization: Bearer $eve"
   the one solver whom any test of it would use up.
 - A test that would drop another puzzle below its **reserve** is passed over. If only such tests are
   left, the claim asks the editors for consent, and the team claims again once they've granted it.
+- A request that's waiting or granted is **withdrawn** when the puzzle to be tested is revised or
+  marked done, or when one that it endangers is revised or has its reserve raised.
 - An open test is **abandoned** at once if one of its solvers is made an editor, or has a leak recorded
   of a secret that its revision relies on. That frees its place for someone fresh.
 - A puzzle is `running_low` once it has no more fresh solvers than its reserve plus its future tests.

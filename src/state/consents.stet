@@ -1,5 +1,6 @@
 // Editors' consent to a test that would drop other puzzles below their reserves. It's for one
-// revision, exactly these solvers, and no greater loss than the editor was shown.
+// revision, exactly these solvers, and no greater loss than the editor was shown. It's withdrawn when
+// the puzzles change under it, by `State.replan` or `State.revise`.
 part of state
 
 const max_consents = 10_000
@@ -165,6 +166,38 @@ fn State.withdraw_requests(edit self, hunt: Str, solvers: [Text]) {
     for key in @consents.all_with_key(it => it.waiting_solver, (hunt, id)).keys() {
       @consents.remove(key)
     }
+  }
+}
+
+fn Terms.endangers(self, puzzle: Str) -> Bool {
+  @shortfalls.any(shortfall => shortfall.puzzle == puzzle)
+}
+
+// Removes those that are waiting or granted. A refused or used request stays on record.
+fn State.withdraw_outdated(edit self, hunt: Str, is_outdated: readonly fn(Terms) -> Bool) {
+  claim every key: InHunt {
+    was = (old self).consents.row(key)
+    is_due = key.0 == hunt
+      and was is some(consent)
+      and consent.status is :waiting | :granted
+      and is_outdated(consent.terms)
+    @consents.row(key) == if is_due { none } else { was }
+  }
+
+  outdated = @consents.keys_in(:under(hunt)).filter(key => {
+    @consents.read(
+      key,
+      consent => consent.status is :waiting | :granted and is_outdated(consent.terms),
+    ) == true
+  })
+
+  for done, key in outdated {
+    invariant every other: InHunt {
+      @consents.row(other)
+        == if outdated[..done].has(other) { none } else { (old self).consents.row(other) }
+    }
+
+    @consents.remove(key)
   }
 }
 

@@ -90,7 +90,16 @@ pub fn State.add_puzzle(
 }
 
 pub fn State.replan(edit self, editor: Editor, id: Str, take plan: Plan) {
-  @puzzles.put((editor.hunt, id), Puzzle { ..@puzzle(editor, id), plan })
+  was = @puzzle(editor, id)
+  if plan.stage == :done and was.plan.stage != :done {
+    @withdraw_outdated(editor.hunt, terms => terms.puzzle == id)
+  }
+
+  if plan.reserve > was.plan.reserve {
+    @withdraw_outdated(editor.hunt, terms => terms.endangers(id))
+  }
+
+  @puzzles.put((editor.hunt, id), Puzzle { ..was, plan })
 }
 
 // Tests that are under way keep the revision that they began with.
@@ -99,6 +108,7 @@ pub fn State.revise(edit self, editor: Editor, id: Str, take next: Revision) {
   puzzle.revision = RevisionNumber.of(puzzle.revision + 1)
     else fail error.conflict("this puzzle has too many revisions", code: "quota")
 
+  @withdraw_outdated(editor.hunt, terms => terms.puzzle == id or terms.endangers(id))
   @revisions.insert((editor.hunt, id, puzzle.revision), next)
   @puzzles.put((editor.hunt, id), puzzle)
 }
