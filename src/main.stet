@@ -26,7 +26,7 @@ import ./routes/reserves
 import ./routes/secrets
 import ./routes/solving
 import ./routes/teams
-import ./state/state { database }
+import ./state/state { database, Founders }
 
 fn add_routes(edit router: http.Router<Text>) {
   accounts.add_routes(edit router)
@@ -47,11 +47,12 @@ pub fn main() {
   system.private_file_modes()  // so that this machine's other users can't read the puzzles
   host = settings.host("HOST") else "127.0.0.1"
   port = settings.port("PORT") else 8080
+  founders = Founders { names: settings.list("FOUNDERS") }
   http_config = http.Config { max_body: 512 << 10, logged_params: ["hunt", "id"] }
 
   // Check the settings first, since opening the data may upgrade it, and that can't be undone.
   http_config.validate(host)
-  with saved_state.Store = database.open() {
+  with settings.Given = settings.give(founders), saved_state.Store = database.open() {
     cores.each(config.core_count(port), _ => {
       http.serve(
         host,

@@ -70,6 +70,17 @@ pub fn State.volunteer(self, hunt: Str, id: Str) -> Volunteer {
 
 // ## Hunts
 
+// The operator's setting FOUNDERS. If it has no list, anyone may found a hunt.
+pub data Founders { names: List<Text>? = none }
+
+fn may_found(tx: Tx) -> Bool {
+  founders = settings.Given<Founders>.get()
+  names = founders.names else return true
+
+  // Login finds a name that looks like an email address, though `by_name` doesn't.
+  names.any(name => tx.members.any_by_name(name)?.id == tx.user_id)
+}
+
 // Returns the new hunt's id. Its founder is its first editor.
 pub fn State.found_hunt(edit self, edit tx: Tx, take name: Title) -> Text {
   if @hunts.count_by(it => it.founder, tx.user_id) >= max_hunts_founded {

@@ -14,6 +14,11 @@ pub State is saved_state.Stored {
     kept_hunts = tx.keeps_rule("a hunt is never removed", hunts_stay)
     proved require kept_hunts
 
+    founders_found =
+      hunts.all_changes(before.hunts, (_, was, _) => was is not none or may_found(tx))
+    kept_founders = tx.keeps_rule("only a founder founds a hunt", founders_found)
+    proved require kept_founders
+
     editors_give_roles = people.all_changes(before.people, ((hunt, id), was, now) => {
       was?.role == now?.role
         or before.has_role(hunt, tx.user_id, :editor)

@@ -4,6 +4,7 @@ part hunts, secrets, puzzles, teams, solving, consents, queue, rules, specs, lem
 
 import error
 import json { Json }
+import settings
 import server/members
 import server/saved_state { Tx }
 import server/store { InMemory, Index, Indexes, Page, Table }

@@ -1,6 +1,8 @@
 // These tests break each rule on purpose. The routes never do, so nothing else would notice if a
 // rule were weakened.
 
+with settings.Given = settings.give(Founders {})
+
 const morse: Secret = 0
 const flags: Secret = 1
 const theme: Secret = 2
@@ -45,6 +47,16 @@ test "only an editor gives someone a role" {
 
 test "a hunt is never removed" {
   expect sample().broken_by("eve", state => state.hunts.remove("h")) == "a hunt is never removed"
+}
+
+test "only a founder founds a hunt" {
+  spring = Hunt { name: "Spring", founder: "eve" }
+  expect sample().broken_by("eve", state => state.hunts.insert("new", spring)) == ""
+  with settings.Given = settings.give(Founders { names: each<List<Text>>([], ["ann"]) }) {
+    expect sample().broken_by("eve", state => state.hunts.insert("new", spring))
+      == "only a founder founds a hunt"
+    expect sample().broken_by("eve", state => state.force_role("ann", :editor)) == ""
+  }
 }
 
 test "a hunt keeps an editor" {
