@@ -2,9 +2,6 @@
 
 ## Open questions
 
-- **Who may found a hunt?** Taken as anyone who signs up. But one hunt's limits allow over a gigabyte,
-  and nothing can be deleted, so a stranger can fill the server and stop every hunt's claims. They can
-  also leave you as a hunt's only editor. The alternative is a list of founders that an operator sets.
 - **Who is a teammate?** Taken as whoever is in your team when you claim a test. A volunteer is in
   one team at most, and a team always tests together. What a former teammate has seen doesn't count
   against you, or one team could spoil a whole hunt.
@@ -35,10 +32,13 @@
    leak recorded of a secret that the test's own revision relies on.
 10. No grant lets a test break a puzzle's reserve if that puzzle was revised, or its reserve raised,
     after the grant was given.
+11. When `FOUNDERS` is set, nobody else founds a hunt.
 
 ## Other rules
 
 - Editors never test. A hunt always keeps an editor.
+- `FOUNDERS` can't list a name that has a comma. As on every route, a bad body gets 400 before any
+  403, and a retry with the same `Idempotency-Key` gets its first answer.
 - An editor may add any account to a hunt by its name, and anyone may leave. Accounts can't be
   deleted.
 - A puzzle's answer is a secret like any other, so it's protected only if editors list it. If they

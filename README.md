@@ -8,8 +8,13 @@ running out of fresh solvers.
     tmp/main
 
 It listens on `HOST` and `PORT` (127.0.0.1:8080), and keeps its data in the folder `DATA` (data/).
-Set `HOSTS` to the names that it's served under. Anyone who can reach it can sign up, found hunts and
-fill its memory, so keep it where only people whom you trust can.
+Set `HOSTS` to the names that it's served under.
+
+Set `FOUNDERS` to the accounts that may found hunts, as in `FOUNDERS="ann, bob"`. Names match as they
+do at login, and anyone else gets 403 `not_a_founder`. If it's empty, nobody may. If it's unset, anyone
+may, and a stranger's hunts can fill the server's memory. It's read at each start, and changes nothing
+in hunts that exist. Sign-up stays open, so **have the founders sign up before strangers can reach the
+server,** or a stranger could take one of their names.
 
 ## A first test
 

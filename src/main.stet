@@ -43,11 +43,17 @@ fn sign_in(request: http.SignInRequest) -> auth.SignIn<Text> {
   members.identify_caller(request, database.members())
 }
 
+fn read_founders() -> Founders {
+  // To `settings`, an empty variable isn't set, but here it means nobody.
+  if Env.get("FOUNDERS") is none { return Founders { names: none } }
+  Founders { names: some(settings.list("FOUNDERS") else []) }
+}
+
 pub fn main() {
   system.private_file_modes()  // so that this machine's other users can't read the puzzles
   host = settings.host("HOST") else "127.0.0.1"
   port = settings.port("PORT") else 8080
-  founders = Founders { names: settings.list("FOUNDERS") }
+  founders = read_founders()
   http_config = http.Config { max_body: 512 << 10, logged_params: ["hunt", "id"] }
 
   // Check the settings first, since opening the data may upgrade it, and that can't be undone.

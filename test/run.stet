@@ -10,9 +10,15 @@ data Joined is Json { token: Text }
 data Made is Json { id: Text }
 
 // Starts the server, and waits until it says that it's ready.
-fn start() -> exec.Child {
+fn start(variables: List<exec.EnvVar> = []) -> exec.Child {
   program = settings.program("PROGRAM") else panic("PROGRAM isn't set")
-  options = exec.Start { output: :pipe, error: :inherit, overrides: exec.any_environment() }
+  options = exec.Start {
+    output: :pipe,
+    error: :inherit,
+    settings: variables,
+    overrides: exec.any_environment(),
+  }
+
   :started(server) = exec.start(program, options) else panic("the server didn't start")
   if Exec.stream(server, :output)?.next() is none { panic("the server didn't start") }
   server
@@ -31,4 +37,12 @@ fn main() {
   if stopped is not :exited(0) and Process.system() is not :windows {
     panic("the server didn't stop cleanly")
   }
+
+  restarted = start([exec.EnvVar { name: "FOUNDERS", value: "" }])
+  founding = web.Request { method: "POST", body: :json(`{"name":"Spring"}`) }
+  if api.send("/hunts", founding).status() != 403 {
+    panic("an empty FOUNDERS let someone found a hunt")
+  }
+
+  _ = take restarted
 }

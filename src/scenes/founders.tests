@@ -30,10 +30,11 @@ test "FOUNDERS is read at each start, and changes nothing in hunts that exist" {
     for client in [eve, sign_up("sam")] { expect_refusal(client) }
     expect hunt.post_puzzle(Draft { title: "Dots", relies_on: ["a"] }).status() == 201
 
-    start([each("FOUNDERS=", "FOUNDERS= , ")])
+    // In a scene, an empty value unsets a variable, so test/run.stet tries that one.
+    start([each("FOUNDERS= ", "FOUNDERS= , ")])
     for client in [eve, ann, bob] { expect_refusal(client) }
 
-    start(["UNRELATED=1"])  // With no arguments, the last ones would still apply.
+    start(["FOUNDERS="])
     expect found(eve).status() == 201
   })
 }

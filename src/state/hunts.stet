@@ -83,6 +83,13 @@ fn may_found(tx: Tx) -> Bool {
 
 // Returns the new hunt's id. Its founder is its first editor.
 pub fn State.found_hunt(edit self, edit tx: Tx, take name: Title) -> Text {
+  if not may_found(tx) {
+    fail error.forbidden(
+      "only those whom the operator lists may found a hunt",
+      code: "not_a_founder",
+    )
+  }
+
   if @hunts.count_by(it => it.founder, tx.user_id) >= max_hunts_founded {
     fail error.conflict("you have founded too many hunts", code: "quota")
   }
