@@ -75,18 +75,48 @@ def fill(editor, hunt, volunteers):
     call("add a puzzle", editor, "POST", f"{hunt}/puzzles", puzzle, 409)
 
 
-def take_a_test(editor, hunt, team):
+def form_team(hunt, team):
     captain = team[0]
     formed = call("form a team", captain, "POST", f"{hunt}/me/team", status=201)
     for token in team[1:]:
         call("join a team", token, "PUT", f"{hunt}/me/team", {"id": formed["id"]})
+    return captain
 
+
+def get_consent(editor, hunt, captain):
     call("ask consent", captain, "POST", f"{hunt}/tests", status=202)
     [consent] = call("list consents", editor, "GET", f"{hunt}/consents")["items"]
     assert len(consent["shortfalls"]) == PUZZLES - 1
     call("grant", editor, "PUT", f"{hunt}/consents/{consent['id']}", {"decision": "grant"}, 204)
+    return consent
 
-    test = f"{hunt}/tests/" + call("claim", captain, "POST", f"{hunt}/tests", status=201)["id"]
+
+def begin_test(editor, hunt, captain):
+    get_consent(editor, hunt, captain)
+    return f"{hunt}/tests/" + call("claim", captain, "POST", f"{hunt}/tests", status=201)["id"]
+
+
+def outdate_grants(editor, hunt, captain):
+    revision = {"content": "c" * 20_000, "relies_on": OWN, "reveals": SECRETS}
+    for step, method, path, body, status in [
+        ("revise", "POST", "/revisions", revision, 201),
+        ("raise a reserve", "PATCH", "", {"reserve": PEOPLE}, 200),
+    ]:
+        endangered = get_consent(editor, hunt, captain)["shortfalls"][-1]["puzzle"]
+        puzzle = f"{hunt}/puzzles/{endangered}"
+        call("lower a reserve", editor, "PATCH", puzzle, {"reserve": PEOPLE - 1})
+        call(step, editor, method, puzzle + path, body, status)
+        assert not call("list consents", editor, "GET", f"{hunt}/consents?status=granted")["items"]
+
+
+def spoil_a_test(editor, hunt, captain, teammate):
+    test = begin_test(editor, hunt, captain)
+    call("leak", editor, "POST", f"{hunt}/leaks", {"name": teammate, "secrets": SECRETS})
+    assert call("show a test", captain, "GET", test)["status"] == "abandoned"
+
+
+def take_a_test(editor, hunt, captain):
+    test = begin_test(editor, hunt, captain)
     for number in range(1, 21):
         call("take a hint", captain, "PUT", f"{test}/hints/{number}")
     report = {"minutes": 100_000, "solved": True, "feedback": "f" * 10_000}
@@ -106,7 +136,10 @@ try:
     editor = tokens[0]
     hunt = "/hunts/" + call("found", editor, "POST", "/hunts", {"name": "Large"}, 201)["id"]
     fill(editor, hunt, names[1:])
-    take_a_test(editor, hunt, tokens[1 : TEAM + 1])
+    first, second = (form_team(hunt, tokens[at : at + TEAM]) for at in [1, TEAM + 1])
+    outdate_grants(editor, hunt, first)
+    take_a_test(editor, hunt, first)
+    spoil_a_test(editor, hunt, second, names[2 * TEAM])
 
     server.kill()
     server.wait()
@@ -114,7 +147,7 @@ try:
     for listing in ["people?limit=200", "secrets", "puzzles", "tests?limit=200", "supply"]:
         assert call(listing, editor, "GET", f"{hunt}/{listing}")["items"]
     warnings = call("warnings", editor, "GET", f"{hunt}/warnings")["items"]
-    assert [warning["fresh_solvers"] for warning in warnings] == [PEOPLE - 1 - TEAM] * PUZZLES
+    assert [warning["fresh_solvers"] for warning in warnings] == [PEOPLE - 1 - 2 * TEAM] * PUZZLES
 finally:
     server.kill()
     server.wait()

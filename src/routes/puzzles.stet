@@ -11,9 +11,13 @@ import ./paging { Listing }
 pub fn add_routes(edit router: http.Router<Text>) {
   router.read("GET /hunts/:hunt/puzzles", list_puzzles)
   router.write("POST /hunts/:hunt/puzzles", add_puzzle)
-  router.write("PATCH /hunts/:hunt/puzzles/:id", replan)
-  router.write("POST /hunts/:hunt/puzzles/:id/revisions", revise)
   router.read("GET /hunts/:hunt/puzzles/:id/revisions/:number", show_revision)
+
+  // Withdrawing all the requests that a hunt may have takes over half of what the default allows.
+  router.with(http.Options { cpu: 2s }, group => {
+    group.write("PATCH /hunts/:hunt/puzzles/:id", replan)
+    group.write("POST /hunts/:hunt/puzzles/:id/revisions", revise)
+  })
 }
 
 type Content = Text where not it.is_blank() and it.size <= 20_000
