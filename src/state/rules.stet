@@ -22,7 +22,8 @@ pub State is saved_state.Stored {
     editors_give_roles = people.all_changes(before.people, ((hunt, id), was, now) => {
       was?.role == now?.role
         or before.has_role(hunt, tx.user_id, :editor)
-        or (id == tx.user_id and (now?.role == :removed or not before.hunts.has(hunt)))
+        or (id == tx.user_id and now?.role == :removed)
+        or (id == tx.user_id and hunts.has(hunt) and not before.hunts.has(hunt))
     })
 
     kept_roles = tx.keeps_rule("only an editor gives someone a role", editors_give_roles)

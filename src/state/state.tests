@@ -43,6 +43,11 @@ test "only an editor gives someone a role" {
   expect sample().broken_by("ann", state => state.force_role("ann", :removed)) == ""
   expect sample().broken_by("ann", state => state.force_role("ann", :editor)) == rule
   expect sample().broken_by("ann", state => state.force_role("bo", :removed)) == rule
+
+  // Otherwise this would be a way around FOUNDERS.
+  expect rule == sample().broken_by("ann", state => {
+    state.people.insert(("unfounded", "ann"), Person { name: "ann", role: :editor })
+  })
 }
 
 test "a hunt is never removed" {
