@@ -2,20 +2,14 @@
 
 ## Open questions
 
-- **Who is a teammate?** Taken as whoever is in your team when you claim a test. A volunteer is in
-  one team at most, and a team always tests together. What a former teammate has seen doesn't count
-  against you, or one team could spoil a whole hunt.
-- **Which secrets are a puzzle's own?** Taken as those that it relies on. Knowing one that it only
-  reveals doesn't rule you out, so someone who solved the early puzzles can still test the final.
-  So a puzzle isn't protected from a final if its answer is listed only under what it reveals.
-- **May a team use up a puzzle's own reserve?** Taken as yes, with no consent, since the spec asks
-  that only for another puzzle. That counts in the test's cost, but if it's still their best, a large
-  team can take a puzzle from no warning to nobody left for its next revision.
-- **Is someone with a spoiled teammate a fresh solver?** For reserves and warnings, taken as yes,
-  since they can leave the team. So a puzzle that no present team can take may have no warning.
-- **Are there tests that aren't fresh,** such as a fact check by a spoiled solver? Taken as no.
-- **What if a puzzle is already below its reserve?** Lowering it further needs consent too. An
-  assignment that costs it nobody doesn't.
+- **What about spoils and grants in data from before rules 9 and 10?** It doesn't say when a leak was
+  recorded or a puzzle was changed, so its open tests and its requests are kept, and only later
+  changes end them. The exception is a test with an editor among its solvers: its report gets 409
+  `test_over`, and it holds its place until it's abandoned, as it is if that editor steps down. An
+  editor can record a leak again, or refuse an old grant. The alternative is to end them all, once.
+- **May an editor add an account whose name looks like an email address?** It can log in, and found a
+  hunt, but a role or a leak for it is refused as if it didn't exist. Taken as no, since nobody has
+  confirmed that the address is theirs.
 
 ## What must always hold
 
@@ -39,8 +33,12 @@
 - Editors never test. A hunt always keeps an editor.
 - `FOUNDERS` can't list a name that has a comma. As on every route, a bad body gets 400 before any
   403, and a retry with the same `Idempotency-Key` gets its first answer.
-- An editor may add any account to a hunt by its name, and anyone may leave. Accounts can't be
-  deleted.
+- An editor may add an account to a hunt by its name, and anyone may leave. Accounts can't be deleted.
+- Your teammates are those in your team when you claim. A volunteer is in one team at most, and a team
+  always tests together. What a former teammate has seen doesn't count against you.
+- Every test is a fresh one. There are no fact checks by spoiled solvers.
+- A puzzle's own secrets are those that it relies on. Knowing one that it only reveals doesn't rule
+  you out, so someone who solved the early puzzles can still test the final.
 - A puzzle's answer is a secret like any other, so it's protected only if editors list it. If they
   left a secret off a revision, they record a leak for those who tested it.
 - Someone who tested an earlier revision may test a later one that relies on nothing they've seen.
@@ -57,6 +55,11 @@
   until that test is over.
 - When tests spoil equally many, the puzzle with the fewest fresh solvers goes first, and then the
   oldest.
+- For reserves and warnings, someone with a spoiled teammate is still a fresh solver.
+- A team needs no consent to use up the tested puzzle's own reserve. That counts in the test's cost,
+  as README.md says.
+- Lowering a puzzle that's already below its reserve needs consent. A test that costs it nobody
+  doesn't.
 - A draft keeps its reserve, and a puzzle that's done doesn't. Leaks and departures need no consent.
 - Consent is for one revision and exactly those solvers, and leaves each puzzle at least the fresh
   solvers that the request showed. It lapses while its editor isn't one, and doesn't hold a place in

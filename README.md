@@ -44,7 +44,8 @@ curl -s 127.0.0.1:8080$hunt/warnings -H "Authorization: Bearer $eve"
 
 - A volunteer is **fresh** for a puzzle if they've seen no secret that its latest revision
   `relies_on`. Once they're handed it, they have seen those and all that it `reveals`. Each hint that
-  they take may reveal more.
+  they take may reveal more. So editors should **list a puzzle's own answer under `relies_on`.** If
+  it's only under `reveals`, nothing protects the puzzle from a final that gives it away.
 - A puzzle's **future tests** are those that its latest revision still needs, and those of the
   revisions that are still expected.
 - A claim is for the volunteer and their whole team. Of the puzzles that need a test and that they're
@@ -99,7 +100,8 @@ NOTES.md has the limits.
 ## What's proved and what's tested
 
 The proofs trust the server library's store and sign-in. They say nothing of a request that panics,
-which saves nothing, and they know only what editors have listed and what's on record as seen.
+which saves nothing, and they know only what editors have listed and what's on record as seen. Nor do
+they cover what an older version saved (see NOTES.md).
 
 **Proved of every change that any route can save,** and checked again as it's saved:
 - A test goes only to the volunteer who claims it and their whole team, none of whom has by then seen
@@ -109,12 +111,19 @@ which saves nothing, and they know only what editors have listed and what's on r
   is still an editor agreed to leave it that few solvers, for that revision and that team.
 - A test is of the latest revision of a puzzle that's in testing and has a place free. Only its
   solvers take its hints or report on it, while they're volunteers. It never changes once it's over.
+- An open test is abandoned in the change that makes one of its solvers an editor, and no report is
+  accepted while one of them is.
 - The secrets of a test, and of each hint that's taken, are recorded for all of its solvers. An
   editor who steps down has seen every secret listed so far. Nothing that's seen is ever erased.
   Only an editor can record a secret that someone's test didn't show them.
 - Only a hunt's editors change its secrets and puzzles, give other people roles, or grant or refuse
   consent. A revision never changes, and nor do a request's terms. A hunt's last editor stays one.
 - A refused request stays refused until an editor grants it. A grant is used up only by its own test.
+- No request is left waiting or granted by a change that revises the puzzle to be tested or marks it
+  done, or that revises one among its shortfalls or raises that one's reserve. Only such a change, or
+  its own solvers, can withdraw a grant, though an editor may still refuse it.
+- A hunt is founded only by someone who passes the check against `FOUNDERS`. Reading that setting and
+  matching its names are only tested.
 
 **Proved of the functions that the routes call,** on the stored rows. A new route that went around
 one wouldn't be covered. That each handler passes the real caller and sends what it's given is only
@@ -122,6 +131,8 @@ tested.
 - A team that isn't testing gets a test whenever one is open, fresh for it, and breaks no reserve by
   more than was granted. No other such test spoils fewer future tests, as they're counted above. That
   count is at least the number of tests, of any puzzle, that it would leave with no fresh solver.
+- A leak that's recorded abandons the person's open test just when that test's own revision relies on
+  one of its secrets, and changes no other test.
 - A new request for consent lists just the puzzles that its test would drop below their reserves,
   each with the number of fresh solvers that it would have left.
 - Each unfinished puzzle's fresh solvers and future tests are counted as described above. It has a
@@ -135,7 +146,7 @@ tested.
   Scenes hide a draft, a hint that wasn't taken, a later revision, the names of secrets and another
   solver's report. They don't compare how long a reply takes. Which test a volunteer gets, if any,
   does depend on hidden puzzles, and an id shows when its puzzle or test was made.
-- How ties are broken, which test editors are asked about, when a request is withdrawn, and the order
-  of warnings. Random hunts are played against a slow model, while teams and roles change and
-  requests wait.
+- How ties are broken, which test editors are asked about, when else a waiting request is withdrawn,
+  and the order of warnings. Random hunts are played against a slow model, while teams, roles and
+  puzzles change and requests wait.
 - Requests made at the same time, crashes, quotas, and a hunt at its limits on the built server.

@@ -5,6 +5,8 @@
 // - Someone tests a puzzle whose secret they or a teammate have seen, what they saw is forgotten,
 //   or a test breaks a reserve without consent. The rules in state/rules.stet refuse that, and it's
 //   proved that no route tries.
+// - A spoiled test is reported, a grant outlasts the puzzles that it was about, or a stranger
+//   founds a hunt. Those rules cover that too, except for a leak, which `State.record_leak` claims.
 // - A test spoils more than it has to. `State.claim_test` claims that it doesn't.
 // - A puzzle runs out of solvers unnoticed. `State.supplies` claims when editors are warned.
 // - A volunteer reads a puzzle or a hint that they weren't given. State's tables are private, and
