@@ -2,14 +2,7 @@
 
 ## Open questions
 
-- **What about spoils and grants in data from before rules 9 and 10?** It doesn't say when a leak was
-  recorded or a puzzle was changed, so its open tests and its requests are kept, and only later
-  changes end them. The exception is a test with an editor among its solvers: its report gets 409
-  `test_over`, and it holds its place until it's abandoned, as it is if that editor steps down. An
-  editor can record a leak again, or refuse an old grant. The alternative is to end them all, once.
-- **May an editor add an account whose name looks like an email address?** It can log in, and found a
-  hunt, but a role or a leak for it is refused as if it didn't exist. Taken as no, since nobody has
-  confirmed that the address is theirs.
+None.
 
 ## What must always hold
 
@@ -27,6 +20,10 @@
 10. No grant lets a test break a puzzle's reserve if that puzzle was revised, or its reserve raised,
     after the grant was given.
 11. When `FOUNDERS` is set, nobody else founds a hunt.
+12. No test begins with a team that doesn't fit its puzzle, whatever was granted.
+13. No team larger than a puzzle's minimum, by testing it, leaves it too few fresh solvers for its
+    remaining tests without an editor's consent.
+14. Editors are warned of every unfinished puzzle with fewer fresh teams than future tests.
 
 ## Other rules
 
@@ -34,8 +31,14 @@
 - `FOUNDERS` can't list a name that has a comma. As on every route, a bad body gets 400 before any
   403, and a retry with the same `Idempotency-Key` gets its first answer.
 - An editor may add an account to a hunt by its name, and anyone may leave. Accounts can't be deleted.
+- An account whose name looks like an email address can log in and found a hunt. A role or a leak for
+  it is refused as if it didn't exist, since nobody has confirmed that the address is theirs.
 - Your teammates are those in your team when you claim. A volunteer is in one team at most, and a team
   always tests together. What a former teammate has seen doesn't count against you.
+- A volunteer in no team is a team of one. Editors and those who were removed are in no team.
+- A puzzle's range of team sizes is checked as a test begins, so changing it leaves open tests alone.
+  Fresh solvers, reserves, costs and ties count everyone, whether or not their team fits.
+- `team_too_large` and `team_too_small` don't ask whether the test would need consent, or was refused.
 - Every test is a fresh one. There are no fact checks by spoiled solvers.
 - A puzzle's own secrets are those that it relies on. Knowing one that it only reveals doesn't rule
   you out, so someone who solved the early puzzles can still test the final.
@@ -55,23 +58,33 @@
   until that test is over.
 - When tests spoil equally many, the puzzle with the fewest fresh solvers goes first, and then the
   oldest.
-- For reserves and warnings, someone with a spoiled teammate is still a fresh solver.
+- Someone with a spoiled teammate is still a fresh solver, though theirs isn't a fresh team. A team
+  that's testing is fresh for any puzzle that its test and all of that test's hints leave unspoiled.
 - A team needs no consent to use up the tested puzzle's own reserve. That counts in the test's cost,
-  as README.md says.
+  as README.md says. A team of just the puzzle's minimum needs none for its later tests either.
 - Lowering a puzzle that's already below its reserve needs consent. A test that costs it nobody
   doesn't.
 - A draft keeps its reserve, and a puzzle that's done doesn't. Leaks and departures need no consent.
 - Consent is for one revision and exactly those solvers, and leaves each puzzle at least the fresh
-  solvers that the request showed. It lapses while its editor isn't one, and doesn't hold a place in
-  the queue. A refused request isn't made again, though an editor may still grant it. Its test may be
-  handed out anyway once it would break no reserve.
+  solvers that the request showed. It covers no shortfall that it doesn't list, lapses while its editor
+  isn't one, and doesn't hold a place in the queue. A refused request isn't made again, though an
+  editor may still grant it. Its test may be handed out anyway once it needs no consent.
+- A request's shortfalls are in the order of their puzzles, oldest first, the tested one among them.
 - A waiting request is withdrawn when one of its solvers begins a test, asks for another, or changes
   team or role.
-- A waiting or granted request is withdrawn when the puzzle to be tested is revised or becomes done,
-  or a puzzle among its shortfalls is revised or has its reserve raised. No other change to a puzzle
-  withdraws it. It's then in no list, deciding it gives 404, and the next claim is judged afresh.
+- A waiting or granted request is withdrawn by these changes to a puzzle, and no others. It's then in
+  no list, deciding it gives 404, and the next claim is judged afresh.
+  - The puzzle to be tested is revised, becomes done, or gets a new range that the team doesn't fit.
+  - That puzzle is among its own shortfalls, and has `min_solvers`, `tests_per_revision` or
+    `expected_revisions` raised, even if another is lowered.
+  - A puzzle among its shortfalls, even the one to be tested, is revised or has its reserve raised.
 - Refused and used requests stay. A later grant of a refused one is like any other, and is for the
   counts that it first showed, even if the puzzles have changed since.
+- Data from before rules 9 and 10 keeps its open tests and its requests, and only later changes end
+  them. An editor can record a leak again, or refuse an old grant. The exception is a test with an
+  editor among its solvers: its report gets 409 `test_over`, and it holds its place until it's
+  abandoned, as it is if that editor steps down.
+- A puzzle from before rule 12 is for teams of 1 to 20.
 - An account may found 20 hunts. A hunt may have 1,000 people (counting those removed), 2,000
   secrets, 500 puzzles and 10,000 requests for consent. A team may have 20 members.
 - A puzzle may have 50 revisions, each wanting up to 100 tests. A revision relies on 1 to 20 secrets,
