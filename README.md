@@ -74,7 +74,7 @@ rest are under `/hunts/:hunt`.
 | `GET`, `POST /secrets` | The hunt's `secrets`. List each one before anything names it |
 | `POST /leaks` | Records that `name` learned these `secrets` outside a test |
 | `GET`, `POST /puzzles` | A new puzzle has the fields of a plan and of its first revision |
-| `PATCH /puzzles/:id` | Changes the plan: `title`, `stage` (`draft`, `testing` by default, or `done`), `reserve` (2), `tests_per_revision` (2) and `expected_revisions` (1, in all) |
+| `PATCH /puzzles/:id` | Changes the plan: `title`, `stage` (`draft`, `testing` by default, or `done`), `reserve` (2), `tests_per_revision` (2), `expected_revisions` (1, in all), `min_solvers` (1) and `max_solvers` (20). The last two are 1 to 20, and the minimum can't be above the maximum |
 | `POST /puzzles/:id/revisions` | A revision: `content`, `relies_on`, and optionally `reveals` and `hints`, each with `text` and `reveals` |
 | `GET /puzzles/:id/revisions/:number` | One revision, counting from 1 |
 | `GET /puzzles/:id/tests` | The puzzle's tests, with their times and feedback |

@@ -62,6 +62,8 @@ pub data Draft is json.Json {
   reserve: Int = 0,
   tests_per_revision: Int = 1,
   expected_revisions: Int = 1,
+  min_solvers: Int = 1,
+  max_solvers: Int = 20,
 }
 
 pub fn Hunt.post_puzzle(self, draft: Draft) -> Reply {

@@ -10,6 +10,7 @@ pub type Stage = draft | testing | done
 pub type Reserve = Int where 0 <= it <= max_people
 pub type TestCount = Int where 1 <= it <= 100
 pub type RevisionNumber = Int where 1 <= it <= max_revisions
+pub type TeamSize = Int where 1 <= it <= max_team_size
 
 // What editors may change about a puzzle without revising it.
 pub data Plan is Json {
@@ -18,7 +19,9 @@ pub data Plan is Json {
   reserve: Reserve = 2,
   tests_per_revision: TestCount = 2,
   expected_revisions: RevisionNumber = 1,  // in all, counting those that already exist
-}
+  min_solvers: TeamSize = 1,
+  max_solvers: TeamSize = 20,
+} where min_solvers <= max_solvers, "min_solvers can't be above max_solvers"
 
 pub data Puzzle { plan: Plan, revision: RevisionNumber = 1 }
 
