@@ -48,12 +48,17 @@ curl -s 127.0.0.1:8080$hunt/warnings -H "Authorization: Bearer $eve"
   it's only under `reveals`, nothing protects the puzzle from a final that gives it away.
 - A puzzle's **future tests** are those that its latest revision still needs, and those of the
   revisions that are still expected.
-- A claim is for the volunteer and their whole team. Of the puzzles that need a test and that they're
-  all fresh for, they get the one that **spoils the fewest future tests**, counting each such test
-  once for each solver who could no longer take it. A puzzle's own later tests count too, but not for
-  the one solver whom any test of it would use up.
+- A team **fits** a puzzle if its size is from `min_solvers` to `max_solvers`. A volunteer in no team
+  is a team of one.
+- A claim is for the volunteer and their whole team. Of the puzzles that need a test, that they fit and
+  that they're all fresh for, they get the one that **spoils the fewest future tests**, counting each
+  such test once for each solver who could no longer take it. A puzzle's own later tests count too, but
+  not for the one solver whom any test of it would use up.
 - A test that would drop another puzzle below its **reserve** is passed over. If only such tests are
   left, the claim asks the editors for consent, and the team claims again once they've granted it.
+- A team with nothing to take or ask for gets 409. The code is `team_too_large` if it's above the
+  maximum of a puzzle that needs a test and that it's fresh for, or else `team_too_small` if it's below
+  the minimum of one, or else `nothing_to_test`.
 - A request that's waiting or granted is **withdrawn** when the puzzle to be tested is revised or
   marked done, or when one that it endangers is revised or has its reserve raised.
 - An open test is **abandoned** at once if one of its solvers is made an editor, or has a leak recorded

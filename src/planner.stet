@@ -12,6 +12,8 @@ pub data Need {
   is_open: Bool,         // whether it wants a test now
   future_tests: u16,     // of this revision and of those to come
   reserve: Size = 0,
+  min_solvers: u8 = 1,
+  max_solvers: u8 = 20,
   ruling: Ruling = :undecided,
 }
 
@@ -38,6 +40,8 @@ pub fn is_fresh(solver: Solver, relies_on: [Secret]) -> Bool {
 pub fn count_fresh(solvers: [Solver], relies_on: [Secret]) -> Size {
   solvers.count(solver => is_fresh(solver, relies_on))
 }
+
+pub fn Need.fits(self, team_size: Size) -> Bool { @min_solvers <= team_size <= @max_solvers }
 
 // `others` are the volunteers outside the team. A tie goes to the puzzle that the fewest of them
 // could test, and then to the first.
@@ -93,6 +97,20 @@ pub fn choose(needs: [Need], team: [Solver], others: [Solver]) -> Choice {
   }
 }
 
+// What to tell a team that `choose` has nothing for.
+pub type Obstacle = team_too_large | team_too_small | nothing_to_test
+
+pub fn obstacle(needs: [Need], team: [Solver]) -> Obstacle {
+  spec is_above = any need in needs { is_open_to(team, need) and team.size > need.max_solvers }
+  spec is_below = any need in needs { is_open_to(team, need) and team.size < need.min_solvers }
+  claim (result == :team_too_large) == is_above
+  claim (result == :team_too_small) == (is_below and not is_above)
+
+  wanted = needs.filter(need => need.is_open and count_fresh(team, need.relies_on) == team.size)
+  if wanted.any(need => team.size > need.max_solvers) { return :team_too_large }
+  if wanted.any(need => team.size < need.min_solvers) { :team_too_small } else { :nothing_to_test }
+}
+
 // A test that the team could take, or ask for.
 data Offer { at: Size, needs_consent: Bool, tests_spoiled: Int, fresh_elsewhere: Size }
 
@@ -126,7 +144,7 @@ fn Census.offers(self) -> List<Offer> {
   for at, need in @needs {
     invariant every offer in offers { @describes(offer) }
 
-    if not need.is_open or @in_team[at] < @team.size { continue }
+    if not need.is_open or not need.fits(@team.size) or @in_team[at] < @team.size { continue }
     needs_consent = @needs_consent(need)
     if needs_consent and need.ruling is :refused { continue }
     tests_spoiled = @count_spoiled(need)
@@ -218,10 +236,14 @@ pub fn Need.warning(self, fresh: Size) -> Warning? {
 
 // ## The terms of the claims
 
-pub spec fn may_take(team: [Solver], need: Need) -> Bool {
+pub spec fn is_open_to(team: [Solver], need: Need) -> Bool {
   need.is_open and every solver in team {
     every secret in need.relies_on { not solver.has(secret) }
   }
+}
+
+pub spec fn may_take(team: [Solver], need: Need) -> Bool {
+  is_open_to(team, need) and need.min_solvers <= team.size <= need.max_solvers
 }
 
 // How many of the team would still be fresh for `other` after a test of `tested`.

@@ -20,6 +20,8 @@ data Person { client: TestClient, role: Text, seen: List<Text> = [], team: Text?
 
 data Puzzle { id: Text, draft: Draft, revision: Int = 1 }
 
+fn Puzzle.fits(self, team: [Who]) -> Bool { @draft.min_solvers <= team.size <= @draft.max_solvers }
+
 data Run {
   claimed: Reply,
   puzzle: Puzzle,
@@ -122,13 +124,25 @@ fn Model.assign(edit self, run: Run) {
   @runs.push(run)
 }
 
+fn Model.is_open_to(self, team: [Who], puzzle: Puzzle) -> Bool {
+  puzzle.draft.stage == "testing"
+    and @unfilled(puzzle) > 0
+    and team.all(who => @is_fresh(who, puzzle))
+}
+
+fn Model.refusal(self, team: [Who]) -> Text {
+  open = @puzzles.filter(puzzle => @is_open_to(team, puzzle))
+  if open.any(puzzle => team.size > puzzle.draft.max_solvers) { return "team_too_large" }
+  if open.any(puzzle => team.size < puzzle.draft.min_solvers) { return "team_too_small" }
+  "nothing_to_test"
+}
+
 // The lowest rank is the best: whether it needs consent, its cost, and its own fresh solvers.
 data Option { run: Run, rank: (Bool, Int, Int), losses: Map<Text, Int> }
 
 fn Model.weigh(self, run: Run) -> Option? {
   puzzle = run.puzzle
-  if puzzle.draft.stage != "testing" or @unfilled(puzzle) == 0 { return none }
-  if not run.solvers.all(who => @is_fresh(who, puzzle)) { return none }
+  if not @is_open_to(run.solvers, puzzle) or not puzzle.fits(run.solvers) { return none }
 
   var later = copy self, cost = 0, losses = Map<Text, Int>()
   later.assign(run)
@@ -166,7 +180,7 @@ fn Model.play_claim(edit self, hunt: Hunt, who: Who) {
 
   options = @puzzles.filter_map(puzzle => @weigh(Run { claimed, puzzle, solvers }))
   best = options.min_by(option => option.rank) else {
-    expect claimed.text_at("error") == "nothing_to_test"
+    expect claimed.text_at("error") == @refusal(solvers)
     return
   }
 
@@ -251,7 +265,14 @@ fn Model.list_some_secrets(edit self, hunt: Hunt, count: Int, edit rng: Rng) -> 
   secrets
 }
 
+// Most puzzles take someone alone, so that the hunt doesn't stall.
+fn some_range(edit rng: Rng) -> (Int, Int) {
+  least = if rng.below(4) == 0 { 2 + rng.below(2) } else { 1 }
+  (least, if rng.below(3) == 0 { least + rng.below(2) } else { 20 })
+}
+
 fn Model.add_puzzle(edit self, hunt: Hunt, edit rng: Rng) {
+  (min_solvers, max_solvers) = some_range(edit rng)
   draft = Draft {
     title: "Puzzle",
     relies_on: @list_some_secrets(hunt, 1 + rng.below(2), edit rng),
@@ -263,6 +284,8 @@ fn Model.add_puzzle(edit self, hunt: Hunt, edit rng: Rng) {
     reserve: rng.below(6),
     tests_per_revision: 1 + rng.below(3),
     expected_revisions: 1 + rng.below(3),
+    min_solvers,
+    max_solvers,
   }
 
   @puzzles.push(Puzzle { id: hunt.post_puzzle(draft).text_at("id"), draft })
@@ -282,13 +305,16 @@ fn Model.replan(edit self, hunt: Hunt, edit rng: Rng) {
   edit puzzle = @puzzles[rng.below(@puzzles.size)]
   stage = ["draft", "testing", "done"][rng.below(3)]
   (reserve, tests_per_revision) = (rng.below(6), 1 + rng.below(3))
+  (min_solvers, max_solvers) = some_range(edit rng)
   plan = json.object()
     .put("stage", stage)
     .put("reserve", reserve)
     .put("tests_per_revision", tests_per_revision)
+    .put("min_solvers", min_solvers)
+    .put("max_solvers", max_solvers)
   expect hunt.editor.patch("{hunt.path}/puzzles/{puzzle.id}", plan.finish()).status() == 200
   Puzzle { id, draft: was, .. } = copy puzzle
-  puzzle.draft = Draft { ..was, stage, reserve, tests_per_revision }
+  puzzle.draft = Draft { ..was, stage, reserve, tests_per_revision, min_solvers, max_solvers }
   if stage == "done" and was.stage != "done" {
     @withdraw_outdated(request => request.run.puzzle.id == id)
   }

@@ -18,3 +18,24 @@ pub fn SmallHunt.replan(self, plan: Str) { expect @hunt.editor.patch(@dots, plan
 
 // What the editor gets from one of the hunt's routes.
 pub fn SmallHunt.get(self, route: Str) -> Reply { @hunt.editor.get("{@hunt.path}/{route}") }
+
+pub fn SmallHunt.client(self, name: Str) -> TestClient {
+  @volunteers.first_where(client => client.name == name) else panic("{name} isn't a volunteer")
+}
+
+pub fn SmallHunt.claim_test(self, name: Str) -> Reply { @hunt.claim_test(@client(name)) }
+
+// Makes a claim that has to get 409, and returns its code.
+pub fn SmallHunt.refusal(self, name: Str) -> Text {
+  refused = @claim_test(name)
+  expect refused.status() == 409
+  refused.text_at("error")
+}
+
+pub fn SmallHunt.form_team(self, names: [Text]) {
+  _ = @hunt.form_team(names.map(name => @client(name)))
+}
+
+pub fn SmallHunt.leave_team(self, name: Str) {
+  expect @client(name).delete("{@hunt.path}/me/team").status() == 204
+}

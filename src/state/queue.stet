@@ -106,7 +106,16 @@ fn State.next_puzzle(self, hunt: Str, solvers: [Text]) -> (Text, List<Shortfall>
       proof shortfalls_alike(self, told, needs[at], shortfalls)
       (needs[at].puzzle, some(shortfalls))
     }
-    :nothing => fail error.conflict("there's no test for you now", code: "nothing_to_test")
+    :nothing => fail no_test_error(planner.obstacle(needs, team))
+  }
+}
+
+// It names no puzzle and no size, since the volunteer hasn't been given that puzzle.
+fn no_test_error(obstacle: Obstacle) -> error.Error {
+  match obstacle {
+    :team_too_large => error.conflict("a puzzle wants a smaller team", code: "team_too_large")
+    :team_too_small => error.conflict("a puzzle wants a larger team", code: "team_too_small")
+    :nothing_to_test => error.conflict("there's no test for you now", code: "nothing_to_test")
   }
 }
 
@@ -175,6 +184,8 @@ fn State.need(self, hunt: Str, id: Str, solvers: [Text]) -> Need {
     is_open: plan.stage == :testing and unfilled > 0,
     future_tests: u16(unfilled + revisions_to_come * plan.tests_per_revision),
     reserve: plan.reserve,
+    min_solvers: u8(plan.min_solvers),
+    max_solvers: u8(plan.max_solvers),
     ruling: @ruling(hunt, id, solvers),
   }
 }

@@ -95,6 +95,13 @@ pub State is saved_state.Stored {
     kept_places = tx.keeps_rule("a test is of a latest revision that wants one", only_wanted)
     proved require kept_places
 
+    teams_fit = tests.all_changes(before.tests, ((hunt, _), was, now) => {
+      was is not none or (now is some(test) and before.has_fitting_team(hunt, test))
+    })
+
+    kept_sizes = tx.keeps_rule("a test begins only with a team that fits its puzzle", teams_fit)
+    proved require kept_sizes
+
     whole_teams = tests.all_changes(before.tests, ((hunt, _), was, now) => {
       was is not none or (now is some(test) and before.are_whole_teams(hunt, test.solvers))
     })
@@ -298,6 +305,11 @@ fn has_place(before: State, after: State, hunt: Str, test: Test) -> Bool {
     and test.revision == revision
     and before.tests.count_by(it => it.place, place) < plan.tests_per_revision
     and after.tests.count_by(it => it.place, place) <= plan.tests_per_revision
+}
+
+fn State.has_fitting_team(self, hunt: Str, test: Test) -> Bool {
+  puzzle = @puzzles.get((hunt, test.puzzle)) else return false
+  puzzle.plan.min_solvers <= test.solvers.size <= puzzle.plan.max_solvers
 }
 
 fn State.are_whole_teams(self, hunt: Str, solvers: [Text]) -> Bool {

@@ -155,6 +155,11 @@ spec fn State.wants_test(self, hunt: Str, id: Str) -> Bool {
   puzzle.plan.stage == :testing and @tests_held(hunt, id, puzzle) < puzzle.plan.tests_per_revision
 }
 
+spec fn State.fits(self, hunt: Str, id: Str, team_size: Int) -> Bool {
+  puzzle = @puzzles.row((hunt, id)) else return false
+  puzzle.plan.min_solvers <= team_size <= puzzle.plan.max_solvers
+}
+
 spec fn State.tests_to_come(self, hunt: Str, id: Str, puzzle: Puzzle) -> Int {
   wanted = puzzle.plan.tests_per_revision
   revisions = max(puzzle.plan.expected_revisions, puzzle.revision) - puzzle.revision + 1
@@ -166,6 +171,8 @@ spec fn State.is_true_of_rows(self, need: Need, hunt: Str, solvers: [Text]) -> B
   revision = @latest_revision(hunt, need.puzzle) else return false
   need.relies_on == revision.relies_on
     and need.reserve == puzzle.plan.reserve
+    and need.min_solvers == puzzle.plan.min_solvers
+    and need.max_solvers == puzzle.plan.max_solvers
     and need.is_open == @wants_test(hunt, need.puzzle)
     and need.future_tests == @tests_to_come(hunt, need.puzzle, puzzle)
     and @is_ruling(need.ruling, hunt, need.puzzle, solvers)
@@ -306,7 +313,9 @@ spec fn spoils_only(
 
 spec fn State.may_take(self, hunt: Str, tested: Str, solvers: [Text]) -> Bool {
   revision = @latest_revision(hunt, tested) else return false
-  @wants_test(hunt, tested) and every id in solvers { @knows_none(hunt, id, revision.relies_on) }
+  @wants_test(hunt, tested)
+    and @fits(hunt, tested, solvers.size)
+    and every id in solvers { @knows_none(hunt, id, revision.relies_on) }
 }
 
 spec fn State.may_begin(self, hunt: Str, tested: Str, solvers: [Text]) -> Bool {

@@ -429,6 +429,29 @@ fn State.force_edit(edit self, id: Str, change: fn(edit Puzzle)) {
   expect @puzzles.update(("h", id), puzzle => change(edit puzzle))
 }
 
+test "a test begins only with a team that fits its puzzle, whatever was granted" {
+  var start = sample()
+  start.force_consent(:granted, "eve")
+  (least, most) = each<(TeamSize, TeamSize)>((1, 1), (1, 2), (2, 2), (3, 20))
+  start.force_edit("dots", puzzle => {
+    puzzle.plan = Plan {
+      title: "dots",
+      tests_per_revision: 1,
+      min_solvers: least,
+      max_solvers: most,
+    }
+  })
+
+  team = each<List<Text>>(["ann"], ["ann", "bo"])
+  for id in team { start.force_team(id, "red") }
+  expect start.broken_by("ann", state => state.test_dots(team))
+    == if least <= team.size <= most {
+      ""
+    } else {
+      "a test begins only with a team that fits its puzzle"
+    }
+}
+
 type PuzzleEdit = revise | finish | raise_reserve | lower_reserve
 
 test "a request doesn't outlast what it was about, and no other edit removes a grant" {
