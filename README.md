@@ -54,8 +54,10 @@ curl -s 127.0.0.1:8080$hunt/warnings -H "Authorization: Bearer $eve"
   that they're all fresh for, they get the one that **spoils the fewest future tests**, counting each
   such test once for each solver who could no longer take it. A puzzle's own later tests count too, but
   not for the one solver whom any test of it would use up.
-- A test that would drop another puzzle below its **reserve** is passed over. If only such tests are
-  left, the claim asks the editors for consent, and the team claims again once they've granted it.
+- A test is passed over if it has a **shortfall**. Either it would drop another puzzle below its
+  **reserve**, or the team is larger than the tested puzzle's minimum and would leave it fewer fresh
+  solvers than `min_solvers` for each of its **later tests**. If only such tests are left, the claim
+  asks the editors for consent, and the team claims again once they've granted it.
 - A team with nothing to take or ask for gets 409. The code is `team_too_large` if it's above the
   maximum of a puzzle that needs a test and that it's fresh for, or else `team_too_small` if it's below
   the minimum of one, or else `nothing_to_test`.

@@ -2,9 +2,10 @@
 // will need them. routes/ has the HTTP API, and state/ has the stored data and its rules.
 //
 // What must never happen, and what stops it:
-// - Someone tests a puzzle whose secret they or a teammate have seen, what they saw is forgotten,
-//   or a test breaks a reserve without consent. The rules in state/rules.stet refuse that, and it's
-//   proved that no route tries.
+// - Someone tests a puzzle whose secret they or a teammate have seen, or that's forgotten.
+//   The rules in state/rules.stet refuse that, and it's proved that no route tries.
+// - A team tests a puzzle that it doesn't fit, or without consent breaks a reserve or uses up the
+//   solvers of that puzzle's later tests. The same rules refuse that.
 // - A spoiled test is reported, a grant outlasts the puzzles that it was about, or a stranger
 //   founds a hunt. Those rules cover that too, except for a leak, which `State.record_leak` claims.
 // - A test spoils more than it has to. `State.claim_test` claims that it doesn't.

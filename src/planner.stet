@@ -25,7 +25,8 @@ pub fn Ruling.allows(self, puzzle: Str, left: Size) -> Bool {
   self is :granted(floors) and floors.get(puzzle) is some(floor) and left >= floor
 }
 
-// A puzzle that a test would drop below its reserve, and how many fresh solvers it would have left.
+// A puzzle that a test would leave short, and how many fresh solvers it would have left. Another
+// puzzle is short below its reserve, and the tested one if it has too few for its later tests.
 pub data Shortfall { puzzle: Text, left: Size }
 
 // `at` is the test's place among the needs.
@@ -43,22 +44,28 @@ pub fn count_fresh(solvers: [Solver], relies_on: [Secret]) -> Size {
 
 pub fn Need.fits(self, team_size: Size) -> Bool { @min_solvers <= team_size <= @max_solvers }
 
+// How many fresh solvers a team's test has to leave the puzzle itself, unless editors consent. A
+// team of the minimum size is never held back, since no test could use fewer.
+fn Need.kept_for_later_tests(self, team_size: Size) -> Int {
+  if team_size > @min_solvers { Int(@min_solvers) * (Int(@future_tests) - 1) } else { 0 }
+}
+
 // `others` are the volunteers outside the team. A tie goes to the puzzle that the fewest of them
 // could test, and then to the first.
 pub fn choose(needs: [Need], team: [Solver], others: [Solver]) -> Choice {
   // A team gets a test whenever there's one that needs no further consent.
   claim (result is :assign(_)) == any need in needs {
-    may_take(team, need) and keeps_reserves(team, others, need, needs)
+    may_take(team, need) and can_afford(team, others, need, needs)
   }
 
   // It's one of those, and none of them spoils less.
   claim if result is :assign(at) {
-    at < needs.size and may_take(team, needs[at]) and keeps_reserves(team, others, needs[at], needs)
+    at < needs.size and may_take(team, needs[at]) and can_afford(team, others, needs[at], needs)
   }
 
   claim if result is :assign(at) {
     at < needs.size and every need in needs {
-      if may_take(team, need) and keeps_reserves(team, others, need, needs) {
+      if may_take(team, need) and can_afford(team, others, need, needs) {
         spoiled_by(team, needs[at], needs) <= spoiled_by(team, need, needs)
       }
     }
@@ -69,7 +76,7 @@ pub fn choose(needs: [Need], team: [Solver], others: [Solver]) -> Choice {
     at < needs.size and may_take(team, needs[at]) and needs[at].ruling is not :refused
   }
 
-  // They're asked about the one that spoils least, and told just which reserves it would break.
+  // They're asked about the one that spoils least, and told just which puzzles it leaves short.
   claim if result is :ask(at, _) {
     at < needs.size and every need in needs {
       if may_take(team, need) and need.ruling is not :refused {
@@ -154,23 +161,22 @@ fn Census.offers(self) -> List<Offer> {
   offers
 }
 
-// Whether a test of `tested` would drop the need at `at` below its reserve, or further below it.
+// Whether a test of `tested` would leave the need at `at` short, or shorter than it is.
 fn Census.falls_short(self, tested: Need, at: Size) -> Bool {
   require at < @needs.size
-  claim result == drops_below_reserve(@team, @others, tested, @needs[at])
+  claim result == leaves_short(@team, @others, tested, @needs[at])
   claim if result {
     @elsewhere[at] == left_fresh(@team, @others, tested, @needs[at])
   }
 
   other = @needs[at]
-  @in_team[at] > 0
-    and @elsewhere[at] < other.reserve
-    and other.puzzle != tested.puzzle
-    and tested.spoils(other)
+  is_own = other.puzzle == tested.puzzle
+  wanted = if is_own { other.kept_for_later_tests(@team.size) } else { other.reserve }
+  @in_team[at] > 0 and @elsewhere[at] < wanted and tested.spoils(other)
 }
 
 fn Census.needs_consent(self, tested: Need) -> Bool {
-  claim result == not keeps_reserves(@team, @others, tested, @needs)
+  claim result == not can_afford(@team, @others, tested, @needs)
 
   for at, other in @needs {
     if @falls_short(tested, at) and not tested.ruling.allows(other.puzzle, @elsewhere[at]) {
@@ -269,30 +275,28 @@ pub spec fn left_fresh(team: [Solver], others: [Solver], tested: Need, other: Ne
   count_fresh(others, other.relies_on) + still_fresh(team, tested, other)
 }
 
-pub spec fn drops_below_reserve(
-  team: [Solver],
-  others: [Solver],
-  tested: Need,
-  other: Need,
-) -> Bool {
+pub spec fn solvers_to_keep(team: [Solver], tested: Need, other: Need) -> Int {
+  if other.puzzle != tested.puzzle { return other.reserve }
+  if team.size <= other.min_solvers { 0 } else { other.min_solvers * (other.future_tests - 1) }
+}
+
+pub spec fn leaves_short(team: [Solver], others: [Solver], tested: Need, other: Need) -> Bool {
   had = count_fresh(others, other.relies_on) + count_fresh(team, other.relies_on)
-  other.puzzle != tested.puzzle
-    and left_fresh(team, others, tested, other) < min(had, other.reserve)
+  left_fresh(team, others, tested, other) < min(had, solvers_to_keep(team, tested, other))
 }
 
 pub spec fn spares(team: [Solver], others: [Solver], tested: Need, other: Need) -> Bool {
-  if not drops_below_reserve(team, others, tested, other) { return true }
+  if not leaves_short(team, others, tested, other) { return true }
   tested.ruling is :granted(floors)
     and floors.get(other.puzzle) is some(floor)
     and left_fresh(team, others, tested, other) >= floor
 }
 
-pub spec fn keeps_reserves(team: [Solver], others: [Solver], tested: Need, needs: [Need]) -> Bool {
+pub spec fn can_afford(team: [Solver], others: [Solver], tested: Need, needs: [Need]) -> Bool {
   every other in needs { spares(team, others, tested, other) }
 }
 
-// Each is a puzzle that the test would drop below its reserve, with its true count, and no such
-// puzzle is left out.
+// Each is a puzzle that the test would leave short, with its true count, and none is left out.
 pub spec fn are_shortfalls(
   shortfalls: [Shortfall],
   team: [Solver],
@@ -302,14 +306,14 @@ pub spec fn are_shortfalls(
 ) -> Bool {
   are_real = every shortfall in shortfalls {
     any other in needs {
-      drops_below_reserve(team, others, tested, other)
+      leaves_short(team, others, tested, other)
         and shortfall.puzzle == other.puzzle
         and shortfall.left == left_fresh(team, others, tested, other)
     }
   }
 
   are_real and every other in needs {
-    if drops_below_reserve(team, others, tested, other) {
+    if leaves_short(team, others, tested, other) {
       any shortfall in shortfalls { shortfall.puzzle == other.puzzle }
     }
   }
@@ -318,13 +322,13 @@ pub spec fn are_shortfalls(
 spec fn Census.is_on_offer(self, at: Int) -> Bool {
   need = @needs.get(at) else return false
   may_take(@team, need)
-    and (need.ruling is not :refused or keeps_reserves(@team, @others, need, @needs))
+    and (need.ruling is not :refused or can_afford(@team, @others, need, @needs))
 }
 
 spec fn Census.describes(self, offer: Offer) -> Bool {
   need = @needs.get(offer.at) else return false
   @is_on_offer(offer.at)
-    and offer.needs_consent == not keeps_reserves(@team, @others, need, @needs)
+    and offer.needs_consent == not can_afford(@team, @others, need, @needs)
     and offer.tests_spoiled == spoiled_by(@team, need, @needs)
 }
 

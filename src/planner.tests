@@ -96,6 +96,14 @@ test "editors are asked about the cheapest test, and granting what they're shown
   expect choose(needs, team, others) == :assign(at)
 }
 
+test "a team above the minimum may leave a puzzle just enough for its later tests, but no fewer" {
+  needs = [Need { ..puzzle("a", future_tests: 3), min_solvers: 2 }]
+  fresh = List.filled(4, knowing([]))
+  expect choose(needs, fresh[..3], fresh) == :assign(0)
+  expect choose(needs, fresh[..3], fresh[..3]) == :ask(0, [Shortfall { puzzle: "a", left: 3 }])
+  expect choose(needs, fresh[..2], []) == :assign(0)
+}
+
 test "a warning grows as fresh solvers run out, unless the puzzle needs none" {
   need = Need { ..puzzle("a", future_tests: 3), reserve: 2 }
   expect need.warning(6) is none

@@ -152,6 +152,10 @@ fn Model.weigh(self, run: Run) -> Option? {
     wasted = had - left - if is_own { 1 } else { 0 }  // Any test has to use up one solver.
     cost += wasted * later.future_tests(other)
     if not is_own and left < min(had, other.draft.reserve) { losses[other.id] = left }
+    least = other.draft.min_solvers
+    if is_own and run.solvers.size > least and left < least * later.future_tests(other) {
+      losses[other.id] = left
+    }
   }
 
   asked = @requests.filter(request => request.is_for(run))

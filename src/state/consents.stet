@@ -1,6 +1,7 @@
-// Editors' consent to a test that would drop other puzzles below their reserves. It's for one
-// revision, exactly these solvers, and no greater loss than the editor was shown. It's withdrawn
-// when the puzzles change under it, by `State.replan` or `State.revise`.
+// Editors' consent to a test that would drop other puzzles below their reserves, or leave its own
+// too few solvers for its later tests. It's for one revision, exactly these solvers, and no greater
+// loss than the editor was shown. It's withdrawn when the puzzles change under it, by
+// `State.replan` or `State.revise`.
 part of state
 
 const max_consents = 10_000

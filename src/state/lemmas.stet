@@ -20,7 +20,7 @@ proof fn others_stay_fresh(
   }
 }
 
-proof fn affordable_test_keeps_reserves(
+proof fn affordable_test_keeps_enough(
   before: State,
   after: State,
   hunt: Str,
@@ -30,7 +30,7 @@ proof fn affordable_test_keeps_reserves(
   require before.can_afford(hunt, tested, solvers)
   require before.latest_revision(hunt, tested) is some(shown)
     and spoils_only(before, after, hunt, solvers, shown)
-  claim keeps_reserves(before, after, hunt, tested, solvers)
+  claim keeps_enough(before, after, hunt, tested, solvers)
 
   shown = before.latest_revision(hunt, tested) else return
   everyone = before.people.keys_in(:under(hunt))
@@ -76,7 +76,7 @@ proof fn judged_alike(state: State, told: Briefing) {
   }
 
   claim every need in told.needs {
-    planner.keeps_reserves(told.team, told.others, need, told.needs)
+    planner.can_afford(told.team, told.others, need, told.needs)
       == state.can_afford(told.hunt, need.puzzle, told.solvers)
   } by {
     affords_alike(state, told, need)
@@ -93,7 +93,7 @@ proof fn judged_alike(state: State, told: Briefing) {
 proof fn affords_alike(state: State, told: Briefing, tested: Need) {
   require state.people.keys_in(:under(told.hunt)) returns _
   require told.is_true(state), state.is_true_of_rows(tested, told.hunt, told.solvers)
-  claim planner.keeps_reserves(told.team, told.others, tested, told.needs)
+  claim planner.can_afford(told.team, told.others, tested, told.needs)
     == state.can_afford(told.hunt, tested.puzzle, told.solvers)
 
   prove every other in told.needs {
@@ -112,7 +112,7 @@ proof fn shortfalls_alike(state: State, told: Briefing, tested: Need, shortfalls
   claim state.are_shortfalls(shortfalls, told.hunt, tested.puzzle, told.solvers)
 
   prove every other in told.needs {
-    drops = planner.drops_below_reserve(told.team, told.others, tested, other)
+    drops = planner.leaves_short(told.team, told.others, tested, other)
     match state.shortfall(told.hunt, tested.puzzle, told.solvers, other.puzzle) {
       some(left) => drops and left == planner.left_fresh(told.team, told.others, tested, other)
       none => not drops
@@ -125,13 +125,13 @@ proof fn shortfalls_alike(state: State, told: Briefing, tested: Need, shortfalls
 proof fn drops_alike(state: State, told: Briefing, tested: Need, other: Need) {
   require told.has_true_team(state), told.has_true_others(state)
   require state.is_true_of_rows(tested, told.hunt, told.solvers)
+  require state.is_true_of_rows(other, told.hunt, told.solvers)
 
-  spec drops = planner.drops_below_reserve(told.team, told.others, tested, other)
+  spec drops = planner.leaves_short(told.team, told.others, tested, other)
   spec left =
     state.fresh_outside(state.people.keys_in(:under(told.hunt)), told.solvers, other.relies_on)
   claim drops
-    == (other.puzzle != tested.puzzle
-      and left < other.reserve
+    == (left < state.solvers_to_keep(told.hunt, tested.puzzle, told.solvers.size, other.puzzle)
       and state.latest_revision(told.hunt, tested.puzzle) is some(shown)
       and not state.costs_nobody(told.hunt, told.solvers, shown, other.relies_on))
   claim if drops {

@@ -10,7 +10,7 @@ pub fn State.claim_test(edit self, edit tx: Tx, volunteer: Volunteer) -> Claimed
     if (old self).tests.row(key) is none and @tests.row(key) is some(test) {
       (old self).is_best_test(key.0, test)
         and (old self).are_fresh(key.0, test.solvers, test.puzzle, test.revision)
-        and keeps_reserves(old self, self, key.0, test.puzzle, test.solvers)
+        and keeps_enough(old self, self, key.0, test.puzzle, test.solvers)
     }
   }
 
@@ -66,7 +66,7 @@ pub fn State.claim_test(edit self, edit tx: Tx, volunteer: Volunteer) -> Claimed
 
   // The proof is many times slower without this step.
   prove @tests.row((hunt, id)) is some(test) and (old self).is_best_test(hunt, test)
-  proof affordable_test_keeps_reserves(old self, self, hunt, puzzle, solvers)
+  proof affordable_test_keeps_enough(old self, self, hunt, puzzle, solvers)
   :began(id)
 }
 

@@ -195,13 +195,13 @@ pub State is saved_state.Stored {
       tx.keeps_rule("no report is accepted while a solver is an editor", no_editor_solved)
     proved require kept_reports
 
-    reserves_spared = tests.all_changes(before.tests, ((hunt, _), was, now) => {
-      was is not none or (now is some(test) and spares_reserves(before, after, hunt, test))
+    enough_spared = tests.all_changes(before.tests, ((hunt, _), was, now) => {
+      was is not none or (now is some(test) and spares_enough(before, after, hunt, test))
     })
 
-    kept_reserves =
-      tx.keeps_rule("a test breaks a reserve only with an editor's consent", reserves_spared)
-    proved require kept_reserves
+    kept_enough =
+      tx.keeps_rule("a test leaves a puzzle short only with an editor's consent", enough_spared)
+    proved require kept_enough
 
     // Reserves are judged as a test begins, so a volunteer mustn't spoil anyone in another way.
     spoiled_by_tests = people.all_changes(before.people, (key, _, _) => {
@@ -367,22 +367,31 @@ fn State.have_seen(self, hunt: Str, ids: [Text], secrets: [Secret]) -> Bool {
   )
 }
 
-// Counts each other puzzle's fresh solvers again, from the rows as they were and as they are now.
+// Counts each puzzle's fresh solvers again, from the rows as they were and as they are now.
 // Only those who were already in the hunt count.
-fn spares_reserves(before: State, after: State, hunt: Str, test: Test) -> Bool {
-  claim result == keeps_reserves(before, after, hunt, test.puzzle, test.solvers)
+fn spares_enough(before: State, after: State, hunt: Str, test: Test) -> Bool {
+  claim result == keeps_enough(before, after, hunt, test.puzzle, test.solvers)
 
   everyone = before.everyone(hunt)
   (pool_before, pool_after) = (before.pool(everyone), after.pool(everyone))
   agreed = before.agreed_shortfalls(hunt, test)
   before.all_puzzles(hunt).all(((id, puzzle)) => {
-    if id == test.puzzle or puzzle.plan.stage == :done { return true }
+    if puzzle.plan.stage == :done { return true }
     relies_on = before.saved_revision(hunt, id, puzzle.revision).relies_on
     left = planner.count_fresh(pool_after, relies_on)
-    left >= puzzle.plan.reserve
+    left >= before.solvers_owed(hunt, test, id)
       or agreed.any(shortfall => shortfall.puzzle == id and left >= shortfall.left)
       or left >= planner.count_fresh(pool_before, relies_on)
   })
+}
+
+fn State.solvers_owed(self, hunt: Str, test: Test, id: Str) -> Int {
+  claim result == @solvers_to_keep(hunt, test.puzzle, test.solvers.size, id)
+
+  plan = @saved_puzzle(hunt, id).plan
+  if id != test.puzzle { return plan.reserve }
+  if test.solvers.size <= plan.min_solvers { return 0 }
+  plan.min_solvers * (Int(@need(hunt, id, []).future_tests) - 1)
 }
 
 fn State.agreed_shortfalls(self, hunt: Str, test: Test) -> List<Shortfall> {

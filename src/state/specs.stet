@@ -210,7 +210,16 @@ spec fn State.is_true_supply(self, supply: Supply, hunt: Str) -> Bool {
     }
 }
 
-// ## Reserves
+// ## Shortfalls
+
+// How many fresh solvers a test has to leave `other`, unless an editor consents. For the tested
+// puzzle, that's enough for its later tests, if the team is larger than its minimum.
+spec fn State.solvers_to_keep(self, hunt: Str, tested: Str, team_size: Int, other: Str) -> Int {
+  puzzle = @puzzles.row((hunt, other)) else return 0
+  if other != tested { return puzzle.plan.reserve }
+  if team_size <= puzzle.plan.min_solvers { return 0 }
+  puzzle.plan.min_solvers * (@tests_to_come(hunt, other, puzzle) - 1)
+}
 
 spec fn covers(shortfalls: [Shortfall], puzzle: Str, left: Int) -> Bool {
   any shortfall in shortfalls { shortfall.puzzle == puzzle and left >= shortfall.left }
@@ -232,23 +241,16 @@ spec fn State.has_consent(
   }
 }
 
-// The brief's rule, for a change in which these solvers begin a test.
-spec fn keeps_reserves(
-  before: State,
-  after: State,
-  hunt: Str,
-  tested: Str,
-  solvers: [Text],
-) -> Bool {
+// Rules 3 and 13 of NOTES.md, for a change in which these solvers begin a test.
+spec fn keeps_enough(before: State, after: State, hunt: Str, tested: Str, solvers: [Text]) -> Bool {
   everyone = before.people.keys_in(:under(hunt))
   every other: Text {
-    if other != tested
-        and before.puzzles.row((hunt, other)) is some(puzzle)
+    if before.puzzles.row((hunt, other)) is some(puzzle)
         and puzzle.plan.stage != :done
         and before.latest_revision(hunt, other) is some(revision) {
       had = before.fresh_among(everyone, revision.relies_on)
       left = after.fresh_among(everyone, revision.relies_on)
-      left >= min(had, puzzle.plan.reserve)
+      left >= min(had, before.solvers_to_keep(hunt, tested, solvers.size, other))
         or before.has_consent(hunt, tested, solvers, other, left)
     }
   }
@@ -270,15 +272,14 @@ spec fn State.fresh_outside(self, people: [InHunt], solvers: [Text], relies_on: 
   people.count(key => not solvers.has(key.1) and @is_fresh_solver(key, relies_on))
 }
 
-// How many fresh solvers these solvers' test would leave `other`, if it would drop below its
-// reserve.
+// How many fresh solvers these solvers' test would leave `other`, if that's too few.
 spec fn State.shortfall(self, hunt: Str, tested: Str, solvers: [Text], other: Str) -> Int? {
-  if other == tested or not @is_unfinished(hunt, other) { return none }
+  if not @is_unfinished(hunt, other) { return none }
   shown = try @latest_revision(hunt, tested)
-  reserve = (try @puzzles.row((hunt, other))).plan.reserve
+  wanted = @solvers_to_keep(hunt, tested, solvers.size, other)
   relies_on = (try @latest_revision(hunt, other)).relies_on
   left = @fresh_outside(@people.keys_in(:under(hunt)), solvers, relies_on)
-  if left >= reserve or @costs_nobody(hunt, solvers, shown, relies_on) { none } else { left }
+  if left >= wanted or @costs_nobody(hunt, solvers, shown, relies_on) { none } else { left }
 }
 
 spec fn State.spares(self, hunt: Str, tested: Str, solvers: [Text], other: Str) -> Bool {

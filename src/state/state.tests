@@ -25,6 +25,10 @@ fn State.force_puzzle(edit self, id: Title, revision: Revision) {
   @revisions.put(("h", id, 1), revision)
 }
 
+fn State.force_edit(edit self, id: Str, change: fn(edit Puzzle)) {
+  expect @puzzles.update(("h", id), puzzle => change(edit puzzle))
+}
+
 // The name of the rule that `user` would break by this change, or "" if it's allowed.
 fn State.broken_by(self, user: Str, change: fn(edit State)) -> Text {
   var after = copy self, tx = saved_state.fake_tx(user, Moment.epoch())
@@ -155,6 +159,7 @@ test "a test goes only to fresh solvers, and stays on record" {
 test "a test is of a latest revision that wants one" {
   rule = "a test is of a latest revision that wants one"
   var start = sample()
+  start.revisions.put(("h", "dots", 2), Revision { content: "...", relies_on: [morse] })
   plan = Plan { title: "dots" }
   start.puzzles.put(
     ("h", "dots"),
@@ -289,6 +294,7 @@ test "a test goes to volunteers, and leaves no teammate out" {
   var start = sample()
   expect start.broken_by("ann", state => state.test_dots(["ann", "eve"])) == rule
 
+  start.force_edit("dots", puzzle => puzzle.plan.tests_per_revision = 1)
   for id in ["ann", "bo"] { start.force_team(id, "red") }
   expect start.broken_by("ann", state => state.test_dots(["ann", "bo"])) == ""
   expect start.broken_by("ann", state => state.test_dots(["ann"])) == rule
@@ -341,8 +347,8 @@ fn State.force_consent(edit self, status: ConsentStatus, decided_by: Text?, left
   @consents.put(("h", "c"), Consent { terms, asked_at: Moment.epoch(), status, decided_by })
 }
 
-test "a test breaks a reserve only with an editor's consent" {
-  rule = "a test breaks a reserve only with an editor's consent"
+test "a test leaves a puzzle short only with an editor's consent" {
+  rule = "a test leaves a puzzle short only with an editor's consent"
   var start = sample()
   start.force_puzzle("sequel", Revision { content: "...", relies_on: [morse] })
   expect start.broken_by("ann", state => state.test_dots(["ann"])) == rule
@@ -381,7 +387,7 @@ test "only a grant by someone who is still an editor counts as consent" {
     each((ConsentStatus.waiting, "eve"), (:refused, "eve"), (:used, "eve"), (:granted, "bo"))
   start.force_consent(status, by)
   expect start.broken_by("ann", state => state.test_dots(["ann"]))
-    == "a test breaks a reserve only with an editor's consent"
+    == "a test leaves a puzzle short only with an editor's consent"
 }
 
 test "a puzzle that's below its reserve needs consent only to lose someone else" {
@@ -389,7 +395,7 @@ test "a puzzle that's below its reserve needs consent only to lose someone else"
   start.force_seen("bo", [flags])
   expect start.broken_by("bo", state => state.test_dots(["bo"])) == ""
   expect start.broken_by("ann", state => state.test_dots(["ann"]))
-    == "a test breaks a reserve only with an editor's consent"
+    == "a test leaves a puzzle short only with an editor's consent"
 }
 
 test "only an editor decides, on the terms that were asked" {
@@ -425,10 +431,6 @@ test "solvers ask for consent, and can't undo the answer" {
   expect start.broken_by("eve", state => state.force_consent(:granted, "eve")) == rule
 }
 
-fn State.force_edit(edit self, id: Str, change: fn(edit Puzzle)) {
-  expect @puzzles.update(("h", id), puzzle => change(edit puzzle))
-}
-
 test "a test begins only with a team that fits its puzzle, whatever was granted" {
   var start = sample()
   start.force_consent(:granted, "eve")
@@ -450,6 +452,38 @@ test "a test begins only with a team that fits its puzzle, whatever was granted"
     } else {
       "a test begins only with a team that fits its puzzle"
     }
+}
+
+test "a team above the minimum needs consent to use up the puzzle's own later tests" {
+  rule = "a test leaves a puzzle short only with an editor's consent"
+  team: List<Text> = ["ann", "bo"]
+  var start = sample()
+  for id in team { start.force_team(id, "red") }
+  expect start.broken_by("ann", state => state.test_dots(team)) == rule
+
+  // A grant covers only the shortfalls that it lists.
+  for (puzzle, left, broken) in [("sequel", 0, rule), ("dots", 1, rule), ("dots", 0, "")] {
+    terms = Terms {
+      puzzle: "dots",
+      revision: 1,
+      solvers: team,
+      shortfalls: [Shortfall { puzzle, left }],
+    }
+
+    start.consents.put(("h", "c"), Consent {
+      terms,
+      asked_at: Moment.epoch(),
+      status: :granted,
+      decided_by: "eve",
+    })
+
+    expect start.broken_by("ann", state => state.test_dots(team)) == broken
+  }
+
+  start.consents.remove(("h", "c"))
+  plan = each(Plan { title: "dots", min_solvers: 2 }, Plan { title: "dots", tests_per_revision: 1 })
+  start.force_edit("dots", puzzle => puzzle.plan = plan)
+  expect start.broken_by("ann", state => state.test_dots(team)) == ""
 }
 
 type PuzzleEdit = revise | finish | raise_reserve | lower_reserve
@@ -495,6 +529,7 @@ test "only a grant is used, and only by its test" {
   expect start.broken_by("ann", state => state.force_consent(:used, "eve")) == rule
 
   var teamed = copy start
+  teamed.force_edit("dots", puzzle => puzzle.plan.tests_per_revision = 1)
   for id in ["ann", "bo"] { teamed.force_team(id, "red") }
   expect teamed.broken_by("ann", state => state.use_consent(["ann", "bo"])) == rule
 
