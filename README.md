@@ -61,8 +61,10 @@ curl -s 127.0.0.1:8080$hunt/warnings -H "Authorization: Bearer $eve"
 - A team with nothing to take or ask for gets 409. The code is `team_too_large` if it's above the
   maximum of a puzzle that needs a test and that it's fresh for, or else `team_too_small` if it's below
   the minimum of one, or else `nothing_to_test`.
-- A request that's waiting or granted is **withdrawn** when the puzzle to be tested is revised or
-  marked done, or when one that it endangers is revised or has its reserve raised.
+- A request that's waiting or granted is **withdrawn** when the puzzle to be tested is revised, is
+  marked done or gets a range that the team doesn't fit, or when one among its shortfalls is revised or
+  has its reserve raised. If the puzzle to be tested is among them, raising its `min_solvers`,
+  `tests_per_revision` or `expected_revisions` withdraws the request too.
 - An open test is **abandoned** at once if one of its solvers is made an editor, or has a leak recorded
   of a secret that its revision relies on. That frees its place for someone fresh.
 - A puzzle is `running_low` once it has no more fresh solvers than its reserve plus its future tests.

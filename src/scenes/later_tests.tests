@@ -114,3 +114,80 @@ test "when two teams claim at once, the second has to ask to use up the last tes
     expect statuses.sorted() == [201, 202]
   })
 }
+
+// Ann has asked to test Dots, and Eve may have granted it. Returns the list that has the request.
+fn pending_request(scene: SmallHunt) -> Text {
+  asked = ask(scene, [("Dots", 1)])
+  if each(true, false) { return "consents?status=waiting" }
+  decide(scene, asked, "grant")
+  "consents?status=granted"
+}
+
+test "a request that uses up later tests is withdrawn when the puzzle wants more" {
+  with_server(() => {
+    scene = with_team_of_five(usual_dots)
+    list = pending_request(scene)
+    scene.replan(
+      each(
+        `{"expected_revisions":2}`,
+        `{"tests_per_revision":4}`,
+        `{"min_solvers":2,"tests_per_revision":2}`,
+        `{"reserve":1}`,
+      )
+    )
+
+    expect scene.get(list).int_at("items.size") == 0
+    _ = ask(scene, [("Dots", 1)])
+  })
+}
+
+test "a request is withdrawn when its team no longer fits" {
+  with_server(() => {
+    scene = with_team_of_five(usual_dots)
+    list = pending_request(scene)
+    (plan, code) =
+      each((`{"max_solvers":4}`, "team_too_large"), (`{"min_solvers":6}`, "team_too_small"))
+    scene.replan(plan)
+    expect scene.get(list).int_at("items.size") == 0 and scene.refusal("ann") == code
+  })
+}
+
+test "a grant outlasts a range that its team still fits, and a patch that's refused" {
+  with_server(() => {
+    scene = with_team_of_five(usual_dots)
+    decide(scene, ask(scene, [("Dots", 1)]), "grant")
+    scene.replan(`{"max_solvers":5}`)
+    expect scene.hunt.editor.patch(scene.dots, `{"min_solvers":6}`).status() == 400
+    expect scene.claim_test("ann").status() == 201
+  })
+}
+
+test "a grant outlasts a puzzle's wanting less" {
+  with_server(() => {
+    scene = with_team_of_five(Draft {
+      ..usual_dots,
+      min_solvers: 2,
+      tests_per_revision: 4,
+      expected_revisions: 2,
+    })
+
+    decide(scene, ask(scene, [("Dots", 1)]), "grant")
+    scene.replan(`{"min_solvers":1,"tests_per_revision":3,"expected_revisions":1}`)
+    expect scene.claim_test("ann").status() == 201
+  })
+}
+
+test "a refusal outlasts a new range, and granting it doesn't make the team fit" {
+  with_server(() => {
+    scene = with_team_of_five(usual_dots)
+    asked = ask(scene, [("Dots", 1)])
+    decide(scene, asked, "refuse")
+    scene.replan(`{"max_solvers":4}`)
+    decide(scene, asked, "grant")
+    expect scene.refusal("ann") == "team_too_large"
+
+    scene.replan(`{"title":"Specks","max_solvers":4}`)
+    scene.replan(`{"max_solvers":5}`)
+    expect scene.claim_test("ann").status() == 201
+  })
+}

@@ -306,24 +306,50 @@ fn Model.revise(edit self, hunt: Hunt, edit rng: Rng) {
 }
 
 fn Model.replan(edit self, hunt: Hunt, edit rng: Rng) {
-  edit puzzle = @puzzles[rng.below(@puzzles.size)]
+  // By chance alone, it would seldom be a puzzle that someone has asked to test.
+  asked_for = @puzzles.find_where(puzzle => @requests.last()?.run.puzzle.id == puzzle.id)
+  at = if asked_for is some(found) and rng.below(2) == 0 { found } else { rng.below(@puzzles.size) }
+  edit puzzle = @puzzles[at]
   stage = ["draft", "testing", "done"][rng.below(3)]
   (reserve, tests_per_revision) = (rng.below(6), 1 + rng.below(3))
+  expected_revisions = 1 + rng.below(3)
   (min_solvers, max_solvers) = some_range(edit rng)
   plan = json.object()
     .put("stage", stage)
     .put("reserve", reserve)
     .put("tests_per_revision", tests_per_revision)
+    .put("expected_revisions", expected_revisions)
     .put("min_solvers", min_solvers)
     .put("max_solvers", max_solvers)
   expect hunt.editor.patch("{hunt.path}/puzzles/{puzzle.id}", plan.finish()).status() == 200
   Puzzle { id, draft: was, .. } = copy puzzle
-  puzzle.draft = Draft { ..was, stage, reserve, tests_per_revision, min_solvers, max_solvers }
+  puzzle.draft = Draft {
+    ..was,
+    stage,
+    reserve,
+    tests_per_revision,
+    expected_revisions,
+    min_solvers,
+    max_solvers,
+  }
+
   if stage == "done" and was.stage != "done" {
     @withdraw_outdated(request => request.run.puzzle.id == id)
   }
 
   if reserve > was.reserve { @withdraw_outdated(request => request.losses.has(id)) }
+  if (min_solvers, max_solvers) != (was.min_solvers, was.max_solvers) {
+    resized = copy @puzzles[at]
+    @withdraw_outdated(
+      request => request.run.puzzle.id == id and not resized.fits(request.run.solvers)
+    )
+  }
+
+  if min_solvers > was.min_solvers
+      or tests_per_revision > was.tests_per_revision
+      or expected_revisions > was.expected_revisions {
+    @withdraw_outdated(request => request.run.puzzle.id == id and request.losses.has(id))
+  }
 }
 
 fn Model.leak(edit self, hunt: Hunt, edit rng: Rng) {

@@ -23,6 +23,8 @@ pub data Plan is Json {
   max_solvers: TeamSize = 20,
 } where min_solvers <= max_solvers, "min_solvers can't be above max_solvers"
 
+fn Plan.fits(self, team_size: Size) -> Bool { @min_solvers <= team_size <= @max_solvers }
+
 pub data Puzzle { plan: Plan, revision: RevisionNumber = 1 }
 
 pub data Hint { text: Text, reveals: List<Secret> = [] }
@@ -100,6 +102,19 @@ pub fn State.replan(edit self, editor: Editor, id: Str, take plan: Plan) {
 
   if plan.reserve > was.plan.reserve {
     @withdraw_outdated(editor.hunt, terms => terms.endangers(id))
+  }
+
+  if plan.min_solvers != was.plan.min_solvers or plan.max_solvers != was.plan.max_solvers {
+    @withdraw_outdated(
+      editor.hunt,
+      terms => terms.puzzle == id and not plan.fits(terms.solvers.size),
+    )
+  }
+
+  if plan.min_solvers > was.plan.min_solvers
+      or plan.tests_per_revision > was.plan.tests_per_revision
+      or plan.expected_revisions > was.plan.expected_revisions {
+    @withdraw_outdated(editor.hunt, terms => terms.puzzle == id and terms.endangers(id))
   }
 
   @puzzles.put((editor.hunt, id), Puzzle { ..was, plan })

@@ -267,8 +267,16 @@ fn Consent.is_outdated_by(self, puzzle: Str, was: Puzzle?, now: Puzzle?) -> Bool
   is_revised = later.revision != earlier.revision
   is_finished = later.plan.stage == :done and earlier.plan.stage != :done
   wants_more = later.plan.reserve > earlier.plan.reserve
-  ((is_revised or is_finished) and @terms.puzzle == puzzle)
-    or ((is_revised or wants_more)
+  (least, most) = (later.plan.min_solvers, later.plan.max_solvers)
+  is_resized = least != earlier.plan.min_solvers or most != earlier.plan.max_solvers
+  excludes_team = is_resized and not least <= @terms.solvers.size <= most
+  needs_more_later = least > earlier.plan.min_solvers
+    or later.plan.tests_per_revision > earlier.plan.tests_per_revision
+    or later.plan.expected_revisions > earlier.plan.expected_revisions
+
+  is_tested = @terms.puzzle == puzzle
+  (is_tested and (is_revised or is_finished or excludes_team))
+    or ((is_revised or wants_more or (is_tested and needs_more_later))
       and @terms.shortfalls.any(shortfall => shortfall.puzzle == puzzle))
 }
 

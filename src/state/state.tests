@@ -486,7 +486,15 @@ test "a team above the minimum needs consent to use up the puzzle's own later te
   expect start.broken_by("ann", state => state.test_dots(team)) == ""
 }
 
-type PuzzleEdit = revise | finish | raise_reserve | lower_reserve
+type PuzzleEdit =
+  | revise
+  | finish
+  | raise_reserve
+  | lower_reserve
+  | exclude_team
+  | lower_maximum
+  | add_test
+  | add_revision
 
 test "a request doesn't outlast what it was about, and no other edit removes a grant" {
   var start = with_sequel()
@@ -494,20 +502,33 @@ test "a request doesn't outlast what it was about, and no other edit removes a g
   (status, id, how) =
     (each(ConsentStatus.all), each("dots", "sequel", "other"), each(PuzzleEdit.all))
   start.force_consent(status, "eve")
-  is_withdrawn = each(false, true)
+  (endangers_itself, is_withdrawn) = (each(false, true), each(false, true))
+  if endangers_itself {
+    own = Shortfall { puzzle: "dots", left: 1 }
+    expect start.consents.update(("h", "c"), consent => consent.terms.shortfalls.push(own))
+  }
+
   broken = start.broken_by("eve", state => {
     state.force_edit(id, puzzle => match how {
       :revise => puzzle.revision = 2
       :finish => puzzle.plan.stage = :done
       :raise_reserve => puzzle.plan.reserve = 3
       :lower_reserve => puzzle.plan.reserve = 1
+      :exclude_team => puzzle.plan.min_solvers = 2
+      :lower_maximum => puzzle.plan.max_solvers = 1
+      :add_test => puzzle.plan.tests_per_revision = 3
+      :add_revision => puzzle.plan.expected_revisions = 2
     })
 
     if is_withdrawn { state.consents.remove(("h", "c")) }
   })
 
-  is_outdated = status is :waiting | :granted
-    and (id, how) is ("dots", :revise | :finish) | ("sequel", :revise | :raise_reserve)
+  is_outdated = status is :waiting | :granted and match (id, how) {
+    ("dots", :revise | :finish | :exclude_team) | ("sequel", :revise | :raise_reserve) => true
+    ("dots", :raise_reserve | :add_test | :add_revision) => endangers_itself
+    else => false
+  }
+
   expect broken == match (is_outdated, is_withdrawn) {
     (true, false) => "a request doesn't outlast what it was about"
     (false, true) if status != :waiting => "solvers ask for consent, and can't undo the answer"
