@@ -67,8 +67,10 @@ curl -s 127.0.0.1:8080$hunt/warnings -H "Authorization: Bearer $eve"
   `tests_per_revision` or `expected_revisions` withdraws the request too.
 - An open test is **abandoned** at once if one of its solvers is made an editor, or has a leak recorded
   of a secret that its revision relies on. That frees its place for someone fresh.
-- A puzzle is `running_low` once it has no more fresh solvers than its reserve plus its future tests.
-  Then it's `below_reserve`, and at last has `none_left`.
+- A puzzle's **fresh teams** are those that fit it and have only fresh solvers, even if they're testing.
+- A puzzle with a reserve or future tests gets the first **warning** that applies: `none_left`,
+  `below_reserve`, `too_few_teams` if it has fewer fresh teams than future tests, or `running_low` if
+  it has no more fresh solvers than its reserve plus `min_solvers` for each future test.
 
 ## Routes
 
@@ -87,7 +89,7 @@ rest are under `/hunts/:hunt`.
 | `POST /puzzles/:id/revisions` | A revision: `content`, `relies_on`, and optionally `reveals` and `hints`, each with `text` and `reveals` |
 | `GET /puzzles/:id/revisions/:number` | One revision, counting from 1 |
 | `GET /puzzles/:id/tests` | The puzzle's tests, with their times and feedback |
-| `GET /supply` | Each unfinished puzzle's fresh solvers and future tests |
+| `GET /supply` | Each unfinished puzzle's fresh solvers, fresh teams and future tests |
 | `GET /warnings` | The same for those that are running out, most urgent first |
 | `GET /consents` | Requests that are waiting, or `?status=granted`, `refused` or `used` |
 | `PUT /consents/:id` | A `decision`: `grant` or `refuse` |

@@ -17,6 +17,7 @@ data SupplyView is Json {
   puzzle: Text,
   title: Text,
   fresh_solvers: Int,
+  fresh_teams: Int,
   reserve: Int,
   future_tests: Int,
   warning: Warning?,
@@ -26,12 +27,13 @@ fn list_supply(caller: SignedIn<Text>, request: Request, hunt: Str) -> Listing<S
   database.read(request, state => {
     editor = state.editor(hunt, caller.id)
     items = state.supplies(editor).map(supply => {
-      Supply { puzzle, fresh_solvers, future_tests, warning } = supply
+      Supply { puzzle, fresh_solvers, fresh_teams, future_tests, warning } = supply
       plan = state.plan_of(editor, puzzle)
       SupplyView {
         puzzle,
         title: plan.title,
         fresh_solvers,
+        fresh_teams,
         reserve: plan.reserve,
         future_tests,
         warning,

@@ -74,6 +74,14 @@ fn Model.is_fresh(self, who: Who, puzzle: Puzzle) -> Bool {
 
 fn Model.fresh(self, puzzle: Puzzle) -> Int { @those_who(who => @is_fresh(who, puzzle)).size }
 
+fn Model.teams(self) -> List<List<Who>> {
+  Set.of(@those_who(who => @people[who].role == "volunteer").map(who => @team_of(who))).keys()
+}
+
+fn Model.fresh_teams(self, puzzle: Puzzle) -> Int {
+  @teams().count(team => puzzle.fits(team) and team.all(who => @is_fresh(who, puzzle)))
+}
+
 fn Model.unfilled(self, puzzle: Puzzle) -> Int {
   held = @runs.count(run => {
     run.puzzle.id == puzzle.id
@@ -94,10 +102,12 @@ fn Model.unfinished(self) -> List<Puzzle> {
 }
 
 fn Model.warning(self, puzzle: Puzzle) -> Text? {
-  (fresh, wanted) = (@fresh(puzzle), puzzle.draft.reserve + @future_tests(puzzle))
+  fresh = @fresh(puzzle)
+  wanted = puzzle.draft.reserve + puzzle.draft.min_solvers * @future_tests(puzzle)
   if wanted == 0 { return none }
   if fresh == 0 { return "none_left" }
   if fresh < puzzle.draft.reserve { return "below_reserve" }
+  if @fresh_teams(puzzle) < @future_tests(puzzle) { return "too_few_teams" }
   if fresh <= wanted { "running_low" } else { none }
 }
 
@@ -437,6 +447,7 @@ fn Model.check_supplies(self, listed: Reply, puzzles: [Puzzle]) {
   for at, puzzle in puzzles {
     expect listed.text_at("items.{at}.puzzle") == puzzle.id
     expect listed.int_at("items.{at}.fresh_solvers") == @fresh(puzzle)
+    expect listed.int_at("items.{at}.fresh_teams") == @fresh_teams(puzzle)
     expect listed.int_at("items.{at}.future_tests") == @future_tests(puzzle)
     expect listed.int_at("items.{at}.reserve") == puzzle.draft.reserve
     if @warning(puzzle) is some(level) { expect listed.text_at("items.{at}.warning") == level }
@@ -444,7 +455,7 @@ fn Model.check_supplies(self, listed: Reply, puzzles: [Puzzle]) {
 }
 
 fn Model.check_warnings(self, hunt: Hunt) {
-  levels: List<Text> = ["none_left", "below_reserve", "running_low"]
+  levels: List<Text> = ["none_left", "below_reserve", "too_few_teams", "running_low"]
   warned = levels.flat_map(level => @unfinished().filter(puzzle => @warning(puzzle) == level))
   @check_supplies(hunt.editor.get("{hunt.path}/warnings"), warned)
 }

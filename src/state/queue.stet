@@ -119,7 +119,13 @@ fn no_test_error(obstacle: Obstacle) -> error.Error {
   }
 }
 
-pub data Supply { puzzle: Text, fresh_solvers: Size, future_tests: Int, warning: Warning? }
+pub data Supply {
+  puzzle: Text,
+  fresh_solvers: Size,
+  fresh_teams: Size,
+  future_tests: Int,
+  warning: Warning?,
+}
 
 // How each unfinished puzzle stands.
 pub fn State.supplies(self, editor: Editor) -> List<Supply> {
@@ -127,16 +133,17 @@ pub fn State.supplies(self, editor: Editor) -> List<Supply> {
     @is_unfinished(editor.hunt, id) == any supply in result { supply.puzzle == id }
   }
 
-  claim every supply in result { @is_true_supply(supply, editor.hunt) }
+  claim every supply in result { @is_true_supply(supply, editor.hunt, @teams(editor.hunt)) }
 
-  pool = @pool(@everyone(editor.hunt))
+  teams = @teams(editor.hunt).map(team => @pool(team))
   @needs(editor.hunt).map(need => {
-    fresh_solvers = planner.count_fresh(pool, need.relies_on)
+    fresh = need.fresh_in(teams)
     Supply {
       puzzle: need.puzzle,
-      fresh_solvers,
+      fresh_solvers: fresh.solvers,
+      fresh_teams: fresh.teams,
       future_tests: need.future_tests,
-      warning: need.warning(fresh_solvers),
+      warning: need.warning(fresh),
     }
   })
 }

@@ -86,6 +86,45 @@ spec fn State.fresh_among(self, people: [InHunt], relies_on: [Secret]) -> Int {
   people.count(key => @is_fresh_solver(key, relies_on))
 }
 
+// ## Teams
+
+spec fn State.is_volunteer_in(self, hunt: Str, key: InHunt) -> Bool {
+  key.0 == hunt and @people.row(key)?.role == :volunteer
+}
+
+spec fn State.test_together(self, hunt: Str, one: InHunt, other: InHunt) -> Bool {
+  team = @people.row(one)?.team
+  @is_volunteer_in(hunt, one)
+    and @is_volunteer_in(hunt, other)
+    and (one == other or (team is not none and @people.row(other)?.team == team))
+}
+
+// Whether each is a whole team, and together they have each volunteer just once.
+spec fn State.are_teams(self, teams: [List<InHunt>], hunt: Str) -> Bool {
+  are_whole = every team in teams {
+    not team.is_empty() and team.all_distinct(key => key) and every member in team {
+      every other: InHunt { team.has(other) == @test_together(hunt, member, other) }
+    }
+  }
+
+  are_apart = every at, team in teams {
+    every earlier in 0..at {
+      every member in team { not teams[earlier].has(member) }
+    }
+  }
+
+  are_whole and are_apart and every key: InHunt {
+    if @is_volunteer_in(hunt, key) {
+      any team in teams { team.has(key) }
+    }
+  }
+}
+
+spec fn State.is_fresh_team(self, hunt: Str, puzzle: Str, team: [InHunt]) -> Bool {
+  revision = @latest_revision(hunt, puzzle) else return false
+  @fits(hunt, puzzle, team.size) and every key in team { @is_fresh_solver(key, revision.relies_on) }
+}
+
 // ## Consent
 
 // The consent with this id, if it's about just these solvers taking the puzzle's latest revision.
@@ -195,16 +234,19 @@ spec fn State.are_needs(self, needs: [Need], hunt: Str, solvers: [Text]) -> Bool
   }
 }
 
-spec fn State.is_true_supply(self, supply: Supply, hunt: Str) -> Bool {
+spec fn State.is_true_supply(self, supply: Supply, hunt: Str, teams: [List<InHunt>]) -> Bool {
   puzzle = @puzzles.row((hunt, supply.puzzle)) else return false
   revision = @latest_revision(hunt, supply.puzzle) else return false
   fresh = @fresh_among(@people.keys_in(:under(hunt)), revision.relies_on)
-  wanted = puzzle.plan.reserve + supply.future_tests
+  wanted = puzzle.plan.reserve + puzzle.plan.min_solvers * supply.future_tests
+  lacks_teams = supply.fresh_teams < supply.future_tests
   supply.fresh_solvers == fresh
+    and supply.fresh_teams == teams.count(team => @is_fresh_team(hunt, supply.puzzle, team))
     and supply.future_tests == @tests_to_come(hunt, supply.puzzle, puzzle)
     and match supply.warning {
-      none => fresh > wanted or wanted == 0
-      some(:running_low) => max(puzzle.plan.reserve, 1) <= fresh <= wanted
+      none => not lacks_teams and (fresh > wanted or wanted == 0)
+      some(:running_low) => not lacks_teams and max(puzzle.plan.reserve, 1) <= fresh <= wanted
+      some(:too_few_teams) => lacks_teams and max(puzzle.plan.reserve, 1) <= fresh
       some(:below_reserve) => 0 < fresh < puzzle.plan.reserve
       some(:none_left) => fresh == 0 and wanted > 0
     }

@@ -42,6 +42,24 @@ fn State.solvers_with(self, volunteer: Volunteer) -> List<Text> {
   solvers
 }
 
+type TeamKey = joined(team: Text) | alone(person: InHunt)
+
+fn State.team_key(self, person: InHunt) -> TeamKey {
+  if @person(person.0, person.1).team is some(team) { :joined(team) } else { :alone(person) }
+}
+
+// Each team's members. A volunteer in no team is a team of one.
+fn State.teams(self, hunt: Str) -> List<List<InHunt>> {
+  claim @are_teams(result, hunt)
+  claim every relies_on: List<Secret> {
+    result.sum(team => @fresh_among(team, relies_on))
+      == @fresh_among(@people.keys_in(:under(hunt)), relies_on)
+  }
+
+  volunteers = @everyone(hunt).filter(key => @has_role(hunt, key.1, :volunteer))
+  volunteers.group_by(key => @team_key(key)).values()
+}
+
 pub fn State.team(self, volunteer: Volunteer) -> Team {
   id = error.found(@person(volunteer.hunt, volunteer.id).team)
   Team { id, names: @names_of(volunteer.hunt, @team_members(volunteer.hunt, id)) }
