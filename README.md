@@ -89,6 +89,7 @@ rest are under `/hunts/:hunt`.
 | `POST /puzzles/:id/revisions` | A revision: `content`, `relies_on`, and optionally `reveals` and `hints`, each with `text` and `reveals` |
 | `GET /puzzles/:id/revisions/:number` | One revision, counting from 1 |
 | `GET /puzzles/:id/tests` | The puzzle's tests, with their times and feedback |
+| `GET /puzzles/:id/teams` | Every team's `members`, those of them who are `spoiled` for the puzzle, and whether it `fits` |
 | `GET /supply` | Each unfinished puzzle's fresh solvers, fresh teams and future tests |
 | `GET /warnings` | The same for those that are running out, most urgent first |
 | `GET /consents` | Requests that are waiting, or `?status=granted`, `refused` or `used` |

@@ -1,14 +1,16 @@
-// A volunteer's team. Forming or joining one leaves the last.
+// A volunteer's team, and editors' view of them all. Forming or joining one leaves the last.
 import json { Json }
 import server/http { Created, Reply, Request, Response, SignedIn }
 import server/verbs { Verbs }
-import /src/state/state { database, Team }
+import /src/state/state { database, Standing, Team }
+import ./paging { Listing }
 
 pub fn add_routes(edit router: http.Router<Text>) {
   router.read("GET /hunts/:hunt/me/team", show_team)
   router.write("POST /hunts/:hunt/me/team", form_team)
   router.write("PUT /hunts/:hunt/me/team", join_team)
   router.write("DELETE /hunts/:hunt/me/team", leave_team)
+  router.read("GET /hunts/:hunt/puzzles/:id/teams", list_teams)
 }
 
 data TeamView is Json { id: Text, members: List<Text> }
@@ -42,5 +44,11 @@ fn leave_team(caller: SignedIn<Text>, request: Request, hunt: Str) -> Response {
     volunteer = state.volunteer(hunt, tx.user_id)
     state.leave_team(volunteer)
     http.empty(204)
+  })
+}
+
+fn list_teams(caller: SignedIn<Text>, request: Request, hunt: Str, id: Str) -> Listing<Standing> {
+  database.read(request, state => Listing {
+    items: state.standings(state.editor(hunt, caller.id), id),
   })
 }

@@ -3,7 +3,7 @@
 import json
 import random { Rng }
 import server/scenarios { Reply, TestClient }
-import ./steps { Draft, Hint, Hunt, new_hunt, with_server }
+import ./steps { Draft, Hint, Hunt, Team, new_hunt, with_server }
 
 with scenarios
 
@@ -460,6 +460,20 @@ fn Model.check_warnings(self, hunt: Hunt) {
   @check_supplies(hunt.editor.get("{hunt.path}/warnings"), warned)
 }
 
+fn Model.names_of(self, people: [Who]) -> List<Text> {
+  people.map(who => @people[who].client.name).sorted()
+}
+
+fn Model.check_teams(self, hunt: Hunt, puzzle: Puzzle) {
+  teams = @teams().map(team => Team {
+    members: @names_of(team),
+    spoiled: @names_of(team.filter(who => not @is_fresh(who, puzzle))),
+    fits: puzzle.fits(team),
+  })
+
+  expect hunt.teams("{hunt.path}/puzzles/{puzzle.id}") == teams.sorted_by(team => team.members)
+}
+
 // The newest is listed first.
 fn Model.check_runs(self, hunt: Hunt) {
   listed = hunt.editor.get("{hunt.path}/tests?limit=200")
@@ -506,7 +520,7 @@ test "the server agrees with the model" {
   with_server(() => {
     hunt = new_hunt()
     var model = Model(hunt, edit rng)
-    for _ in 0..100 {
+    for step in 0..100 {
       match rng.below(8) {
         0 | 1 => model.play_editor(hunt, edit rng)
         2 => model.play_decision(hunt, edit rng)
@@ -515,6 +529,7 @@ test "the server agrees with the model" {
 
       model.check_supplies(hunt.editor.get("{hunt.path}/supply"), model.unfinished())
       model.check_warnings(hunt)
+      model.check_teams(hunt, model.puzzles[step % model.puzzles.size])
       for status in ["waiting", "granted"] { model.check_requests(hunt, status) }
     }
 

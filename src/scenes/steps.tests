@@ -109,6 +109,13 @@ pub fn Hunt.join_team(self, client: TestClient, id: Str) -> Reply {
   client.put("{@path}/me/team", json.object().put("id", id).finish())
 }
 
+pub data Team is json.Json { members: List<Text>, spoiled: List<Text>, fits: Bool }
+
+// What editors are told of who could test the puzzle at this path.
+pub fn Hunt.teams(self, puzzle: Str) -> List<Team> {
+  json.decode<List<Team>>(@editor.get("{puzzle}/teams").json_at("items")) catch e { panic("{e}") }
+}
+
 // Answers the request that a claim made, and returns the status.
 pub fn Hunt.decide(self, client: TestClient, asked: Reply, decision: Str) -> Int {
   body = json.object().put("decision", decision).finish()

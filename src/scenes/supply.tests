@@ -1,7 +1,7 @@
 // What editors are told about the teams that could test a puzzle.
 import server/scenarios
 import ./small_hunt { SmallHunt, usual_dots }
-import ./steps { with_server }
+import ./steps { Draft, Hint, Team, new_hunt, with_server }
 
 with scenarios
 
@@ -32,5 +32,49 @@ test "a puzzle's warning follows its teams as they regroup" {
     scene.leave_team("cyd")
     scene.form_team(["cyd", "gus"])
     expect standing(scene) is (3, some("running_low"))
+  })
+}
+
+test "editors see which teams fit, and who is spoiled or may be by a hint" {
+  with_server(() => {
+    scene = SmallHunt(Draft { ..usual_dots, stage: "draft", max_solvers: 2 })
+    hunt = scene.hunt
+    hints: List<Hint> = [Hint { text: "Listen.", reveals: ["a"] }]
+    _ = hunt.add_puzzle(Draft { ..usual_dots, title: "Other", relies_on: ["c"], hints })
+    scene.form_team(["ann", "bob"])
+    scene.form_team(["cyd", "dan", "fay"])
+    _ = hunt.leak("bob", ["a"])
+    expect standing(scene).0 == 1
+
+    claimed = scene.claim_test("gus")
+    expect claimed.text_at("title") == "Other" and standing(scene).0 == 0
+    expect hunt.teams(scene.dots) == [
+      Team { members: ["ann", "bob"], spoiled: ["bob"], fits: true },
+      Team { members: ["cyd", "dan", "fay"], spoiled: [], fits: false },
+      Team { members: ["gus"], spoiled: ["gus"], fits: true },
+    ]
+
+    expect scene.client("ann").get("{scene.dots}/teams").status() == 403
+    expect hunt.solve(scene.client("gus"), claimed).status() == 200
+    expect standing(scene).0 == 1
+  })
+}
+
+test "even a finished puzzle lists its teams, in byte order, and with only volunteers" {
+  with_server(() => {
+    hunt = new_hunt()
+    dots = hunt.add_puzzle(Draft { ..usual_dots, stage: "done" })
+    expect hunt.teams(dots).is_empty()
+    expect hunt.editor.get("{hunt.path}/puzzles/missing/teams").status() == 404
+
+    for name in ["cy9", "cy10", "gone"] { _ = hunt.add_person(name) }
+    _ = hunt.set_role("gone", "removed")
+    _ = hunt.form_team(["dan", "ann", "Zed"].map(name => hunt.add_person(name)))
+    for name in ["dan", "Zed"] { _ = hunt.leak(name, ["a"]) }
+    expect hunt.teams(dots) == [
+      Team { members: ["Zed", "ann", "dan"], spoiled: ["Zed", "dan"], fits: true },
+      Team { members: ["cy10"], spoiled: [], fits: true },
+      Team { members: ["cy9"], spoiled: [], fits: true },
+    ]
   })
 }

@@ -168,3 +168,7 @@ pub fn State.name_of(self, editor: Editor, id: Str) -> Text { @person(editor.hun
 fn State.names_of(self, hunt: Str, ids: [Text]) -> List<Text> {
   ids.map(id => @person(hunt, id).name)
 }
+
+fn State.sorted_names(self, people: [InHunt]) -> List<Text> {
+  people.map(((hunt, id)) => @person(hunt, id).name).sorted()
+}

@@ -148,6 +148,28 @@ pub fn State.supplies(self, editor: Editor) -> List<Supply> {
   })
 }
 
+// How a team stands toward one puzzle. `spoiled` are the members who aren't fresh solvers of it.
+pub data Standing is Json { members: List<Text>, spoiled: List<Text>, fits: Bool }
+
+// Every team's standing, in the order of their first members' names.
+pub fn State.standings(self, editor: Editor, id: Str) -> List<Standing> {
+  hunt = editor.hunt
+  Puzzle { plan, revision } = @puzzle(editor, id)
+  relies_on = @saved_revision(hunt, id, revision).relies_on
+  standings = @teams(hunt).map(team => {
+    spoiled = team.filter(
+      key => not (@as_solver(key) is some(solver) and planner.is_fresh(solver, relies_on))
+    )
+    Standing {
+      members: @sorted_names(team),
+      spoiled: @sorted_names(spoiled),
+      fits: plan.fits(team.size),
+    }
+  })
+
+  standings.sorted_by(standing => standing.members[0])
+}
+
 // The puzzles that solvers are saved for, oldest first, with any rulings about `solvers`.
 fn State.needs(self, hunt: Str, solvers: [Text] = []) -> List<Need> {
   claim @are_needs(result, hunt, solvers)
