@@ -83,10 +83,19 @@ def form_team(hunt, team):
     return captain
 
 
-def get_consent(editor, hunt, captain):
+def check_teams(editor, hunt, teams, fresh_teams):
+    for listing in ["supply", "warnings"]:
+        rows = call(listing, editor, "GET", f"{hunt}/{listing}")["items"]
+        assert [row["fresh_teams"] for row in rows] == [fresh_teams] * PUZZLES
+    listed = call("teams", editor, "GET", f"{hunt}/puzzles/{rows[0]['puzzle']}/teams")["items"]
+    assert len(listed) == teams and sum(len(team["members"]) for team in listed) == PEOPLE - 1
+    assert sum(not team["spoiled"] for team in listed) == fresh_teams
+
+
+def get_consent(editor, hunt, captain, shortfalls=PUZZLES):
     call("ask consent", captain, "POST", f"{hunt}/tests", status=202)
     [consent] = call("list consents", editor, "GET", f"{hunt}/consents")["items"]
-    assert len(consent["shortfalls"]) == PUZZLES - 1
+    assert len(consent["shortfalls"]) == shortfalls
     call("grant", editor, "PUT", f"{hunt}/consents/{consent['id']}", {"decision": "grant"}, 204)
     return consent
 
@@ -107,6 +116,14 @@ def outdate_grants(editor, hunt, captain):
         call("lower a reserve", editor, "PATCH", puzzle, {"reserve": PEOPLE - 1})
         call(step, editor, method, puzzle + path, body, status)
         assert not call("list consents", editor, "GET", f"{hunt}/consents?status=granted")["items"]
+
+
+def replan_the_tested_puzzle(editor, hunt, captain):
+    for plan in [{"min_solvers": 2}, {"max_solvers": TEAM - 1}]:
+        puzzle = f"{hunt}/puzzles/{get_consent(editor, hunt, captain)['puzzle']}"
+        call("change a range", editor, "PATCH", puzzle, plan)
+        assert not call("list consents", editor, "GET", f"{hunt}/consents?status=granted")["items"]
+        call("change a range", editor, "PATCH", puzzle, {"min_solvers": 1, "max_solvers": TEAM})
 
 
 def spoil_a_test(editor, hunt, captain, teammate):
@@ -136,7 +153,17 @@ try:
     editor = tokens[0]
     hunt = "/hunts/" + call("found", editor, "POST", "/hunts", {"name": "Large"}, 201)["id"]
     fill(editor, hunt, names[1:])
-    first, second = (form_team(hunt, tokens[at : at + TEAM]) for at in [1, TEAM + 1])
+    check_teams(editor, hunt, PEOPLE - 1, PEOPLE - 1)
+
+    # Someone alone is of the minimum size, so the puzzle isn't among its own shortfalls.
+    get_consent(editor, hunt, tokens[PEOPLE - 1], PUZZLES - 1)
+    test = call("claim", tokens[PEOPLE - 1], "POST", f"{hunt}/tests", status=201)
+    call("abandon", editor, "POST", f"{hunt}/tests/{test['id']}/abandon")
+
+    volunteers = tokens[1:PEOPLE]
+    captains = [form_team(hunt, volunteers[at : at + TEAM]) for at in range(0, PEOPLE - 1, TEAM)]
+    first, second = captains[:2]
+    replan_the_tested_puzzle(editor, hunt, first)
     outdate_grants(editor, hunt, first)
     take_a_test(editor, hunt, first)
     spoil_a_test(editor, hunt, second, names[2 * TEAM])
@@ -147,7 +174,8 @@ try:
     for listing in ["people?limit=200", "secrets", "puzzles", "tests?limit=200", "supply"]:
         assert call(listing, editor, "GET", f"{hunt}/{listing}")["items"]
     warnings = call("warnings", editor, "GET", f"{hunt}/warnings")["items"]
-    assert [warning["fresh_solvers"] for warning in warnings] == [PEOPLE - 1 - 2 * TEAM] * PUZZLES
+    assert [warning["fresh_solvers"] for warning in warnings] == [PEOPLE - 2 - 2 * TEAM] * PUZZLES
+    check_teams(editor, hunt, len(captains), len(captains) - 3)
 finally:
     server.kill()
     server.wait()
