@@ -1,6 +1,9 @@
 // Chooses the test that a team should take next. Here a solver is just the secrets that they've
 // seen, and someone who tests alone is a team of one.
 
+pub const max_team_size = 20
+
+pub type TeamSize = Int where 1 <= it <= max_team_size
 pub type Secret = u16
 pub type Solver = Set<Secret>
 
@@ -12,8 +15,8 @@ pub data Need {
   is_open: Bool,         // whether it wants a test now
   future_tests: u16,     // of this revision and of those to come
   reserve: Size = 0,
-  min_solvers: u8 = 1,
-  max_solvers: u8 = 20,
+  min_solvers: TeamSize = 1,
+  max_solvers: TeamSize = max_team_size,
   ruling: Ruling = :undecided,
 }
 
@@ -47,7 +50,7 @@ pub fn Need.fits(self, team_size: Size) -> Bool { @min_solvers <= team_size <= @
 // How many fresh solvers a team's test has to leave the puzzle itself, unless editors consent. A
 // team of the minimum size is never held back, since no test could use fewer.
 fn Need.kept_for_later_tests(self, team_size: Size) -> Int {
-  if team_size > @min_solvers { Int(@min_solvers) * (Int(@future_tests) - 1) } else { 0 }
+  if team_size > @min_solvers { @min_solvers * (Int(@future_tests) - 1) } else { 0 }
 }
 
 // `others` are the volunteers outside the team. A tie goes to the puzzle that the fewest of them
@@ -262,7 +265,7 @@ pub fn Need.warning(self, fresh: Fresh) -> Warning? {
   if fresh.solvers == 0 { return :none_left }
   if fresh.solvers < @reserve { return :below_reserve }
   if fresh.teams < @future_tests { return :too_few_teams }
-  wanted = @reserve + Int(@min_solvers) * Int(@future_tests)
+  wanted = @reserve + @min_solvers * Int(@future_tests)
   if fresh.solvers <= wanted { :running_low } else { none }
 }
 

@@ -178,3 +178,78 @@ proof fn team_counts_alike(state: State, told: Briefing, need: Need) {
   claim planner.count_fresh(told.team, need.relies_on)
     == told.solvers.count(id => state.knows_none(told.hunt, id, need.relies_on))
 }
+
+// ## From groups of volunteers to teams
+
+spec fn State.team_of(self, person: InHunt) -> TeamKey {
+  if @people.row(person)?.team is some(id) { :joined(id) } else { :alone(person) }
+}
+
+type Groups = Map<TeamKey, List<InHunt>>
+
+spec fn State.are_grouped(self, people: [InHunt], groups: Groups) -> Bool {
+  have_everyone = every key in people { groups.has(@team_of(key)) }
+  have_everyone and every team, group in groups {
+    not group.is_empty() and identical(group, people.filter(key => @team_of(key) == team))
+  }
+}
+
+proof fn groups_are_teams(state: State, hunt: Str, volunteers: [InHunt], groups: Groups) {
+  require every key: InHunt { volunteers.has(key) == state.is_volunteer_in(hunt, key) }
+  require volunteers.all_distinct(key => key), state.are_grouped(volunteers, groups)
+  claim state.are_teams(groups.values(), hunt)
+
+  prove every team, group in groups {
+    every key: InHunt {
+      group.has(key) == (volunteers.has(key) and state.team_of(key) == team)
+    }
+  }
+
+  prove every _, group in groups { group.all_distinct(key => key) }
+}
+
+proof fn groups_have_all_fresh(
+  state: State,
+  everyone: [InHunt],
+  volunteers: [InHunt],
+  groups: Groups,
+) {
+  require volunteers == everyone.filter(key => state.people.row(key)?.role == :volunteer)
+  require state.are_grouped(volunteers, groups)
+  claim every relies_on: List<Secret> {
+    groups.values().sum(team => state.fresh_among(team, relies_on))
+      == state.fresh_among(everyone, relies_on)
+  } by {
+    sum_by_groups(
+      volunteers,
+      key => state.team_of(key),
+      groups,
+      key => if state.is_fresh_solver(key, relies_on) { 1 } else { 0 },
+    )
+    prove state.fresh_among(volunteers, relies_on) == state.fresh_among(everyone, relies_on)
+  }
+}
+
+proof fn fresh_alike(
+  state: State,
+  hunt: Str,
+  teams: [List<InHunt>],
+  pools: [List<Solver>],
+  need: Need,
+) {
+  require state.is_true_of_rows(need, hunt, [])
+  require pools.size == teams.size and every at, team in teams {
+    pools[at].size == team.size and every relies_on: List<Secret> {
+      planner.count_fresh(pools[at], relies_on) == state.fresh_among(team, relies_on)
+    }
+  }
+
+  claim pools.sum(pool => planner.count_fresh(pool, need.relies_on))
+    == teams.sum(team => state.fresh_among(team, need.relies_on))
+  claim pools.count(pool => planner.is_fresh_team(pool, need))
+    == teams.count(team => state.is_fresh_team(hunt, need.puzzle, team))
+
+  prove every at, team in teams {
+    planner.is_fresh_team(pools[at], need) == state.is_fresh_team(hunt, need.puzzle, team)
+  }
+}

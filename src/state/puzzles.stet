@@ -10,7 +10,6 @@ pub type Stage = draft | testing | done
 pub type Reserve = Int where 0 <= it <= max_people
 pub type TestCount = Int where 1 <= it <= 100
 pub type RevisionNumber = Int where 1 <= it <= max_revisions
-pub type TeamSize = Int where 1 <= it <= max_team_size
 
 // What editors may change about a puzzle without revising it.
 pub data Plan is Json {

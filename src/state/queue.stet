@@ -135,9 +135,11 @@ pub fn State.supplies(self, editor: Editor) -> List<Supply> {
 
   claim every supply in result { @is_true_supply(supply, editor.hunt, @teams(editor.hunt)) }
 
-  teams = @teams(editor.hunt).map(team => @pool(team))
+  teams = @teams(editor.hunt)
+  pools = teams.map(team => @pool(team))
   @needs(editor.hunt).map(need => {
-    fresh = need.fresh_in(teams)
+    fresh = need.fresh_in(pools)
+    proof fresh_alike(self, editor.hunt, teams, pools, need)
     Supply {
       puzzle: need.puzzle,
       fresh_solvers: fresh.solvers,
@@ -213,14 +215,15 @@ fn State.need(self, hunt: Str, id: Str, solvers: [Text]) -> Need {
     is_open: plan.stage == :testing and unfilled > 0,
     future_tests: u16(unfilled + revisions_to_come * plan.tests_per_revision),
     reserve: plan.reserve,
-    min_solvers: u8(plan.min_solvers),
-    max_solvers: u8(plan.max_solvers),
+    min_solvers: plan.min_solvers,
+    max_solvers: plan.max_solvers,
     ruling: @ruling(hunt, id, solvers),
   }
 }
 
 // Those of these people who are volunteers, as the planner sees them.
 fn State.pool(self, people: [InHunt]) -> List<Solver> {
+  claim result.size == people.count(key => @people.row(key)?.role == :volunteer)
   claim every relies_on: List<Secret> {
     planner.count_fresh(result, relies_on) == @fresh_among(people, relies_on)
   }

@@ -8,7 +8,9 @@ import settings
 import server/members
 import server/saved_state { Tx }
 import server/store { InMemory, Index, Indexes, Page, Table }
-import /src/planner { Need, Obstacle, Ruling, Secret, Shortfall, Solver, Warning }
+import /src/planner {
+  max_team_size, Need, Obstacle, Ruling, Secret, Shortfall, Solver, TeamSize, Warning,
+}
 
 // A hunt's id, and the id of something in it.
 type InHunt = (Text, Text)

@@ -3,8 +3,6 @@
 // guessed.
 part of state
 
-const max_team_size = 20
-
 pub data Team { id: Text, names: List<Text> }
 
 fn State.team_members(self, hunt: Str, team: Str) -> List<Text> {
@@ -45,7 +43,10 @@ fn State.solvers_with(self, volunteer: Volunteer) -> List<Text> {
 type TeamKey = joined(team: Text) | alone(person: InHunt)
 
 fn State.team_key(self, person: InHunt) -> TeamKey {
-  if @person(person.0, person.1).team is some(team) { :joined(team) } else { :alone(person) }
+  claim result == @team_of(person)
+
+  team = @people.read(person, row => row.team) else panic("a person's row is never removed")
+  if team is some(id) { :joined(id) } else { :alone(person) }
 }
 
 // Each team's members. A volunteer in no team is a team of one.
@@ -56,8 +57,17 @@ fn State.teams(self, hunt: Str) -> List<List<InHunt>> {
       == @fresh_among(@people.keys_in(:under(hunt)), relies_on)
   }
 
-  volunteers = @everyone(hunt).filter(key => @has_role(hunt, key.1, :volunteer))
-  volunteers.group_by(key => @team_key(key)).values()
+  everyone = @everyone(hunt)
+  volunteers = everyone.filter(key => @people.read(key, person => person.role) == :volunteer)
+  groups = volunteers.group_by(key => @team_key(key))
+  prove every key in volunteers { @team_key(key) == @team_of(key) }
+  prove every team, group in groups {
+    identical(group, volunteers.filter(key => @team_key(key) == team))
+  }
+
+  proof groups_are_teams(self, hunt, volunteers, groups)
+  proof groups_have_all_fresh(self, everyone, volunteers, groups)
+  groups.values()
 }
 
 pub fn State.team(self, volunteer: Volunteer) -> Team {
