@@ -120,7 +120,9 @@ they cover what an older version saved (see NOTES.md).
   a secret that it relies on. Only you can put yourself in a team, and you can't join one while you or
   it is testing.
 - A test drops no other unfinished puzzle below its reserve, or further below it, unless someone who
-  is still an editor agreed to leave it that few solvers, for that revision and that team.
+  is still an editor agreed to leave it that few solvers, for that revision and that team. A team
+  larger than a puzzle's minimum needs the same consent to leave it too few for its own later tests.
+- A test begins only with a team that fits its puzzle, whatever was granted.
 - A test is of the latest revision of a puzzle that's in testing and has a place free. Only its
   solvers take its hints or report on it, while they're volunteers. It never changes once it's over.
 - An open test is abandoned in the change that makes one of its solvers an editor, and no report is
@@ -131,24 +133,25 @@ they cover what an older version saved (see NOTES.md).
 - Only a hunt's editors change its secrets and puzzles, give other people roles, or grant or refuse
   consent. A revision never changes, and nor do a request's terms. A hunt's last editor stays one.
 - A refused request stays refused until an editor grants it. A grant is used up only by its own test.
-- No request is left waiting or granted by a change that revises the puzzle to be tested or marks it
-  done, or that revises one among its shortfalls or raises that one's reserve. Only such a change, or
-  its own solvers, can withdraw a grant, though an editor may still refuse it.
+- No request is left waiting or granted by any of the changes to a puzzle that are said above to
+  withdraw it. Only such a change, or its own solvers, can withdraw a grant, though an editor may still
+  refuse it.
 - A hunt is founded only by someone who passes the check against `FOUNDERS`. Reading that setting and
   matching its names are only tested.
 
 **Proved of the functions that the routes call,** on the stored rows. A new route that went around
 one wouldn't be covered. That each handler passes the real caller and sends what it's given is only
 tested.
-- A team that isn't testing gets a test whenever one is open, fresh for it, and breaks no reserve by
-  more than was granted. No other such test spoils fewer future tests, as they're counted above. That
-  count is at least the number of tests, of any puzzle, that it would leave with no fresh solver.
+- A team that isn't testing gets a test whenever one is open, fresh for it, fits it, and has no
+  shortfall beyond what was granted. No other such test spoils fewer future tests, as they're counted
+  above. That count is at least the number of tests, of any puzzle, that it would leave with no fresh
+  solver, were each to take just one.
 - A leak that's recorded abandons the person's open test just when that test's own revision relies on
   one of its secrets, and changes no other test.
-- A new request for consent lists just the puzzles that its test would drop below their reserves,
-  each with the number of fresh solvers that it would have left.
-- Each unfinished puzzle's fresh solvers and future tests are counted as described above. It has a
-  warning, of the right level, just when it wants solvers and is running low, or worse.
+- A new request for consent is from a team that fits. It lists just its test's shortfalls, each with
+  the number of fresh solvers that the puzzle would have left.
+- Each unfinished puzzle's fresh solvers, fresh teams and future tests are counted as described above,
+  and it has just the warning that they call for. So it has one whenever it's short of fresh teams.
 - A test is shown only to editors and its solvers, with the revision that it began with and the hints
   that were taken. Whether anyone but an editor is shown it or refused, the answer doesn't depend on
   what's in its other hints, on other revisions, on secrets or on other people's tests.
@@ -159,6 +162,6 @@ tested.
   solver's report. They don't compare how long a reply takes. Which test a volunteer gets, if any,
   does depend on hidden puzzles, and an id shows when its puzzle or test was made.
 - How ties are broken, which test editors are asked about, when else a waiting request is withdrawn,
-  and the order of warnings. Random hunts are played against a slow model, while teams, roles and
-  puzzles change and requests wait.
+  the code of a claim's 409, a puzzle's list of teams, and the order of warnings. Random hunts are
+  played against a slow model, while teams, roles and puzzles change and requests wait.
 - Requests made at the same time, crashes, quotas, and a hunt at its limits on the built server.

@@ -9,7 +9,7 @@
 // - A spoiled test is reported, a grant outlasts the puzzles that it was about, or a stranger
 //   founds a hunt. Those rules cover that too, except for a leak, which `State.record_leak` claims.
 // - A test spoils more than it has to. `State.claim_test` claims that it doesn't.
-// - A puzzle runs out of solvers unnoticed. `State.supplies` claims when editors are warned.
+// - A puzzle runs out of solvers or teams unnoticed. `State.supplies` claims when editors are warned.
 // - A volunteer reads a puzzle or a hint that they weren't given. State's tables are private, and
 //   only a `Handout` shows part of a puzzle without an `Editor`. state/privacy.stet proves that one
 //   gives nothing else away.
