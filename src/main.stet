@@ -2,14 +2,14 @@
 // will need them. routes/ has the HTTP API, and state/ has the stored data and its rules.
 //
 // What must never happen, and what stops it:
-// - Someone tests a puzzle whose secret they or a teammate have seen, or that's forgotten.
-//   The rules in state/rules.stet refuse that, and it's proved that no route tries.
+// - Someone tests a puzzle whose secret they or a teammate have seen, or what they saw is
+//   forgotten. The rules in state/rules.stet refuse that, and it's proved that no route tries.
 // - A team tests a puzzle that it doesn't fit, or without consent breaks a reserve or uses up the
 //   solvers of that puzzle's later tests. The same rules refuse that.
 // - A spoiled test is reported, a grant outlasts the puzzles that it was about, or a stranger
 //   founds a hunt. Those rules cover that too, except for a leak, which `State.record_leak` claims.
 // - A test spoils more than it has to. `State.claim_test` claims that it doesn't.
-// - A puzzle runs out of solvers or teams unnoticed. `State.supplies` claims when editors are warned.
+// - A puzzle runs out of solvers or teams unnoticed. `State.supplies` claims when it has a warning.
 // - A volunteer reads a puzzle or a hint that they weren't given. State's tables are private, and
 //   only a `Handout` shows part of a puzzle without an `Editor`. state/privacy.stet proves that one
 //   gives nothing else away.
