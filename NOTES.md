@@ -2,7 +2,9 @@
 
 ## Open questions
 
-None.
+- Should taking back a leak be refused if a test also showed the person that secret, or they've stepped
+  down as an editor since it was listed? Rules 2 and 7 keep it on their record, whichever came first.
+  For now the reply is 200 with that secret still in `seen`, and the others that it names come off.
 
 ## What must always hold
 
@@ -16,7 +18,8 @@ None.
 7. An editor who steps down has seen every secret listed so far.
 8. Only an editor can undo a refusal of consent, by granting it.
 9. No report is accepted for a test once one of its solvers has been made an editor, or has had a
-   leak recorded of a secret that the test's own revision relies on.
+   leak recorded of a secret that the test's own revision relies on, unless that leak was taken back
+   before the test began.
 10. No grant lets a test break a puzzle's reserve if that puzzle was revised, or its reserve raised,
     after the grant was given.
 11. When `FOUNDERS` is set, nobody else founds a hunt.
@@ -24,6 +27,8 @@ None.
 13. No team larger than a puzzle's minimum, by testing it, leaves it too few fresh solvers for its
     remaining tests without an editor's consent.
 14. Editors are warned of every unfinished puzzle with fewer fresh teams than future tests.
+15. Only a hunt's editor can take back a leak.
+16. Taking back a leak changes nobody else's record, and no secret that it doesn't name.
 
 ## Other rules
 
@@ -43,7 +48,11 @@ None.
 - A puzzle's own secrets are those that it relies on. Knowing one that it only reveals doesn't rule
   you out, so someone who solved the early puzzles can still test the final.
 - A puzzle's answer is a secret like any other, so it's protected only if editors list it. If they
-  left a secret off a revision, they record a leak for those who tested it.
+  left a secret off a revision, they record a leak for those who tested it. That can be taken back
+  like any other leak.
+- Taking back a leak reopens no test that it abandoned, and leaves the counts in a request for consent
+  as they were.
+- An editor's leak can be taken back, even by that editor. Rule 7 still applies when they step down.
 - Someone who tested an earlier revision may test a later one that relies on nothing they've seen.
 - A test keeps its revision and title if the puzzle changes meanwhile.
 - A volunteer has one open test at most. Tests never expire, but one is abandoned once none of its
@@ -85,6 +94,7 @@ None.
   editor among its solvers: its report gets 409 `test_over`, and it holds its place until it's
   abandoned, as it is if that editor steps down.
 - A puzzle from before rule 12 is for teams of 1 to 20.
+- Whatever someone had seen before rule 15 stays on their record, even if its leak is recorded again.
 - An account may found 20 hunts. A hunt may have 1,000 people (counting those removed), 2,000
   secrets, 500 puzzles and 10,000 requests for consent. A team may have 20 members.
 - A puzzle may have 50 revisions, each wanting up to 100 tests. A revision relies on 1 to 20 secrets,
