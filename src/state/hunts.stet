@@ -15,7 +15,13 @@ HuntIndexes is Indexes<Text, Hunt> {
 // Someone who is removed keeps their row, so that they aren't fresh again if they come back.
 pub type Role = editor | volunteer | removed
 
-pub data Person { name: Text, role: Role, seen: Set<Secret> = Set(), team: Text? = none }
+pub data Person {
+  name: Text,
+  role: Role,
+  seen: Set<Secret> = Set(),
+  team: Text? = none,
+  only_leaked: Set<Secret> = Set(),  // the part of `seen` that's known to come from leaks alone
+}
 
 data PersonIndexes { account: Index<Text>, edited_hunt: Index<Text>, team: Index<InHunt> }
 
@@ -35,7 +41,7 @@ pub check Editor { pub readonly hunt: Text, pub readonly id: Text }
 pub check Volunteer { pub readonly hunt: Text, pub readonly id: Text }
 
 fn State.has_role(self, hunt: Str, id: Str, role: Role) -> Bool {
-  @people.get((hunt, id))?.role == role
+  @people.read((hunt, id), person => person.role) == role
 }
 
 // To anyone outside it, a hunt doesn't exist.
@@ -148,7 +154,7 @@ fn State.change_role(edit self, edit tx: Tx, hunt: Str, id: Str, role: Role) {
 
   // An editor can read everything, which spoils any test of theirs, and they take it all with them.
   if role == :editor or person.role == :editor { @abandon_test_of(hunt, id) }
-  if person.role == :editor { person.seen.extend(@listed_secrets(hunt)) }
+  if person.role == :editor { person.see_for_good(@listed_secrets(hunt)) }
   person.role = role
   person.team = none
   @people.put((hunt, id), person)
@@ -170,5 +176,9 @@ fn State.names_of(self, hunt: Str, ids: [Text]) -> List<Text> {
 }
 
 fn State.sorted_names(self, people: [InHunt]) -> List<Text> {
-  people.map(((hunt, id)) => @person(hunt, id).name).sorted()
+  names = people.map(key => {
+    @people.read(key, person => person.name) else panic("a person's row is never removed")
+  })
+
+  names.sorted()
 }

@@ -249,15 +249,15 @@ fn State.as_solver(self, key: InHunt) -> Solver? {
   }
 
   (hunt, id) = key
-  var person = @person(hunt, id)
-  if person.role != :volunteer { return none }
+  var seen = @people.read(key, person => person.seen) else panic("a person's row is never removed")
+  if not @has_role(hunt, id, :volunteer) { return none }
   if @open_test(hunt, id) is some((_, test)) {
-    person.seen.extend(@saved_revision(hunt, test.puzzle, test.revision).hinted())
+    seen.extend(@saved_revision(hunt, test.puzzle, test.revision).hinted())
   }
 
   prove every secret: Secret {
-    person.seen.has(secret) == (@person(hunt, id).seen.has(secret) or @may_yet_see(key, secret))
+    seen.has(secret) == (@person(hunt, id).seen.has(secret) or @may_yet_see(key, secret))
   }
 
-  person.seen
+  seen
 }

@@ -41,7 +41,7 @@ pub State is saved_state.Stored {
       was?.role != :editor
         or now?.role == :editor
         or (now is some(person)
-          and after.listed_secrets(hunt).all(secret => person.seen.has(secret)))
+          and after.listed_secrets(hunt).all(secret => person.has_seen_for_good(secret)))
     })
 
     kept_spoiled = tx.keeps_rule("an editor who steps down has seen every secret", editors_saw_all)
@@ -339,13 +339,13 @@ fn State.are_between_tests(self, hunt: Str, joiner: Str, team: Str) -> Bool {
 
 fn State.has_recorded(self, hunt: Str, test: Test) -> Bool {
   revision = @revisions.get((hunt, test.puzzle, test.revision)) else return false
-  @have_seen(hunt, test.solvers, revision.relies_on)
-    and @have_seen(hunt, test.solvers, revision.reveals)
+  @have_seen_for_good(hunt, test.solvers, revision.relies_on)
+    and @have_seen_for_good(hunt, test.solvers, revision.reveals)
 }
 
 fn State.has_recorded_hint(self, hunt: Str, test: Test, at: Int) -> Bool {
   revision = @revisions.get((hunt, test.puzzle, test.revision)) else return false
-  revision.hints.get(at) is some(hint) and @have_seen(hunt, test.solvers, hint.reveals)
+  revision.hints.get(at) is some(hint) and @have_seen_for_good(hunt, test.solvers, hint.reveals)
 }
 
 fn learns_only_by_testing(before: State, after: State, key: InHunt) -> Bool {
@@ -369,9 +369,14 @@ fn State.just_shown(self, key: InHunt) -> Set<Secret> {
   shown
 }
 
-fn State.have_seen(self, hunt: Str, ids: [Text], secrets: [Secret]) -> Bool {
+fn Person.has_seen_for_good(self, secret: Secret) -> Bool {
+  @seen.has(secret) and not @only_leaked.has(secret)
+}
+
+fn State.have_seen_for_good(self, hunt: Str, ids: [Text], secrets: [Secret]) -> Bool {
   ids.all(
-    id => @people.get((hunt, id)) is some(person) and secrets.all(secret => person.seen.has(secret))
+    id => @people.get((hunt, id)) is some(person)
+      and secrets.all(secret => person.has_seen_for_good(secret))
   )
 }
 

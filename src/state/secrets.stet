@@ -79,15 +79,23 @@ pub fn State.record_leak(edit self, editor: Editor, id: Str, names: [Text]) -> P
     }
   }
 
-  if not @people.has((editor.hunt, id)) { fail error.not_found() }
+  var person = error.found(@people.get((editor.hunt, id)))
   leaked = @secrets_named(editor, names, "secrets")
-  @show_secrets(editor.hunt, [id], leaked)
+  person.only_leaked.extend(leaked.filter(secret => not person.seen.has(secret)))
+  person.seen.extend(leaked)
+  @people.put((editor.hunt, id), person)
   @abandon_if_spoiled(editor.hunt, id, leaked)
-  @person(editor.hunt, id)
+  person
+}
+
+// Records what this service showed them, which they know even if a leak of it was a mistake.
+fn Person.see_for_good(edit self, secrets: [Secret]) {
+  @seen.extend(secrets)
+  for secret in secrets { @only_leaked.swap_remove(secret) }
 }
 
 fn State.show_secrets(edit self, hunt: Str, ids: [Text], secrets: [Secret]) {
-  claim @have_seen(hunt, ids, secrets)
+  claim @have_seen_for_good(hunt, ids, secrets)
   claim every key: InHunt {
     every secret: Secret {
       if @knows(key, secret) and not (old self).knows(key, secret) {
@@ -98,7 +106,7 @@ fn State.show_secrets(edit self, hunt: Str, ids: [Text], secrets: [Secret]) {
 
   for id in ids {
     var person = @person(hunt, id)
-    person.seen.extend(secrets)
+    person.see_for_good(secrets)
     @people.put((hunt, id), person)
   }
 }

@@ -81,6 +81,10 @@ fn State.force_seen(edit self, id: Str, secrets: [Secret]) {
   expect @people.update(("h", id), person => person.seen = Set.of(secrets))
 }
 
+fn State.force_only_leaked(edit self, id: Str, secrets: [Secret]) {
+  expect @people.update(("h", id), person => person.only_leaked = Set.of(secrets))
+}
+
 test "what someone has seen is never erased" {
   rule = "what someone has seen is never erased"
   var start = sample()
@@ -103,6 +107,10 @@ test "an editor who steps down has seen every secret" {
 
   start.force_seen("eve", [morse, flags])
   expect start.broken_by("eve", state => state.force_role("eve", role)) == ""
+
+  start.force_only_leaked("eve", [flags])
+  expect start.broken_by("eve", state => state.force_role("eve", role))
+    == "an editor who steps down has seen every secret"
 }
 
 test "only an editor lists a secret, and it stays listed" {
@@ -192,6 +200,10 @@ test "two tests that begin in one change can't share the last place" {
 test "what a test shows is recorded for each solver" {
   rule = "what a test shows is recorded for each solver"
   expect sample().broken_by("ann", state => state.force_test("dots", ["ann"])) == rule
+  expect rule == sample().broken_by("ann", state => {
+    state.test_dots(["ann"])
+    state.force_only_leaked("ann", [morse])
+  })
 
   var start = sample()
   start.force_puzzle("dots", Revision { content: "...", relies_on: [morse], reveals: [theme] })
@@ -262,6 +274,12 @@ test "hints are taken one by one, and what each shows is recorded" {
   expect start.broken_by("ann", state => state.force_hints(1, [flags])) == ""
   expect start.broken_by("ann", state => state.force_hints(1, [])) == rule
   expect start.broken_by("ann", state => state.force_hints(2, [])) == rule
+
+  // A leak that's on record doesn't stand in for the hint.
+  start.force_seen("ann", [morse, flags])
+  start.force_only_leaked("ann", [flags])
+  expect start.broken_by("ann", state => state.force_hints(1, [flags])) == ""
+  expect start.broken_by("ann", state => state.force_hints(1, [])) == rule
 }
 
 test "only its solvers take a test, but an editor may abandon it" {
