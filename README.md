@@ -72,6 +72,18 @@ curl -s 127.0.0.1:8080$hunt/warnings -H "Authorization: Bearer $eve"
   `below_reserve`, `too_few_teams` if it has fewer fresh teams than future tests, or `running_low` if
   it has no more fresh solvers than its reserve plus `min_solvers` for each future test.
 
+## Taking back a leak
+
+Any editor can take back a leak that was recorded by mistake, and from then on the hunt goes by the
+corrected record. Tests and requests for consent stay as they are, so a test that the leak abandoned
+stays abandoned.
+
+**Check `seen` in the reply.** It's 200 even if a secret has to stay there, as these do:
+- One that a test or a hint showed the person, before or after the leak.
+- One that was listed by the time that they stepped down as an editor.
+- One that was on their record before the server had this feature. **Those older leaks can't be taken
+  back,** even if they're recorded again, since older data doesn't say how a secret was learned.
+
 ## Routes
 
 `POST /join` and `POST /login` take a `name` and a `password`, and return a bearer `token`, which
@@ -84,6 +96,7 @@ rest are under `/hunts/:hunt`.
 | `POST /people` | Gives the account `name` a `role`: `editor`, `volunteer` or `removed` |
 | `GET`, `POST /secrets` | The hunt's `secrets`. List each one before anything names it |
 | `POST /leaks` | Records that `name` learned these `secrets` outside a test |
+| `POST /leaks/retract` | Takes back the leak of these `secrets` for `name`, and returns the person |
 | `GET`, `POST /puzzles` | A new puzzle has the fields of a plan and of its first revision |
 | `PATCH /puzzles/:id` | Changes the plan: `title`, `stage` (`draft`, `testing` by default, or `done`), `reserve` (2), `tests_per_revision` (2), `expected_revisions` (1, in all), `min_solvers` (1) and `max_solvers` (20). The last two are 1 to 20, and the minimum can't be above the maximum |
 | `POST /puzzles/:id/revisions` | A revision: `content`, `relies_on`, and optionally `reveals` and `hints`, each with `text` and `reveals` |

@@ -11,6 +11,7 @@ pub fn add_routes(edit router: http.Router<Text>) {
   router.read("GET /hunts/:hunt/secrets", list_secrets)
   router.write("POST /hunts/:hunt/secrets", add_secrets)
   router.write("POST /hunts/:hunt/leaks", record_leak)
+  router.write("POST /hunts/:hunt/leaks/retract", retract_leak)
 }
 
 data Named is Json { secrets: SecretNames }
@@ -36,6 +37,15 @@ fn record_leak(caller: SignedIn<Text>, request: Request, hunt: Str, leak: Leak) 
     editor = state.editor(hunt, tx.user_id)
     id = error.found(tx.members.by_name(leak.name)).id
     person = state.record_leak(editor, id, leak.secrets)
+    http.json_of(200, person_view(state, editor, id, person))
+  })
+}
+
+fn retract_leak(caller: SignedIn<Text>, request: Request, hunt: Str, leak: Leak) -> Response {
+  database.write(request, caller, (state, tx) => {
+    editor = state.editor(hunt, tx.user_id)
+    id = error.found(tx.members.by_name(leak.name)).id
+    person = state.retract_leak(editor, id, leak.secrets)
     http.json_of(200, person_view(state, editor, id, person))
   })
 }

@@ -45,8 +45,16 @@ pub fn Hunt.list_secrets(self, secrets: [Text]) {
   expect @editor.post("{@path}/secrets", body).status() == 204
 }
 
+pub fn leak_body(name: Str, secrets: [Text]) -> Text {
+  json.object().put("name", name).put("secrets", secrets).finish()
+}
+
 pub fn Hunt.leak(self, name: Str, secrets: [Text]) -> Reply {
-  @editor.post("{@path}/leaks", json.object().put("name", name).put("secrets", secrets).finish())
+  @editor.post("{@path}/leaks", leak_body(name, secrets))
+}
+
+pub fn Hunt.retract(self, name: Str, secrets: [Text]) -> Reply {
+  @editor.post("{@path}/leaks/retract", leak_body(name, secrets))
 }
 
 pub data Hint { text: Text, reveals: List<Text> = [] }

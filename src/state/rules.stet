@@ -30,12 +30,23 @@ pub State is saved_state.Stored {
     proved require kept_roles
 
     nothing_forgotten = people.all_changes(before.people, (_, was, now) => match was {
-      some(earlier) => now is some(later) and later.seen.has_all(earlier.seen)
+      some(earlier) => now is some(later) and earlier.seen.all(secret => {
+        earlier.only_leaked.has(secret) or later.has_seen_for_good(secret)
+      })
       none => true
     })
 
-    kept_memory = tx.keeps_rule("what someone has seen is never erased", nothing_forgotten)
+    kept_memory = tx.keeps_rule("nothing but a leak is ever erased", nothing_forgotten)
     proved require kept_memory
+
+    editors_retract = people.all_changes(before.people, ((hunt, _), was, now) => {
+      earlier = was else return true
+      before.has_role(hunt, tx.user_id, :editor)
+        or (now is some(later) and later.seen.has_all(earlier.seen))
+    })
+
+    kept_leaks = tx.keeps_rule("only an editor takes back a leak", editors_retract)
+    proved require kept_leaks
 
     editors_saw_all = people.all_changes(before.people, ((hunt, _), was, now) => {
       was?.role != :editor

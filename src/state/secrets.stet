@@ -88,6 +88,17 @@ pub fn State.record_leak(edit self, editor: Editor, id: Str, names: [Text]) -> P
   person
 }
 
+// A secret stays on their record if they also saw it in a test or as an editor, or may have.
+pub fn State.retract_leak(edit self, editor: Editor, id: Str, names: [Text]) -> Person {
+  var person = error.found(@people.get((editor.hunt, id)))
+  named = Set.of(@secrets_named(editor, names, "secrets"))
+  mistaken = named.intersection(person.only_leaked)
+  person.seen.remove_all(mistaken)
+  person.only_leaked.remove_all(mistaken)
+  @people.put((editor.hunt, id), person)
+  person
+}
+
 // Records what this service showed them, which they know even if a leak of it was a mistake.
 fn Person.see_for_good(edit self, secrets: [Secret]) {
   @seen.extend(secrets)

@@ -85,13 +85,36 @@ fn State.force_only_leaked(edit self, id: Str, secrets: [Secret]) {
   expect @people.update(("h", id), person => person.only_leaked = Set.of(secrets))
 }
 
-test "what someone has seen is never erased" {
-  rule = "what someone has seen is never erased"
+test "nothing but a leak is ever erased" {
+  rule = "nothing but a leak is ever erased"
   var start = sample()
   start.force_seen("ann", [morse])
   expect start.broken_by("eve", state => state.force_seen("ann", [flags, morse])) == ""
   expect start.broken_by("eve", state => state.force_seen("ann", [flags])) == rule
   expect start.broken_by("eve", state => state.people.remove(("h", "ann"))) == rule
+
+  // Otherwise a second change could erase it.
+  expect start.broken_by("eve", state => state.force_only_leaked("ann", [morse])) == rule
+}
+
+test "only an editor takes back a leak" {
+  var start = sample()
+  start.people.insert(("another hunt", "zed"), Person { name: "zed", role: :editor })
+  start.force_seen("ann", [morse])
+  start.force_only_leaked("ann", [morse])
+  expect start.broken_by("eve", state => state.force_seen("ann", [])) == ""
+  expect start.broken_by(each("ann", "bo", "zed"), state => state.force_seen("ann", []))
+    == "only an editor takes back a leak"
+}
+
+test "a secret in older data can't be taken back, even if its leak is recorded again" {
+  var state = sample()
+  eve = state.editor("h", "eve")
+  names: List<Text> = ["morse", "flags"]
+  state.add_secrets(eve, names)
+  state.force_seen("ann", [morse])
+  expect state.record_leak(eve, "ann", names).seen.keys() == [morse, flags]
+  expect state.retract_leak(eve, "ann", names).seen.keys() == [morse]
 }
 
 test "an editor who steps down has seen every secret" {

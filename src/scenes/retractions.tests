@@ -1,0 +1,127 @@
+// Taking back a leak that was recorded by mistake.
+import server/scenarios { TestClient, anonymous, kill, start }
+import ./steps { Draft, Hunt, Team, leak_body, new_hunt, with_server }
+
+with scenarios
+
+const usual_dots = Draft { title: "Dots", relies_on: ["a"] }
+
+data Scene { hunt: Hunt, dots: Text, ann: TestClient, bob: TestClient }
+
+fn Scene.new(dots: Draft) -> Scene {
+  hunt = new_hunt()
+  (ann, bob) = (hunt.add_person("ann"), hunt.add_person("bob"))
+  hunt.list_secrets(["a", "b", "c"])
+  Scene { hunt, dots: hunt.add_puzzle(dots), ann, bob }
+}
+
+test "someone whose leak is taken back can test the puzzle" {
+  with_server(() => {
+    Scene { hunt, ann, .. } = Scene(usual_dots)
+    _ = hunt.leak("ann", ["a", "b"])
+    refused = hunt.claim_test(ann)
+    expect refused.status() == 409 and refused.text_at("error") == "nothing_to_test"
+
+    corrected = hunt.retract("ann", ["a"])
+    expect corrected.status() == 200 and corrected.json_at("seen") == `["b"]`
+    claimed = hunt.claim_test(ann)
+    expect claimed.status() == 201 and claimed.text_at("title") == "Dots"
+    expect hunt.solve(ann, claimed).status() == 200
+  })
+}
+
+test "supply, warnings and teams go by the corrected record" {
+  with_server(() => {
+    Scene { hunt, dots, ann, bob } = Scene(usual_dots)
+    _ = hunt.form_team([ann, bob])
+    for name in ["ann", "bob"] { _ = hunt.leak(name, ["a"]) }
+    expect hunt.editor.get("{hunt.path}/warnings").text_at("items.0.warning") == "none_left"
+
+    _ = hunt.retract("ann", ["a"])
+    warned = hunt.editor.get("{hunt.path}/warnings")
+    expect warned.int_at("items.0.fresh_solvers") == 1 and warned.int_at("items.0.fresh_teams") == 0
+    expect warned.text_at("items.0.warning") == "too_few_teams"
+    expect hunt.teams(dots) == [Team { members: ["ann", "bob"], spoiled: ["bob"], fits: true }]
+    expect hunt.claim_test(ann).status() == 409
+
+    _ = hunt.retract("bob", ["a"])
+    supply = hunt.editor.get("{hunt.path}/supply")
+    expect supply.int_at("items.0.fresh_solvers") == 2 and supply.int_at("items.0.fresh_teams") == 1
+    expect hunt.editor.get("{hunt.path}/warnings").int_at("items.size") == 0
+  })
+}
+
+test "one retraction is enough, it outlasts a restart, and the leak can be recorded again" {
+  with_server(() => {
+    Scene { hunt, ann, .. } = Scene(usual_dots)
+    for _ in 0..2 { expect hunt.leak("ann", ["a"]).status() == 200 }
+    kill()
+    start([])
+    expect hunt.retract("ann", ["a"]).json_at("seen") == "[]"
+
+    again = hunt.retract("ann", ["a", "c"])
+    expect again.status() == 200 and again.json_at("seen") == "[]"
+    kill()
+    start([])
+    expect hunt.person("ann").seen.is_empty()
+
+    _ = hunt.leak("ann", ["a"])
+    expect hunt.claim_test(ann).status() == 409
+  })
+}
+
+test "a retraction is refused just as a leak is, and then changes nothing" {
+  with_server(() => {
+    Scene { hunt, ann, .. } = Scene(usual_dots)
+    (eve, zed) = (hunt.editor, new_hunt("zed").editor)
+    _ = hunt.leak("ann", ["a"])
+    for (client, body, status) in [
+      (ann, leak_body("ann", ["a"]), 403),
+      (zed, leak_body("ann", ["a"]), 404),
+      (anonymous(), leak_body("ann", ["a"]), 401),
+      (eve, leak_body("ann", ["a", "zzz"]), 400),
+      (eve, leak_body("zed", ["a"]), 404),
+      (eve, leak_body("zed", ["zzz"]), 404),
+      (eve, leak_body("nobody", ["a"]), 404),
+      (ann, leak_body("ann", ["a", " "]), 400),
+    ] {
+      refused = client.post("{hunt.path}/leaks/retract", body)
+      expect refused.status() == status
+      expect refused.body == client.post("{hunt.path}/leaks", body).body
+    }
+
+    expect hunt.retract("ann", ["a", "zzz"]).text_at("error") == "unknown_secret"
+    expect hunt.person("ann").seen == ["a"]
+  })
+}
+
+test "another editor can take back a leak, even for someone who was removed" {
+  with_server(() => {
+    Scene { hunt, ann, bob, .. } = Scene(usual_dots)
+    _ = hunt.leak("bob", ["a"])
+    _ = hunt.set_role("bob", "removed")
+    _ = hunt.set_role("ann", "editor")
+    corrected = Hunt { ..hunt, editor: ann }.retract("bob", ["a"])
+    expect corrected.status() == 200
+    expect corrected.text_at("role") == "removed" and corrected.json_at("seen") == "[]"
+
+    _ = hunt.set_role("bob", "volunteer")
+    expect hunt.claim_test(bob).status() == 201
+  })
+}
+
+test "a request for consent goes on waiting, and the next claim is judged afresh" {
+  with_server(() => {
+    Scene { hunt, ann, .. } = Scene(Draft { ..usual_dots, reveals: ["b"] })
+    _ = hunt.add_puzzle(Draft { title: "Final", relies_on: ["b"], stage: "draft", reserve: 1 })
+    _ = hunt.leak("bob", ["b"])
+    expect hunt.claim_test(ann).status() == 202
+    waiting = hunt.editor.get("{hunt.path}/consents")
+    expect waiting.int_at("items.size") == 1
+
+    _ = hunt.retract("bob", ["b"])
+    expect hunt.editor.get("{hunt.path}/consents").body == waiting.body
+    expect hunt.claim_test(ann).status() == 201
+    expect hunt.editor.get("{hunt.path}/consents").int_at("items.size") == 0
+  })
+}
