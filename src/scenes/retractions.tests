@@ -1,6 +1,7 @@
 // Taking back a leak that was recorded by mistake.
+import tasks
 import server/scenarios { TestClient, anonymous, kill, start }
-import ./steps { Draft, Hunt, Team, leak_body, new_hunt, with_server }
+import ./steps { Draft, Hint, Hunt, Team, leak_body, new_hunt, with_server }
 
 with scenarios
 
@@ -123,5 +124,81 @@ test "a request for consent goes on waiting, and the next claim is judged afresh
     expect hunt.editor.get("{hunt.path}/consents").body == waiting.body
     expect hunt.claim_test(ann).status() == 201
     expect hunt.editor.get("{hunt.path}/consents").int_at("items.size") == 0
+  })
+}
+
+// ## What can't be taken back
+
+const hinted_dots = Draft {
+  ..usual_dots,
+  reveals: ["b"],
+  hints: [Hint { text: "Listen.", reveals: ["c"] }],
+}
+
+test "what a test showed stays, whether its leak came before or after" {
+  with_server(() => {
+    Scene { hunt, ann, .. } = Scene(hinted_dots)
+    if each(false, true) { expect hunt.leak("ann", ["b", "c"]).status() == 200 }
+    claimed = hunt.claim_test(ann)
+    expect hunt.take_hint(ann, claimed, 1).status() == 200
+    expect hunt.abandon(ann, claimed).status() == 200
+
+    expect hunt.leak("ann", ["a", "b", "c"]).status() == 200
+    expect hunt.retract("ann", ["a", "b", "c"]).status() == 200
+    expect hunt.person("ann").seen.sorted() == ["a", "b", "c"]
+    expect hunt.claim_test(ann).text_at("error") == "nothing_to_test"
+  })
+}
+
+test "a leak of what an open test only hints at is taken back, until the hint is taken" {
+  with_server(() => {
+    Scene { hunt, ann, bob, .. } = Scene(hinted_dots)
+    _ = hunt.form_team([ann, bob])
+    _ = hunt.leak("bob", ["c"])
+    claimed = hunt.claim_test(ann)
+    expect hunt.retract("bob", ["a", "b", "c"]).json_at("seen") == `["a","b"]`
+
+    _ = hunt.leak("bob", ["c"])
+    expect bob.delete("{hunt.path}/me").status() == 204
+    expect hunt.take_hint(ann, claimed, 1).status() == 200
+    expect hunt.retract("bob", ["c"]).json_at("seen") == `["a","b","c"]`
+  })
+}
+
+test "a test that a leak abandoned stays abandoned" {
+  with_server(() => {
+    Scene { hunt, ann, .. } = Scene(usual_dots)
+    claimed = hunt.claim_test(ann)
+    _ = hunt.leak("ann", ["a"])
+    expect hunt.retract("ann", ["a"]).json_at("seen") == `["a"]`
+    expect ann.get(hunt.test_path(claimed)).text_at("status") == "abandoned"
+    expect hunt.solve(ann, claimed).text_at("error") == "test_over"
+  })
+}
+
+test "an editor who steps down keeps every secret so far, whatever was leaked" {
+  with_server(() => {
+    hunt = Scene(usual_dots).hunt
+    _ = hunt.set_role("ann", "editor")
+    _ = hunt.leak("ann", ["a", "b"])
+    expect hunt.retract("ann", ["b"]).json_at("seen") == `["a"]`
+
+    _ = hunt.set_role("ann", each("volunteer", "removed"))
+    hunt.list_secrets(["later"])
+    expect hunt.leak("ann", ["c", "later"]).int_at("seen.size") == 4
+    expect hunt.retract("ann", ["a", "b", "c", "later"]).json_at("seen") == `["a","b","c"]`
+  })
+}
+
+test "when a retraction races a claim, the test begins only after it, and stays on record" {
+  with_server(() => {
+    Scene { hunt, ann, .. } = Scene(usual_dots)
+    _ = hunt.leak("ann", ["a"])
+    replies = simulate(only: [], () => tasks.map_index(2, i => {
+      if i == 0 { hunt.retract("ann", ["a"]) } else { hunt.claim_test(ann) }
+    }))
+
+    expect replies[0].json_at("seen") == "[]"
+    expect (replies[1].status(), hunt.person("ann").seen.has("a")) is (201, true) | (409, false)
   })
 }
