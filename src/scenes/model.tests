@@ -16,7 +16,15 @@ type Who = Size
 // She is always an editor. The others' roles and teams change.
 const founder: Who = 0
 
-data Person { client: TestClient, role: Text, seen: List<Text> = [], team: Text? = none }
+data Person {
+  client: TestClient,
+  role: Text,
+  shown: List<Text> = [],  // in tests, or as an editor
+  leaks: List<Text> = [],
+  team: Text? = none,
+}
+
+fn Person.seen(self) -> List<Text> { @shown + @leaks }
 
 data Puzzle { id: Text, draft: Draft, revision: Int = 1 }
 
@@ -63,7 +71,7 @@ fn Model.open_run(self, who: Who) -> Size? {
 }
 
 fn Model.is_fresh(self, who: Who, puzzle: Puzzle) -> Bool {
-  var within_reach = copy @people[who].seen
+  var within_reach = @people[who].seen()
   if @open_run(who) is some(at) {
     within_reach += @runs[at].puzzle.draft.hints.flat_map(hint => hint.reveals)
   }
@@ -123,7 +131,7 @@ fn Model.withdraw_outdated(edit self, is_outdated: fn(Request) -> Bool) {
 
 fn Model.assign(edit self, run: Run) {
   for who in run.solvers {
-    @people[who].seen += run.puzzle.draft.relies_on + run.puzzle.draft.reveals
+    @people[who].shown += run.puzzle.draft.relies_on + run.puzzle.draft.reveals
   }
 
   @withdraw_requests(run.solvers)
@@ -223,7 +231,7 @@ fn Model.play_on(edit self, hunt: Hunt, who: Who, at: Size, edit rng: Rng) {
   edit run = @runs[at]
   if rng.below(2) == 0 and run.hints_taken < run.puzzle.draft.hints.size {
     for solver in run.solvers {
-      @people[solver].seen += run.puzzle.draft.hints[run.hints_taken].reveals
+      @people[solver].shown += run.puzzle.draft.hints[run.hints_taken].reveals
     }
 
     run.hints_taken += 1
@@ -373,11 +381,22 @@ fn Model.leak(edit self, hunt: Hunt, edit rng: Rng) {
   }
 
   expect hunt.leak(@people[who].client.name, secrets).status() == 200
-  @people[who].seen += secrets
+  @people[who].leaks += secrets
   if @open_run(who) is some(at)
       and @runs[at].puzzle.draft.relies_on.any(secret => secrets.has(secret)) {
     @runs[at].status = "abandoned"
   }
+}
+
+// It names about half of the hunt's secrets, however the person came by them, if they did at all.
+fn Model.retract(edit self, hunt: Hunt, edit rng: Rng) {
+  with_leaks = @those_who(other => not @people[other].leaks.is_empty())
+  who = rng.choice(with_leaks) else return
+  secrets = Set.of(@secrets).keys().filter(_ => rng.below(2) == 0)
+  edit person = @people[who]
+  expect hunt.retract(person.client.name, secrets).status() == 200
+  person.leaks.retain(secret => not secrets.has(secret))
+  expect Set.of(hunt.person(person.client.name).seen) == Set.of(person.seen())
 }
 
 // Those who aren't volunteers are likelier to be picked, so that the hunt doesn't run out of them.
@@ -394,7 +413,7 @@ fn Model.set_role(edit self, hunt: Hunt, who: Who, role: Str) {
   edit person = @people[who]
   expect hunt.set_role(person.client.name, role).status() == 200
   if person.role == role { return }
-  if person.role == "editor" { person.seen += @secrets }
+  if person.role == "editor" { person.shown += @secrets }
   person.role = role
   person.team = none
   @withdraw_requests([who])
@@ -527,6 +546,7 @@ test "the server agrees with the model" {
         else => model.play_volunteer(hunt, edit rng)
       }
 
+      if rng.below(12) == 0 { model.retract(hunt, edit rng) }
       model.check_supplies(hunt.editor.get("{hunt.path}/supply"), model.unfinished())
       model.check_warnings(hunt)
       model.check_teams(hunt, model.puzzles[step % model.puzzles.size])
@@ -536,7 +556,7 @@ test "the server agrees with the model" {
     model.check_runs(hunt)
     for status in ["refused", "used"] { model.check_requests(hunt, status) }
     for person in model.people {
-      expect Set.of(hunt.person(person.client.name).seen) == Set.of(person.seen)
+      expect Set.of(hunt.person(person.client.name).seen) == Set.of(person.seen())
     }
   })
 }
