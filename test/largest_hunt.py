@@ -132,6 +132,13 @@ def spoil_a_test(editor, hunt, captain, teammate):
     assert call("show a test", captain, "GET", test)["status"] == "abandoned"
 
 
+def take_back_leaks(editor, hunt, name, shown):
+    everything = {"name": name, "secrets": SECRETS}
+    call("leak", editor, "POST", f"{hunt}/leaks", everything)
+    person = call("retract a leak", editor, "POST", f"{hunt}/leaks/retract", everything)
+    assert sorted(person["seen"]) == shown
+
+
 def take_a_test(editor, hunt, captain):
     test = begin_test(editor, hunt, captain)
     for number in range(1, 21):
@@ -171,6 +178,8 @@ try:
     server.kill()
     server.wait()
     server = start()
+    take_back_leaks(editor, hunt, names[1], shown=SECRETS)
+    take_back_leaks(editor, hunt, names[3 * TEAM], shown=[])
     for listing in ["people?limit=200", "secrets", "puzzles", "tests?limit=200", "supply"]:
         assert call(listing, editor, "GET", f"{hunt}/{listing}")["items"]
     warnings = call("warnings", editor, "GET", f"{hunt}/warnings")["items"]
