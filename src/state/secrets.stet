@@ -42,6 +42,10 @@ pub fn State.add_secrets(edit self, editor: Editor, names: [Text]) {
 
 // `field` is where the names are in the request.
 pub fn State.secrets_named(self, editor: Editor, names: [Text], field: Str) -> List<Secret> {
+  claim every secret: Secret {
+    if succeeds { result.has(secret) == @is_named(editor.hunt, names, secret) }
+  }
+
   var secrets = List<Secret>()
   for at, name in names {
     secret = @secrets.get((editor.hunt, name)) else {
@@ -79,6 +83,13 @@ pub fn State.record_leak(edit self, editor: Editor, id: Str, names: [Text]) -> P
     }
   }
 
+  // Each secret that it adds to their record can be taken back.
+  claim every secret: Secret {
+    was = (old self).knowledge((editor.hunt, id), secret)
+    is_new = succeeds and was == :unseen and @is_named(editor.hunt, names, secret)
+    @knowledge((editor.hunt, id), secret) == if is_new { :leaked } else { was }
+  }
+
   var person = error.found(@people.get((editor.hunt, id)))
   leaked = @secrets_named(editor, names, "secrets")
   person.only_leaked.extend(leaked.filter(secret => not person.seen.has(secret)))
@@ -90,6 +101,27 @@ pub fn State.record_leak(edit self, editor: Editor, id: Str, names: [Text]) -> P
 
 // A secret stays on their record if they also saw it in a test or as an editor, or may have.
 pub fn State.retract_leak(edit self, editor: Editor, id: Str, names: [Text]) -> Person {
+  claim succeeds == (old self).is_valid_leak(editor.hunt, id, names)
+  claim if fails { identical(self, old self) } else { @people.row((editor.hunt, id)) == result }
+
+  // It changes no other row, and nobody's role or team.
+  claim identical(self, State { ..old self, people: @people })
+  claim every key: InHunt {
+    (was, now) = ((old self).people.row(key), @people.row(key))
+    if key == (editor.hunt, id) {
+      now?.name == was?.name and now?.role == was?.role and now?.team == was?.team
+    } else {
+      identical(now, was)
+    }
+  }
+
+  // Just the named secrets that they had only from a leak come off their record.
+  claim every secret: Secret {
+    was = (old self).knowledge((editor.hunt, id), secret)
+    is_mistaken = succeeds and was == :leaked and @is_named(editor.hunt, names, secret)
+    @knowledge((editor.hunt, id), secret) == if is_mistaken { :unseen } else { was }
+  }
+
   var person = error.found(@people.get((editor.hunt, id)))
   named = Set.of(@secrets_named(editor, names, "secrets"))
   mistaken = named.intersection(person.only_leaked)
@@ -101,6 +133,11 @@ pub fn State.retract_leak(edit self, editor: Editor, id: Str, names: [Text]) -> 
 
 // Records what this service showed them, which they know even if a leak of it was a mistake.
 fn Person.see_for_good(edit self, secrets: [Secret]) {
+  claim every secret: Secret {
+    @seen.has(secret) == ((old @seen).has(secret) or secrets.has(secret))
+      and @only_leaked.has(secret) == ((old @only_leaked).has(secret) and not secrets.has(secret))
+  }
+
   @seen.extend(secrets)
   for secret in secrets { @only_leaked.swap_remove(secret) }
 }

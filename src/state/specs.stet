@@ -86,6 +86,25 @@ spec fn State.fresh_among(self, people: [InHunt], relies_on: [Secret]) -> Int {
   people.count(key => @is_fresh_solver(key, relies_on))
 }
 
+// ## Taking back a leak
+
+type Knowledge = unseen | leaked | seen_for_good
+
+spec fn State.knowledge(self, key: InHunt, secret: Secret) -> Knowledge {
+  person = @people.row(key) else return :unseen
+  if not person.seen.has(secret) { return :unseen }
+  if person.only_leaked.has(secret) { :leaked } else { :seen_for_good }
+}
+
+spec fn State.is_named(self, hunt: Str, names: [Text], secret: Secret) -> Bool {
+  any name in names { @secrets.row((hunt, name)) == secret }
+}
+
+spec fn State.is_valid_leak(self, hunt: Str, id: Str, names: [Text]) -> Bool {
+  @people.row((hunt, id)) is not none
+    and every name in names { @secrets.row((hunt, name)) is not none }
+}
+
 // ## Teams
 
 spec fn State.is_volunteer_in(self, hunt: Str, key: InHunt) -> Bool {
