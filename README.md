@@ -81,8 +81,9 @@ stays abandoned.
 **Check `seen` in the reply.** It's 200 even if a secret has to stay there, as these do:
 - One that a test or a hint showed the person, before or after the leak.
 - One that was listed by the time that they stepped down as an editor.
-- One that was on their record before the server had this feature. **Those older leaks can't be taken
-  back,** even if they're recorded again, since older data doesn't say how a secret was learned.
+- One that was on their record before the upgrade that added `POST /leaks/retract`. **Those older leaks
+  can't be taken back,** even if they're recorded again, since older data doesn't say how a secret was
+  learned.
 
 ## Routes
 
@@ -141,8 +142,9 @@ they cover what an older version saved (see NOTES.md).
 - An open test is abandoned in the change that makes one of its solvers an editor, and no report is
   accepted while one of them is.
 - The secrets of a test, and of each hint that's taken, are recorded for all of its solvers. An
-  editor who steps down has seen every secret listed so far. Nothing that's seen is ever erased.
-  Only an editor can record a secret that someone's test didn't show them.
+  editor who steps down has seen every secret listed so far. None of that is ever erased, even by
+  taking back a leak. Only a hunt's editor can record a secret that someone's test didn't show them, or
+  take one off their record.
 - Only a hunt's editors change its secrets and puzzles, give other people roles, or grant or refuse
   consent. A revision never changes, and nor do a request's terms. A hunt's last editor stays one.
 - A refused request stays refused until an editor grants it. A grant is used up only by its own test.
@@ -161,6 +163,10 @@ tested.
   solver, were each to take just one.
 - A leak that's recorded abandons the person's open test just when that test's own revision relies on
   one of its secrets, and changes no other test.
+- Each secret that a leak adds to someone's record is marked as one that can be taken back. A
+  retraction removes just the marked secrets that it names, and changes nobody else's record, no role or
+  team, no test and no request for consent. An editor's is refused only if the person was never in the
+  hunt or a secret isn't listed, and then changes nothing. Finding the account by name is only tested.
 - A new request for consent is from a team that fits. It lists just its test's shortfalls, each with
   the number of fresh solvers that the puzzle would have left.
 - Each unfinished puzzle's fresh solvers, fresh teams and future tests are counted as described above,
@@ -175,6 +181,7 @@ tested.
   solver's report. They don't compare how long a reply takes. Which test a volunteer gets, if any,
   does depend on hidden puzzles, and an id shows when its puzzle or test was made.
 - How ties are broken, which test editors are asked about, when else a waiting request is withdrawn,
-  the code of a claim's 409, a puzzle's list of teams, and the order of warnings. Random hunts are
-  played against a slow model, while teams, roles and puzzles change and requests wait.
+  the code of a claim's 409, a puzzle's list of teams, the order of warnings, and that a leak stays one
+  that can be taken back until the person is shown its secret. Random hunts are played against a slow
+  model, while teams, roles, puzzles and leaks change and requests wait.
 - Requests made at the same time, crashes, quotas, and a hunt at its limits on the built server.

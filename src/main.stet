@@ -4,6 +4,8 @@
 // What must never happen, and what stops it:
 // - Someone tests a puzzle whose secret they or a teammate have seen, or what they saw is
 //   forgotten. The rules in state/rules.stet refuse that, and it's proved that no route tries.
+// - Someone who isn't an editor takes back a leak, or a retraction erases more than the leaks that
+//   it names. Those rules let only an editor erase only a leak. `State.retract_leak` claims which.
 // - A team tests a puzzle that it doesn't fit, or without consent breaks a reserve or uses up the
 //   solvers of that puzzle's later tests. The same rules refuse that.
 // - A spoiled test is reported, a grant outlasts the puzzles that it was about, or a stranger
