@@ -125,17 +125,22 @@ NOTES.md has the limits.
 
 ## What's proved and what's tested
 
-The proofs trust the server library's store and sign-in. They say nothing of a request that panics,
-which saves nothing, and they know only what editors have listed and what's on record as seen. Nor do
-they cover what an older version saved (see NOTES.md).
+The proofs are about what's on record: the secrets that editors listed, and who is recorded as having
+seen them. **That the record matches what was sent is only tested.** That goes for a puzzle's plan,
+secrets and hints, a person's role, a report, and whether an editor chose to grant or refuse.
 
-**Proved of every change that any route can save,** and checked again as it's saved:
+The proofs also trust the server library's store and sign-in. They don't cover what an older version
+saved (see NOTES.md), or a request that panics, which saves nothing.
+
+**Proved of every change that any route can save,** and checked again as it's saved. These limit what
+can happen, and don't promise that a request succeeds.
 - A test goes only to the volunteer who claims it and their whole team, none of whom has by then seen
   a secret that it relies on. Only you can put yourself in a team, and you can't join one while you or
   it is testing.
-- A test drops no other unfinished puzzle below its reserve, or further below it, unless someone who
-  is still an editor agreed to leave it that few solvers, for that revision and that team. A team
-  larger than a puzzle's minimum needs the same consent to leave it too few for its own later tests.
+- A test needs consent to drop another unfinished puzzle below its reserve, or further below it. So
+  does a team larger than a puzzle's minimum, to leave that puzzle too few solvers for its later tests.
+  The consent has to be from someone who is still an editor, for that revision and that team, and to
+  leave that few solvers.
 - A test begins only with a team that fits its puzzle, whatever was granted.
 - A test is of the latest revision of a puzzle that's in testing and has a place free. Only its
   solvers take its hints or report on it, while they're volunteers. It never changes once it's over.
@@ -146,34 +151,36 @@ they cover what an older version saved (see NOTES.md).
   taking back a leak. Only a hunt's editor can record a secret that someone's test didn't show them, or
   take one off their record.
 - Only a hunt's editors change its secrets and puzzles, give other people roles, or grant or refuse
-  consent. A revision never changes, and nor do a request's terms. A hunt's last editor stays one.
+  consent. A revision never changes, and nor do the terms of a request for consent.
+- A hunt's last editor stays one. Counting its editors is only tested.
 - A refused request stays refused until an editor grants it. A grant is used up only by its own test.
-- No request is left waiting or granted by any of the changes to a puzzle that are said above to
-  withdraw it. Only such a change, or its own solvers, can withdraw a grant, though an editor may still
-  refuse it.
+- A waiting or granted request never outlasts a change to a puzzle that should withdraw it (see "How
+  tests are chosen"). Only such a change, or its own solvers, can withdraw a grant, though an editor may
+  still refuse it.
 - A hunt is founded only by someone who passes the check against `FOUNDERS`. Reading that setting and
   matching its names are only tested.
 
-**Proved of the functions that the routes call,** on the stored rows. A new route that went around
-one wouldn't be covered. That each handler passes the real caller and sends what it's given is only
+**Proved of the functions that today's routes call.** A new route that went around one wouldn't be
+covered. That each route passes on the real caller, and replies with the function's answer, is only
 tested.
-- A team that isn't testing gets a test whenever one is open, fresh for it, fits it, and has no
-  shortfall beyond what was granted. No other such test spoils fewer future tests, as they're counted
-  above. That count is at least the number of tests, of any puzzle, that it would leave with no fresh
-  solver, were each to take just one.
+- A team that isn't testing gets a test whenever some puzzle needs one, the team fits it and is fresh
+  for it, and any shortfall has been granted. Of those puzzles, it gets one that spoils the fewest future
+  tests. That count misses no future test that would be left without a fresh solver, supposing that
+  each takes just one.
 - A leak that's recorded abandons the person's open test just when that test's own revision relies on
   one of its secrets, and changes no other test.
-- Each secret that a leak adds to someone's record is marked as one that can be taken back. A
-  retraction removes just the marked secrets that it names, and changes nobody else's record, no role or
-  team, no test and no request for consent. An editor's is refused only if the person was never in the
-  hunt or a secret isn't listed, and then changes nothing. Finding the account by name is only tested.
+- Each secret that a leak adds to someone's record is marked as leaked. Taking back a leak removes just
+  the marked secrets that it names. It changes nobody else's record, and no role, team, test or request
+  for consent.
+- An editor is refused a retraction only if the person was never in the hunt or a secret isn't listed,
+  and then nothing changes. Finding the person by name is only tested.
 - A new request for consent is from a team that fits. It lists just its test's shortfalls, each with
   the number of fresh solvers that the puzzle would have left.
 - Each unfinished puzzle's fresh solvers, fresh teams and future tests are counted as described above,
   and it has just the warning that they call for. So it has one whenever it's short of fresh teams.
 - A test is shown only to editors and its solvers, with the revision that it began with and the hints
-  that were taken. Whether anyone but an editor is shown it or refused, the answer doesn't depend on
-  what's in its other hints, on other revisions, on secrets or on other people's tests.
+  that were taken. Anyone but an editor who asks for a test by its id learns nothing, even from a
+  refusal, of what's in its other hints, other revisions, secrets or other people's tests.
 
 **Only tested:**
 - Who may read through the other routes, and that a volunteer's lists and writes give nothing away.
@@ -181,7 +188,7 @@ tested.
   solver's report. They don't compare how long a reply takes. Which test a volunteer gets, if any,
   does depend on hidden puzzles, and an id shows when its puzzle or test was made.
 - How ties are broken, which test editors are asked about, when else a waiting request is withdrawn,
-  the code of a claim's 409, a puzzle's list of teams, the order of warnings, and that a leak stays one
-  that can be taken back until the person is shown its secret. Random hunts are played against a slow
-  model, while teams, roles, puzzles and leaks change and requests wait.
+  the code of a claim's 409, a puzzle's list of teams, the order of warnings, and that a secret stays
+  marked as leaked until the person is shown it. Random hunts are played against a slow model, while
+  teams, roles, puzzles and leaks change and requests wait.
 - Requests made at the same time, crashes, quotas, and a hunt at its limits on the built server.
