@@ -63,3 +63,76 @@ Three slips were made together in a scratch copy, and `stet prove` still proved 
 
 The committed code has none of them, and tests cover each of those jobs. README.md now calls the jobs
 only tested.
+
+## 2027-01-08, a second review, of 635e831
+
+**One small bug, which loses no data.** The code is the same as at 51f5df7, so this review looked where
+the one above didn't.
+
+### The bug: a role in another hunt changes the answer to a retry
+
+- **Input.** Ann is a volunteer in Eve's hunt. She sends `POST /tests` with `Idempotency-Key: claim-1`, and
+  gets 201 with Dots. Dan, who isn't in that hunt, founds his own, adds Ann as a volunteer, and then makes
+  her an editor. Removing her does the same. Ann repeats her claim in Eve's hunt, with the same key.
+- **The right answer** is the same 201. NOTES.md says that on every route "a retry with the same
+  `Idempotency-Key` gets its first answer", and nothing has changed in Eve's hunt. Holding back a reply is
+  fair for someone who has lost the right to see it, but Ann hasn't.
+- **The program** answers 409 `already_done`, a code that neither README.md nor NOTES.md gives. The claim
+  isn't made twice, and `GET /tests` still shows her test.
+
+### What was tried, on the built server
+
+- The limit of 10,000 requests for consent, with 498 shortfalls each. Paging gave each once, the next
+  request got 409 `quota`, and withdrawing 10,000 grants in one revision took 0.46 s.
+- 500 puzzles with 50 revisions of 60 KB each, and then 7,150 reported tests. The server used 1.7 GB, came
+  back from a kill in 4.3 s with every test, and took at most 0.1 s for a claim.
+- `/warnings` in a hunt like that of case 9 above, from up to 32 callers at once. Some went past the CPU
+  limit, and the library let them finish. All 248 got 200, the slowest in 4 s.
+- 320 random hunts that were begun on three builds from before rule 12, including the first, and upgraded
+  after a stop or a kill. Each read back the same. Further play gave no 5xx, and nobody a spoiled test.
+- Another hunt's puzzle, test, request and team ids, and its cursors. Odd numbers and ids in paths, control
+  characters in text, odd `PATCH` bodies, a logout and then a kill, and README.md's example.
+- 60 races each for a team's last seat, the last solvers above a reserve, 20 grants for the same loss, and
+  the last two editors leaving.
+- A data file that couldn't grow, which gave 507 and kept every accepted write, and one volunteer's
+  100,000 idempotency keys, which held up nobody else.
+
+### For the owner to decide
+
+Each of these was seen, and README.md and NOTES.md allow each of them. They're numbered on from the ten
+above, with those that could hurt most first.
+
+11. **A puzzle for teams can lose its only possible test, unasked.** There are four lone volunteers. Final is
+    a draft with `min_solvers` 4, one test and the default reserve of 2. Dots reveals Final's secret. Ann is
+    handed Dots, though she could have had Grid, which would have left every test possible. Final then has 3
+    fresh solvers, and its warning is `too_few_teams` both before and after. Should a reserve be at least
+    `min_solvers`, or a cost count whole teams?
+12. **A reserve can be met by people who can't test as they're teamed.** Bob and Cat are fresh for Final, but
+    their teammate Dan isn't. Ann, its only fresh team, is handed a test that spoils it, since 2 fresh
+    solvers remain. Editors get `too_few_teams` only afterward.
+13. **One volunteer can use up their whole team.** Ann claims and abandons ten times, and she and her three
+    teammates are spoiled for all ten puzzles, with no test done and no editor asked. Nor can a team shut
+    anyone out: Bob, who was removed from the hunt and added again, rejoined by the old id and did the same
+    with one puzzle.
+14. **A revision that leaves out `reveals` or `hints` drops them, without a word.** Ann's claim of Dots needs
+    consent, as it gives away Final. Eve fixes a typo, and sends just `content` and `relies_on`. Ann now gets
+    Dots unasked, and then Final as a fresh solver. Such a fix also uses up an expected revision, which
+    cleared a `running_low` warning in another hunt.
+15. **A report can't be corrected or set aside.** Ann reports 1,200 minutes for 12, and a second report gets
+    409. If Eve learns afterward that Ann knew the trick and records the leak, the test still counts, Bob's
+    claim gets 409, and abandoning it gets 409. She has to ask for one more test.
+16. **No route changes or resets a password.** Someone who forgets theirs needs a new account, which is fresh
+    for everything: `ann2` was handed the puzzle that `ann` had been given. Nobody could replace a hunt's
+    only editor who forgot theirs.
+17. **A founder whose name looks like an email address can't be removed.** Another editor's try gets 400
+    "has no account", while that founder can remove the other editor.
+18. **Nothing frees the memory that a stranger fills.** With `FOUNDERS` unset and `STET_MEMORY=256M`, one
+    stranger's hunt filled it in 8 s, and Eve's next puzzle got 507. It still did after a restart with
+    `FOUNDERS` set, and no route deletes a hunt.
+19. **Data from before rules 9 and 10 still breaks them after the upgrade.** A test whose secret had leaked
+    took its report, and a grant from before Final was revised broke Final's reserve. NOTES.md says so, but
+    the upgrade doesn't point such tests or grants out.
+20. **`DELETE /me/team` withdraws a waiting request even if you're in no team.** Ann's 202 goes from the
+    editors' list, and granting it gets 404, until she claims again.
+21. **A body may have 512 KiB, which NOTES.md doesn't list.** A puzzle at every limit, in Cyrillic, gets 201
+    as UTF-8, but 413 with the `\u` escapes that Python writes by default.
