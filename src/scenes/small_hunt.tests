@@ -1,12 +1,13 @@
-// The hunt that the scenes about teams' sizes begin with: six volunteers, and one puzzle.
+// The small hunts that scenes begin with.
 import server/scenarios { Reply, TestClient }
-import ./steps { Draft, Hunt, new_hunt }
+import ./steps { Draft, Hint, Hunt, new_hunt }
 
 // `dots` is the puzzle's path.
 pub data SmallHunt { hunt: Hunt, dots: Text, volunteers: List<TestClient> }
 
 pub const usual_dots = Draft { title: "Dots", relies_on: ["a"], tests_per_revision: 3 }
 
+// Six volunteers, and one puzzle.
 pub fn SmallHunt.new(dots: Draft) -> SmallHunt {
   hunt = new_hunt()
   hunt.list_secrets(["a", "b", "c"])
@@ -14,10 +15,28 @@ pub fn SmallHunt.new(dots: Draft) -> SmallHunt {
   SmallHunt { hunt, dots: hunt.add_puzzle(dots), volunteers }
 }
 
+pub const usual_final = Draft { title: "Final", relies_on: ["b"], stage: "draft", reserve: 4 }
+
+// Four volunteers, and a Dots that gives away Final's secret. It also returns Final's path.
+pub fn dots_and_final(final: Draft) -> (SmallHunt, Text) {
+  hunt = new_hunt()
+  hunt.list_secrets(["a", "b", "c", "d"])
+  volunteers = ["ann", "bob", "cat", "dan"].map(name => hunt.add_person(name))
+  hints: List<Hint> = [Hint { text: "Listen." }]
+  dots = hunt.add_puzzle(Draft { title: "Dots", relies_on: ["a"], reveals: ["b"], hints })
+  (SmallHunt { hunt, dots, volunteers }, hunt.add_puzzle(final))
+}
+
 pub fn SmallHunt.replan(self, plan: Str) { expect @hunt.editor.patch(@dots, plan).status() == 200 }
 
 // What the editor gets from one of the hunt's routes.
 pub fn SmallHunt.get(self, route: Str) -> Reply { @hunt.editor.get("{@hunt.path}/{route}") }
+
+// The ids of the requests for consent that have this status.
+pub fn SmallHunt.requests(self, status: Str) -> List<Text> {
+  listed = @get("consents?status={status}")
+  List.filled_by(listed.int_at("items.size"), at => listed.text_at("items.{at}.id"))
+}
 
 pub fn SmallHunt.client(self, name: Str) -> TestClient {
   @volunteers.first_where(client => client.name == name) else panic("{name} isn't a volunteer")
