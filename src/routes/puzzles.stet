@@ -4,7 +4,7 @@ import json { Json }
 import server/http { Created, Reply, Request, Response, SignedIn }
 import server/verbs { Verbs }
 import /src/state/state {
-  database, Editor, Hint, Plan, Puzzle, Revision, SecretName, SecretNames, State,
+  database, Editor, Hint, Plan, Puzzle, Revision, SecretName, SecretNames, State, Submission,
 }
 import ./paging { Listing }
 
@@ -28,23 +28,32 @@ data WrittenHint { text: HintText, reveals: HintSecrets = [] }
 type WrittenHints = List<WrittenHint> where it.size <= 20
 
 // A revision as editors write and read it, with its secrets by name.
-data Written is Json {
+data Written {
   content: Content,
   relies_on: OwnSecrets,
-  reveals: SecretNames = [],
-  hints: WrittenHints = [],
+  reveals: SecretNames?,
+  hints: WrittenHints?,
 }
 
-fn Written.to_revision(self, state: State, editor: Editor) -> Revision {
-  relies_on = state.secrets_named(editor, @relies_on, "relies_on")
-  reveals = state.secrets_named(editor, @reveals, "reveals")
+Written is Json { null_is_none = false }
+
+fn Written.to_submission(self, state: State, editor: Editor) -> Submission {
+  Submission {
+    content: @content,
+    relies_on: state.secrets_named(editor, @relies_on, "relies_on"),
+    reveals: @reveals.map(names => state.secrets_named(editor, names, "reveals")),
+    hints: @hints.map(written => to_hints(written, state, editor)),
+  }
+}
+
+fn to_hints(written: [WrittenHint], state: State, editor: Editor) -> List<Hint> {
   var hints = List<Hint>()
-  for at, hint in @hints {
+  for at, hint in written {
     hinted = state.secrets_named(editor, hint.reveals, "hints[{at}].reveals")
     hints.push(Hint { text: hint.text, reveals: hinted })
   }
 
-  Revision { content: @content, relies_on, reveals, hints }
+  hints
 }
 
 fn Written.from_revision(revision: Revision, state: State, editor: Editor) -> Written {
@@ -77,7 +86,7 @@ data NewPuzzle is Json { plan: Flat<Plan>, first: Flat<Written> }
 fn add_puzzle(caller: SignedIn<Text>, request: Request, hunt: Str, new: NewPuzzle) -> Response {
   database.write(request, caller, (state, tx) => {
     editor = state.editor(hunt, tx.user_id)
-    first = new.first.value.to_revision(state, editor)
+    first = new.first.value.to_submission(state, editor)
     id = state.add_puzzle(edit tx, editor, new.plan.value, first)
     Created(puzzle_view(id, state.puzzle(editor, id))).respond()
   })
@@ -100,7 +109,7 @@ fn replan(
 fn revise(caller: SignedIn<Text>, request: Request, hunt: Str, id: Str, next: Written) -> Response {
   database.write(request, caller, (state, tx) => {
     editor = state.editor(hunt, tx.user_id)
-    state.revise(editor, id, next.to_revision(state, editor))
+    state.revise(editor, id, next.to_submission(state, editor))
     Created(puzzle_view(id, state.puzzle(editor, id))).respond()
   })
 }

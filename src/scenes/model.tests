@@ -287,6 +287,10 @@ fn Model.list_some_secrets(edit self, hunt: Hunt, count: Int, edit rng: Rng) -> 
   secrets
 }
 
+fn Model.some_hints(edit self, hunt: Hunt, count: Int, edit rng: Rng) -> List<Hint> {
+  List.filled_by(count, _ => Hint { text: "Look.", reveals: @list_some_secrets(hunt, 1, edit rng) })
+}
+
 // Most puzzles take someone alone, so that the hunt doesn't stall.
 fn some_range(edit rng: Rng) -> (Int, Int) {
   least = if rng.below(4) == 0 { 2 + rng.below(2) } else { 1 }
@@ -299,10 +303,7 @@ fn Model.add_puzzle(edit self, hunt: Hunt, edit rng: Rng) {
     title: "Puzzle",
     relies_on: @list_some_secrets(hunt, 1 + rng.below(2), edit rng),
     reveals: @list_some_secrets(hunt, rng.below(3), edit rng),
-    hints: List.filled_by(rng.below(3), _ => Hint {
-      text: "Look.",
-      reveals: @list_some_secrets(hunt, 1, edit rng),
-    }),
+    hints: @some_hints(hunt, rng.below(3), edit rng),
     reserve: rng.below(6),
     tests_per_revision: 1 + rng.below(3),
     expected_revisions: 1 + rng.below(3),
@@ -313,12 +314,34 @@ fn Model.add_puzzle(edit self, hunt: Hunt, edit rng: Rng) {
   @puzzles.push(Puzzle { id: hunt.post_puzzle(draft).text_at("id"), draft })
 }
 
+data Rewrite is json.Json {
+  content: Text = "A new grid.",
+  relies_on: List<Text>,
+  reveals: List<Text>? = none,
+  hints: List<Hint>? = none,
+}
+
 fn Model.revise(edit self, hunt: Hunt, edit rng: Rng) {
-  relies_on = @list_some_secrets(hunt, 1, edit rng)
+  var sent = Rewrite { relies_on: @list_some_secrets(hunt, 1, edit rng) }
+  if rng.below(4) > 0 {
+    sent.reveals = @list_some_secrets(hunt, rng.below(2), edit rng)
+  }
+
+  if rng.below(4) > 0 { sent.hints = @some_hints(hunt, rng.below(2), edit rng) }
   edit puzzle = @puzzles[rng.below(@puzzles.size)]
-  expect hunt.revise("{hunt.path}/puzzles/{puzzle.id}", relies_on).status() == 201
+  reply = hunt.editor.post("{hunt.path}/puzzles/{puzzle.id}/revisions", json.encode(sent))
+  drops_reveals = sent.reveals is none and not puzzle.draft.reveals.is_empty()
+  if drops_reveals or (sent.hints is none and not puzzle.draft.hints.is_empty()) {
+    expect reply.status() == 400
+    expect reply.text_at("field") == if drops_reveals { "reveals" } else { "hints" }
+    return
+  }
+
   puzzle.revision += 1
-  puzzle.draft = Draft { ..puzzle.draft, relies_on, reveals: [], hints: [] }
+  expect reply.status() == 201 and reply.int_at("revision") == puzzle.revision
+  puzzle.draft.relies_on = sent.relies_on
+  if sent.reveals is some(reveals) { puzzle.draft.reveals = reveals }
+  if sent.hints is some(hints) { puzzle.draft.hints = hints }
   id = copy puzzle.id
   @withdraw_outdated(request => request.run.puzzle.id == id or request.losses.has(id))
 }

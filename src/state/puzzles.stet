@@ -35,6 +35,23 @@ pub data Revision {
   hints: List<Hint> = [],
 }
 
+// A revision as an editor sent it. A list that they left out is none.
+pub data Submission {
+  content: Text,
+  relies_on: List<Secret>,
+  reveals: List<Secret>?,
+  hints: List<Hint>?,
+}
+
+fn Submission.to_revision(self) -> Revision {
+  Revision {
+    content: @content,
+    relies_on: @relies_on,
+    reveals: @reveals else [],
+    hints: @hints else [],
+  }
+}
+
 // The secrets that a solver counts as having seen once they've been handed the revision.
 fn Revision.shown(self) -> List<Secret> { @relies_on + @reveals }
 
@@ -81,7 +98,7 @@ pub fn State.add_puzzle(
   edit tx: Tx,
   editor: Editor,
   take plan: Plan,
-  take first: Revision,
+  first: Submission,
 ) -> Text {
   if @puzzles.count_under(editor.hunt) >= max_puzzles {
     fail error.conflict("this hunt has too many puzzles", code: "quota")
@@ -89,7 +106,7 @@ pub fn State.add_puzzle(
 
   id = tx.new_id()
   @puzzles.insert((editor.hunt, id), Puzzle { plan })
-  @revisions.insert((editor.hunt, id, 1), first)
+  @revisions.insert((editor.hunt, id, 1), first.to_revision())
   id
 }
 
@@ -120,12 +137,21 @@ pub fn State.replan(edit self, editor: Editor, id: Str, take plan: Plan) {
 }
 
 // Tests that are under way keep the revision that they began with.
-pub fn State.revise(edit self, editor: Editor, id: Str, take next: Revision) {
+pub fn State.revise(edit self, editor: Editor, id: Str, next: Submission) {
+  // Reveals and hints change only to what the editor sent, so leaving them out loses nothing.
+  claim if succeeds and (old self).latest_revision(editor.hunt, id) is some(was) {
+    @latest_revision(editor.hunt, id) is some(now)
+      and now.reveals == (next.reveals else was.reveals)
+      and now.hints == (next.hints else was.hints)
+  }
+
+  claim if fails { identical(self, old self) }
+
   var puzzle = @puzzle(editor, id)
   puzzle.revision = RevisionNumber.of(puzzle.revision + 1)
     else fail error.conflict("this puzzle has too many revisions", code: "quota")
 
   @withdraw_outdated(editor.hunt, terms => terms.puzzle == id or terms.endangers(id))
-  @revisions.insert((editor.hunt, id, puzzle.revision), next)
+  @revisions.insert((editor.hunt, id, puzzle.revision), next.to_revision())
   @puzzles.put((editor.hunt, id), puzzle)
 }
