@@ -5,6 +5,9 @@
 - Should taking back a leak be refused if a test also showed the person that secret, or they've stepped
   down as an editor since it was listed? Rules 2 and 7 keep it on their record, whichever came first.
   For now the reply is 200 with that secret still in `seen`, and the others that it names come off.
+- Should a hint that's sent without its own `reveals` be refused, if the latest revision's hints reveal
+  something? Rule 17 covers just a revision's own two fields, since hints have no ids to match them by.
+  For now such a hint reveals nothing.
 
 ## What must always hold
 
@@ -29,6 +32,7 @@
 14. Editors are warned of every unfinished puzzle with fewer fresh teams than future tests.
 15. Only a hunt's editor can take back a leak.
 16. Taking back a leak changes nobody else's record, and no secret that it doesn't name.
+17. No revision loses its predecessor's `reveals` or `hints` by leaving the field out.
 
 ## Other rules
 
@@ -54,6 +58,8 @@
   as they were.
 - An editor's leak can be taken back, even by that editor. Rule 7 still applies when they step down.
 - Someone who tested an earlier revision may test a later one that relies on nothing they've seen.
+- If a revision leaves out both `reveals` and `hints`, and may leave out neither, the error's `field`
+  is `reveals`. Any other fault in its body is reported first, and the limit on revisions afterward.
 - A test keeps its revision and title if the puzzle changes meanwhile.
 - A volunteer has one open test at most. Tests never expire, but one is abandoned once none of its
   solvers is a volunteer.

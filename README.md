@@ -100,7 +100,7 @@ rest are under `/hunts/:hunt`.
 | `POST /leaks/retract` | Takes back the leak of these `secrets` for `name`, and returns the person |
 | `GET`, `POST /puzzles` | A new puzzle has the fields of a plan and of its first revision |
 | `PATCH /puzzles/:id` | Changes the plan: `title`, `stage` (`draft`, `testing` by default, or `done`), `reserve` (2), `tests_per_revision` (2), `expected_revisions` (1, in all), `min_solvers` (1) and `max_solvers` (20). The last two are 1 to 20, and the minimum can't be above the maximum |
-| `POST /puzzles/:id/revisions` | A revision: `content`, `relies_on`, and optionally `reveals` and `hints`, each with `text` and `reveals` |
+| `POST /puzzles/:id/revisions` | A revision: `content`, `relies_on`, and optionally `reveals` and `hints`, each with `text` and `reveals`. If the latest revision has any `reveals` or `hints`, leaving that field out gets 400. Send `[]` to clear it |
 | `GET /puzzles/:id/revisions/:number` | One revision, counting from 1 |
 | `GET /puzzles/:id/tests` | The puzzle's tests, with their times and feedback |
 | `GET /puzzles/:id/teams` | Every team's `members`, those of them who are `spoiled` for the puzzle, and whether it `fits` |

@@ -16,6 +16,7 @@ SECRETS = [f"{n:064}" for n in range(2000)]
 # Everyone knows all that they can while still being fresh for every puzzle, and any test spoils
 # every other. So no count of fresh solvers can stop early.
 OWN, KNOWN = SECRETS[:20], SECRETS[20:]
+HINTS = [{"text": "h" * 2000, "reveals": KNOWN[n * 10:][:10]} for n in range(20)]
 
 slowest = {}
 
@@ -65,7 +66,7 @@ def fill(editor, hunt, volunteers):
         "content": "c" * 20_000,
         "relies_on": OWN,
         "reveals": SECRETS,
-        "hints": [{"text": "h" * 2000, "reveals": KNOWN[n * 10:][:10]} for n in range(20)],
+        "hints": HINTS,
         "reserve": PEOPLE,
         "tests_per_revision": 100,
         "expected_revisions": 50,
@@ -106,7 +107,7 @@ def begin_test(editor, hunt, captain):
 
 
 def outdate_grants(editor, hunt, captain):
-    revision = {"content": "c" * 20_000, "relies_on": OWN, "reveals": SECRETS}
+    revision = {"content": "c" * 20_000, "relies_on": OWN, "reveals": SECRETS, "hints": HINTS}
     for step, method, path, body, status in [
         ("revise", "POST", "/revisions", revision, 201),
         ("raise a reserve", "PATCH", "", {"reserve": PEOPLE}, 200),

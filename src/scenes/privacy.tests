@@ -35,6 +35,12 @@ fn expect_refusals(hunt: Hunt, client: TestClient, claimed: Reply, status: Int) 
   }
 }
 
+// Nor can it make up a revision of a puzzle that has hints.
+fn expect_no_revising(hunt: Hunt, client: TestClient, claimed: Reply) {
+  path = "{hunt.path}/puzzles/{claimed.text_at("puzzle")}/revisions"
+  expect client.post(path, `{"content":"A grid of letters.","relies_on":["morse"]}`).status() == 403
+}
+
 fn with_last_hint(text: Text, secret: Text) -> Draft {
   hints: List<Hint> = [Hint { text: "Listen." }, Hint { text, reveals: [secret] }]
   Draft { title: "Dots", relies_on: ["morse"], hints }
@@ -57,6 +63,7 @@ test "a solver can't tell what's in a hint that they didn't take" {
 
     claimed = hunt.claim_test(ann)
     expect hunt.take_hint(ann, claimed, 1).status() == 200
+    expect_no_revising(hunt, ann, claimed)
     if is_over {
       _ = hunt.abandon(ann, claimed)
       expect_refusals(hunt, ann, claimed, 409)
@@ -69,7 +76,7 @@ fn rewrite(hunt: Hunt, puzzle: Str, title: Str, secret: Text) -> Reply {
   expect hunt.editor.patch(puzzle, json.object().put("title", title).finish()).status() == 200
   relies_on: List<Text> = ["morse", secret]
   body = json.object().put("content", "A grid about {title}.").put("relies_on", relies_on)
-  hunt.editor.post("{puzzle}/revisions", body.finish())
+  hunt.editor.post("{puzzle}/revisions", body.put("hints", List<Text>()).finish())
 }
 
 test "a solver can't tell what's in a later revision of the puzzle that they tested" {
@@ -92,16 +99,17 @@ test "a solver can't tell what's in a later revision of the puzzle that they tes
   })
 }
 
-// Ann is handed the opener, and is then fresh only for a final that needs consent.
+// Ann is handed the opener, and is then fresh only for a final that needs consent. The first puzzle
+// has no hints, so that `two_worlds` can make up a revision of it.
 fn set_puzzles_about(hunt: Hunt, trick: Text, theme: Text, answer: Text) -> Reply {
   hunt.list_secrets([trick, theme, answer])
+  _ = hunt.post_puzzle(Draft { title: "Sequel", relies_on: [answer], stage: "draft", reserve: 1 })
   _ = hunt.post_puzzle(Draft {
     title: "Opener",
     relies_on: [trick],
     hints: [Hint { text: "Look.", reveals: [trick] }, Hint { text: "Look again." }],
   })
 
-  _ = hunt.post_puzzle(Draft { title: "Sequel", relies_on: [answer], stage: "draft", reserve: 1 })
   hunt.post_puzzle(Draft { title: "Final", relies_on: [theme], reveals: [answer] })
 }
 

@@ -84,10 +84,14 @@ pub fn Hunt.add_puzzle(self, draft: Draft) -> Text {
   "{@path}/puzzles/{@post_puzzle(draft).text_at("id")}"
 }
 
+// The new revision has no reveals and no hints.
 pub fn Hunt.revise(self, puzzle: Str, relies_on: [Text]) -> Reply {
   @list_secrets(relies_on)
-  body = json.object().put("content", "A new grid.").put("relies_on", relies_on).finish()
-  @editor.post("{puzzle}/revisions", body)
+  body = json.object().put("content", "A new grid.").put("relies_on", relies_on)
+  @editor.post(
+    "{puzzle}/revisions",
+    body.put("reveals", List<Text>()).put("hints", List<Text>()).finish(),
+  )
 }
 
 pub fn Hunt.claim_test(self, client: TestClient) -> Reply { client.post("{@path}/tests", "") }

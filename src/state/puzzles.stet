@@ -148,10 +148,19 @@ pub fn State.revise(edit self, editor: Editor, id: Str, next: Submission) {
   claim if fails { identical(self, old self) }
 
   var puzzle = @puzzle(editor, id)
+  latest = @saved_revision(editor.hunt, id, puzzle.revision)
+  if next.reveals is none and not latest.reveals.is_empty() { fail left_out("reveals") }
+  if next.hints is none and not latest.hints.is_empty() { fail left_out("hints") }
+
   puzzle.revision = RevisionNumber.of(puzzle.revision + 1)
     else fail error.conflict("this puzzle has too many revisions", code: "quota")
 
   @withdraw_outdated(editor.hunt, terms => terms.puzzle == id or terms.endangers(id))
   @revisions.insert((editor.hunt, id, puzzle.revision), next.to_revision())
   @puzzles.put((editor.hunt, id), puzzle)
+}
+
+fn left_out(field: Str) -> error.Error {
+  refusal = error.bad_request("the latest revision has some, so send them, or [] to clear them")
+  error.with_field(refusal, field)
 }
