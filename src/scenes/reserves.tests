@@ -1,5 +1,6 @@
 import tasks
 import server/scenarios { TestClient }
+import ./small_hunt { SmallHunt, dots_and_final, usual_final }
 import ./steps { Draft, Hint, Hunt, new_hunt, with_server }
 
 with scenarios
@@ -126,5 +127,81 @@ test "editors are warned as a puzzle runs out, most urgent first" {
 
     _ = hunt.editor.patch(dots, `{"stage":"done"}`)
     expect hunt.editor.get(path).int_at("items.size") == 1
+  })
+}
+
+// ## A reserve that's smaller than the puzzle's smallest team
+
+// Final is for teams of four. Grid spoils more future tests than Dots does, but none of Final's.
+fn final_for_four(reserve: Int) -> SmallHunt {
+  (scene, _) = dots_and_final(Draft { ..usual_final, reserve, min_solvers: 4 })
+  for draft in [
+    Draft { title: "Grid", relies_on: ["c"], reveals: ["d"] },
+    Draft { title: "Maze", relies_on: ["d"], stage: "draft", tests_per_revision: 2 },
+  ] {
+    _ = scene.hunt.add_puzzle(draft)
+  }
+
+  scene
+}
+
+fn expect_shortfall_of_final(scene: SmallHunt, reserve: Int, left: Int) {
+  waiting = scene.get("consents")
+  expect waiting.int_at("items.size") == 1 and waiting.int_at("items.0.shortfalls.size") == 1
+  expect waiting.text_at("items.0.shortfalls.0.title") == "Final"
+  expect waiting.int_at("items.0.shortfalls.0.reserve") == reserve
+  expect waiting.int_at("items.0.shortfalls.0.fresh_solvers_left") == left
+}
+
+test "a reserve counts as at least min_solvers" {
+  with_server(() => {
+    scene = final_for_four(reserve: 2)
+    expect scene.claim_test("ann").text_at("title") == "Grid"
+    expect scene.get("supply").int_at("items.1.reserve") == 4
+    expect scene.get("puzzles").int_at("items.1.reserve") == 2
+
+    asked = scene.claim_test("bob")
+    expect asked.status() == 202
+    expect_shortfall_of_final(scene, reserve: 4, left: 3)
+    expect scene.hunt.decide(scene.hunt.editor, asked, "grant") == 204
+    expect scene.claim_test("bob").text_at("title") == "Dots"
+
+    warnings = scene.get("warnings")
+    expect warnings.text_at("items.0.title") == "Final" and warnings.int_at("items.0.reserve") == 4
+    expect warnings.text_at("items.0.warning") == "below_reserve"
+  })
+}
+
+test "a reserve of 0 is none, whatever min_solvers is" {
+  with_server(() => {
+    scene = final_for_four(reserve: 0)
+    expect scene.claim_test("ann").text_at("title") == "Dots"
+    expect scene.get("supply").int_at("items.1.reserve") == 0
+  })
+}
+
+test "raising min_solvers withdraws a grant only if it raises the count" {
+  with_server(() => {
+    (scene, final) = dots_and_final(Draft { ..usual_final, reserve: 2 })
+    eve = scene.hunt.editor
+    for name in ["cat", "dan"] { _ = scene.hunt.leak(name, ["b"]) }
+    asked = scene.claim_test("ann")
+    expect scene.hunt.decide(eve, asked, "grant") == 204
+    expect eve.patch(final, `{"min_solvers":2}`).status() == 200
+    expect scene.requests("granted") == [asked.text_at("consent")]
+
+    expect eve.patch(final, `{"min_solvers":3}`).status() == 200
+    for status in ["waiting", "granted", "refused", "used"] { expect scene.requests(status) == [] }
+    expect scene.claim_test("ann").status() == 202
+    expect_shortfall_of_final(scene, reserve: 3, left: 1)
+  })
+}
+
+test "raising a reserve withdraws a request, even if min_solvers keeps the count as it was" {
+  with_server(() => {
+    (scene, final) = dots_and_final(Draft { ..usual_final, reserve: 2, min_solvers: 4 })
+    expect scene.claim_test("ann").status() == 202
+    expect scene.hunt.editor.patch(final, `{"reserve":3}`).status() == 200
+    expect scene.requests("waiting") == []
   })
 }
