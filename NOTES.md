@@ -33,6 +33,8 @@
 15. Only a hunt's editor can take back a leak.
 16. Taking back a leak changes nobody else's record, and no secret that it doesn't name.
 17. No revision loses its predecessor's `reveals` or `hints` by leaving the field out.
+18. Without an editor's consent, no test lowers another unfinished puzzle that has a reserve to fewer
+    fresh solvers than its smallest team.
 
 ## Other rules
 

@@ -30,6 +30,10 @@ data Puzzle { id: Text, draft: Draft, revision: Int = 1 }
 
 fn Puzzle.fits(self, team: [Who]) -> Bool { @draft.min_solvers <= team.size <= @draft.max_solvers }
 
+fn Draft.counted_reserve(self) -> Int {
+  if 0 < @reserve < @min_solvers { @min_solvers } else { @reserve }
+}
+
 data Run {
   claimed: Reply,
   puzzle: Puzzle,
@@ -111,10 +115,10 @@ fn Model.unfinished(self) -> List<Puzzle> {
 
 fn Model.warning(self, puzzle: Puzzle) -> Text? {
   fresh = @fresh(puzzle)
-  wanted = puzzle.draft.reserve + puzzle.draft.min_solvers * @future_tests(puzzle)
+  wanted = puzzle.draft.counted_reserve() + puzzle.draft.min_solvers * @future_tests(puzzle)
   if wanted == 0 { return none }
   if fresh == 0 { return "none_left" }
-  if fresh < puzzle.draft.reserve { return "below_reserve" }
+  if fresh < puzzle.draft.counted_reserve() { return "below_reserve" }
   if @fresh_teams(puzzle) < @future_tests(puzzle) { return "too_few_teams" }
   if fresh <= wanted { "running_low" } else { none }
 }
@@ -169,7 +173,7 @@ fn Model.weigh(self, run: Run) -> Option? {
     is_own = other.id == puzzle.id
     wasted = had - left - if is_own { 1 } else { 0 }  // Any test has to use up one solver.
     cost += wasted * later.future_tests(other)
-    if not is_own and left < min(had, other.draft.reserve) { losses[other.id] = left }
+    if not is_own and left < min(had, other.draft.counted_reserve()) { losses[other.id] = left }
     least = other.draft.min_solvers
     if is_own and run.solvers.size > least and left < least * later.future_tests(other) {
       losses[other.id] = left
@@ -378,7 +382,10 @@ fn Model.replan(edit self, hunt: Hunt, edit rng: Rng) {
     @withdraw_outdated(request => request.run.puzzle.id == id)
   }
 
-  if reserve > was.reserve { @withdraw_outdated(request => request.losses.has(id)) }
+  if reserve > was.reserve or @puzzles[at].draft.counted_reserve() > was.counted_reserve() {
+    @withdraw_outdated(request => request.losses.has(id))
+  }
+
   if (min_solvers, max_solvers) != (was.min_solvers, was.max_solvers) {
     resized = copy @puzzles[at]
     @withdraw_outdated(
@@ -491,7 +498,7 @@ fn Model.check_supplies(self, listed: Reply, puzzles: [Puzzle]) {
     expect listed.int_at("items.{at}.fresh_solvers") == @fresh(puzzle)
     expect listed.int_at("items.{at}.fresh_teams") == @fresh_teams(puzzle)
     expect listed.int_at("items.{at}.future_tests") == @future_tests(puzzle)
-    expect listed.int_at("items.{at}.reserve") == puzzle.draft.reserve
+    expect listed.int_at("items.{at}.reserve") == puzzle.draft.counted_reserve()
     if @warning(puzzle) is some(level) { expect listed.text_at("items.{at}.warning") == level }
   }
 }
@@ -538,6 +545,8 @@ fn Model.check_requests(self, hunt: Hunt, status: Str) {
     for place, loss in request.losses.entry_list() {
       expect listed.text_at("{item}.shortfalls.{place}.puzzle") == loss.key
       expect listed.int_at("{item}.shortfalls.{place}.fresh_solvers_left") == loss.value
+      short = @puzzles.first_where(puzzle => puzzle.id == loss.key) else panic("puzzles stay")
+      expect listed.int_at("{item}.shortfalls.{place}.reserve") == short.draft.counted_reserve()
     }
   }
 }

@@ -45,6 +45,32 @@ proof fn affordable_test_keeps_enough(
   }
 }
 
+// ## What a reserve is for
+
+// Rule 18 of NOTES.md. The rules let a test begin only if it keeps enough, so this covers them all.
+pub proof fn reserves_keep_a_team(
+  before: State,
+  after: State,
+  hunt: Str,
+  tested: Str,
+  solvers: [Text],
+) {
+  require keeps_enough(before, after, hunt, tested, solvers)
+  claim every other: Text {
+    if other != tested
+        and before.is_unfinished(hunt, other)
+        and before.puzzles.row((hunt, other)) is some(puzzle)
+        and puzzle.plan.reserve > 0
+        and before.latest_revision(hunt, other) is some(revision) {
+      everyone = before.people.keys_in(:under(hunt))
+      left = after.fresh_among(everyone, revision.relies_on)
+      left >= puzzle.plan.min_solvers
+        or left >= before.fresh_among(everyone, revision.relies_on)
+        or before.has_consent(hunt, tested, solvers, other, left)
+    }
+  }
+}
+
 // ## From the planner's terms to the stored rows
 
 // What the planner is told when these solvers claim a test.
