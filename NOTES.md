@@ -94,13 +94,15 @@
   - The puzzle to be tested is revised, becomes done, or gets a new range that the team doesn't fit.
   - That puzzle is among its own shortfalls, and has `min_solvers`, `tests_per_revision` or
     `expected_revisions` raised, even if another is lowered.
-  - A puzzle among its shortfalls, even the one to be tested, is revised or has its reserve raised.
+  - A puzzle among its shortfalls, even the one to be tested, is revised, has `reserve` raised, or
+    has `min_solvers` raised so that its reserve counts as more than it did.
 - Refused and used requests stay. A later grant of a refused one is like any other, and is for the
   counts that it first showed, even if the puzzles have changed since.
 - Data from before rules 9 and 10 keeps its open tests and its requests, and only later changes end
   them. An editor can record a leak again, or refuse an old grant. The exception is a test with an
   editor among its solvers: its report gets 409 `test_over`, and it holds its place until it's
   abandoned, as it is if that editor steps down.
+- A request from before rule 18 stays, and its grant covers only the shortfalls that it lists.
 - A puzzle from before rule 12 is for teams of 1 to 20.
 - Whatever someone had seen before rule 15 stays on their record, even if its leak is recorded again.
 - An account may found 20 hunts. A hunt may have 1,000 people (counting those removed), 2,000

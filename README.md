@@ -54,8 +54,12 @@ curl -s 127.0.0.1:8080$hunt/warnings -H "Authorization: Bearer $eve"
   that they're all fresh for, they get the one that **spoils the fewest future tests**, counting each
   such test once for each solver who could no longer take it. A puzzle's own later tests count too, but
   not for the one solver whom any test of it would use up.
+- A puzzle's **reserve** is how many fresh solvers are kept for it, and 0 means none. Any other counts
+  as at least its `min_solvers`. That count is the `reserve` in supply, warnings and shortfalls, while
+  the plan shows what you set. **A reserve doesn't promise enough solvers for every future test, or that
+  they're teamed to fit,** so watch the warnings.
 - A test is passed over if it has a **shortfall**. Either it would drop another puzzle below its
-  **reserve**, or the team is larger than the tested puzzle's minimum and would leave it fewer fresh
+  reserve, or the team is larger than the tested puzzle's minimum and would leave it fewer fresh
   solvers than `min_solvers` for each of its **later tests**. If only such tests are left, the claim
   asks the editors for consent, and the team claims again once they've granted it.
 - A team with nothing to take or ask for gets 409. The code is `team_too_large` if it's above the
@@ -63,8 +67,8 @@ curl -s 127.0.0.1:8080$hunt/warnings -H "Authorization: Bearer $eve"
   the minimum of one, or else `nothing_to_test`.
 - A request that's waiting or granted is **withdrawn** when the puzzle to be tested is revised, is
   marked done or gets a range that the team doesn't fit, or when one among its shortfalls is revised or
-  has its reserve raised. If the puzzle to be tested is among them, raising its `min_solvers`,
-  `tests_per_revision` or `expected_revisions` withdraws the request too.
+  has its reserve raised, either as it's set or as it counts. If the puzzle to be tested is among them,
+  raising its `min_solvers`, `tests_per_revision` or `expected_revisions` withdraws the request too.
 - An open test is **abandoned** at once if one of its solvers is made an editor, or has a leak recorded
   of a secret that its revision relies on. That frees its place for someone fresh.
 - A puzzle's **fresh teams** are those that fit it and have only fresh solvers, even if they're testing.

@@ -27,17 +27,9 @@ fn list_supply(caller: SignedIn<Text>, request: Request, hunt: Str) -> Listing<S
   database.read(request, state => {
     editor = state.editor(hunt, caller.id)
     items = state.supplies(editor).map(supply => {
-      Supply { puzzle, fresh_solvers, fresh_teams, future_tests, warning } = supply
-      plan = state.plan_of(editor, puzzle)
-      SupplyView {
-        puzzle,
-        title: plan.title,
-        fresh_solvers,
-        fresh_teams,
-        reserve: plan.reserve,
-        future_tests,
-        warning,
-      }
+      Supply { puzzle, fresh_solvers, fresh_teams, reserve, future_tests, warning } = supply
+      title = state.plan_of(editor, puzzle).title
+      SupplyView { puzzle, title, fresh_solvers, fresh_teams, reserve, future_tests, warning }
     })
 
     Listing { items }
@@ -77,7 +69,7 @@ fn consent_view(state: State, editor: Editor, id: Str, consent: Consent) -> Cons
     ShortfallView {
       puzzle: shortfall.puzzle,
       title: plan.title,
-      reserve: plan.reserve,
+      reserve: plan.counted_reserve(),
       fresh_solvers_left: shortfall.left,
     }
   })

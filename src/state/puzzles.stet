@@ -24,6 +24,11 @@ pub data Plan is Json {
 
 fn Plan.fits(self, team_size: Size) -> Bool { @min_solvers <= team_size <= @max_solvers }
 
+// The reserve that consent and warnings go by. Fewer solvers than a team couldn't test the puzzle.
+pub fn Plan.counted_reserve(self) -> Size {
+  if @reserve == 0 { 0 } else { max(@reserve, @min_solvers) }
+}
+
 pub data Puzzle { plan: Plan, revision: RevisionNumber = 1 }
 
 pub data Hint { text: Text, reveals: List<Secret> = [] }
@@ -116,7 +121,7 @@ pub fn State.replan(edit self, editor: Editor, id: Str, take plan: Plan) {
     @withdraw_outdated(editor.hunt, terms => terms.puzzle == id)
   }
 
-  if plan.reserve > was.plan.reserve {
+  if plan.reserve > was.plan.reserve or plan.counted_reserve() > was.plan.counted_reserve() {
     @withdraw_outdated(editor.hunt, terms => terms.endangers(id))
   }
 

@@ -123,6 +123,7 @@ pub data Supply {
   puzzle: Text,
   fresh_solvers: Size,
   fresh_teams: Size,
+  reserve: Size,
   future_tests: Int,
   warning: Warning?,
 }
@@ -144,6 +145,7 @@ pub fn State.supplies(self, editor: Editor) -> List<Supply> {
       puzzle: need.puzzle,
       fresh_solvers: fresh.solvers,
       fresh_teams: fresh.teams,
+      reserve: need.reserve,
       future_tests: need.future_tests,
       warning: need.warning(fresh),
     }
@@ -214,7 +216,7 @@ fn State.need(self, hunt: Str, id: Str, solvers: [Text]) -> Need {
     exposes: Set.of(revision.shown() + revision.hinted()),
     is_open: plan.stage == :testing and unfilled > 0,
     future_tests: u16(unfilled + revisions_to_come * plan.tests_per_revision),
-    reserve: plan.reserve,
+    reserve: plan.counted_reserve(),
     min_solvers: plan.min_solvers,
     max_solvers: plan.max_solvers,
     ruling: @ruling(hunt, id, solvers),

@@ -277,8 +277,9 @@ fn Consent.is_outdated_by(self, puzzle: Str, was: Puzzle?, now: Puzzle?) -> Bool
   if @status is :refused | :used { return false }
   is_revised = later.revision != earlier.revision
   is_finished = later.plan.stage == :done and earlier.plan.stage != :done
-  wants_more = later.plan.reserve > earlier.plan.reserve
   (least, most) = (later.plan.min_solvers, later.plan.max_solvers)
+  wants_more = later.plan.reserve > earlier.plan.reserve
+    or (later.plan.reserve > 0 and least > max(earlier.plan.reserve, earlier.plan.min_solvers))
   is_resized = least != earlier.plan.min_solvers or most != earlier.plan.max_solvers
   excludes_team = is_resized and not least <= @terms.solvers.size <= most
   needs_more_later = least > earlier.plan.min_solvers
@@ -413,7 +414,7 @@ fn State.solvers_owed(self, hunt: Str, test: Test, id: Str) -> Int {
   claim result == @solvers_to_keep(hunt, test.puzzle, test.solvers.size, id)
 
   plan = @saved_puzzle(hunt, id).plan
-  if id != test.puzzle { return plan.reserve }
+  if id != test.puzzle { return plan.counted_reserve() }
   if test.solvers.size <= plan.min_solvers { return 0 }
   plan.min_solvers * (Int(@need(hunt, id, []).future_tests) - 1)
 }

@@ -224,11 +224,15 @@ spec fn State.tests_to_come(self, hunt: Str, id: Str, puzzle: Puzzle) -> Int {
   revisions * wanted - min(@tests_held(hunt, id, puzzle), wanted)
 }
 
+spec fn Puzzle.solvers_reserved(self) -> Int {
+  if 0 < @plan.reserve < @plan.min_solvers { @plan.min_solvers } else { @plan.reserve }
+}
+
 spec fn State.is_true_of_rows(self, need: Need, hunt: Str, solvers: [Text]) -> Bool {
   puzzle = @puzzles.row((hunt, need.puzzle)) else return false
   revision = @latest_revision(hunt, need.puzzle) else return false
   need.relies_on == revision.relies_on
-    and need.reserve == puzzle.plan.reserve
+    and need.reserve == puzzle.solvers_reserved()
     and need.min_solvers == puzzle.plan.min_solvers
     and need.max_solvers == puzzle.plan.max_solvers
     and need.is_open == @wants_test(hunt, need.puzzle)
@@ -257,16 +261,18 @@ spec fn State.is_true_supply(self, supply: Supply, hunt: Str, teams: [List<InHun
   puzzle = @puzzles.row((hunt, supply.puzzle)) else return false
   revision = @latest_revision(hunt, supply.puzzle) else return false
   fresh = @fresh_among(@people.keys_in(:under(hunt)), revision.relies_on)
-  wanted = puzzle.plan.reserve + puzzle.plan.min_solvers * supply.future_tests
+  reserve = puzzle.solvers_reserved()
+  wanted = reserve + puzzle.plan.min_solvers * supply.future_tests
   lacks_teams = supply.fresh_teams < supply.future_tests
   supply.fresh_solvers == fresh
+    and supply.reserve == reserve
     and supply.fresh_teams == teams.count(team => @is_fresh_team(hunt, supply.puzzle, team))
     and supply.future_tests == @tests_to_come(hunt, supply.puzzle, puzzle)
     and match supply.warning {
       none => not lacks_teams and (fresh > wanted or wanted == 0)
-      some(:running_low) => not lacks_teams and max(puzzle.plan.reserve, 1) <= fresh <= wanted
-      some(:too_few_teams) => lacks_teams and max(puzzle.plan.reserve, 1) <= fresh
-      some(:below_reserve) => 0 < fresh < puzzle.plan.reserve
+      some(:running_low) => not lacks_teams and max(reserve, 1) <= fresh <= wanted
+      some(:too_few_teams) => lacks_teams and max(reserve, 1) <= fresh
+      some(:below_reserve) => 0 < fresh < reserve
       some(:none_left) => fresh == 0 and wanted > 0
     }
 }
@@ -277,7 +283,7 @@ spec fn State.is_true_supply(self, supply: Supply, hunt: Str, teams: [List<InHun
 // puzzle, that's enough for its later tests, if the team is larger than its minimum.
 spec fn State.solvers_to_keep(self, hunt: Str, tested: Str, team_size: Int, other: Str) -> Int {
   puzzle = @puzzles.row((hunt, other)) else return 0
-  if other != tested { return puzzle.plan.reserve }
+  if other != tested { return puzzle.solvers_reserved() }
   if team_size <= puzzle.plan.min_solvers { return 0 }
   puzzle.plan.min_solvers * (@tests_to_come(hunt, other, puzzle) - 1)
 }

@@ -439,6 +439,23 @@ test "a puzzle that's below its reserve needs consent only to lose someone else"
     == "a test leaves a puzzle short only with an editor's consent"
 }
 
+test "a puzzle with a reserve needs consent to be left less than its smallest team" {
+  var start = with_sequel()
+  (reserve, least) = (each<Reserve>(0, 1), each<TeamSize>(1, 2))
+  start.force_edit("sequel", puzzle => puzzle.plan = Plan {
+    title: "sequel",
+    reserve,
+    min_solvers: least,
+  })
+
+  expect start.broken_by("ann", state => state.test_dots(["ann"]))
+    == if reserve == 1 and least == 2 {
+      "a test leaves a puzzle short only with an editor's consent"
+    } else {
+      ""
+    }
+}
+
 test "only an editor decides, on the terms that were asked" {
   rule = "only an editor decides, on the terms that were asked"
   var start = sample()
@@ -533,6 +550,7 @@ type PuzzleEdit =
   | raise_reserve
   | lower_reserve
   | exclude_team
+  | outgrow_reserve
   | lower_maximum
   | add_test
   | add_revision
@@ -556,6 +574,7 @@ test "a request doesn't outlast what it was about, and no other edit removes a g
       :raise_reserve => puzzle.plan.reserve = 3
       :lower_reserve => puzzle.plan.reserve = 1
       :exclude_team => puzzle.plan.min_solvers = 2
+      :outgrow_reserve => puzzle.plan.min_solvers = 3
       :lower_maximum => puzzle.plan.max_solvers = 1
       :add_test => puzzle.plan.tests_per_revision = 3
       :add_revision => puzzle.plan.expected_revisions = 2
@@ -565,7 +584,8 @@ test "a request doesn't outlast what it was about, and no other edit removes a g
   })
 
   is_outdated = status is :waiting | :granted and match (id, how) {
-    ("dots", :revise | :finish | :exclude_team) | ("sequel", :revise | :raise_reserve) => true
+    ("dots", :revise | :finish | :exclude_team | :outgrow_reserve) => true
+    ("sequel", :revise | :raise_reserve | :outgrow_reserve) => true
     ("dots", :raise_reserve | :add_test | :add_revision) => endangers_itself
     else => false
   }
