@@ -8,3 +8,5 @@ limits src/main.stet
   may edit ($DATA or data) including $MORE_DATA
   // So the rules in src/state/rules.stet are proved of every change.
   nobody may use saved_state.Tx.skip_proof
+  // It withholds the answers to a whole account's retries, in every hunt.
+  nobody may use saved_state.Tx.withhold_stored_responses

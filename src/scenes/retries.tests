@@ -1,7 +1,9 @@
 // What a retry with the same Idempotency-Key gets once roles have changed.
-import server/scenarios { start }
+import json
+import random
+import server/scenarios { Reply, TestClient, start }
 import ./small_hunt { dots_and_final, usual_final }
-import ./steps { Draft, leak_body, new_hunt, with_server }
+import ./steps { Draft, Hint, Hunt, leak_body, new_hunt, sign_up, with_server }
 
 with scenarios
 
@@ -51,5 +53,130 @@ test "an editor who steps down isn't shown the secrets' names by a retry of that
     (path, body) = ("{scene.hunt.path}/people", `{"name":"bob","role":"volunteer"}`)
     expect bob.post(path, body).int_at("seen.size") == 4
     expect bob.post(path, body).status() == 409
+  })
+}
+
+// ## Every write, in two hunts that have the same people
+
+// A write that succeeded. It's stale once its sender's role has changed in its hunt.
+data Write {
+  sender: TestClient,
+  method: Text,
+  path: Text,
+  body: Text,
+  first: Reply,
+  is_stale: Bool = false,
+}
+
+data Journal { hunt: Hunt, roles: Map<Text, Text> = Map(), writes: List<Write> = [] }
+
+fn Journal.send(edit self, client: TestClient, method: Str, route: Str, body: Str = "") -> Reply {
+  sender = client.with_header("idempotency-key", "{@hunt.editor.name} {@writes.size}")
+  path = "{@hunt.path}{route}"
+  first = sender.call(method, path, body)
+  expect first.status() < 300
+  @writes.push(Write { sender, method, path, body, first })
+  first
+}
+
+fn Journal.note_role(edit self, name: Str, role: Str) {
+  if @roles.get(name) == role { return }
+  @roles[name] = role
+  for edit write in @writes {
+    if write.sender.name == name { write.is_stale = true }
+  }
+}
+
+fn Journal.set_role(edit self, name: Str, role: Str) {
+  expect @hunt.set_role(name, role).status() == 200
+  @note_role(name, role)
+}
+
+// Ed founds a hunt, and he, Ann and Bo use each route that writes. `keeper` is its second editor.
+fn Journal.new(keeper: Str, ed: TestClient, ann: TestClient, bo: TestClient) -> Journal {
+  var journal = Journal { hunt: Hunt { path: "", editor: sign_up(keeper) } }
+  journal.note_role("ed", "editor")
+  journal.hunt.path =
+    "/hunts/" + journal.send(ed, "POST", "/hunts", `{"name":"Winter"}`).text_at("id")
+  _ = journal.send(
+    ed,
+    "POST",
+    "/people",
+    json.object().put("name", keeper).put("role", "editor").finish(),
+  )
+  journal.set_role("ann", "volunteer")
+  for role in ["editor", "volunteer"] { journal.set_role("bo", role) }
+
+  _ = journal.send(ed, "POST", "/secrets", `{"secrets":["a","b"]}`)
+  for route in ["/leaks", "/leaks/retract"] {
+    _ = journal.send(ed, "POST", route, leak_body("ann", ["a"]))
+  }
+
+  hints: List<Hint> = [Hint { text: "Listen.", reveals: ["b"] }]
+  dots = Draft { title: "Dots", relies_on: ["a"], hints, tests_per_revision: 2 }
+  _ = journal.send(ed, "POST", "/puzzles", json.encode(dots))
+  final = "/puzzles/" + journal.hunt.post_puzzle(usual_final).text_at("id")
+  _ = journal.send(ed, "PATCH", final, `{"reserve":1}`)
+  _ = journal.send(ed, "POST", "{final}/revisions", `{"content":"New.","relies_on":["b"]}`)
+
+  team = journal.send(ann, "POST", "/me/team").text_at("id")
+  _ = journal.send(bo, "PUT", "/me/team", json.object().put("id", team).finish())
+  _ = journal.send(bo, "DELETE", "/me/team")
+  anns = "/tests/" + journal.send(ann, "POST", "/tests").text_at("id")
+  _ = journal.send(ann, "PUT", "{anns}/hints/1")
+  _ = journal.send(ann, "POST", "{anns}/report", `{"minutes":5,"solved":true}`)
+  consent = journal.send(bo, "POST", "/tests").text_at("consent")
+  _ = journal.send(ed, "PUT", "/consents/{consent}", `{"decision":"grant"}`)
+  bos = "/tests/" + journal.send(bo, "POST", "/tests").text_at("id")
+  _ = journal.send(ed, "POST", "{bos}/abandon")
+  journal
+}
+
+fn Journal.contents(self) -> List<Text> {
+  routes: List<Text> = ["people", "puzzles", "tests", "supply", "consents", "consents?status=used"]
+  routes.map(route => @hunt.editor.get("{@hunt.path}/{route}").body)
+}
+
+fn Journal.check_retries(self) {
+  before = @contents()
+  for write in @writes {
+    retry = write.sender.call(write.method, write.path, write.body)
+    if write.is_stale {
+      expect retry.status() == 409 and retry.text_at("error") == "already_done"
+    } else {
+      expect retry.status() == write.first.status() and retry.body == write.first.body
+    }
+  }
+
+  expect @contents() == before
+}
+
+test "a retry gets its first answer until its sender's role changes in its own hunt" {
+  set_time_limit(5m)
+  var rng = random.new(u64(each(0..8)))
+  with_server(() => {
+    people = ["ed", "ann", "bo"].map(name => sign_up(name))
+    var journals = ["eve", "zed"].map(keeper => Journal(keeper, people[0], people[1], people[2]))
+    for _ in 0..8 {
+      for journal in journals { journal.check_retries() }
+      (at, person) = (rng.below(2), people[rng.below(3)])
+      role = ["editor", "volunteer", "removed"][rng.below(3)]
+      journals[at].set_role(person.name, role)
+      if role == "volunteer" { _ = journals[at].send(person, "POST", "/me/team") }
+    }
+
+    start([])
+    for journal in journals { journal.check_retries() }
+  })
+}
+
+test "a retry of leaving a hunt gets its 204, and doesn't remove someone who has come back" {
+  with_server(() => {
+    hunt = new_hunt()
+    ann = hunt.add_person("ann").with_header("idempotency-key", "leave")
+    for _ in 0..2 { expect ann.delete("{hunt.path}/me").status() == 204 }
+    _ = hunt.set_role("ann", "volunteer")
+    expect ann.delete("{hunt.path}/me").status() == 204
+    expect ann.get("/hunts").text_at("items.0.role") == "volunteer"
   })
 }
