@@ -35,12 +35,22 @@
 17. No revision loses its predecessor's `reveals` or `hints` by leaving the field out.
 18. Without an editor's consent, no test lowers another unfinished puzzle that has a reserve to fewer
     fresh solvers than its smallest team.
+19. What happens in one hunt never changes the answer to a retry in another. No retry is done twice, or
+    shows someone what a change of their role has put out of their reach.
 
 ## Other rules
 
 - Editors never test. A hunt always keeps an editor.
 - `FOUNDERS` can't list a name that has a comma. As on every route, a bad body gets 400 before any
-  403, and a retry with the same `Idempotency-Key` gets its first answer.
+  403, though a revision that breaks rule 17 is refused only once its sender is known to be an editor.
+- An `Idempotency-Key` belongs to an account, so using one for a different write gets 409 `key_reused`,
+  even in another hunt. A write that was refused runs again. A retry of `POST /hunts` goes by your role
+  in the hunt that it founded, whatever `FOUNDERS` now is.
+- Once the server's memory is half full, it stores no answer of over 2,000 bytes, and a retry of that
+  write gets 409 `already_done`.
+- An answer to a write in a hunt may have the header `x-role-changes`, which clients can ignore.
+- For a day after the upgrade to rule 19, answers that the older version withheld stay withheld, and an
+  editor's retry of having stepped down before it gets 403 or 404.
 - An editor may add an account to a hunt by its name, and anyone may leave. Accounts can't be deleted.
 - An account whose name looks like an email address can log in and found a hunt. A role or a leak for
   it is refused as if it didn't exist, since nobody has confirmed that the address is theirs.

@@ -124,8 +124,12 @@ rest are under `/hunts/:hunt`.
 | `DELETE /me` | Leaves the hunt |
 
 A list is `{"items": […]}`. If it has a `next`, pass that as `?from=` for more. An error has an
-`error` code and a `message`. Send an `Idempotency-Key` header to make a write safe to retry.
-NOTES.md has the limits.
+`error` code and a `message`. NOTES.md has the limits.
+
+Send an `Idempotency-Key` header to make a write safe to retry, with a new key for each write. For a
+day, a retry gets the first answer, whatever happens in other hunts. **If your role in the write's own
+hunt has changed, it gets 409 `already_done` instead,** even if the role has changed back, or that write
+changed it. Either way, the write isn't done again. A retry of `DELETE /me` always gets its 204.
 
 ## What's proved and what's tested
 

@@ -7,6 +7,7 @@ import /src/state/state {
   database, Editor, Hint, Plan, Puzzle, Revision, SecretName, SecretNames, State, Submission,
 }
 import ./paging { Listing }
+import ./retries { write_in }
 
 pub fn add_routes(edit router: http.Router<Text>) {
   router.read("GET /hunts/:hunt/puzzles", list_puzzles)
@@ -84,7 +85,7 @@ fn list_puzzles(caller: SignedIn<Text>, request: Request, hunt: Str) -> Listing<
 data NewPuzzle is Json { plan: Flat<Plan>, first: Flat<Written> }
 
 fn add_puzzle(caller: SignedIn<Text>, request: Request, hunt: Str, new: NewPuzzle) -> Response {
-  database.write(request, caller, (state, tx) => {
+  write_in(hunt, request, caller, (state, tx) => {
     editor = state.editor(hunt, tx.user_id)
     first = new.first.value.to_submission(state, editor)
     id = state.add_puzzle(edit tx, editor, new.plan.value, first)
@@ -99,7 +100,7 @@ fn replan(
   id: Str,
   patch: http.Patch<Plan>,
 ) -> Response {
-  database.write(request, caller, (state, tx) => {
+  write_in(hunt, request, caller, (state, tx) => {
     editor = state.editor(hunt, tx.user_id)
     state.replan(editor, id, patch.applied_to(state.puzzle(editor, id).plan))
     http.json_of(200, puzzle_view(id, state.puzzle(editor, id)))
@@ -107,7 +108,7 @@ fn replan(
 }
 
 fn revise(caller: SignedIn<Text>, request: Request, hunt: Str, id: Str, next: Written) -> Response {
-  database.write(request, caller, (state, tx) => {
+  write_in(hunt, request, caller, (state, tx) => {
     editor = state.editor(hunt, tx.user_id)
     state.revise(editor, id, next.to_submission(state, editor))
     Created(puzzle_view(id, state.puzzle(editor, id))).respond()

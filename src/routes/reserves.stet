@@ -5,6 +5,7 @@ import server/verbs { Verbs }
 import /src/planner { Warning }
 import /src/state/state { database, Consent, ConsentStatus, Decision, Editor, State, Supply }
 import ./paging { Listing, PageSize, listing }
+import ./retries { write_in }
 
 pub fn add_routes(edit router: http.Router<Text>) {
   router.read("GET /hunts/:hunt/supply", list_supply)
@@ -115,7 +116,7 @@ fn decide(
   id: Str,
   answer: Answer,
 ) -> Response {
-  database.write(request, caller, (state, tx) => {
+  write_in(hunt, request, caller, (state, tx) => {
     editor = state.editor(hunt, tx.user_id)
     state.decide(editor, id, answer.decision)
     http.empty(204)

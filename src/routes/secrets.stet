@@ -6,6 +6,7 @@ import server/verbs { Verbs }
 import /src/state/state { database, SecretNames }
 import ./hunts { person_view }
 import ./paging { Listing }
+import ./retries { write_in }
 
 pub fn add_routes(edit router: http.Router<Text>) {
   router.read("GET /hunts/:hunt/secrets", list_secrets)
@@ -23,7 +24,7 @@ fn list_secrets(caller: SignedIn<Text>, request: Request, hunt: Str) -> Listing<
 }
 
 fn add_secrets(caller: SignedIn<Text>, request: Request, hunt: Str, named: Named) -> Response {
-  database.write(request, caller, (state, tx) => {
+  write_in(hunt, request, caller, (state, tx) => {
     editor = state.editor(hunt, tx.user_id)
     state.add_secrets(editor, named.secrets)
     http.empty(204)
@@ -33,7 +34,7 @@ fn add_secrets(caller: SignedIn<Text>, request: Request, hunt: Str, named: Named
 data Leak is Json { name: Text, secrets: SecretNames }
 
 fn record_leak(caller: SignedIn<Text>, request: Request, hunt: Str, leak: Leak) -> Response {
-  database.write(request, caller, (state, tx) => {
+  write_in(hunt, request, caller, (state, tx) => {
     editor = state.editor(hunt, tx.user_id)
     id = error.found(tx.members.by_name(leak.name)).id
     person = state.record_leak(editor, id, leak.secrets)
@@ -42,7 +43,7 @@ fn record_leak(caller: SignedIn<Text>, request: Request, hunt: Str, leak: Leak) 
 }
 
 fn retract_leak(caller: SignedIn<Text>, request: Request, hunt: Str, leak: Leak) -> Response {
-  database.write(request, caller, (state, tx) => {
+  write_in(hunt, request, caller, (state, tx) => {
     editor = state.editor(hunt, tx.user_id)
     id = error.found(tx.members.by_name(leak.name)).id
     person = state.retract_leak(editor, id, leak.secrets)

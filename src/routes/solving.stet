@@ -4,6 +4,7 @@ import server/http { Accepted, Created, Reply, Request, Response, SignedIn }
 import server/verbs { Verbs }
 import /src/state/state { database, Handout, Report, State }
 import ./paging { Listing, Wanted, listing }
+import ./retries { write_in }
 
 pub fn add_routes(edit router: http.Router<Text>) {
   // In a hunt at its limits, a claim takes about as long as the default allows.
@@ -64,7 +65,7 @@ fn view_for(state: State, hunt: Str, viewer: Str, id: Str) -> TestView {
 data Waiting is Json { consent: Text }
 
 fn claim_test(caller: SignedIn<Text>, request: Request, hunt: Str) -> Response {
-  database.write(request, caller, (state, tx) => {
+  write_in(hunt, request, caller, (state, tx) => {
     volunteer = state.volunteer(hunt, tx.user_id)
     match state.claim_test(edit tx, volunteer) {
       :began(id) => Created(view_for(state, hunt, tx.user_id, id)).respond()
@@ -108,7 +109,7 @@ fn take_hint(
   id: Str,
   number: Int,
 ) -> Response {
-  database.write(request, caller, (state, tx) => {
+  write_in(hunt, request, caller, (state, tx) => {
     volunteer = state.volunteer(hunt, tx.user_id)
     state.take_hint(volunteer, id, number)
     http.json_of(200, view_for(state, hunt, tx.user_id, id))
@@ -116,7 +117,7 @@ fn take_hint(
 }
 
 fn report(caller: SignedIn<Text>, request: Request, hunt: Str, id: Str, sent: Report) -> Response {
-  database.write(request, caller, (state, tx) => {
+  write_in(hunt, request, caller, (state, tx) => {
     volunteer = state.volunteer(hunt, tx.user_id)
     state.report(volunteer, id, sent)
     http.json_of(200, view_for(state, hunt, tx.user_id, id))
@@ -124,7 +125,7 @@ fn report(caller: SignedIn<Text>, request: Request, hunt: Str, id: Str, sent: Re
 }
 
 fn abandon(caller: SignedIn<Text>, request: Request, hunt: Str, id: Str) -> Response {
-  database.write(request, caller, (state, tx) => {
+  write_in(hunt, request, caller, (state, tx) => {
     member = state.member(hunt, tx.user_id)
     state.abandon(member, id)
     http.json_of(200, view_for(state, hunt, tx.user_id, id))

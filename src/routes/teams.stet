@@ -4,6 +4,7 @@ import server/http { Created, Reply, Request, Response, SignedIn }
 import server/verbs { Verbs }
 import /src/state/state { database, Standing, Team }
 import ./paging { Listing }
+import ./retries { write_in }
 
 pub fn add_routes(edit router: http.Router<Text>) {
   router.read("GET /hunts/:hunt/me/team", show_team)
@@ -22,7 +23,7 @@ fn show_team(caller: SignedIn<Text>, request: Request, hunt: Str) -> TeamView {
 }
 
 fn form_team(caller: SignedIn<Text>, request: Request, hunt: Str) -> Response {
-  database.write(request, caller, (state, tx) => {
+  write_in(hunt, request, caller, (state, tx) => {
     volunteer = state.volunteer(hunt, tx.user_id)
     state.form_team(edit tx, volunteer)
     Created(team_view(state.team(volunteer))).respond()
@@ -32,7 +33,7 @@ fn form_team(caller: SignedIn<Text>, request: Request, hunt: Str) -> Response {
 data ChosenTeam is Json { id: Text }
 
 fn join_team(caller: SignedIn<Text>, request: Request, hunt: Str, team: ChosenTeam) -> Response {
-  database.write(request, caller, (state, tx) => {
+  write_in(hunt, request, caller, (state, tx) => {
     volunteer = state.volunteer(hunt, tx.user_id)
     state.join_team(volunteer, team.id)
     http.json_of(200, team_view(state.team(volunteer)))
@@ -40,7 +41,7 @@ fn join_team(caller: SignedIn<Text>, request: Request, hunt: Str, team: ChosenTe
 }
 
 fn leave_team(caller: SignedIn<Text>, request: Request, hunt: Str) -> Response {
-  database.write(request, caller, (state, tx) => {
+  write_in(hunt, request, caller, (state, tx) => {
     volunteer = state.volunteer(hunt, tx.user_id)
     state.leave_team(volunteer)
     http.empty(204)

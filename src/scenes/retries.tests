@@ -1,6 +1,7 @@
 // What a retry with the same Idempotency-Key gets once roles have changed.
 import json
 import random
+import tasks
 import server/scenarios { Reply, TestClient, start }
 import ./small_hunt { dots_and_final, usual_final }
 import ./steps { Draft, Hint, Hunt, leak_body, new_hunt, sign_up, with_server }
@@ -53,6 +54,21 @@ test "an editor who steps down isn't shown the secrets' names by a retry of that
     (path, body) = ("{scene.hunt.path}/people", `{"name":"bob","role":"volunteer"}`)
     expect bob.post(path, body).int_at("seen.size") == 4
     expect bob.post(path, body).status() == 409
+  })
+}
+
+test "a claim and its retry get one answer, even if they race a change of role in another hunt" {
+  with_server(() => {
+    (scene, _) = dots_and_final(Draft { ..usual_final, reserve: 0 })
+    other = new_hunt("zed")
+    _ = other.set_role("ann", "volunteer")
+    ann = scene.client("ann").with_header("idempotency-key", "claim-1")
+    replies = simulate(only: [], () => tasks.map_index(3, i => {
+      if i == 0 { other.set_role("ann", "editor") } else { scene.hunt.claim_test(ann) }
+    }))
+
+    expect replies.map(reply => reply.status()) == [200, 201, 201]
+    expect replies[1].body == replies[2].body and scene.get("tests").int_at("items.size") == 1
   })
 }
 

@@ -21,6 +21,7 @@ pub data Person {
   seen: Set<Secret> = Set(),
   team: Text? = none,
   only_leaked: Set<Secret> = Set(),  // the part of `seen` that's known to come from leaks alone
+  role_changes: Int = 0,
 }
 
 data PersonIndexes { account: Index<Text>, edited_hunt: Index<Text>, team: Index<InHunt> }
@@ -123,15 +124,9 @@ pub fn State.roster(self, editor: Editor, cursor: Str, limit: Int) -> Page<(Text
 }
 
 // Adds the account to the hunt, or changes its role there.
-pub fn State.enroll(
-  edit self,
-  edit tx: Tx,
-  editor: Editor,
-  account: members.Member,
-  role: Role,
-) -> Person {
+pub fn State.enroll(edit self, editor: Editor, account: members.Member, role: Role) -> Person {
   if @people.has((editor.hunt, account.id)) {
-    @change_role(edit tx, editor.hunt, account.id, role)
+    @change_role(editor.hunt, account.id, role)
   } else if @people.count_under(editor.hunt) < max_people {
     @people.insert((editor.hunt, account.id), Person { name: account.name, role })
   } else {
@@ -141,11 +136,11 @@ pub fn State.enroll(
   @person(editor.hunt, account.id)
 }
 
-pub fn State.leave_hunt(edit self, edit tx: Tx, member: Member) {
-  @change_role(edit tx, member.hunt, member.id, :removed)
+pub fn State.leave_hunt(edit self, member: Member) {
+  @change_role(member.hunt, member.id, :removed)
 }
 
-fn State.change_role(edit self, edit tx: Tx, hunt: Str, id: Str, role: Role) {
+fn State.change_role(edit self, hunt: Str, id: Str, role: Role) {
   var person = @person(hunt, id)
   if person.role == role { return }
   if person.role == :editor and @people.count_by(it => it.edited_hunt, hunt) == 1 {
@@ -156,11 +151,16 @@ fn State.change_role(edit self, edit tx: Tx, hunt: Str, id: Str, role: Role) {
   if role == :editor or person.role == :editor { @abandon_test_of(hunt, id) }
   if person.role == :editor { person.see_for_good(@listed_secrets(hunt)) }
   person.role = role
+  person.role_changes += 1
   person.team = none
   @people.put((hunt, id), person)
   @abandon_if_deserted(hunt, id)
   @withdraw_requests(hunt, [id])
-  tx.withhold_stored_responses(id)
+}
+
+// It's 0 for someone who was never in the hunt.
+pub fn State.role_changes(self, hunt: Str, id: Str) -> Int {
+  @people.read((hunt, id), person => person.role_changes) else 0
 }
 
 fn State.everyone(self, hunt: Str) -> List<InHunt> { @people.keys_in(:under(hunt)) }

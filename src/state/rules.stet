@@ -267,6 +267,15 @@ pub State is saved_state.Stored {
 
     kept_current = tx.keeps_rule("a request doesn't outlast what it was about", none_outdated)
     proved require kept_current
+
+    // A retry's answer goes by this count, so nothing in another hunt may move it.
+    roles_counted = people.all_changes(before.people, (_, was, now) => {
+      (some(earlier), some(later)) = (was, now) else return true
+      later.role_changes == earlier.role_changes + if later.role == earlier.role { 0 } else { 1 }
+    })
+
+    kept_counts = tx.keeps_rule("just the changes to a role are counted", roles_counted)
+    proved require kept_counts
   }
 }
 

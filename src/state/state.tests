@@ -38,7 +38,10 @@ fn State.broken_by(self, user: Str, change: fn(edit State)) -> Text {
 }
 
 fn State.force_role(edit self, id: Str, role: Role) {
-  expect @people.update(("h", id), person => person.role = role)
+  expect @people.update(("h", id), person => {
+    if person.role != role { person.role_changes += 1 }
+    person.role = role
+  })
 }
 
 test "only an editor gives someone a role" {
@@ -52,6 +55,18 @@ test "only an editor gives someone a role" {
   expect rule == sample().broken_by("ann", state => {
     state.people.insert(("unfounded", "ann"), Person { name: "ann", role: :editor })
   })
+}
+
+test "just the changes to a role are counted" {
+  (role, role_changes) = (each(Role.volunteer, :removed), each(0..3))
+  is_right = role_changes == if role == :removed { 1 } else { 0 }
+  broken = sample().broken_by("eve", state => state.people.put(("h", "ann"), Person {
+    name: "ann",
+    role,
+    role_changes,
+  }))
+
+  expect broken == if is_right { "" } else { "just the changes to a role are counted" }
 }
 
 test "a hunt is never removed" {
@@ -273,10 +288,10 @@ test "no report is accepted while a solver is an editor" {
 }
 
 test "an editor's test that older data has left open gets no report, even if they step down" {
-  var state = sample(), tx = saved_state.fake_tx("eve", Moment.epoch())
+  var state = sample()
   state.test_dots(["ann", "bo"])
   state.force_role("bo", :editor)
-  if each(false, true) { state.change_role(edit tx, "h", "bo", :volunteer) }
+  if each(false, true) { state.change_role("h", "bo", :volunteer) }
   expect state.report(state.volunteer("h", "ann"), "t", Report {
     minutes: 5,
     solved: true,
