@@ -1,7 +1,7 @@
-// Who may found a hunt, by the operator's setting FOUNDERS.
+// Who may found a hunt, by the operator's setting FOUNDERS, and how editors name a founder.
 import json
 import server/scenarios { Reply, TestClient, anonymous, as_user, start }
-import ./steps { Draft, new_hunt, sign_up, with_server }
+import ./steps { Draft, Hunt, new_hunt, sign_up, with_server }
 
 with scenarios
 
@@ -64,5 +64,30 @@ test "a name in FOUNDERS means the account that it would log in to" {
         expect_refusal(client)
       }
     }
+  })
+}
+
+// Someone signs up, founds a hunt with the secret a, and makes `editor` an editor there.
+fn hunt_founded_by(name: Str, editor: TestClient) -> Hunt {
+  founder = as_user("founder").with_login(send_login("/join", name))
+  theirs = Hunt { path: "/hunts/{found(founder).text_at("id")}", editor: founder }
+  theirs.list_secrets(["a"])
+  expect theirs.set_role(editor.name, "editor").status() == 200
+  Hunt { path: theirs.path, editor }
+}
+
+test "a founder whose name looks like an email address can be named in her hunt, but no other" {
+  with_server(() => {
+    (fay, eves) = ("fay@example.com", new_hunt())
+    eves.list_secrets(["a"])
+    fays = hunt_founded_by(fay, eves.editor)
+    expect fays.leak(fay, ["a"]).status() == 200
+    expect fays.retract(fay, ["a"]).json_at("seen") == "[]"
+    removed = fays.set_role(fay, "removed")
+    expect removed.text_at("role") == "removed" and removed.json_at("seen") == `["a"]`
+    expect fays.set_role(fay, "volunteer").status() == 200
+
+    expect eves.set_role(fay, "volunteer").status() == 400
+    expect eves.leak(fay, ["a"]).status() == 404
   })
 }
