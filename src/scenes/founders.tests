@@ -91,3 +91,41 @@ test "a founder whose name looks like an email address can be named in her hunt,
     expect eves.leak(fay, ["a"]).status() == 404
   })
 }
+
+test "anyone who is or was in a hunt can be named there, just as they can log in" {
+  set_time_limit(2m)
+  with_server(() => {
+    name = each("fay", "Mary Lou", "@fay", "f@y", "Noé@Example.com", "fay+tag@example.com")
+    eves = new_hunt()
+    hunt = hunt_founded_by(name, eves.editor)
+    id = hunt.person(name).id
+    for spelling in [
+      name,
+      name.upper_ascii(),
+      " {name} ",
+      name.replace("é", "e\u{301}"),
+      "{name}.",
+    ] {
+      logs_in = send_login("/login", spelling).status() == 200
+      for role in ["removed", "volunteer", "editor"] {
+        replies = [
+          hunt.set_role(spelling, role),
+          hunt.leak(spelling, ["a"]),
+          hunt.retract(spelling, ["a"]),
+        ]
+        expect replies.map(reply => reply.status())
+          == if logs_in { [200, 200, 200] } else { [400, 404, 404] }
+        if logs_in { expect replies.all(reply => reply.text_at("id") == id) }
+      }
+    }
+
+    // Elsewhere, an address that nobody has confirmed is just like a name that has no account.
+    expect eves.leak(name, []).body == eves.leak("nobody", []).body
+    if name[1..].has('@') {
+      role = each("removed", "volunteer", "editor")
+      expect eves.set_role(name, role).body == eves.set_role("nobody", role).body
+    } else {
+      expect eves.set_role(name, "volunteer").status() == 200
+    }
+  })
+}
