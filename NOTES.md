@@ -52,8 +52,10 @@
 - For a day after the upgrade to rule 19, answers that the older version withheld stay withheld, and an
   editor's retry of having stepped down before it gets 403 or 404.
 - An editor may add an account to a hunt by its name, and anyone may leave. Accounts can't be deleted.
-- An account whose name looks like an email address can log in and found a hunt. A role or a leak for
-  it is refused as if it didn't exist, since nobody has confirmed that the address is theirs.
+- Anyone who is or was in a hunt can be named there for a role, a leak or a retraction. Names match as
+  at login.
+- An account whose name looks like an email address can log in and found a hunt. In a hunt that it was
+  never in, it's treated as if it didn't exist, since nobody has confirmed that the address is theirs.
 - Your teammates are those in your team when you claim. A volunteer is in one team at most, and a team
   always tests together. What a former teammate has seen doesn't count against you.
 - A volunteer in no team is a team of one. Editors and those who were removed are in no team.

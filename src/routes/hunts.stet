@@ -62,7 +62,8 @@ data Enrollment is Json { name: Text, role: Role }
 fn enroll(caller: SignedIn<Text>, request: Request, hunt: Str, wanted: Enrollment) -> Response {
   answer = write_in(hunt, request, caller, (state, tx) => {
     editor = state.editor(hunt, tx.user_id)
-    account = error.check_field("name", tx.members.by_name(wanted.name), "has no account")
+    named = state.account_named(tx, editor, wanted.name)
+    account = error.check_field("name", named, "has no account")
     person = state.enroll(editor, account, wanted.role)
     http.json_of(200, person_view(state, editor, account.id, person))
   })

@@ -36,7 +36,7 @@ data Leak is Json { name: Text, secrets: SecretNames }
 fn record_leak(caller: SignedIn<Text>, request: Request, hunt: Str, leak: Leak) -> Response {
   write_in(hunt, request, caller, (state, tx) => {
     editor = state.editor(hunt, tx.user_id)
-    id = error.found(tx.members.by_name(leak.name)).id
+    id = error.found(state.account_named(tx, editor, leak.name)).id
     person = state.record_leak(editor, id, leak.secrets)
     http.json_of(200, person_view(state, editor, id, person))
   })
@@ -45,7 +45,7 @@ fn record_leak(caller: SignedIn<Text>, request: Request, hunt: Str, leak: Leak) 
 fn retract_leak(caller: SignedIn<Text>, request: Request, hunt: Str, leak: Leak) -> Response {
   write_in(hunt, request, caller, (state, tx) => {
     editor = state.editor(hunt, tx.user_id)
-    id = error.found(tx.members.by_name(leak.name)).id
+    id = error.found(state.account_named(tx, editor, leak.name)).id
     person = state.retract_leak(editor, id, leak.secrets)
     http.json_of(200, person_view(state, editor, id, person))
   })

@@ -123,6 +123,13 @@ pub fn State.roster(self, editor: Editor, cursor: Str, limit: Int) -> Page<(Text
   @people.all().under(editor.hunt).page(cursor, limit, ((_, id), person) => (id, person))
 }
 
+// The account that an editor means by a name, which matches as at login. Anyone can sign up with an
+// email address that isn't theirs, so such a name finds only someone who is or was in the hunt.
+pub fn State.account_named(self, tx: Tx, editor: Editor, name: Str) -> members.Member? {
+  account = try tx.members.any_by_name(name)
+  if @people.has((editor.hunt, account.id)) { account } else { tx.members.by_name(name) }
+}
+
 // Adds the account to the hunt, or changes its role there.
 pub fn State.enroll(edit self, editor: Editor, account: members.Member, role: Role) -> Person {
   if @people.has((editor.hunt, account.id)) {
