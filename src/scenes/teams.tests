@@ -1,5 +1,6 @@
 import tasks
 import server/scenarios
+import ./small_hunt { dots_and_final, usual_final }
 import ./steps { Draft, Hint, new_hunt, with_server }
 
 with scenarios
@@ -72,5 +73,22 @@ test "a team isn't spent on a puzzle that will need its members again, if anothe
     _ = hunt.add_puzzle(dots)
     _ = hunt.add_puzzle(Draft { title: "Bumps", relies_on: ["braille"] })
     expect hunt.claim_test(team[0]).text_at("title") == "Bumps"
+  })
+}
+
+test "leaving a team withdraws a request, but leaving no team doesn't" {
+  with_server(() => {
+    (scene, _) = dots_and_final(usual_final)
+    asked = scene.claim_test("ann")
+    scene.leave_team("ann")
+    expect scene.requests("waiting") == [asked.text_at("consent")]
+    expect scene.hunt.decide(scene.hunt.editor, asked, "grant") == 204
+    expect scene.claim_test("ann").text_at("title") == "Dots"
+
+    scene.form_team(["bob", "cat"])
+    scene.replan(`{"tests_per_revision":2}`)
+    expect scene.claim_test("bob").status() == 202
+    scene.leave_team("cat")
+    expect scene.requests("waiting") == []
   })
 }
