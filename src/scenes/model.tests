@@ -489,6 +489,26 @@ fn Model.play_decision(edit self, hunt: Hunt, edit rng: Rng) {
   if who != founder and rng.below(3) == 0 { @set_role(hunt, who, "volunteer") }
 }
 
+// ## Asking for what's already so
+
+// These succeed and change nothing, so the model stays as it is. They're aimed at a request that's
+// waiting or granted, which has the most to lose.
+fn Model.play_no_change(self, hunt: Hunt, edit rng: Rng) {
+  pending = @requests.filter(request => request.status is "waiting" | "granted")
+  request = rng.choice(pending) else return
+  person = @people[request.run.solvers[rng.below(request.run.solvers.size)]]
+  name = person.client.name
+  reply = match rng.below(5) {
+    0 | 1 if person.team is some(team) => hunt.join_team(person.client, team)
+    0 | 1 if person.role == "volunteer" => person.client.delete("{hunt.path}/me/team")
+    2 => hunt.editor.patch("{hunt.path}/puzzles/{request.losses.keys()[0]}", "\{}")
+    3 => hunt.retract(name, person.shown.filter(secret => not person.leaks.has(secret)))
+    else => hunt.set_role(name, person.role)
+  }
+
+  expect reply.status() is 200 | 204
+}
+
 // ## What editors are shown
 
 fn Model.check_supplies(self, listed: Reply, puzzles: [Puzzle]) {
@@ -579,6 +599,7 @@ test "the server agrees with the model" {
       }
 
       if rng.below(12) == 0 { model.retract(hunt, edit rng) }
+      if rng.below(3) == 0 { model.play_no_change(hunt, edit rng) }
       model.check_supplies(hunt.editor.get("{hunt.path}/supply"), model.unfinished())
       model.check_warnings(hunt)
       model.check_teams(hunt, model.puzzles[step % model.puzzles.size])
