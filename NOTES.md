@@ -100,7 +100,7 @@
   editor may still grant it. Its test may be handed out anyway once it needs no consent.
 - A request's shortfalls are in the order of their puzzles, oldest first, the tested one among them.
 - A waiting request is withdrawn when one of its solvers begins a test, asks for another, or changes
-  team or role.
+  team or role. For a volunteer in no team, `DELETE /me/team` gets 204 and changes nothing.
 - A waiting or granted request is withdrawn by these changes to a puzzle, and no others. It's then in
   no list, deciding it gives 404, and the next claim is judged afresh.
   - The puzzle to be tested is revised, becomes done, or gets a new range that the team doesn't fit.

@@ -97,6 +97,8 @@ pub fn State.leave_team(edit self, volunteer: Volunteer) { @set_team(volunteer, 
 
 fn State.set_team(edit self, volunteer: Volunteer, take team: Text?) {
   Volunteer { hunt, id } = volunteer
-  @people.put((hunt, id), Person { ..@person(hunt, id), team })
+  person = @person(hunt, id)
+  if person.team == team { return }
+  @people.put((hunt, id), Person { ..person, team })
   @withdraw_requests(hunt, [id])
 }
