@@ -148,7 +148,8 @@ can happen, and don't promise that a request succeeds.
 - A test needs consent to drop another unfinished puzzle below its reserve, or further below it. So
   does a team larger than a puzzle's minimum, to leave that puzzle too few solvers for its later tests.
   The consent has to be from someone who is still an editor, for that revision and that team, and to
-  leave that few solvers.
+  leave that few solvers. So without it, no test lowers another unfinished puzzle that has a reserve to
+  fewer fresh solvers than its smallest team.
 - A test begins only with a team that fits its puzzle, whatever was granted.
 - A test is of the latest revision of a puzzle that's in testing and has a place free. Only its
   solvers take its hints or report on it, while they're volunteers. It never changes once it's over.
@@ -167,6 +168,8 @@ can happen, and don't promise that a request succeeds.
   still refuse it.
 - A hunt is founded only by someone who passes the check against `FOUNDERS`. Reading that setting and
   matching its names are only tested.
+- The count of changes to someone's role in a hunt moves just when that role changes. That a retry's
+  answer goes by this count is only tested.
 
 **Proved of the functions that today's routes call.** A new route that went around one wouldn't be
 covered. That each route passes on the real caller, and replies with the function's answer, is only
@@ -175,6 +178,8 @@ tested.
   for it, and any shortfall has been granted. Of those puzzles, it gets one that spoils the fewest future
   tests. That count misses no future test that would be left without a fresh solver, supposing that
   each takes just one.
+- A revision that's accepted has the `reveals` and `hints` that were sent, and any that was left out is
+  as it was before. One that's refused changes nothing. Which are refused is only tested.
 - A leak that's recorded abandons the person's open test just when that test's own revision relies on
   one of its secrets, and changes no other test.
 - Each secret that a leak adds to someone's record is marked as leaked. Taking back a leak removes just
@@ -184,8 +189,9 @@ tested.
   and then nothing changes. Finding the person by name is only tested.
 - A new request for consent is from a team that fits. It lists just its test's shortfalls, each with
   the number of fresh solvers that the puzzle would have left.
-- Each unfinished puzzle's fresh solvers, fresh teams and future tests are counted as described above,
-  and it has just the warning that they call for. So it has one whenever it's short of fresh teams.
+- Each unfinished puzzle's fresh solvers, fresh teams, reserve and future tests are counted as described
+  above, and it has just the warning that they call for. So it has one whenever it's short of fresh
+  teams.
 - A test is shown only to editors and its solvers, with the revision that it began with and the hints
   that were taken. Anyone but an editor who asks for a test by its id learns nothing, even from a
   refusal, of what's in its other hints, other revisions, secrets or other people's tests.
@@ -199,4 +205,7 @@ tested.
   the code of a claim's 409, a puzzle's list of teams, the order of warnings, and that a secret stays
   marked as leaked until the person is shown it. Random hunts are played against a slow model, while
   teams, roles, puzzles and leaks change and requests wait.
+- What a retry gets, on each route that writes to a hunt, while roles change there and in another hunt.
+- Whom a name means, the `reserve` that a shortfall shows, and that asking for what's already so
+  withdraws no request.
 - Requests made at the same time, crashes, quotas, and a hunt at its limits on the built server.
