@@ -2,9 +2,6 @@
 
 ## Open questions
 
-- Should taking back a leak be refused if a test also showed the person that secret, or they've stepped
-  down as an editor since it was listed? Rules 2 and 7 keep it on their record, whichever came first.
-  For now the reply is 200 with that secret still in `seen`, and the others that it names come off.
 - Should a hint that's sent without its own `reveals` be refused, if the latest revision's hints reveal
   something? Rule 17 covers just a revision's own two fields, since hints have no ids to match them by.
   For now such a hint reveals nothing.
@@ -68,6 +65,9 @@
 - A puzzle's answer is a secret like any other, so it's protected only if editors list it. If they
   left a secret off a revision, they record a leak for those who tested it. That can be taken back
   like any other leak.
+- Taking back a secret that a test also showed the person, or that was listed by the time that they
+  stepped down as an editor, gets 200 with it still in `seen`, whichever came first. The others that
+  the retraction names come off.
 - Taking back a leak reopens no test that it abandoned, and leaves the counts in a request for consent
   as they were.
 - An editor's leak can be taken back, even by that editor. Rule 7 still applies when they step down.
@@ -123,3 +123,4 @@
   and may have 20 hints that reveal 10 each.
 - A title may have 120 characters. A secret's name may have 64 bytes, a puzzle 20,000, a hint 2,000
   and feedback 10,000. A time is 1 to 100,000 minutes.
+- A request's body may have 512 KiB, counting JSON's escapes as they're sent. A larger one gets 413.

@@ -10,6 +10,9 @@ running out of fresh solvers.
 It listens on `HOST` and `PORT` (127.0.0.1:8080), and keeps its data in the folder `DATA` (data/).
 Set `HOSTS` to the names that it's served under.
 
+**Back up before upgrading:** stop the server, and copy its `DATA` folder. A newer version opens older
+data, but the older version may then refuse it.
+
 Set `FOUNDERS` to the accounts that may found hunts, as in `FOUNDERS="ann, bob"`. Names match as they
 do at login, and anyone else gets 403 `not_a_founder`. If it's empty, nobody may. If it's unset, anyone
 may, and a stranger's hunts can fill the server's memory. It's read at each start, and changes nothing
