@@ -29,11 +29,13 @@ def start():
     return server
 
 
-def call(step, token, method, path, body=None, status=200):
+def call(step, token, method, path, body=None, status=200, key=None):
     connection = http.client.HTTPConnection("127.0.0.1", int(os.environ["PORT"]), timeout=120)
     headers = {"Content-Type": "application/json"}
     if token:
         headers["Authorization"] = f"Bearer {token}"
+    if key:
+        headers["Idempotency-Key"] = key
     began = time.monotonic()
     connection.request(method, path, body and json.dumps(body), headers)
     response = connection.getresponse()
@@ -140,6 +142,15 @@ def take_back_leaks(editor, hunt, name, shown):
     assert sorted(person["seen"]) == shown
 
 
+def retry_a_leak(editor, hunt, name, token):
+    leak = [token, "POST", f"{hunt}/leaks", {"name": name, "secrets": SECRETS}]
+    call("enroll", editor, "POST", f"{hunt}/people", {"name": name, "role": "editor"})
+    first = call("leak", *leak, key="leak")
+    assert call("retry", *leak, key="leak") == first
+    call("enroll", editor, "POST", f"{hunt}/people", {"name": name, "role": "removed"})
+    assert call("retry", *leak, 409, key="leak")["error"] == "already_done"
+
+
 def take_a_test(editor, hunt, captain):
     test = begin_test(editor, hunt, captain)
     for number in range(1, 21):
@@ -186,6 +197,7 @@ try:
     warnings = call("warnings", editor, "GET", f"{hunt}/warnings")["items"]
     assert [warning["fresh_solvers"] for warning in warnings] == [PEOPLE - 2 - 2 * TEAM] * PUZZLES
     check_teams(editor, hunt, len(captains), len(captains) - 3)
+    retry_a_leak(editor, hunt, names[-1], tokens[PEOPLE - 1])
 finally:
     server.kill()
     server.wait()
