@@ -5,6 +5,9 @@
 - Should a hint that's sent without its own `reveals` be refused, if the latest revision's hints reveal
   something? Rule 17 covers just a revision's own two fields, since hints have no ids to match them by.
   For now such a hint reveals nothing.
+- Does rule 19 have to hold when memory is short? Once the server's is half full, whichever hunts filled
+  it, the library stores no new answer of over 2,000 bytes. For now a retry of such a write gets 409
+  `already_done`, and isn't done again.
 
 ## What must always hold
 
@@ -43,8 +46,6 @@
 - An `Idempotency-Key` belongs to an account, so using one for a different write gets 409 `key_reused`,
   even in another hunt. A write that was refused runs again. A retry of `POST /hunts` goes by your role
   in the hunt that it founded, whatever `FOUNDERS` now is.
-- Once the server's memory is half full, it stores no answer of over 2,000 bytes, and a retry of that
-  write gets 409 `already_done`.
 - An answer to a write in a hunt may have the header `x-role-changes`, which clients can ignore.
 - For a day after the upgrade to rule 19, answers that the older version withheld stay withheld, and an
   editor's retry of having stepped down before it gets 403 or 404.
