@@ -181,8 +181,9 @@ tested.
   for it, and any shortfall has been granted. Of those puzzles, it gets one that spoils the fewest future
   tests. That count misses no future test that would be left without a fresh solver, supposing that
   each takes just one.
-- A revision that's accepted has the `reveals` and `hints` that were sent, and any that was left out is
-  as it was before. One that's refused changes nothing. Which are refused is only tested.
+- No revision loses its predecessor's `reveals` or `hints` by leaving the field out, and one that's
+  refused changes nothing. Reading which fields were left out, and that no other revision is refused for
+  this, are only tested.
 - A leak that's recorded abandons the person's open test just when that test's own revision relies on
   one of its secrets, and changes no other test.
 - Each secret that a leak adds to someone's record is marked as leaked. Taking back a leak removes just

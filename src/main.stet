@@ -15,8 +15,8 @@
 // - A volunteer reads a puzzle or a hint that they weren't given. State's tables are private, and
 //   only a `Handout` shows part of a puzzle without an `Editor`. state/privacy.stet proves that one
 //   gives nothing else away.
-// - A retry shows what a former role could read, or is refused over a role in another hunt. Writes
-//   go through routes/retries.stet, as package.stet requires, and the rules count changes of role.
+// - A retry shows what a former role could read, or is refused over a role in another hunt. The
+//   rules count each hunt's changes of role, and routes/retries.stet answers by that count.
 
 import cores
 import settings
