@@ -1,14 +1,5 @@
 # Notes
 
-## Open questions
-
-- Should a hint that's sent without its own `reveals` be refused, if the latest revision's hints reveal
-  something? Rule 17 covers just a revision's own two fields, since hints have no ids to match them by.
-  For now such a hint reveals nothing.
-- Does rule 19 have to hold when memory is short? Once the server's is half full, whichever hunts filled
-  it, the library stores no new answer of over 2,000 bytes. For now a retry of such a write gets 409
-  `already_done`, and isn't done again.
-
 ## What must always hold
 
 1. Nobody is given a test of a puzzle whose secret they or a teammate have seen.
@@ -35,8 +26,9 @@
 17. No revision loses its predecessor's `reveals` or `hints` by leaving the field out.
 18. Without an editor's consent, no test lowers another unfinished puzzle that has a reserve to fewer
     fresh solvers than its smallest team.
-19. What happens in one hunt never changes the answer to a retry in another. No retry is done twice, or
-    shows someone what a change of their role has put out of their reach.
+19. No retry is done twice, or shows someone what a change of their role has put out of their reach.
+    What happens in one hunt never changes the answer to a retry in another, except that when memory is
+    short, a retry of a write with a large answer may get 409 `already_done`.
 
 ## Other rules
 

@@ -107,7 +107,7 @@ rest are under `/hunts/:hunt`.
 | `POST /leaks/retract` | Takes back the leak of these `secrets` for `name`, and returns the person |
 | `GET`, `POST /puzzles` | A new puzzle has the fields of a plan and of its first revision |
 | `PATCH /puzzles/:id` | Changes the plan: `title`, `stage` (`draft`, `testing` by default, or `done`), `reserve` (2), `tests_per_revision` (2), `expected_revisions` (1, in all), `min_solvers` (1) and `max_solvers` (20). The last two are 1 to 20, and the minimum can't be above the maximum |
-| `POST /puzzles/:id/revisions` | A revision: `content`, `relies_on`, and optionally `reveals` and `hints`, each with `text` and `reveals`. If the latest revision has any `reveals` or `hints`, leaving that field out gets 400. Send `[]` to clear it |
+| `POST /puzzles/:id/revisions` | A revision: `content`, `relies_on`, and optionally `reveals` and `hints`, each with `text` and `reveals`. If the latest revision has any `reveals` or `hints`, leaving that field out gets 400. Send `[]` to clear it. A hint that's sent without its own `reveals` reveals nothing, whatever the last revision's hints revealed |
 | `GET /puzzles/:id/revisions/:number` | One revision, counting from 1 |
 | `GET /puzzles/:id/tests` | The puzzle's tests, with their times and feedback |
 | `GET /puzzles/:id/teams` | Every team's `members`, those of them who are `spoiled` for the puzzle, and whether it `fits` |
@@ -133,6 +133,8 @@ Send an `Idempotency-Key` header to make a write safe to retry, with a new key f
 day, a retry gets the first answer, whatever happens in other hunts. **If your role in the write's own
 hunt has changed, it gets 409 `already_done` instead,** even if the role has changed back, or that write
 changed it. Either way, the write isn't done again. A retry of `DELETE /me` always gets its 204.
+Once the server's memory is half full, it stores no new answer of over 2,000 bytes, so a retry of such a
+write may get 409 `already_done` too.
 
 ## What's proved and what's tested
 
