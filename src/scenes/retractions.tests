@@ -1,20 +1,10 @@
 // Taking back a leak that was recorded by mistake.
 import tasks
-import server/scenarios { TestClient, anonymous, kill, start }
+import server/scenarios { anonymous, kill, start }
+import ./fixture { Scene, revealing_dots, usual_dots, usual_final }
 import ./steps { Draft, Hint, Hunt, Team, leak_body, new_hunt, with_server }
 
 with scenarios
-
-const usual_dots = Draft { title: "Dots", relies_on: ["a"] }
-
-data Scene { hunt: Hunt, dots: Text, ann: TestClient, bob: TestClient }
-
-fn Scene.new(dots: Draft) -> Scene {
-  hunt = new_hunt()
-  (ann, bob) = (hunt.add_person("ann"), hunt.add_person("bob"))
-  hunt.list_secrets(["a", "b", "c"])
-  Scene { hunt, dots: hunt.add_puzzle(dots), ann, bob }
-}
 
 test "someone whose leak is taken back can test the puzzle" {
   with_server(() => {
@@ -33,22 +23,23 @@ test "someone whose leak is taken back can test the puzzle" {
 
 test "supply, warnings and teams go by the corrected record" {
   with_server(() => {
-    Scene { hunt, dots, ann, bob } = Scene(usual_dots)
+    Scene { hunt, dots, ann, bob, .. } = Scene(usual_dots)
+    for name in ["cat", "dan"] { _ = hunt.set_role(name, "removed") }
     _ = hunt.form_team([ann, bob])
     for name in ["ann", "bob"] { _ = hunt.leak(name, ["a"]) }
-    expect hunt.editor.get("{hunt.path}/warnings").text_at("items.0.warning") == "none_left"
+    expect hunt.get("warnings").text_at("items.0.warning") == "none_left"
 
     _ = hunt.retract("ann", ["a"])
-    warned = hunt.editor.get("{hunt.path}/warnings")
+    warned = hunt.get("warnings")
     expect warned.int_at("items.0.fresh_solvers") == 1 and warned.int_at("items.0.fresh_teams") == 0
     expect warned.text_at("items.0.warning") == "too_few_teams"
     expect hunt.teams(dots) == [Team { members: ["ann", "bob"], spoiled: ["bob"], fits: true }]
     expect hunt.claim_test(ann).status() == 409
 
     _ = hunt.retract("bob", ["a"])
-    supply = hunt.editor.get("{hunt.path}/supply")
+    supply = hunt.get("supply")
     expect supply.int_at("items.0.fresh_solvers") == 2 and supply.int_at("items.0.fresh_teams") == 1
-    expect hunt.editor.get("{hunt.path}/warnings").int_at("items.size") == 0
+    expect hunt.get("warnings").int_at("items.size") == 0
   })
 }
 
@@ -73,8 +64,8 @@ test "one retraction is enough, it outlasts a restart, and the leak can be recor
 
 test "a retraction is refused just as a leak is, and then changes nothing" {
   with_server(() => {
-    Scene { hunt, ann, .. } = Scene(usual_dots)
-    (eve, zed) = (hunt.editor, new_hunt("zed").editor)
+    Scene { hunt, eve, ann, .. } = Scene(usual_dots)
+    zed = new_hunt("zed").editor
     _ = hunt.leak("ann", ["a"])
     for (client, body, status) in [
       (ann, leak_body("ann", ["a"]), 403),
@@ -113,27 +104,23 @@ test "another editor can take back a leak, even for someone who was removed" {
 
 test "a request for consent goes on waiting, and the next claim is judged afresh" {
   with_server(() => {
-    Scene { hunt, ann, .. } = Scene(Draft { ..usual_dots, reveals: ["b"] })
-    _ = hunt.add_puzzle(Draft { title: "Final", relies_on: ["b"], stage: "draft", reserve: 1 })
+    Scene { hunt, ann, .. } = Scene(revealing_dots)
+    _ = hunt.add_puzzle(Draft { ..usual_final, reserve: 3 })
     _ = hunt.leak("bob", ["b"])
     expect hunt.claim_test(ann).status() == 202
-    waiting = hunt.editor.get("{hunt.path}/consents")
-    expect waiting.int_at("items.size") == 1
+    waiting = hunt.requests()
+    expect waiting.size == 1
 
     _ = hunt.retract("bob", ["b"])
-    expect hunt.editor.get("{hunt.path}/consents").body == waiting.body
+    expect hunt.requests() == waiting
     expect hunt.claim_test(ann).status() == 201
-    expect hunt.editor.get("{hunt.path}/consents").int_at("items.size") == 0
+    expect hunt.requests().is_empty()
   })
 }
 
 // ## What can't be taken back
 
-const hinted_dots = Draft {
-  ..usual_dots,
-  reveals: ["b"],
-  hints: [Hint { text: "Listen.", reveals: ["c"] }],
-}
+const hinted_dots = Draft { ..revealing_dots, hints: [Hint { text: "Listen.", reveals: ["c"] }] }
 
 test "what a test showed stays, whether its leak came before or after" {
   with_server(() => {

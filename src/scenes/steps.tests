@@ -18,6 +18,13 @@ pub fn new_hunt(founder: Str = "eve") -> Hunt {
   Hunt { path: "/hunts/{made.text_at("id")}", editor }
 }
 
+// What the editor gets from one of the hunt's routes.
+pub fn Hunt.get(self, route: Str) -> Reply { @editor.get("{@path}/{route}") }
+
+fn items_of<T: json.Json + Owned>(listed: Reply) -> List<T> {
+  json.decode<List<T>>(listed.json_at("items")) catch e { panic("{e}") }
+}
+
 pub fn Hunt.set_role(self, name: Str, role: Str) -> Reply {
   @editor.post("{@path}/people", json.object().put("name", name).put("role", role).finish())
 }
@@ -33,10 +40,7 @@ pub data Person is json.Json { id: Text, name: Text, seen: List<Text> }
 
 // What editors know about someone.
 pub fn Hunt.person(self, name: Str) -> Person {
-  people = json.decode<List<Person>>(@editor.get("{@path}/people").json_at("items")) catch e {
-    panic("{e}")
-  }
-
+  people = items_of<Person>(@get("people"))
   people.first_where(person => person.name == name) else panic("{name} isn't in the hunt")
 }
 
@@ -124,8 +128,27 @@ pub fn Hunt.join_team(self, client: TestClient, id: Str) -> Reply {
 pub data Team is json.Json { members: List<Text>, spoiled: List<Text>, fits: Bool }
 
 // What editors are told of who could test the puzzle at this path.
-pub fn Hunt.teams(self, puzzle: Str) -> List<Team> {
-  json.decode<List<Team>>(@editor.get("{puzzle}/teams").json_at("items")) catch e { panic("{e}") }
+pub fn Hunt.teams(self, puzzle: Str) -> List<Team> { items_of<Team>(@editor.get("{puzzle}/teams")) }
+
+pub data Shortfall { puzzle: Text, title: Text, reserve: Int, fresh_solvers_left: Int }
+
+pub data Request is json.Json {
+  id: Text,
+  puzzle: Text,
+  title: Text,
+  revision: Int,
+  solvers: List<Text>,
+  shortfalls: List<Shortfall>,
+  asked_at: Text,
+  status: Text,
+  decided_by: Text?,
+}
+
+// The requests for consent that are in one list, or in the one that editors get by default.
+pub fn Hunt.requests(self, status: Str? = none) -> List<Request> {
+  items_of<Request>(
+    @get(if status is some(wanted) { "consents?status={wanted}" } else { "consents" })
+  )
 }
 
 // Answers the request that a claim made, and returns the status.

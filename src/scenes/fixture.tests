@@ -1,0 +1,36 @@
+// The hunt that scenes begin with.
+import server/scenarios { TestClient }
+import ./steps { Draft, Hunt, new_hunt }
+
+// Eve is the editor, and the four volunteers are in no team. The secrets are a, b and c, and `dots`
+// is the path of the only puzzle.
+pub data Scene {
+  hunt: Hunt,
+  dots: Text,
+  eve: TestClient,
+  ann: TestClient,
+  bob: TestClient,
+  cat: TestClient,
+  dan: TestClient,
+}
+
+// It's in testing, wants one test, and has no reserve.
+pub const usual_dots = Draft { title: "Dots", relies_on: ["a"] }
+
+// A test of this Dots gives away the secret of this Final, which wants all four kept fresh.
+pub const revealing_dots = Draft { ..usual_dots, reveals: ["b"] }
+pub const usual_final = Draft { title: "Final", relies_on: ["b"], stage: "draft", reserve: 4 }
+
+pub fn Scene.new(dots: Draft) -> Scene {
+  hunt = new_hunt()
+  hunt.list_secrets(["a", "b", "c"])
+  Scene {
+    hunt,
+    dots: hunt.add_puzzle(dots),
+    eve: hunt.editor,
+    ann: hunt.add_person("ann"),
+    bob: hunt.add_person("bob"),
+    cat: hunt.add_person("cat"),
+    dan: hunt.add_person("dan"),
+  }
+}
