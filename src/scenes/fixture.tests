@@ -17,6 +17,8 @@ pub data Scene {
 // It's in testing, wants one test, and has no reserve.
 pub const usual_dots = Draft { title: "Dots", relies_on: ["a"] }
 
+pub const three_test_dots = Draft { ..usual_dots, tests_per_revision: 3 }
+
 // A test of this Dots gives away the secret of this Final, which wants all four kept fresh.
 pub const revealing_dots = Draft { ..usual_dots, reveals: ["b"] }
 pub const usual_final = Draft { title: "Final", relies_on: ["b"], stage: "draft", reserve: 4 }

@@ -1,76 +1,76 @@
 // The sizes of team that a puzzle is for.
 import tasks
 import server/scenarios
-import ./small_hunt { SmallHunt, usual_dots }
-import ./steps { Draft, with_server }
+import ./fixture { Scene, three_test_dots, usual_dots }
+import ./steps { Draft, Hunt, with_server }
 
 with scenarios
 
-fn listed_range(scene: SmallHunt, at: Int) -> (Int, Int) {
-  listed = scene.get("puzzles")
+fn listed_range(hunt: Hunt, at: Int) -> (Int, Int) {
+  listed = hunt.get("puzzles")
   (listed.int_at("items.{at}.min_solvers"), listed.int_at("items.{at}.max_solvers"))
 }
 
 test "a puzzle is for teams of 1 to 20, unless its plan says otherwise" {
   with_server(() => {
-    scene = SmallHunt(Draft { ..usual_dots, min_solvers: 20 })
+    Scene { hunt, eve, .. } = Scene(Draft { ..usual_dots, min_solvers: 20 })
     body = `{"title":"Dots","content":"...","relies_on":["a"]}`
-    made = scene.hunt.editor.post("{scene.hunt.path}/puzzles", body)
+    made = eve.post("{hunt.path}/puzzles", body)
     expect made.int_at("min_solvers") == 1 and made.int_at("max_solvers") == 20
-    expect listed_range(scene, 0) == (20, 20) and listed_range(scene, 1) == (1, 20)
+    expect listed_range(hunt, 0) == (20, 20) and listed_range(hunt, 1) == (1, 20)
   })
 }
 
 test "a new puzzle's sizes are from 1 to 20, and in order" {
   with_server(() => {
-    scene = SmallHunt(usual_dots)
+    Scene { hunt, .. } = Scene(usual_dots)
     for (min_solvers, max_solvers) in [(0, 20), (1, 21), (3, 2)] {
-      expect scene.hunt.post_puzzle(Draft { ..usual_dots, min_solvers, max_solvers }).status()
-        == 400
+      expect hunt.post_puzzle(Draft { ..usual_dots, min_solvers, max_solvers }).status() == 400
     }
 
-    expect scene.get("puzzles").int_at("items.size") == 1
+    expect hunt.get("puzzles").int_at("items.size") == 1
   })
 }
 
 test "a patch that would leave the minimum above the maximum changes nothing" {
   with_server(() => {
-    scene = SmallHunt(usual_dots)
-    scene.replan(`{"max_solvers":2}`)
-    expect scene.hunt.editor.patch(scene.dots, `{"title":"Specks","min_solvers":3}`).status() == 400
-    expect scene.get("puzzles").text_at("items.0.title") == "Dots"
-    expect listed_range(scene, 0) == (1, 2)
+    Scene { hunt, dots, eve, .. } = Scene(usual_dots)
+    hunt.replan(dots, `{"max_solvers":2}`)
+    expect eve.patch(dots, `{"title":"Specks","min_solvers":3}`).status() == 400
+    expect hunt.get("puzzles").text_at("items.0.title") == "Dots"
+    expect listed_range(hunt, 0) == (1, 2)
 
-    scene.replan(`{"min_solvers":3,"max_solvers":4}`)
-    expect scene.hunt.editor.patch(scene.dots, `{"max_solvers":2}`).status() == 400
-    expect listed_range(scene, 0) == (3, 4)
+    hunt.replan(dots, `{"min_solvers":3,"max_solvers":4}`)
+    expect eve.patch(dots, `{"max_solvers":2}`).status() == 400
+    expect listed_range(hunt, 0) == (3, 4)
   })
 }
 
 test "a team gets a puzzle only if it fits, and keeps its test when the range changes" {
   with_server(() => {
-    scene = SmallHunt(Draft { ..usual_dots, min_solvers: 2, max_solvers: 2 })
-    scene.form_team(["ann", "bob", "cyd"])
-    expect scene.refusal("ann") == "team_too_large" and scene.refusal("dan") == "team_too_small"
+    Scene { hunt, dots, ann, bob, cat, dan, .. } =
+      Scene(Draft { ..three_test_dots, min_solvers: 2, max_solvers: 2 })
+    _ = hunt.form_team([ann, bob, cat])
+    expect hunt.refusal(ann) == "team_too_large" and hunt.refusal(dan) == "team_too_small"
 
-    scene.leave_team("cyd")
-    claimed = scene.claim_test("ann")
+    hunt.leave_team(cat)
+    claimed = hunt.claim_test(ann)
     expect claimed.status() == 201
-    scene.replan(`{"min_solvers":1,"max_solvers":1}`)
-    expect scene.hunt.solve(scene.client("ann"), claimed).status() == 200
-    expect scene.refusal("ann") == "nothing_to_test"
+    hunt.replan(dots, `{"min_solvers":1,"max_solvers":1}`)
+    expect hunt.solve(ann, claimed).status() == 200
+    expect hunt.refusal(ann) == "nothing_to_test"
   })
 }
 
 test "too large comes before too small, and neither reply names a puzzle or a size" {
   with_server(() => {
-    scene = SmallHunt(Draft { ..usual_dots, min_solvers: 3 })
-    _ = scene.hunt.add_puzzle(Draft { title: "More Dots", relies_on: ["b"], max_solvers: 1 })
-    _ = scene.hunt.leak("dan", ["b"])
-    scene.form_team(["ann", "bob"])
-    expect scene.refusal("ann") == "team_too_large" and scene.refusal("dan") == "team_too_small"
-    for name in ["ann", "dan"] {
-      body = scene.claim_test(name).body
+    Scene { hunt, ann, bob, dan, .. } = Scene(Draft { ..three_test_dots, min_solvers: 3 })
+    _ = hunt.add_puzzle(Draft { title: "More Dots", relies_on: ["b"], max_solvers: 1 })
+    _ = hunt.leak("dan", ["b"])
+    _ = hunt.form_team([ann, bob])
+    expect hunt.refusal(ann) == "team_too_large" and hunt.refusal(dan) == "team_too_small"
+    for client in [ann, dan] {
+      body = hunt.claim_test(client).body
       expect not body.contains("Dots") and not body.bytes.any(byte => byte.is_digit())
     }
   })
@@ -81,28 +81,28 @@ type Hindrance = is_draft | is_done | is_full | is_spoiled
 test "a team isn't told to regroup for a puzzle that it couldn't test at any size" {
   with_server(() => {
     (size, code) = each((1, "team_too_large"), (3, "team_too_small"))
-    scene =
-      SmallHunt(Draft { ..usual_dots, tests_per_revision: 1, min_solvers: size, max_solvers: size })
-    scene.form_team(["ann", "bob"])
-    if size == 3 { scene.form_team(["dan", "fay", "gus"]) }
-    expect scene.refusal("ann") == code
+    Scene { hunt, dots, ann, bob, cat, dan, .. } =
+      Scene(Draft { ..usual_dots, min_solvers: size, max_solvers: size })
+    _ = hunt.form_team([ann, bob])
+    if size == 3 { _ = hunt.form_team([cat, dan, hunt.add_person("fay")]) }
+    expect hunt.refusal(ann) == code
     match each(Hindrance.all) {
-      :is_draft => scene.replan(`{"stage":"draft"}`)
-      :is_done => scene.replan(`{"stage":"done"}`)
-      :is_full => expect scene.claim_test("dan").status() == 201
-      :is_spoiled => _ = scene.hunt.leak("bob", ["a"])
+      :is_draft => hunt.replan(dots, `{"stage":"draft"}`)
+      :is_done => hunt.replan(dots, `{"stage":"done"}`)
+      :is_full => expect hunt.claim_test(dan).status() == 201
+      :is_spoiled => _ = hunt.leak("bob", ["a"])
     }
 
-    expect scene.refusal("ann") == "nothing_to_test"
+    expect hunt.refusal(ann) == "nothing_to_test"
   })
 }
 
 test "when a claim races a new teammate, no test begins with too many" {
   with_server(() => {
-    scene = SmallHunt(Draft { ..usual_dots, max_solvers: 1 })
-    team = scene.hunt.form_team([scene.client("ann")])
+    Scene { hunt, ann, bob, .. } = Scene(Draft { ..usual_dots, max_solvers: 1 })
+    team = hunt.form_team([ann])
     replies = simulate(only: [], () => tasks.map_index(2, i => {
-      if i == 0 { scene.claim_test("ann") } else { scene.hunt.join_team(scene.client("bob"), team) }
+      if i == 0 { hunt.claim_test(ann) } else { hunt.join_team(bob, team) }
     }))
 
     if replies[1].status() == 200 {

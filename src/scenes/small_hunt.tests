@@ -5,16 +5,6 @@ import ./steps { Draft, Hint, Hunt, new_hunt }
 // `dots` is the puzzle's path.
 pub data SmallHunt { hunt: Hunt, dots: Text, volunteers: List<TestClient> }
 
-pub const usual_dots = Draft { title: "Dots", relies_on: ["a"], tests_per_revision: 3 }
-
-// Six volunteers, and one puzzle.
-pub fn SmallHunt.new(dots: Draft) -> SmallHunt {
-  hunt = new_hunt()
-  hunt.list_secrets(["a", "b", "c"])
-  volunteers = ["ann", "bob", "cyd", "dan", "fay", "gus"].map(name => hunt.add_person(name))
-  SmallHunt { hunt, dots: hunt.add_puzzle(dots), volunteers }
-}
-
 pub const usual_final = Draft { title: "Final", relies_on: ["b"], stage: "draft", reserve: 4 }
 
 // Four volunteers, and a Dots that gives away Final's secret. It also returns Final's path.
@@ -43,13 +33,6 @@ pub fn SmallHunt.client(self, name: Str) -> TestClient {
 }
 
 pub fn SmallHunt.claim_test(self, name: Str) -> Reply { @hunt.claim_test(@client(name)) }
-
-// Makes a claim that has to get 409, and returns its code.
-pub fn SmallHunt.refusal(self, name: Str) -> Text {
-  refused = @claim_test(name)
-  expect refused.status() == 409
-  refused.text_at("error")
-}
 
 pub fn SmallHunt.form_team(self, names: [Text]) {
   _ = @hunt.form_team(names.map(name => @client(name)))

@@ -88,6 +88,10 @@ pub fn Hunt.add_puzzle(self, draft: Draft) -> Text {
   "{@path}/puzzles/{@post_puzzle(draft).text_at("id")}"
 }
 
+pub fn Hunt.replan(self, puzzle: Str, plan: Str) {
+  expect @editor.patch(puzzle, plan).status() == 200
+}
+
 // The new revision has no reveals and no hints.
 pub fn Hunt.revise(self, puzzle: Str, relies_on: [Text]) -> Reply {
   @list_secrets(relies_on)
@@ -99,6 +103,13 @@ pub fn Hunt.revise(self, puzzle: Str, relies_on: [Text]) -> Reply {
 }
 
 pub fn Hunt.claim_test(self, client: TestClient) -> Reply { client.post("{@path}/tests", "") }
+
+// Makes a claim that has to get 409, and returns its code.
+pub fn Hunt.refusal(self, client: TestClient) -> Text {
+  refused = @claim_test(client)
+  expect refused.status() == 409
+  refused.text_at("error")
+}
 
 pub fn Hunt.test_path(self, claimed: Reply) -> Text { "{@path}/tests/{claimed.text_at("id")}" }
 
@@ -125,6 +136,10 @@ pub fn Hunt.join_team(self, client: TestClient, id: Str) -> Reply {
   client.put("{@path}/me/team", json.object().put("id", id).finish())
 }
 
+pub fn Hunt.leave_team(self, client: TestClient) {
+  expect client.delete("{@path}/me/team").status() == 204
+}
+
 pub data Team is json.Json { members: List<Text>, spoiled: List<Text>, fits: Bool }
 
 // What editors are told of who could test the puzzle at this path.
@@ -149,6 +164,17 @@ pub fn Hunt.requests(self, status: Str? = none) -> List<Request> {
   items_of<Request>(
     @get(if status is some(wanted) { "consents?status={wanted}" } else { "consents" })
   )
+}
+
+// Makes a claim that has to leave just one request waiting, to test this title. Each shortfall is a
+// title, and the fresh solvers that it would have left.
+pub fn Hunt.ask(self, client: TestClient, title: Str, shortfalls: [(Text, Int)]) -> Reply {
+  asked = @claim_test(client)
+  expect asked.status() == 202
+  waiting = @requests()
+  expect waiting.size == 1 and waiting[0].title == title
+  expect waiting[0].shortfalls.map(short => (short.title, short.fresh_solvers_left)) == shortfalls
+  asked
 }
 
 // Answers the request that a claim made, and returns the status.

@@ -1,13 +1,13 @@
 // What editors are told about the teams that could test a puzzle.
 import server/scenarios
-import ./small_hunt { SmallHunt, usual_dots }
-import ./steps { Draft, Hint, Team, new_hunt, with_server }
+import ./fixture { Scene, three_test_dots, usual_dots }
+import ./steps { Draft, Hint, Hunt, Team, new_hunt, with_server }
 
 with scenarios
 
 // How many fresh teams Dots has, and its warning.
-fn standing(scene: SmallHunt) -> (Int, Text?) {
-  supply = scene.get("supply")
+fn standing(hunt: Hunt) -> (Int, Text?) {
+  supply = hunt.get("supply")
   is_warned = supply.json_at("items.0").contains("warning")
   (
     supply.int_at("items.0.fresh_teams"),
@@ -17,46 +17,48 @@ fn standing(scene: SmallHunt) -> (Int, Text?) {
 
 test "a puzzle's warning follows its teams as they regroup" {
   with_server(() => {
-    scene = SmallHunt(usual_dots)
-    scene.form_team(["ann", "bob", "cyd"])
-    scene.form_team(["dan", "fay", "gus"])
-    warnings = scene.get("warnings")
+    Scene { hunt, dots, ann, bob, cat, dan, .. } = Scene(three_test_dots)
+    (fay, gus) = (hunt.add_person("fay"), hunt.add_person("gus"))
+    _ = hunt.form_team([ann, bob, cat])
+    _ = hunt.form_team([dan, fay, gus])
+    warnings = hunt.get("warnings")
     expect warnings.int_at("items.0.fresh_solvers") == 6
       and warnings.int_at("items.0.fresh_teams") == 2
-    expect standing(scene) is (2, some("too_few_teams"))
+    expect standing(hunt) is (2, some("too_few_teams"))
 
-    scene.leave_team("gus")
-    expect standing(scene) is (3, none)
-    scene.replan(`{"min_solvers":2}`)
-    expect standing(scene) is (2, some("too_few_teams"))
-    scene.leave_team("cyd")
-    scene.form_team(["cyd", "gus"])
-    expect standing(scene) is (3, some("running_low"))
+    hunt.leave_team(gus)
+    expect standing(hunt) is (3, none)
+    hunt.replan(dots, `{"min_solvers":2}`)
+    expect standing(hunt) is (2, some("too_few_teams"))
+    hunt.leave_team(cat)
+    _ = hunt.form_team([cat, gus])
+    expect standing(hunt) is (3, some("running_low"))
   })
 }
 
 test "editors see which teams fit, and who is spoiled or may be by a hint" {
   with_server(() => {
-    scene = SmallHunt(Draft { ..usual_dots, stage: "draft", max_solvers: 2 })
-    hunt = scene.hunt
+    Scene { hunt, dots, ann, bob, cat, dan, .. } =
+      Scene(Draft { ..three_test_dots, stage: "draft", max_solvers: 2 })
+    (fay, gus) = (hunt.add_person("fay"), hunt.add_person("gus"))
     hints: List<Hint> = [Hint { text: "Listen.", reveals: ["a"] }]
-    _ = hunt.add_puzzle(Draft { ..usual_dots, title: "Other", relies_on: ["c"], hints })
-    scene.form_team(["ann", "bob"])
-    scene.form_team(["cyd", "dan", "fay"])
+    _ = hunt.add_puzzle(Draft { ..three_test_dots, title: "Other", relies_on: ["c"], hints })
+    _ = hunt.form_team([ann, bob])
+    _ = hunt.form_team([cat, dan, fay])
     _ = hunt.leak("bob", ["a"])
-    expect standing(scene).0 == 1
+    expect standing(hunt).0 == 1
 
-    claimed = scene.claim_test("gus")
-    expect claimed.text_at("title") == "Other" and standing(scene).0 == 0
-    expect hunt.teams(scene.dots) == [
+    claimed = hunt.claim_test(gus)
+    expect claimed.text_at("title") == "Other" and standing(hunt).0 == 0
+    expect hunt.teams(dots) == [
       Team { members: ["ann", "bob"], spoiled: ["bob"], fits: true },
-      Team { members: ["cyd", "dan", "fay"], spoiled: [], fits: false },
+      Team { members: ["cat", "dan", "fay"], spoiled: [], fits: false },
       Team { members: ["gus"], spoiled: ["gus"], fits: true },
     ]
 
-    expect scene.client("ann").get("{scene.dots}/teams").status() == 403
-    expect hunt.solve(scene.client("gus"), claimed).status() == 200
-    expect standing(scene).0 == 1
+    expect ann.get("{dots}/teams").status() == 403
+    expect hunt.solve(gus, claimed).status() == 200
+    expect standing(hunt).0 == 1
   })
 }
 
