@@ -36,3 +36,9 @@ pub fn Scene.new(dots: Draft) -> Scene {
     dan: hunt.add_person("dan"),
   }
 }
+
+// Adds a Final that wants two fresh solvers and has just Ann and Bob, and returns its path.
+pub fn add_scarce_final(hunt: Hunt) -> Text {
+  for name in ["cat", "dan"] { _ = hunt.leak(name, ["b"]) }
+  hunt.add_puzzle(Draft { ..usual_final, reserve: 2 })
+}

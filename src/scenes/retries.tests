@@ -3,43 +3,42 @@ import json
 import random
 import tasks
 import server/scenarios { Reply, TestClient, start }
-import ./small_hunt { dots_and_final, usual_final }
+import ./fixture { Scene, usual_dots, usual_final }
 import ./steps { Draft, Hint, Hunt, leak_body, new_hunt, sign_up, with_server }
 
 with scenarios
 
 test "a role in another hunt doesn't change the answer to a retry" {
   with_server(() => {
-    (scene, _) = dots_and_final(Draft { ..usual_final, reserve: 0 })
-    ann = scene.client("ann").with_header("idempotency-key", "claim-1")
-    first = scene.hunt.claim_test(ann)
+    Scene { hunt, ann, .. } = Scene(usual_dots)
+    keyed = ann.with_header("idempotency-key", "claim-1")
+    first = hunt.claim_test(keyed)
     expect first.status() == 201 and first.text_at("title") == "Dots"
 
     other = new_hunt("zed")
     for role in ["volunteer", "editor", "volunteer", "removed"] {
       expect other.set_role("ann", role).status() == 200
-      retry = scene.hunt.claim_test(ann)
+      retry = hunt.claim_test(keyed)
       expect retry.status() == 201 and retry.body == first.body
     }
 
     start([])
-    retry = scene.hunt.claim_test(ann)
+    retry = hunt.claim_test(keyed)
     expect retry.status() == 201 and retry.body == first.body
-    expect scene.get("tests").int_at("items.size") == 1
+    expect hunt.get("tests").int_at("items.size") == 1
   })
 }
 
 test "a former editor's retry shows nobody's record, and isn't done again" {
   with_server(() => {
-    (scene, _) = dots_and_final(usual_final)
-    hunt = scene.hunt
+    Scene { hunt, bob, .. } = Scene(usual_dots)
     _ = hunt.set_role("bob", "editor")
-    bob = scene.client("bob").with_header("idempotency-key", "leak-1")
-    expect bob.post("{hunt.path}/leaks", leak_body("ann", ["a"])).status() == 200
+    keyed = bob.with_header("idempotency-key", "leak-1")
+    expect keyed.post("{hunt.path}/leaks", leak_body("ann", ["a"])).status() == 200
     expect hunt.retract("ann", ["a"]).status() == 200
     _ = hunt.set_role("bob", "volunteer")
 
-    retry = bob.post("{hunt.path}/leaks", leak_body("ann", ["a"]))
+    retry = keyed.post("{hunt.path}/leaks", leak_body("ann", ["a"]))
     expect retry.status() == 409 and retry.text_at("error") == "already_done"
     expect retry.header("x-already-done") == "1" and not retry.contains("seen")
     expect hunt.person("ann").seen == []
@@ -48,27 +47,27 @@ test "a former editor's retry shows nobody's record, and isn't done again" {
 
 test "an editor who steps down isn't shown the secrets' names by a retry of that" {
   with_server(() => {
-    (scene, _) = dots_and_final(usual_final)
-    _ = scene.hunt.set_role("bob", "editor")
-    bob = scene.client("bob").with_header("idempotency-key", "step down")
-    (path, body) = ("{scene.hunt.path}/people", `{"name":"bob","role":"volunteer"}`)
-    expect bob.post(path, body).int_at("seen.size") == 4
-    expect bob.post(path, body).status() == 409
+    Scene { hunt, bob, .. } = Scene(usual_dots)
+    _ = hunt.set_role("bob", "editor")
+    keyed = bob.with_header("idempotency-key", "step down")
+    (path, body) = ("{hunt.path}/people", `{"name":"bob","role":"volunteer"}`)
+    expect keyed.post(path, body).int_at("seen.size") == 3
+    expect keyed.post(path, body).status() == 409
   })
 }
 
 test "a claim and its retry get one answer, even if they race a change of role in another hunt" {
   with_server(() => {
-    (scene, _) = dots_and_final(Draft { ..usual_final, reserve: 0 })
+    Scene { hunt, ann, .. } = Scene(usual_dots)
     other = new_hunt("zed")
     _ = other.set_role("ann", "volunteer")
-    ann = scene.client("ann").with_header("idempotency-key", "claim-1")
+    keyed = ann.with_header("idempotency-key", "claim-1")
     replies = simulate(only: [], () => tasks.map_index(3, i => {
-      if i == 0 { other.set_role("ann", "editor") } else { scene.hunt.claim_test(ann) }
+      if i == 0 { other.set_role("ann", "editor") } else { hunt.claim_test(keyed) }
     }))
 
     expect replies.map(reply => reply.status()) == [200, 201, 201]
-    expect replies[1].body == replies[2].body and scene.get("tests").int_at("items.size") == 1
+    expect replies[1].body == replies[2].body and hunt.get("tests").int_at("items.size") == 1
   })
 }
 

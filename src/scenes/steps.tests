@@ -166,6 +166,14 @@ pub fn Hunt.requests(self, status: Str? = none) -> List<Request> {
   )
 }
 
+// The lists that have the request that a claim made.
+pub fn Hunt.lists_with(self, asked: Reply) -> List<Text> {
+  statuses: List<Text> = ["waiting", "granted", "refused", "used"]
+  statuses.filter(
+    status => @requests(status).any(request => request.id == asked.text_at("consent"))
+  )
+}
+
 // Makes a claim that has to leave just one request waiting, to test this title. Each shortfall is a
 // title, and the fresh solvers that it would have left.
 pub fn Hunt.ask(self, client: TestClient, title: Str, shortfalls: [(Text, Int)]) -> Reply {

@@ -1,6 +1,6 @@
 import tasks
 import server/scenarios
-import ./small_hunt { dots_and_final, usual_final }
+import ./fixture { Scene, revealing_dots, usual_final }
 import ./steps { Draft, Hint, new_hunt, with_server }
 
 with scenarios
@@ -78,17 +78,18 @@ test "a team isn't spent on a puzzle that will need its members again, if anothe
 
 test "leaving a team withdraws a request, but leaving no team doesn't" {
   with_server(() => {
-    (scene, _) = dots_and_final(usual_final)
-    asked = scene.claim_test("ann")
-    scene.leave_team("ann")
-    expect scene.requests("waiting") == [asked.text_at("consent")]
-    expect scene.hunt.decide(scene.hunt.editor, asked, "grant") == 204
-    expect scene.claim_test("ann").text_at("title") == "Dots"
+    Scene { hunt, dots, eve, ann, bob, cat, .. } = Scene(revealing_dots)
+    _ = hunt.add_puzzle(usual_final)
+    asked = hunt.claim_test(ann)
+    hunt.leave_team(ann)
+    expect hunt.requests("waiting").map(request => request.id) == [asked.text_at("consent")]
+    expect hunt.decide(eve, asked, "grant") == 204
+    expect hunt.claim_test(ann).text_at("title") == "Dots"
 
-    scene.form_team(["bob", "cat"])
-    scene.replan(`{"tests_per_revision":2}`)
-    expect scene.claim_test("bob").status() == 202
-    scene.leave_team("cat")
-    expect scene.requests("waiting") == []
+    _ = hunt.form_team([bob, cat])
+    hunt.replan(dots, `{"tests_per_revision":2}`)
+    expect hunt.claim_test(bob).status() == 202
+    hunt.leave_team(cat)
+    expect hunt.requests("waiting") == []
   })
 }
