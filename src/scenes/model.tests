@@ -7,7 +7,7 @@ import ./steps { Draft, Hint, Hunt, Team, new_hunt, with_server }
 
 with scenarios
 
-const names: List<Text> = ["ann", "bo", "cy", "di", "flo", "gus"]
+const names: List<Text> = ["ann", "bob", "cat", "dan", "fay", "gus"]
 const secret_count = 14
 
 // Someone's place among the model's people.
@@ -526,7 +526,7 @@ fn Model.check_supplies(self, listed: Reply, puzzles: [Puzzle]) {
 fn Model.check_warnings(self, hunt: Hunt) {
   levels: List<Text> = ["none_left", "below_reserve", "too_few_teams", "running_low"]
   warned = levels.flat_map(level => @unfinished().filter(puzzle => @warning(puzzle) == level))
-  @check_supplies(hunt.editor.get("{hunt.path}/warnings"), warned)
+  @check_supplies(hunt.get("warnings"), warned)
 }
 
 fn Model.names_of(self, people: [Who]) -> List<Text> {
@@ -545,33 +545,31 @@ fn Model.check_teams(self, hunt: Hunt, puzzle: Puzzle) {
 
 // The newest is listed first.
 fn Model.check_runs(self, hunt: Hunt) {
-  listed = hunt.editor.get("{hunt.path}/tests?limit=200")
+  listed = hunt.get("tests?limit=200")
   expect listed.int_at("items.size") == @runs.size
   for at, run in @runs.reversed() { expect listed.text_at("items.{at}.status") == run.status }
 }
 
 fn Model.check_requests(self, hunt: Hunt, status: Str) {
-  listed = hunt.editor.get("{hunt.path}/consents?status={status}")
+  listed = hunt.requests(status)
   requests = @requests.filter(request => request.status == status)
-  expect listed.int_at("items.size") == requests.size
+  expect listed.size == requests.size
   for at, request in requests {
-    item = "items.{at}"
-    expect listed.text_at("{item}.id") == request.run.claimed.text_at("consent")
-    expect listed.text_at("{item}.puzzle") == request.run.puzzle.id
-    expect listed.int_at("{item}.revision") == request.run.puzzle.revision
-    expect listed.json_at("{item}.solvers")
-      == json.encode(request.run.solvers.map(who => @people[who].client.name))
-    expect listed.int_at("{item}.shortfalls.size") == request.losses.size
-    for place, loss in request.losses.entry_list() {
-      expect listed.text_at("{item}.shortfalls.{place}.puzzle") == loss.key
-      expect listed.int_at("{item}.shortfalls.{place}.fresh_solvers_left") == loss.value
-      short = @puzzles.first_where(puzzle => puzzle.id == loss.key) else panic("puzzles stay")
-      expect listed.int_at("{item}.shortfalls.{place}.reserve") == short.draft.counted_reserve()
+    (shown, run) = (listed[at], request.run)
+    expect shown.id == run.claimed.text_at("consent")
+    expect shown.puzzle == run.puzzle.id and shown.revision == run.puzzle.revision
+    expect shown.solvers == run.solvers.map(who => @people[who].client.name)
+    expect shown.shortfalls.map(shortfall => (shortfall.puzzle, shortfall.fresh_solvers_left))
+      == request.losses.map((id, left) => (id, left))
+    for shortfall in shown.shortfalls {
+      short =
+        @puzzles.first_where(puzzle => puzzle.id == shortfall.puzzle) else panic("puzzles stay")
+      expect shortfall.reserve == short.draft.counted_reserve()
     }
   }
 }
 
-// Ann and Bo begin as a team, and Gus as a second editor.
+// Ann and Bob begin as a team, and Gus as a second editor.
 fn Model.new(hunt: Hunt, edit rng: Rng) -> Model {
   var model = Model { people: [Person { client: hunt.editor, role: "editor" }] }
   for name in names {
@@ -600,7 +598,7 @@ test "the server agrees with the model" {
 
       if rng.below(12) == 0 { model.retract(hunt, edit rng) }
       if rng.below(3) == 0 { model.play_no_change(hunt, edit rng) }
-      model.check_supplies(hunt.editor.get("{hunt.path}/supply"), model.unfinished())
+      model.check_supplies(hunt.get("supply"), model.unfinished())
       model.check_warnings(hunt)
       model.check_teams(hunt, model.puzzles[step % model.puzzles.size])
       for status in ["waiting", "granted"] { model.check_requests(hunt, status) }

@@ -137,14 +137,14 @@ test "a volunteer can't tell how another solver got on with the same puzzle" {
   set_time_limit(5m)
   two_worlds.run(with_server, worlds => {
     hunt = new_hunt()
-    (ann, bo) = (hunt.add_person("ann"), hunt.add_person("bo"))
+    (ann, bob) = (hunt.add_person("ann"), hunt.add_person("bob"))
     _ = hunt.add_puzzle(Draft { ..with_last_hint("Wave.", "flags"), tests_per_revision: 2 })
-    (_, bos) = (hunt.claim_test(ann), hunt.claim_test(bo))
-    _ = worlds.secretly(owner: bo, outsiders: [ann], () => {
-      _ = hunt.take_hint(bo, bos, 1)
-      hunt.solve(bo, bos)
+    (_, bobs) = (hunt.claim_test(ann), hunt.claim_test(bob))
+    _ = worlds.secretly(owner: bob, outsiders: [ann], () => {
+      _ = hunt.take_hint(bob, bobs, 1)
+      hunt.solve(bob, bobs)
     })
 
-    expect_refusals(hunt, ann, bos, 404)
+    expect_refusals(hunt, ann, bobs, 404)
   })
 }

@@ -107,8 +107,8 @@ fn Journal.set_role(edit self, name: Str, role: Str) {
   @note_role(name, role)
 }
 
-// Ed founds a hunt, and he, Ann and Bo use each route that writes. `keeper` is its second editor.
-fn Journal.new(keeper: Str, ed: TestClient, ann: TestClient, bo: TestClient) -> Journal {
+// Ed founds a hunt, and he, Ann and Bob use each route that writes. `keeper` is its second editor.
+fn Journal.new(keeper: Str, ed: TestClient, ann: TestClient, bob: TestClient) -> Journal {
   var journal = Journal { hunt: Hunt { path: "", editor: sign_up(keeper) } }
   journal.note_role("ed", "editor")
   journal.hunt.path =
@@ -120,7 +120,7 @@ fn Journal.new(keeper: Str, ed: TestClient, ann: TestClient, bo: TestClient) -> 
     json.object().put("name", keeper).put("role", "editor").finish(),
   )
   journal.set_role("ann", "volunteer")
-  for role in ["editor", "volunteer"] { journal.set_role("bo", role) }
+  for role in ["editor", "volunteer"] { journal.set_role("bob", role) }
 
   _ = journal.send(ed, "POST", "/secrets", `{"secrets":["a","b"]}`)
   for route in ["/leaks", "/leaks/retract"] {
@@ -135,21 +135,21 @@ fn Journal.new(keeper: Str, ed: TestClient, ann: TestClient, bo: TestClient) -> 
   _ = journal.send(ed, "POST", "{final}/revisions", `{"content":"New.","relies_on":["b"]}`)
 
   team = journal.send(ann, "POST", "/me/team").text_at("id")
-  _ = journal.send(bo, "PUT", "/me/team", json.object().put("id", team).finish())
-  _ = journal.send(bo, "DELETE", "/me/team")
+  _ = journal.send(bob, "PUT", "/me/team", json.object().put("id", team).finish())
+  _ = journal.send(bob, "DELETE", "/me/team")
   anns = "/tests/" + journal.send(ann, "POST", "/tests").text_at("id")
   _ = journal.send(ann, "PUT", "{anns}/hints/1")
   _ = journal.send(ann, "POST", "{anns}/report", `{"minutes":5,"solved":true}`)
-  consent = journal.send(bo, "POST", "/tests").text_at("consent")
+  consent = journal.send(bob, "POST", "/tests").text_at("consent")
   _ = journal.send(ed, "PUT", "/consents/{consent}", `{"decision":"grant"}`)
-  bos = "/tests/" + journal.send(bo, "POST", "/tests").text_at("id")
-  _ = journal.send(ed, "POST", "{bos}/abandon")
+  bobs = "/tests/" + journal.send(bob, "POST", "/tests").text_at("id")
+  _ = journal.send(ed, "POST", "{bobs}/abandon")
   journal
 }
 
 fn Journal.contents(self) -> List<Text> {
   routes: List<Text> = ["people", "puzzles", "tests", "supply", "consents", "consents?status=used"]
-  routes.map(route => @hunt.editor.get("{@hunt.path}/{route}").body)
+  routes.map(route => @hunt.get(route).body)
 }
 
 fn Journal.check_retries(self) {
@@ -170,7 +170,7 @@ test "a retry gets its first answer until its sender's role changes in its own h
   set_time_limit(5m)
   var rng = random.new(u64(each(0..8)))
   with_server(() => {
-    people = ["ed", "ann", "bo"].map(name => sign_up(name))
+    people = ["ed", "ann", "bob"].map(name => sign_up(name))
     var journals = ["eve", "zed"].map(keeper => Journal(keeper, people[0], people[1], people[2]))
     for _ in 0..8 {
       for journal in journals { journal.check_retries() }

@@ -8,7 +8,7 @@ test "an editor records a leak, but only of a secret that's listed" {
     hunt = new_hunt()
     _ = hunt.add_person("ann")
     hunt.list_secrets(["morse", "braille", "morse"])
-    expect hunt.editor.get("{hunt.path}/secrets").json_at("items") == `["braille","morse"]`
+    expect hunt.get("secrets").json_at("items") == `["braille","morse"]`
     expect hunt.leak("ann", ["braille", "mores"]).text_at("field") == "secrets[1]"
     expect hunt.leak("ann", ["morse"]).status() == 200
     expect hunt.person("ann").seen == ["morse"]

@@ -7,12 +7,12 @@ const morse: Secret = 0
 const flags: Secret = 1
 const theme: Secret = 2
 
-// Eve edits the hunt "h", in which Ann and Bo are volunteers. Its puzzle "dots" relies on morse.
+// Eve edits the hunt "h", in which Ann and Bob are volunteers. Its puzzle "dots" relies on morse.
 fn sample() -> State {
   var state = State {}
   state.hunts.insert("h", Hunt { name: "Winter", founder: "eve" })
   state.people.insert(("h", "eve"), Person { name: "eve", role: :editor })
-  for name in ["ann", "bo"] {
+  for name in ["ann", "bob"] {
     state.people.insert(("h", name), Person { name, role: :volunteer })
   }
 
@@ -49,7 +49,7 @@ test "only an editor gives someone a role" {
   expect sample().broken_by("eve", state => state.force_role("ann", :editor)) == ""
   expect sample().broken_by("ann", state => state.force_role("ann", :removed)) == ""
   expect sample().broken_by("ann", state => state.force_role("ann", :editor)) == rule
-  expect sample().broken_by("ann", state => state.force_role("bo", :removed)) == rule
+  expect sample().broken_by("ann", state => state.force_role("bob", :removed)) == rule
 
   // Otherwise this would be a way around FOUNDERS.
   expect rule == sample().broken_by("ann", state => {
@@ -88,7 +88,7 @@ test "a hunt keeps an editor" {
   role = each(Role.volunteer, :removed)
   expect start.broken_by("eve", state => state.force_role("eve", role)) == "a hunt keeps an editor"
 
-  start.force_role("bo", :editor)
+  start.force_role("bob", :editor)
   expect start.broken_by("eve", state => state.force_role("eve", role)) == ""
 }
 
@@ -118,7 +118,7 @@ test "only an editor takes back a leak" {
   start.force_seen("ann", [morse])
   start.force_only_leaked("ann", [morse])
   expect start.broken_by("eve", state => state.force_seen("ann", [])) == ""
-  expect start.broken_by(each("ann", "bo", "zed"), state => state.force_seen("ann", []))
+  expect start.broken_by(each("ann", "bob", "zed"), state => state.force_seen("ann", []))
     == "only an editor takes back a leak"
 }
 
@@ -137,7 +137,7 @@ test "an editor who steps down has seen every secret" {
   start.secrets.put(("h", "morse"), morse)
   start.secrets.put(("h", "flags"), flags)
   start.secrets.put(("another hunt", "theme"), theme)
-  start.force_role("bo", :editor)
+  start.force_role("bob", :editor)
   start.force_seen("eve", [morse])
   role = each(Role.volunteer, :removed)
   expect start.broken_by("eve", state => state.force_role("eve", role))
@@ -190,12 +190,12 @@ fn State.test_dots(edit self, solvers: [Text]) {
 test "a test goes only to fresh solvers, and stays on record" {
   rule = "a test goes only to fresh solvers, and stays on record"
   var start = sample()
-  start.force_seen("bo", [morse])
+  start.force_seen("bob", [morse])
   expect start.broken_by("ann", state => state.test_dots(["ann"])) == ""
-  expect start.broken_by("ann", state => state.test_dots(["ann", "bo"])) == rule
+  expect start.broken_by("ann", state => state.test_dots(["ann", "bob"])) == rule
 
   start.test_dots(["ann"])
-  expect start.broken_by("ann", state => state.test_dots(["ann", "bo"])) == rule
+  expect start.broken_by("ann", state => state.test_dots(["ann", "bob"])) == rule
   expect start.broken_by("ann", state => state.tests.remove(("h", "t"))) == rule
   expect rule == start.broken_by("ann", state => {
     expect state.tests.update(("h", "t"), test => test.title = "A later title")
@@ -217,7 +217,7 @@ test "a test is of a latest revision that wants one" {
     ),
   )
 
-  start.force_test("dots", ["bo"], id: "earlier")
+  start.force_test("dots", ["bob"], id: "earlier")
   expect start.broken_by("ann", state => state.test_dots(["ann"])) == rule
   start.puzzles.put(("h", "dots"), Puzzle { plan })
   expect start.broken_by("ann", state => state.test_dots(["ann"])) == ""
@@ -225,7 +225,7 @@ test "a test is of a latest revision that wants one" {
 
 test "two tests that begin in one change can't share the last place" {
   var start = sample()
-  start.force_test("dots", ["bo"], id: "earlier")
+  start.force_test("dots", ["bob"], id: "earlier")
   broken = start.broken_by("ann", state => {
     state.test_dots(["ann"])
     state.force_progress(:reported(Report { minutes: 5, solved: true }))
@@ -264,34 +264,34 @@ test "a test that's over never changes" {
 
 test "a test is abandoned when a solver becomes an editor, or steps down" {
   var start = sample()
-  start.test_dots(["ann", "bo"])
+  start.test_dots(["ann", "bob"])
   (was, now) = each((Role.volunteer, Role.editor), (:removed, :editor), (:editor, :volunteer))
-  start.force_role("bo", was)
-  expect start.broken_by("eve", state => state.force_role("bo", now))
+  start.force_role("bob", was)
+  expect start.broken_by("eve", state => state.force_role("bob", now))
     == "a test is abandoned when a solver becomes an editor, or steps down"
   expect "" == start.broken_by("eve", state => {
-    state.force_role("bo", now)
+    state.force_role("bob", now)
     state.force_progress(:abandoned)
   })
 }
 
 test "no report is accepted while a solver is an editor" {
   var start = sample()
-  start.test_dots(["ann", "bo"])
+  start.test_dots(["ann", "bob"])
   reported = Progress.reported(Report { minutes: 5, solved: true })
-  start.force_role("bo", :removed)
+  start.force_role("bob", :removed)
   expect start.broken_by("ann", state => state.force_progress(reported)) == ""
 
-  start.force_role("bo", :editor)
+  start.force_role("bob", :editor)
   expect start.broken_by("ann", state => state.force_progress(reported))
     == "no report is accepted while a solver is an editor"
 }
 
 test "an editor's test that older data has left open gets no report, even if they step down" {
   var state = sample()
-  state.test_dots(["ann", "bo"])
-  state.force_role("bo", :editor)
-  if each(false, true) { state.change_role("h", "bo", :volunteer) }
+  state.test_dots(["ann", "bob"])
+  state.force_role("bob", :editor)
+  if each(false, true) { state.change_role("h", "bob", :volunteer) }
   expect state.report(state.volunteer("h", "ann"), "t", Report {
     minutes: 5,
     solved: true,
@@ -325,7 +325,7 @@ test "only its solvers take a test, but an editor may abandon it" {
   var start = sample()
   hints: List<Hint> = [Hint { text: "Listen." }]
   start.force_puzzle("dots", Revision { content: "...", relies_on: [morse], hints })
-  other = each("bo", "eve")
+  other = each("bob", "eve")
   expect start.broken_by(other, state => state.test_dots(["ann"])) == rule
 
   start.test_dots(["ann"])
@@ -333,7 +333,7 @@ test "only its solvers take a test, but an editor may abandon it" {
   expect start.broken_by("ann", state => state.force_progress(reported)) == ""
   expect start.broken_by(other, state => state.force_progress(reported)) == rule
   expect start.broken_by(other, state => state.force_hints(1, [])) == rule
-  expect start.broken_by("bo", state => state.force_progress(:abandoned)) == rule
+  expect start.broken_by("bob", state => state.force_progress(:abandoned)) == rule
   expect start.broken_by("eve", state => state.force_progress(:abandoned)) == ""
 
   start.force_role("ann", each(:editor, :removed))
@@ -351,20 +351,20 @@ test "a test goes to volunteers, and leaves no teammate out" {
   expect start.broken_by("ann", state => state.test_dots(["ann", "eve"])) == rule
 
   start.force_edit("dots", puzzle => puzzle.plan.tests_per_revision = 1)
-  for id in ["ann", "bo"] { start.force_team(id, "red") }
-  expect start.broken_by("ann", state => state.test_dots(["ann", "bo"])) == ""
+  for id in ["ann", "bob"] { start.force_team(id, "red") }
+  expect start.broken_by("ann", state => state.test_dots(["ann", "bob"])) == ""
   expect start.broken_by("ann", state => state.test_dots(["ann"])) == rule
 }
 
 test "you claim a test just for the team that you're in" {
   rule = "you claim a test just for the team that you're in"
   var start = sample()
-  expect start.broken_by("ann", state => state.test_dots(["ann", "bo"])) == rule
+  expect start.broken_by("ann", state => state.test_dots(["ann", "bob"])) == rule
 
-  start.force_team("bo", "red")
-  expect start.broken_by(each("ann", "bo"), state => state.test_dots(["ann", "bo"])) == rule
+  start.force_team("bob", "red")
+  expect start.broken_by(each("ann", "bob"), state => state.test_dots(["ann", "bob"])) == rule
 
-  start.force_seen("bo", [morse])
+  start.force_seen("bob", [morse])
   expect rule == start.broken_by("ann", state => {
     state.test_dots(["ann"])
     state.force_team("ann", "red")
@@ -382,12 +382,12 @@ test "you join a team yourself, while neither is testing" {
   rule = "you join a team yourself, while neither is testing"
   var start = sample()
   start.force_team("ann", "red")
-  expect start.broken_by("bo", state => state.force_team("bo", "red")) == ""
-  expect start.broken_by(each("ann", "eve"), state => state.force_team("bo", "red")) == rule
+  expect start.broken_by("bob", state => state.force_team("bob", "red")) == ""
+  expect start.broken_by(each("ann", "eve"), state => state.force_team("bob", "red")) == rule
 
-  start.test_dots([each("ann", "bo")])
-  expect start.broken_by("bo", state => state.force_team("bo", "red")) == rule
-  expect start.broken_by("bo", state => state.force_team("bo", "new")) == ""
+  start.test_dots([each("ann", "bob")])
+  expect start.broken_by("bob", state => state.force_team("bob", "red")) == rule
+  expect start.broken_by("bob", state => state.force_team("bob", "new")) == ""
   expect start.broken_by("ann", state => state.force_team("ann", none)) == ""
 }
 
@@ -410,7 +410,7 @@ test "a test leaves a puzzle short only with an editor's consent" {
   expect start.broken_by("ann", state => state.test_dots(["ann"])) == rule
   start.force_consent(:granted, "eve")
   expect start.broken_by("ann", state => state.test_dots(["ann"])) == ""
-  expect start.broken_by("bo", state => state.test_dots(["bo"])) == rule
+  expect start.broken_by("bob", state => state.test_dots(["bob"])) == rule
   start.force_consent(:granted, "eve", left: 2)
   expect start.broken_by("ann", state => state.test_dots(["ann"])) == rule
 }
@@ -427,7 +427,7 @@ fn with_sequel() -> State {
 test "only an editor records a secret from outside a test" {
   rule = "only an editor records a secret from outside a test"
   var start = with_sequel()
-  user = each("ann", "bo", "stranger")
+  user = each("ann", "bob", "stranger")
   expect start.broken_by("eve", state => state.force_seen("ann", [morse])) == ""
   expect start.broken_by(user, state => state.force_seen("ann", [morse])) == rule
 
@@ -440,7 +440,7 @@ test "only an editor records a secret from outside a test" {
 test "only a grant by someone who is still an editor counts as consent" {
   var start = with_sequel()
   (status, by) =
-    each((ConsentStatus.waiting, "eve"), (:refused, "eve"), (:used, "eve"), (:granted, "bo"))
+    each((ConsentStatus.waiting, "eve"), (:refused, "eve"), (:used, "eve"), (:granted, "bob"))
   start.force_consent(status, by)
   expect start.broken_by("ann", state => state.test_dots(["ann"]))
     == "a test leaves a puzzle short only with an editor's consent"
@@ -448,8 +448,8 @@ test "only a grant by someone who is still an editor counts as consent" {
 
 test "a puzzle that's below its reserve needs consent only to lose someone else" {
   var start = with_sequel()
-  start.force_seen("bo", [flags])
-  expect start.broken_by("bo", state => state.test_dots(["bo"])) == ""
+  start.force_seen("bob", [flags])
+  expect start.broken_by("bob", state => state.test_dots(["bob"])) == ""
   expect start.broken_by("ann", state => state.test_dots(["ann"]))
     == "a test leaves a puzzle short only with an editor's consent"
 }
@@ -484,7 +484,7 @@ test "solvers ask for consent, and can't undo the answer" {
   rule = "solvers ask for consent, and can't undo the answer"
   var start = sample()
   expect start.broken_by("ann", state => state.force_consent(:waiting, none)) == ""
-  expect start.broken_by("bo", state => state.force_consent(:waiting, none)) == rule
+  expect start.broken_by("bob", state => state.force_consent(:waiting, none)) == rule
   expect start.broken_by("ann", state => state.force_consent(:used, "eve")) == rule
 
   start.force_consent(:waiting, none)
@@ -493,7 +493,7 @@ test "solvers ask for consent, and can't undo the answer" {
 
   start.force_consent(:granted, "eve")
   expect start.broken_by("ann", state => state.consents.remove(("h", "c"))) == ""
-  expect start.broken_by("bo", state => state.consents.remove(("h", "c"))) == rule
+  expect start.broken_by("bob", state => state.consents.remove(("h", "c"))) == rule
 
   start.force_consent(each(:refused, :used), "eve")
   user = each("ann", "eve")
@@ -517,7 +517,7 @@ test "a test begins only with a team that fits its puzzle, whatever was granted"
     }
   })
 
-  team = each<List<Text>>(["ann"], ["ann", "bo"])
+  team = each<List<Text>>(["ann"], ["ann", "bob"])
   for id in team { start.force_team(id, "red") }
   expect start.broken_by("ann", state => state.test_dots(team))
     == if least <= team.size <= most {
@@ -529,7 +529,7 @@ test "a test begins only with a team that fits its puzzle, whatever was granted"
 
 test "a team above the minimum needs consent to use up the puzzle's own later tests" {
   rule = "a test leaves a puzzle short only with an editor's consent"
-  team: List<Text> = ["ann", "bo"]
+  team: List<Text> = ["ann", "bob"]
   var start = sample()
   for id in team { start.force_team(id, "red") }
   expect start.broken_by("ann", state => state.test_dots(team)) == rule
@@ -622,13 +622,13 @@ test "only a grant is used, and only by its test" {
   var start = sample()
   start.force_consent(:granted, "eve")
   expect start.broken_by("ann", state => state.use_consent(["ann"])) == ""
-  expect start.broken_by("ann", state => state.use_consent(["ann"], decided_by: "bo")) == rule
+  expect start.broken_by("ann", state => state.use_consent(["ann"], decided_by: "bob")) == rule
   expect start.broken_by("ann", state => state.force_consent(:used, "eve")) == rule
 
   var teamed = copy start
   teamed.force_edit("dots", puzzle => puzzle.plan.tests_per_revision = 1)
-  for id in ["ann", "bo"] { teamed.force_team(id, "red") }
-  expect teamed.broken_by("ann", state => state.use_consent(["ann", "bo"])) == rule
+  for id in ["ann", "bob"] { teamed.force_team(id, "red") }
+  expect teamed.broken_by("ann", state => state.use_consent(["ann", "bob"])) == rule
 
   start.force_consent(:refused, "eve")
   expect start.broken_by("ann", state => state.use_consent(["ann"])) == rule
