@@ -42,3 +42,12 @@ pub fn add_scarce_final(hunt: Hunt) -> Text {
   for name in ["cat", "dan"] { _ = hunt.leak(name, ["b"]) }
   hunt.add_puzzle(Draft { ..usual_final, reserve: 2 })
 }
+
+// Fay and Gus volunteer too, and everyone but Gus is in Ann's team.
+pub fn with_team_of_five(dots: Draft) -> Scene {
+  scene = Scene(dots)
+  fay = scene.hunt.add_person("fay")
+  _ = scene.hunt.add_person("gus")
+  _ = scene.hunt.form_team([scene.ann, scene.bob, scene.cat, scene.dan, fay])
+  scene
+}

@@ -1,9 +1,30 @@
-// What editors are told about the teams that could test a puzzle.
+// What editors are told of who could test each puzzle: its supply, its warning and its teams.
 import server/scenarios
 import ./fixture { Scene, three_test_dots, usual_dots }
 import ./steps { Draft, Hint, Hunt, Team, new_hunt, with_server }
 
 with scenarios
+
+test "editors are warned as a puzzle runs out, most urgent first" {
+  with_server(() => {
+    hunt = Scene(Draft { ..usual_dots, tests_per_revision: 2 }).hunt
+    bumps = hunt.add_puzzle(Draft { title: "Bumps", relies_on: ["b"], reserve: 2 })
+    expect hunt.get("warnings").json_at("items") == "[]"
+    expect hunt.get("supply").int_at("items.1.fresh_solvers") == 4
+
+    _ = hunt.leak("ann", ["b"])
+    expect hunt.get("warnings").text_at("items.0.warning") == "running_low"
+
+    for name in ["bob", "cat"] { _ = hunt.set_role(name, "removed") }
+    warnings = hunt.get("warnings")
+    expect warnings.text_at("items.0.warning") == "below_reserve"
+    expect warnings.text_at("items.0.title") == "Bumps"
+      and warnings.text_at("items.1.title") == "Dots"
+
+    hunt.replan(bumps, `{"stage":"done"}`)
+    expect hunt.get("warnings").int_at("items.size") == 1
+  })
+}
 
 // How many fresh teams Dots has, and its warning.
 fn standing(hunt: Hunt) -> (Int, Text?) {

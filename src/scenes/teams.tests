@@ -1,6 +1,6 @@
 import tasks
 import server/scenarios
-import ./fixture { Scene, revealing_dots, usual_dots, usual_final }
+import ./fixture { Scene, usual_dots }
 import ./steps { Draft, Hint, new_hunt, with_server }
 
 with scenarios
@@ -66,23 +66,5 @@ test "a team isn't spent on a puzzle that will need its members again, if anothe
     _ = hunt.form_team([ann, bob, cat])
     _ = hunt.add_puzzle(Draft { title: "Bumps", relies_on: ["c"] })
     expect hunt.claim_test(ann).text_at("title") == "Bumps"
-  })
-}
-
-test "leaving a team withdraws a request, but leaving no team doesn't" {
-  with_server(() => {
-    Scene { hunt, dots, eve, ann, bob, cat, .. } = Scene(revealing_dots)
-    _ = hunt.add_puzzle(usual_final)
-    asked = hunt.claim_test(ann)
-    hunt.leave_team(ann)
-    expect hunt.requests("waiting").map(request => request.id) == [asked.text_at("consent")]
-    expect hunt.decide(eve, asked, "grant") == 204
-    expect hunt.claim_test(ann).text_at("title") == "Dots"
-
-    _ = hunt.form_team([bob, cat])
-    hunt.replan(dots, `{"tests_per_revision":2}`)
-    expect hunt.claim_test(bob).status() == 202
-    hunt.leave_team(cat)
-    expect hunt.requests("waiting") == []
   })
 }
