@@ -1,4 +1,7 @@
-// The hunt that scenes begin with.
+// The hunt that a scene begins with. Use `Scene`, and add any other puzzles and people to it.
+//
+// Begin with the empty `new_hunt` of steps.tests only if the scene needs no puzzle or a second
+// hunt, or if it's a search that builds its own, as in access, faults, model and privacy.
 import server/scenarios { TestClient }
 import ./steps { Draft, Hunt, new_hunt }
 

@@ -1,6 +1,7 @@
+// Adding a puzzle, and changing its plan.
 import server/scenarios
 import ./fixture { Scene, usual_dots }
-import ./steps { Draft, new_hunt, with_server }
+import ./steps { Draft, Hunt, new_hunt, with_server }
 
 with scenarios
 
@@ -35,10 +36,44 @@ test "a new revision or plan leaves the rest as it was" {
   })
 }
 
-test "a puzzle may have fifty revisions" {
+// ## The sizes of team that it's for
+
+fn listed_range(hunt: Hunt, at: Int) -> (Int, Int) {
+  listed = hunt.get("puzzles")
+  (listed.int_at("items.{at}.min_solvers"), listed.int_at("items.{at}.max_solvers"))
+}
+
+test "a puzzle is for teams of 1 to 20, unless its plan says otherwise" {
   with_server(() => {
-    Scene { hunt, dots, .. } = Scene(usual_dots)
-    for _ in 2..=50 { expect hunt.revise(dots, ["a"]).status() == 201 }
-    expect hunt.revise(dots, ["a"]).text_at("error") == "quota"
+    Scene { hunt, eve, .. } = Scene(Draft { ..usual_dots, min_solvers: 20 })
+    body = `{"title":"Dots","content":"...","relies_on":["a"]}`
+    made = eve.post("{hunt.path}/puzzles", body)
+    expect made.int_at("min_solvers") == 1 and made.int_at("max_solvers") == 20
+    expect listed_range(hunt, 0) == (20, 20) and listed_range(hunt, 1) == (1, 20)
+  })
+}
+
+test "a new puzzle's sizes are from 1 to 20, and in order" {
+  with_server(() => {
+    Scene { hunt, .. } = Scene(usual_dots)
+    for (min_solvers, max_solvers) in [(0, 20), (1, 21), (3, 2)] {
+      expect hunt.post_puzzle(Draft { ..usual_dots, min_solvers, max_solvers }).status() == 400
+    }
+
+    expect hunt.get("puzzles").int_at("items.size") == 1
+  })
+}
+
+test "a patch that would leave the minimum above the maximum changes nothing" {
+  with_server(() => {
+    Scene { hunt, dots, eve, .. } = Scene(usual_dots)
+    hunt.replan(dots, `{"max_solvers":2}`)
+    expect eve.patch(dots, `{"title":"Specks","min_solvers":3}`).status() == 400
+    expect hunt.get("puzzles").text_at("items.0.title") == "Dots"
+    expect listed_range(hunt, 0) == (1, 2)
+
+    hunt.replan(dots, `{"min_solvers":3,"max_solvers":4}`)
+    expect eve.patch(dots, `{"max_solvers":2}`).status() == 400
+    expect listed_range(hunt, 0) == (3, 4)
   })
 }

@@ -1,6 +1,6 @@
-// A revision that leaves out `reveals` or `hints`.
+// Revising a puzzle, and what a revision may leave out.
 import server/scenarios { Reply, TestClient }
-import ./fixture { Scene, revealing_dots, usual_final }
+import ./fixture { Scene, revealing_dots, usual_dots, usual_final }
 import ./steps { Draft, Hint, sign_up, with_server }
 
 with scenarios
@@ -48,5 +48,13 @@ test "an empty list clears reveals or hints, which may then be left out, but nev
 
     claimed = hunt.claim_test(ann)
     expect claimed.status() == 201 and claimed.int_at("revision") == 3
+  })
+}
+
+test "a puzzle may have fifty revisions" {
+  with_server(() => {
+    Scene { hunt, dots, .. } = Scene(usual_dots)
+    for _ in 2..=50 { expect hunt.revise(dots, ["a"]).status() == 201 }
+    expect hunt.revise(dots, ["a"]).text_at("error") == "quota"
   })
 }

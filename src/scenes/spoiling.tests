@@ -1,7 +1,7 @@
-// What becomes of a test when one of its solvers is spoiled while it's open.
+// What becomes of an open test when one of its solvers is spoiled, or leaves.
 import tasks
 import server/scenarios { Reply, TestClient }
-import ./fixture { Scene, revealing_dots }
+import ./fixture { Scene, revealing_dots, usual_dots }
 import ./steps { Hunt, with_server }
 
 with scenarios
@@ -80,5 +80,26 @@ test "when a report races a spoiler, it counts only if it was accepted first" {
 
     expect replies[0].status() == 200
     expect (replies[1].status(), status_of(hunt, claimed)) is (200, "reported") | (409, "abandoned")
+  })
+}
+
+test "a test is abandoned when its only solver stops being a volunteer" {
+  with_server(() => {
+    Scene { hunt, eve, ann, .. } = Scene(usual_dots)
+    claimed = hunt.claim_test(ann)
+    _ = hunt.set_role("ann", each("removed", "editor"))
+    expect eve.get(hunt.test_path(claimed)).text_at("status") == "abandoned"
+  })
+}
+
+test "a team carries on without someone who is removed from the hunt" {
+  with_server(() => {
+    Scene { hunt, ann, bob, .. } = Scene(usual_dots)
+    _ = hunt.form_team([ann, bob])
+    claimed = hunt.claim_test(bob)
+    _ = hunt.set_role("bob", "removed")
+    expect bob.get(hunt.test_path(claimed)).status() == 404
+    expect ann.get("{hunt.path}/me/team").json_at("members") == `["ann"]`
+    expect hunt.solve(ann, claimed).status() == 200
   })
 }

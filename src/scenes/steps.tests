@@ -1,4 +1,5 @@
-// The steps that the scenes share. A scene runs the real server on a simulated network and disk.
+// The steps that the scenes share. A scene runs the real server on a simulated network and disk. It
+// begins with fixture.tests, and goes in the file for its subject, which AGENTS.md lists.
 import json
 import server/scenarios { Reply, TestClient, anonymous, as_user }
 import /src/main
@@ -8,6 +9,14 @@ pub fn with_server(scene: fn()) { scenarios.run(main.main, scene) }
 pub fn sign_up(name: Str) -> TestClient {
   as_user(name).with_login(anonymous().post("/join", "name={name}&password={name}+password", :form))
 }
+
+// `path` is /join or /login. Unlike `sign_up`, it takes any name.
+pub fn send_login(path: Str, name: Str) -> Reply {
+  anonymous()
+    .post(path, json.object().put("name", name).put("password", "a long password").finish())
+}
+
+pub fn found(client: TestClient) -> Reply { client.post("/hunts", `{"name":"Spring"}`) }
 
 // A hunt on the running server. `path` is where its routes begin.
 pub data Hunt { path: Text, editor: TestClient }

@@ -1,3 +1,4 @@
+// Forming, joining and leaving teams.
 import tasks
 import server/scenarios
 import ./fixture { Scene, usual_dots }
@@ -38,33 +39,10 @@ test "teammates who act at once share one test and one hint" {
   })
 }
 
-test "a team carries on without someone who is removed from the hunt" {
-  with_server(() => {
-    Scene { hunt, ann, bob, .. } = Scene(usual_dots)
-    _ = hunt.form_team([ann, bob])
-    claimed = hunt.claim_test(bob)
-    _ = hunt.set_role("bob", "removed")
-    expect bob.get(hunt.test_path(claimed)).status() == 404
-    expect ann.get("{hunt.path}/me/team").json_at("members") == `["ann"]`
-    expect hunt.solve(ann, claimed).status() == 200
-  })
-}
-
 test "a team may have twenty members" {
   with_server(() => {
     hunt = new_hunt()
     team = hunt.form_team(List.filled_by(20, i => hunt.add_person("solver{i}")))
     expect hunt.join_team(hunt.add_person("late"), team).text_at("error") == "quota"
-  })
-}
-
-test "a team isn't spent on a puzzle that will need its members again, if another test is free" {
-  with_server(() => {
-    (tests_per_revision, expected_revisions) = each((1, 3), (3, 1))
-    Scene { hunt, ann, bob, cat, .. } =
-      Scene(Draft { ..usual_dots, tests_per_revision, expected_revisions })
-    _ = hunt.form_team([ann, bob, cat])
-    _ = hunt.add_puzzle(Draft { title: "Bumps", relies_on: ["c"] })
-    expect hunt.claim_test(ann).text_at("title") == "Bumps"
   })
 }

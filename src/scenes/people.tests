@@ -1,71 +1,62 @@
-// Who may found a hunt, by the operator's setting FOUNDERS, and how editors name a founder.
-import json
-import server/scenarios { Reply, TestClient, anonymous, as_user, start }
-import ./steps { Draft, Hunt, new_hunt, sign_up, with_server }
+// The people in a hunt: their roles, and the names that editors know them by.
+import tasks
+import server/scenarios { TestClient, as_user }
+import ./steps { Hunt, found, new_hunt, send_login, sign_up, with_server }
 
 with scenarios
 
-fn found(client: TestClient) -> Reply { client.post("/hunts", `{"name":"Spring"}`) }
+// ## Roles
 
-fn send_login(path: Str, name: Str) -> Reply {
-  anonymous()
-    .post(path, json.object().put("name", name).put("password", "a long password").finish())
-}
-
-fn expect_refusal(client: TestClient) {
-  hunts = client.get("/hunts").body
-  refused = found(client)
-  expect refused.status() == 403 and refused.text_at("error") == "not_a_founder"
-  expect client.get("/hunts").body == hunts
-}
-
-test "FOUNDERS is read at each start, and changes nothing in hunts that exist" {
+test "a hunt is hidden from outsiders, and only its editors give roles" {
   with_server(() => {
     hunt = new_hunt()
-    (eve, ann, bob) = (hunt.editor, hunt.add_person("ann"), hunt.add_person("bob"))
-    hunt.list_secrets(["a"])
+    (ann, stranger) = (hunt.add_person("ann"), sign_up("sam"))
+    expect stranger.get("{hunt.path}/people").status() == 404
+    expect ann.post("{hunt.path}/people", `{"name":"ann","role":"editor"}`).status() == 403
+    expect ann.get("/hunts").text_at("items.0.role") == "volunteer"
+    expect hunt.set_role("nobody", "volunteer").text_at("field") == "name"
 
-    start(["FOUNDERS=ann, BOB"])
-    for client in [ann, bob] { expect found(client).status() == 201 }
-    for client in [eve, sign_up("sam")] { expect_refusal(client) }
-    expect hunt.post_puzzle(Draft { title: "Dots", relies_on: ["a"] }).status() == 201
-
-    // In a scene, an empty value unsets a variable, so test/run.stet tries that one.
-    start([each("FOUNDERS= ", "FOUNDERS= , ")])
-    for client in [eve, ann, bob] { expect_refusal(client) }
-
-    start(["FOUNDERS="])
-    expect found(eve).status() == 201
+    expect ann.delete("{hunt.path}/me").status() == 204
+    expect ann.get("/hunts").int_at("items.size") == 0
+    expect ann.get("{hunt.path}/people").status() == 404
   })
 }
 
-test "a name in FOUNDERS means the account that it would log in to" {
+test "when the last two editors leave at once, one has to stay" {
   with_server(() => {
-    names: List<Text> = ["ann", "anna", "Mary Lou", "Zoë", "Noé", "kim@example.com"]
-    accounts = names.map(name => (name, send_login("/join", name)))
-    listed = each(
-      "ANN",
-      "an",
-      "ann anna",
-      "mary lou",
-      "ZOË",
-      "Noe\u{301}",
-      "Kim@Example.com",
-      "a".repeat(9_000),
+    hunt = new_hunt()
+    editors = [hunt.editor, hunt.add_person("ed", "editor")]
+    statuses = simulate(
+      only: [],
+      () => tasks.map_index(2, i => editors[i].delete("{hunt.path}/me").status()),
     )
-    login = send_login("/login", listed)
-
-    start(["FOUNDERS=nobody,  {listed} ,"])
-    for (name, joined) in accounts {
-      client = as_user(name).with_login(joined)
-      if login.status() == 200 and login.text_at("id") == joined.text_at("id") {
-        expect found(client).status() == 201
-      } else {
-        expect_refusal(client)
-      }
-    }
+    expect statuses.sorted() == [204, 409]
   })
 }
+
+test "leaving and coming back erases nothing" {
+  with_server(() => {
+    hunt = new_hunt()
+    ann = hunt.add_person("ann")
+    hunt.list_secrets(["morse"])
+    _ = hunt.leak("ann", ["morse"])
+    expect ann.delete("{hunt.path}/me").status() == 204
+    expect hunt.set_role("ANN", "volunteer").json_at("seen") == `["morse"]`
+  })
+}
+
+test "an editor who steps down has seen every secret so far" {
+  with_server(() => {
+    hunt = new_hunt()
+    _ = hunt.add_person("ed", "editor")
+    hunt.list_secrets(["morse"])
+    _ = hunt.set_role("ed", each("volunteer", "removed"))
+    hunt.list_secrets(["braille"])
+    expect hunt.set_role("ed", "volunteer").json_at("seen") == `["morse"]`
+  })
+}
+
+// ## Names
 
 // Someone signs up, founds a hunt with the secret a, and makes `editor` an editor there.
 fn hunt_founded_by(name: Str, editor: TestClient) -> Hunt {

@@ -1,50 +1,73 @@
-// The sizes of team that a puzzle is for.
+// Which test a claim gets, and what it's told if there's none.
 import tasks
 import server/scenarios
 import ./fixture { Scene, three_test_dots, usual_dots }
-import ./steps { Draft, Hunt, with_server }
+import ./steps { Draft, with_server }
 
 with scenarios
 
-fn listed_range(hunt: Hunt, at: Int) -> (Int, Int) {
-  listed = hunt.get("puzzles")
-  (listed.int_at("items.{at}.min_solvers"), listed.int_at("items.{at}.max_solvers"))
-}
+// ## Who is fresh
 
-test "a puzzle is for teams of 1 to 20, unless its plan says otherwise" {
+test "someone who knows one of a puzzle's secrets doesn't get it, and nor does an editor" {
   with_server(() => {
-    Scene { hunt, eve, .. } = Scene(Draft { ..usual_dots, min_solvers: 20 })
-    body = `{"title":"Dots","content":"...","relies_on":["a"]}`
-    made = eve.post("{hunt.path}/puzzles", body)
-    expect made.int_at("min_solvers") == 1 and made.int_at("max_solvers") == 20
-    expect listed_range(hunt, 0) == (20, 20) and listed_range(hunt, 1) == (1, 20)
+    Scene { hunt, eve, ann, .. } = Scene(Draft { ..usual_dots, relies_on: ["a", "b"] })
+    _ = hunt.leak("ann", ["b"])
+    expect hunt.refusal(ann) == "nothing_to_test"
+    expect hunt.claim_test(eve).status() == 403
   })
 }
 
-test "a new puzzle's sizes are from 1 to 20, and in order" {
+test "an earlier solver gets a revision only if it relies on nothing that they've seen" {
   with_server(() => {
-    Scene { hunt, .. } = Scene(usual_dots)
-    for (min_solvers, max_solvers) in [(0, 20), (1, 21), (3, 2)] {
-      expect hunt.post_puzzle(Draft { ..usual_dots, min_solvers, max_solvers }).status() == 400
-    }
+    Scene { hunt, dots, eve, ann, .. } = Scene(usual_dots)
+    claimed = hunt.claim_test(ann)
+    _ = hunt.revise(dots, ["a", "b"])
+    _ = eve.patch(dots, `{"title":"Waving"}`)
+    expect ann.get(hunt.test_path(claimed)).body == claimed.body
 
-    expect hunt.get("puzzles").int_at("items.size") == 1
+    _ = hunt.solve(ann, claimed)
+    expect hunt.refusal(ann) == "nothing_to_test"
+    _ = hunt.revise(dots, ["b"])
+    expect hunt.claim_test(ann).int_at("revision") == 3
   })
 }
 
-test "a patch that would leave the minimum above the maximum changes nothing" {
+test "when three claim at once, a puzzle gets only the two tests that it needs" {
   with_server(() => {
-    Scene { hunt, dots, eve, .. } = Scene(usual_dots)
-    hunt.replan(dots, `{"max_solvers":2}`)
-    expect eve.patch(dots, `{"title":"Specks","min_solvers":3}`).status() == 400
-    expect hunt.get("puzzles").text_at("items.0.title") == "Dots"
-    expect listed_range(hunt, 0) == (1, 2)
-
-    hunt.replan(dots, `{"min_solvers":3,"max_solvers":4}`)
-    expect eve.patch(dots, `{"max_solvers":2}`).status() == 400
-    expect listed_range(hunt, 0) == (3, 4)
+    Scene { hunt, ann, bob, cat, .. } = Scene(Draft { ..usual_dots, tests_per_revision: 2 })
+    people = [ann, bob, cat]
+    statuses =
+      simulate(only: [], () => tasks.map_index(3, i => hunt.claim_test(people[i]).status()))
+    expect statuses.sorted() == [201, 201, 409]
   })
 }
+
+// ## What spoils least
+
+test "solvers are saved for drafts and for revisions to come, but not for finished puzzles" {
+  with_server(() => {
+    Scene { hunt, ann, .. } = Scene(Draft { title: "Spoils X", relies_on: ["a"], reveals: ["x"] })
+    _ = hunt.add_puzzle(Draft { title: "Spoils Y", relies_on: ["b"], reveals: ["y"] })
+    _ = hunt.add_puzzle(Draft { title: "Y", relies_on: ["y"], stage: "draft" })
+
+    (stage, expected) = each(("draft", "Spoils Y"), ("done", "Spoils X"))
+    _ = hunt.add_puzzle(Draft { title: "X", relies_on: ["x"], stage, expected_revisions: 2 })
+    expect hunt.claim_test(ann).text_at("title") == expected
+  })
+}
+
+test "a team isn't spent on a puzzle that will need its members again, if another test is free" {
+  with_server(() => {
+    (tests_per_revision, expected_revisions) = each((1, 3), (3, 1))
+    Scene { hunt, ann, bob, cat, .. } =
+      Scene(Draft { ..usual_dots, tests_per_revision, expected_revisions })
+    _ = hunt.form_team([ann, bob, cat])
+    _ = hunt.add_puzzle(Draft { title: "Bumps", relies_on: ["c"] })
+    expect hunt.claim_test(ann).text_at("title") == "Bumps"
+  })
+}
+
+// ## Which teams fit
 
 test "a team gets a puzzle only if it fits, and keeps its test when the range changes" {
   with_server(() => {
