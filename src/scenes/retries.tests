@@ -1,12 +1,55 @@
-// What a retry with the same Idempotency-Key gets once roles have changed.
+// What a retry with the same Idempotency-Key gets.
 import json
 import random
 import tasks
 import server/scenarios { Reply, TestClient, start }
 import ./fixture { Scene, usual_dots, usual_final }
-import ./steps { Draft, Hint, Hunt, leak_body, new_hunt, sign_up, with_server }
+import ./steps { Draft, Hint, Hunt, found, leak_body, new_hunt, sign_up, with_server }
 
 with scenarios
+
+test "a write that was refused runs again, and its key is then good for no other" {
+  with_server(() => {
+    Scene { hunt, dots, ann, .. } = Scene(Draft { ..usual_dots, stage: "draft" })
+    keyed = ann.with_header("idempotency-key", "k")
+    expect hunt.refusal(keyed) == "nothing_to_test"
+    hunt.replan(dots, `{"stage":"testing"}`)
+    expect hunt.claim_test(keyed).status() == 201
+
+    reused = keyed.post("{hunt.path}/me/team", "")
+    expect reused.status() == 409 and reused.text_at("error") == "key_reused"
+    expect ann.get("{hunt.path}/me/team").status() == 404
+  })
+}
+
+test "a retry of founding a hunt gets its first answer, whatever FOUNDERS now is" {
+  with_server(() => {
+    _ = Scene(usual_dots)
+    zed = sign_up("zed")
+    first = found(zed.with_header("idempotency-key", "f"))
+    expect first.status() == 201
+
+    start(["FOUNDERS=eve"])
+    retry = found(zed.with_header("idempotency-key", "f"))
+    expect retry.status() == 201 and retry.body == first.body
+    another = found(zed.with_header("idempotency-key", "g"))
+    expect another.status() == 403 and another.text_at("error") == "not_a_founder"
+    expect zed.get("/hunts").int_at("items.size") == 1
+  })
+}
+
+test "a retry of leaving a hunt gets its 204, and doesn't remove someone who has come back" {
+  with_server(() => {
+    hunt = new_hunt()
+    ann = hunt.add_person("ann").with_header("idempotency-key", "leave")
+    for _ in 0..2 { expect ann.delete("{hunt.path}/me").status() == 204 }
+    _ = hunt.set_role("ann", "volunteer")
+    expect ann.delete("{hunt.path}/me").status() == 204
+    expect ann.get("/hunts").text_at("items.0.role") == "volunteer"
+  })
+}
+
+// ## Once a role has changed
 
 test "a role in another hunt doesn't change the answer to a retry" {
   with_server(() => {
@@ -182,16 +225,5 @@ test "a retry gets its first answer until its sender's role changes in its own h
 
     start([])
     for journal in journals { journal.check_retries() }
-  })
-}
-
-test "a retry of leaving a hunt gets its 204, and doesn't remove someone who has come back" {
-  with_server(() => {
-    hunt = new_hunt()
-    ann = hunt.add_person("ann").with_header("idempotency-key", "leave")
-    for _ in 0..2 { expect ann.delete("{hunt.path}/me").status() == 204 }
-    _ = hunt.set_role("ann", "volunteer")
-    expect ann.delete("{hunt.path}/me").status() == 204
-    expect ann.get("/hunts").text_at("items.0.role") == "volunteer"
   })
 }

@@ -51,10 +51,38 @@ test "an empty list clears reveals or hints, which may then be left out, but nev
   })
 }
 
+test "a hint that's sent without its own reveals has none, whatever the last revision's had" {
+  with_server(() => {
+    hints: List<Hint> = [Hint { text: "Listen.", reveals: ["b"] }]
+    Scene { hunt, dots, eve, ann, .. } = Scene(Draft { ..usual_dots, hints })
+    expect fix_typo(dots, eve, `,"hints":[{"text":"Listen."}]`).status() == 201
+    second = eve.get("{dots}/revisions/2")
+    expect second.json_at("reveals") == "[]" and second.json_at("hints.0.reveals") == "[]"
+
+    expect hunt.take_hint(ann, hunt.claim_test(ann), 1).status() == 200
+    expect hunt.person("ann").seen == ["a"]
+  })
+}
+
 test "a puzzle may have fifty revisions" {
   with_server(() => {
     Scene { hunt, dots, .. } = Scene(usual_dots)
     for _ in 2..=50 { expect hunt.revise(dots, ["a"]).status() == 201 }
     expect hunt.revise(dots, ["a"]).text_at("error") == "quota"
+  })
+}
+
+test "an unknown secret is reported before a field that's left out, and that before the limit" {
+  with_server(() => {
+    Scene { dots, eve, .. } = Scene(revealing_dots)
+    for _ in 2..=50 {
+      expect fix_typo(dots, eve, `,"reveals":["b"]`).status() == 201
+    }
+
+    unknown = eve.post("{dots}/revisions", `{"content":"No typo.","relies_on":["zzz"]}`)
+    expect unknown.status() == 400 and unknown.text_at("error") == "unknown_secret"
+    expect refused_field(fix_typo(dots, eve)) == "reveals"
+    one_more = fix_typo(dots, eve, `,"reveals":["b"]`)
+    expect one_more.status() == 409 and one_more.text_at("error") == "quota"
   })
 }

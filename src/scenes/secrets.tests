@@ -1,5 +1,6 @@
 // Listing secrets, and recording leaks.
 import server/scenarios
+import ./fixture { Scene, usual_dots }
 import ./steps { new_hunt, with_server }
 
 with scenarios
@@ -13,5 +14,15 @@ test "an editor records a leak, but only of a secret that's listed" {
     expect hunt.leak("ann", ["braille", "mores"]).text_at("field") == "secrets[1]"
     expect hunt.leak("ann", ["morse"]).status() == 200
     expect hunt.person("ann").seen == ["morse"]
+  })
+}
+
+test "a body may have 512 KiB, and a larger one changes nothing" {
+  with_server(() => {
+    Scene { hunt, eve, .. } = Scene(usual_dots)
+    (path, body) = ("{hunt.path}/secrets", `{"secrets":["d"]}`)
+    expect eve.post(path, body.pad_end(524_289)).status() == 413
+    expect hunt.get("secrets").json_at("items") == `["a","b","c"]`
+    expect eve.post(path, body.pad_end(524_288)).status() == 204
   })
 }

@@ -1,6 +1,6 @@
 // Taking a test: what it shows, its hints, and how it ends.
 import server/scenarios
-import ./fixture { Scene, revealing_dots, usual_dots }
+import ./fixture { Scene, revealing_dots, three_test_dots, usual_dots }
 import ./steps { Draft, Hint, with_server }
 
 with scenarios
@@ -36,6 +36,17 @@ test "only a solver reports a time, once, and editors can read it" {
   })
 }
 
+test "a report needs no feedback, and an unsolved test counts toward those that a puzzle needs" {
+  with_server(() => {
+    Scene { hunt, ann, bob, .. } = Scene(usual_dots)
+    claimed = hunt.claim_test(ann)
+    reported = ann.post("{hunt.test_path(claimed)}/report", `{"minutes":90,"solved":false}`)
+    expect reported.json_at("report") == `{"minutes":90,"solved":false,"feedback":""}`
+    expect hunt.get("supply").int_at("items.0.future_tests") == 0
+    expect hunt.refusal(bob) == "nothing_to_test"
+  })
+}
+
 test "abandoning a test frees its place, but its solver stays spoiled" {
   with_server(() => {
     Scene { hunt, eve, ann, bob, .. } = Scene(revealing_dots)
@@ -68,5 +79,19 @@ test "hints come in order, and only those that were taken are shown or spoil any
     expect not hunt.abandon(ann, claimed).contains("Touch.")
     expect hunt.take_hint(ann, claimed, 2).text_at("error") == "test_over"
     expect hunt.person("ann").seen == ["a", "b"]
+  })
+}
+
+test "tests are listed newest first, a page at a time" {
+  with_server(() => {
+    Scene { hunt, ann, bob, cat, .. } = Scene(three_test_dots)
+    [anns, bobs, cats] =
+      [ann, bob, cat].map(client => hunt.claim_test(client).body) else panic("three claimed")
+    first = hunt.get("tests?limit=2")
+    expect first.json_at("items") == "[{cats},{bobs}]"
+
+    last = hunt.get("tests?limit=2&from={first.text_at("next").percent_encode()}")
+    expect last.body == "\{\"items\":[{anns}]}"
+    for limit in [0, 201] { expect hunt.get("tests?limit={limit}").status() == 400 }
   })
 }
