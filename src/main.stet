@@ -27,11 +27,12 @@ import server/http
 import server/members
 import server/saved_state
 import ./routes/accounts
+import ./routes/consents
 import ./routes/hunts
 import ./routes/puzzles
-import ./routes/reserves
 import ./routes/secrets
 import ./routes/solving
+import ./routes/supply
 import ./routes/teams
 import ./state/state { database, Founders }
 
@@ -42,7 +43,8 @@ fn add_routes(edit router: http.Router<Text>) {
   puzzles.add_routes(edit router)
   teams.add_routes(edit router)
   solving.add_routes(edit router)
-  reserves.add_routes(edit router)
+  supply.add_routes(edit router)
+  consents.add_routes(edit router)
   router.health("/healthz", () => true)
 }
 

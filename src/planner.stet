@@ -219,56 +219,6 @@ fn Census.count_spoiled(self, tested: Need) -> Int {
 
 fn Need.spoils(self, other: Need) -> Bool { not is_fresh(@exposes, other.relies_on) }
 
-// ## Warnings
-
-// A puzzle's fresh solvers, and the teams that fit it and have only those.
-pub data Fresh { solvers: Size, teams: Size }
-
-// Looking at each solver just once keeps this fast in a large hunt.
-pub fn Need.fresh_in(self, teams: [List<Solver>]) -> Fresh {
-  claim result.solvers == teams.sum(team => count_fresh(team, @relies_on))
-  claim result.teams == teams.count(team => is_fresh_team(team, self))
-
-  var fresh = Fresh { solvers: 0, teams: 0 }
-  for team in teams {
-    in_team = count_fresh(team, @relies_on)
-    fresh.solvers += in_team
-    if in_team == team.size and @fits(team.size) { fresh.teams += 1 }
-  }
-
-  fresh
-}
-
-// The most urgent comes first.
-pub type Warning = none_left | below_reserve | too_few_teams | running_low
-
-// A puzzle is running low if it would have nobody to spare above its reserve, even were each of its
-// future tests to take just its minimum.
-pub fn Need.warning(self, fresh: Fresh) -> Warning? {
-  spec has_plenty =
-    fresh.solvers > @reserve + @min_solvers * @future_tests and fresh.teams >= @future_tests
-  claim (result is none) == (has_plenty or @reserve + @future_tests == 0)
-
-  // Editors hear once losing one solver would break a reserve, and whenever there are fewer solvers
-  // or teams than tests to come.
-  claim if @reserve > 0 and fresh.solvers - 1 < @reserve { result is not none }
-  claim if fresh.solvers < @future_tests or fresh.teams < @future_tests { result is not none }
-
-  claim if result is some(level) {
-    (level == :none_left) == (fresh.solvers == 0)
-      and (level == :below_reserve) == (0 < fresh.solvers < @reserve)
-      and (level == :too_few_teams)
-        == (fresh.solvers >= max(@reserve, 1) and fresh.teams < @future_tests)
-  }
-
-  if @reserve == 0 and @future_tests == 0 { return none }
-  if fresh.solvers == 0 { return :none_left }
-  if fresh.solvers < @reserve { return :below_reserve }
-  if fresh.teams < @future_tests { return :too_few_teams }
-  wanted = @reserve + @min_solvers * Int(@future_tests)
-  if fresh.solvers <= wanted { :running_low } else { none }
-}
-
 // ## The terms of the claims
 
 pub spec fn is_open_to(team: [Solver], need: Need) -> Bool {
@@ -279,11 +229,6 @@ pub spec fn is_open_to(team: [Solver], need: Need) -> Bool {
 
 pub spec fn may_take(team: [Solver], need: Need) -> Bool {
   is_open_to(team, need) and need.min_solvers <= team.size <= need.max_solvers
-}
-
-pub spec fn is_fresh_team(team: [Solver], need: Need) -> Bool {
-  need.min_solvers <= team.size <= need.max_solvers
-    and count_fresh(team, need.relies_on) == team.size
 }
 
 // How many of the team would still be fresh for `other` after a test of `tested`.

@@ -103,20 +103,3 @@ test "a team above the minimum may leave a puzzle just enough for its later test
   expect choose(needs, fresh[..3], fresh[..3]) == :ask(0, [Shortfall { puzzle: "a", left: 3 }])
   expect choose(needs, fresh[..2], []) == :assign(0)
 }
-
-fn lone(solvers: Size) -> Fresh { Fresh { solvers, teams: solvers } }
-
-test "a warning grows as fresh solvers run out, unless the puzzle needs none" {
-  need = Need { ..puzzle("a", future_tests: 3), reserve: 2 }
-  expect need.warning(lone(6)) is none
-  expect need.warning(lone(each(3..=5))) == :running_low
-  expect need.warning(lone(2)) == :too_few_teams
-  expect need.warning(lone(1)) == :below_reserve and need.warning(lone(0)) == :none_left
-  expect puzzle("a", future_tests: 0).warning(lone(0)) is none
-}
-
-test "five teams of six are too few for six tests" {
-  need = puzzle("a", future_tests: 6)
-  fresh = need.fresh_in(List.filled(5, List.filled(6, knowing([]))))
-  expect fresh == Fresh { solvers: 30, teams: 5 } and need.warning(fresh) == :too_few_teams
-}

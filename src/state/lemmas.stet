@@ -272,10 +272,10 @@ proof fn fresh_alike(
 
   claim pools.sum(pool => planner.count_fresh(pool, need.relies_on))
     == teams.sum(team => state.fresh_among(team, need.relies_on))
-  claim pools.count(pool => planner.is_fresh_team(pool, need))
+  claim pools.count(pool => warnings.is_fresh_team(pool, need))
     == teams.count(team => state.is_fresh_team(hunt, need.puzzle, team))
 
   prove every at, team in teams {
-    planner.is_fresh_team(pools[at], need) == state.is_fresh_team(hunt, need.puzzle, team)
+    warnings.is_fresh_team(pools[at], need) == state.is_fresh_team(hunt, need.puzzle, team)
   }
 }

@@ -118,148 +118,3 @@ fn no_test_error(obstacle: Obstacle) -> error.Error {
     :nothing_to_test => error.conflict("there's no test for you now", code: "nothing_to_test")
   }
 }
-
-pub data Supply {
-  puzzle: Text,
-  fresh_solvers: Size,
-  fresh_teams: Size,
-  reserve: Size,
-  future_tests: Int,
-  warning: Warning?,
-}
-
-// How each unfinished puzzle stands.
-pub fn State.supplies(self, editor: Editor) -> List<Supply> {
-  claim every id: Text {
-    @is_unfinished(editor.hunt, id) == any supply in result { supply.puzzle == id }
-  }
-
-  claim every supply in result { @is_true_supply(supply, editor.hunt, @teams(editor.hunt)) }
-
-  teams = @teams(editor.hunt)
-  pools = teams.map(team => @pool(team))
-  @needs(editor.hunt).map(need => {
-    fresh = need.fresh_in(pools)
-    proof fresh_alike(self, editor.hunt, teams, pools, need)
-    Supply {
-      puzzle: need.puzzle,
-      fresh_solvers: fresh.solvers,
-      fresh_teams: fresh.teams,
-      reserve: need.reserve,
-      future_tests: need.future_tests,
-      warning: need.warning(fresh),
-    }
-  })
-}
-
-// How a team stands toward one puzzle. `spoiled` are the members who aren't fresh solvers of it.
-pub data Standing is Json { members: List<Text>, spoiled: List<Text>, fits: Bool }
-
-// Every team's standing, in the order of their first members' names.
-pub fn State.standings(self, editor: Editor, id: Str) -> List<Standing> {
-  hunt = editor.hunt
-  Puzzle { plan, revision } = @puzzle(editor, id)
-  relies_on = @saved_revision(hunt, id, revision).relies_on
-  standings = @teams(hunt).map(team => {
-    spoiled = team.filter(
-      key => not (@as_solver(key) is some(solver) and planner.is_fresh(solver, relies_on))
-    )
-    Standing {
-      members: @sorted_names(team),
-      spoiled: @sorted_names(spoiled),
-      fits: plan.fits(team.size),
-    }
-  })
-
-  standings.sorted_by(standing => standing.members[0])
-}
-
-// The puzzles that solvers are saved for, oldest first, with any rulings about `solvers`.
-fn State.needs(self, hunt: Str, solvers: [Text] = []) -> List<Need> {
-  claim @are_needs(result, hunt, solvers)
-
-  keys = @puzzles.keys_in(:under(hunt))
-  unfinished = keys.filter(key => @saved_puzzle(hunt, key.1).plan.stage != :done)
-  needs = unfinished.map(key => @need(hunt, key.1, solvers))
-
-  // The proof is many times slower without these steps.
-  proof {
-    prove unfinished == @unfinished(hunt)
-    prove every need in needs { @is_unfinished(hunt, need.puzzle) }
-    prove every need in needs { @is_true_of_rows(need, hunt, solvers) }
-    prove every id: Text {
-      if @is_unfinished(hunt, id) { unfinished.has((hunt, id)) }
-    }
-
-    prove every id: Text {
-      if @is_unfinished(hunt, id) {
-        any need in needs { need.puzzle == id }
-      }
-    }
-  }
-
-  needs
-}
-
-fn State.need(self, hunt: Str, id: Str, solvers: [Text]) -> Need {
-  claim result.puzzle == id and @is_true_of_rows(result, hunt, solvers)
-
-  puzzle = @saved_puzzle(hunt, id)
-  plan = puzzle.plan
-  revision = @saved_revision(hunt, id, puzzle.revision)
-  filled = @tests.count_by(it => it.place, (hunt, id, puzzle.revision))
-  unfilled = max(plan.tests_per_revision - filled, 0)
-  revisions_to_come = max(plan.expected_revisions - puzzle.revision, 0)
-  Need {
-    puzzle: id,
-    relies_on: revision.relies_on,
-    exposes: Set.of(revision.shown() + revision.hinted()),
-    is_open: plan.stage == :testing and unfilled > 0,
-    future_tests: u16(unfilled + revisions_to_come * plan.tests_per_revision),
-    reserve: plan.counted_reserve(),
-    min_solvers: plan.min_solvers,
-    max_solvers: plan.max_solvers,
-    ruling: @ruling(hunt, id, solvers),
-  }
-}
-
-// Those of these people who are volunteers, as the planner sees them.
-fn State.pool(self, people: [InHunt]) -> List<Solver> {
-  claim result.size == people.count(key => @people.row(key)?.role == :volunteer)
-  claim every relies_on: List<Secret> {
-    planner.count_fresh(result, relies_on) == @fresh_among(people, relies_on)
-  }
-
-  var pool = List<Solver>()
-  for at, key in people {
-    invariant every relies_on: List<Secret> {
-      planner.count_fresh(pool, relies_on) == @fresh_among(people[..at], relies_on)
-    }
-
-    pool.push(@as_solver(key) else continue)
-  }
-
-  pool
-}
-
-// What a volunteer has seen, or may yet see in the hints of an open test. Counting those now means
-// that taking a hint never costs a puzzle a solver whom it was relying on.
-fn State.as_solver(self, key: InHunt) -> Solver? {
-  claim every relies_on: List<Secret> {
-    @is_fresh_solver(key, relies_on)
-      == (result is some(solver) and planner.is_fresh(solver, relies_on))
-  }
-
-  (hunt, id) = key
-  var seen = @people.read(key, person => person.seen) else panic("a person's row is never removed")
-  if not @has_role(hunt, id, :volunteer) { return none }
-  if @open_test(hunt, id) is some((_, test)) {
-    seen.extend(@saved_revision(hunt, test.puzzle, test.revision).hinted())
-  }
-
-  prove every secret: Secret {
-    seen.has(secret) == (@person(hunt, id).seen.has(secret) or @may_yet_see(key, secret))
-  }
-
-  seen
-}

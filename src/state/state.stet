@@ -1,6 +1,7 @@
 // The stored data. Its tables are private, so routes reach rows only through State's methods, which
 // take an Editor, a Volunteer or a Member to show who is asking.
-part hunts, secrets, puzzles, teams, solving, consents, queue, rules, specs, lemmas, privacy
+part hunts, secrets, puzzles, teams, solving, consents, needs, queue, supply
+part rules, specs, lemmas, privacy
 
 import error
 import json { Json }
@@ -8,9 +9,8 @@ import settings
 import server/members
 import server/saved_state { Tx }
 import server/store { InMemory, Index, Indexes, Page, Table }
-import /src/planner {
-  max_team_size, Need, Obstacle, Ruling, Secret, Shortfall, Solver, TeamSize, Warning,
-}
+import /src/planner { max_team_size, Need, Obstacle, Ruling, Secret, Shortfall, Solver, TeamSize }
+import /src/warnings { Warning }
 
 // A hunt's id, and the id of something in it.
 type InHunt = (Text, Text)

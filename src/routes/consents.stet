@@ -1,52 +1,14 @@
-// Editors' routes for looking after each puzzle's reserve of fresh solvers.
+// Editors' routes for reading requests for consent, and answering them.
 import json { Json }
 import server/http { Request, Response, SignedIn }
 import server/verbs { Verbs }
-import /src/planner { Warning }
-import /src/state/state { database, Consent, ConsentStatus, Decision, Editor, State, Supply }
+import /src/state/state { database, Consent, ConsentStatus, Decision, Editor, State }
 import ./paging { Listing, PageSize, listing }
 import ./retries { write_in }
 
 pub fn add_routes(edit router: http.Router<Text>) {
-  router.read("GET /hunts/:hunt/supply", list_supply)
-  router.read("GET /hunts/:hunt/warnings", list_warnings)
   router.read("GET /hunts/:hunt/consents", list_consents)
   router.write("PUT /hunts/:hunt/consents/:id", decide)
-}
-
-data SupplyView is Json {
-  puzzle: Text,
-  title: Text,
-  fresh_solvers: Int,
-  fresh_teams: Int,
-  reserve: Int,
-  future_tests: Int,
-  warning: Warning?,
-}
-
-fn list_supply(caller: SignedIn<Text>, request: Request, hunt: Str) -> Listing<SupplyView> {
-  database.read(request, state => {
-    editor = state.editor(hunt, caller.id)
-    items = state.supplies(editor).map(supply => {
-      Supply { puzzle, fresh_solvers, fresh_teams, reserve, future_tests, warning } = supply
-      title = state.plan_of(editor, puzzle).title
-      SupplyView { puzzle, title, fresh_solvers, fresh_teams, reserve, future_tests, warning }
-    })
-
-    Listing { items }
-  })
-}
-
-fn list_warnings(caller: SignedIn<Text>, request: Request, hunt: Str) -> Listing<SupplyView> {
-  Listing { items: most_urgent_first(list_supply(caller, request, hunt).items) }
-}
-
-// It keeps just those that have a warning.
-fn most_urgent_first(supplies: [SupplyView]) -> List<SupplyView> {
-  claim every supply in result { supply.warning is not none and supplies.has(supply) }
-  claim every supply in supplies { supply.warning is none or result.has(supply) }
-
-  Warning.all.flat_map(warning => supplies.filter(supply => supply.warning == warning))
 }
 
 data ShortfallView { puzzle: Text, title: Text, reserve: Int, fresh_solvers_left: Int }

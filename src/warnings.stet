@@ -1,0 +1,57 @@
+// Decides when to warn editors that a puzzle is running out of fresh solvers or teams.
+import ./planner { Need, Solver, count_fresh }
+
+// A puzzle's fresh solvers, and the teams that fit it and have only those.
+pub data Fresh { solvers: Size, teams: Size }
+
+// Looking at each solver just once keeps this fast in a large hunt.
+pub fn fresh_for(need: Need, teams: [List<Solver>]) -> Fresh {
+  claim result.solvers == teams.sum(team => count_fresh(team, need.relies_on))
+  claim result.teams == teams.count(team => is_fresh_team(team, need))
+
+  var fresh = Fresh { solvers: 0, teams: 0 }
+  for team in teams {
+    in_team = count_fresh(team, need.relies_on)
+    fresh.solvers += in_team
+    if in_team == team.size and need.fits(team.size) { fresh.teams += 1 }
+  }
+
+  fresh
+}
+
+// The most urgent comes first.
+pub type Warning = none_left | below_reserve | too_few_teams | running_low
+
+// A puzzle is running low if it would have nobody to spare above its reserve, even were each of its
+// future tests to take just its minimum.
+pub fn warning(need: Need, fresh: Fresh) -> Warning? {
+  spec has_plenty = fresh.solvers > need.reserve + need.min_solvers * need.future_tests
+    and fresh.teams >= need.future_tests
+  claim (result is none) == (has_plenty or need.reserve + need.future_tests == 0)
+
+  // Editors hear once losing one solver would break a reserve, and whenever there are fewer solvers
+  // or teams than tests to come.
+  claim if need.reserve > 0 and fresh.solvers - 1 < need.reserve { result is not none }
+  claim if fresh.solvers < need.future_tests or fresh.teams < need.future_tests {
+    result is not none
+  }
+
+  claim if result is some(level) {
+    (level == :none_left) == (fresh.solvers == 0)
+      and (level == :below_reserve) == (0 < fresh.solvers < need.reserve)
+      and (level == :too_few_teams)
+        == (fresh.solvers >= max(need.reserve, 1) and fresh.teams < need.future_tests)
+  }
+
+  if need.reserve == 0 and need.future_tests == 0 { return none }
+  if fresh.solvers == 0 { return :none_left }
+  if fresh.solvers < need.reserve { return :below_reserve }
+  if fresh.teams < need.future_tests { return :too_few_teams }
+  wanted = need.reserve + need.min_solvers * Int(need.future_tests)
+  if fresh.solvers <= wanted { :running_low } else { none }
+}
+
+pub spec fn is_fresh_team(team: [Solver], need: Need) -> Bool {
+  need.min_solvers <= team.size <= need.max_solvers
+    and count_fresh(team, need.relies_on) == team.size
+}
