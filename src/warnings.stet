@@ -29,13 +29,6 @@ pub fn warning(need: Need, fresh: Fresh) -> Warning? {
     and fresh.teams >= need.future_tests
   claim (result is none) == (has_plenty or need.reserve + need.future_tests == 0)
 
-  // Editors hear once losing one solver would break a reserve, and whenever there are fewer solvers
-  // or teams than tests to come.
-  claim if need.reserve > 0 and fresh.solvers - 1 < need.reserve { result is not none }
-  claim if fresh.solvers < need.future_tests or fresh.teams < need.future_tests {
-    result is not none
-  }
-
   claim if result is some(level) {
     (level == :none_left) == (fresh.solvers == 0)
       and (level == :below_reserve) == (0 < fresh.solvers < need.reserve)
@@ -54,4 +47,16 @@ pub fn warning(need: Need, fresh: Fresh) -> Warning? {
 pub spec fn is_fresh_team(team: [Solver], need: Need) -> Bool {
   need.min_solvers <= team.size <= need.max_solvers
     and count_fresh(team, need.relies_on) == team.size
+}
+
+// ## What a warning is for
+
+// Editors hear once losing one solver would break a reserve, and whenever there are fewer solvers
+// or teams than tests to come. That follows from the thresholds in `warning`, and has to whenever
+// they change.
+pub proof fn no_shortage_goes_unwarned(need: Need, fresh: Fresh) {
+  claim if warning(need, fresh) is none {
+    (need.reserve == 0 or fresh.solvers > need.reserve)
+      and min(fresh.solvers, fresh.teams) >= need.future_tests
+  }
 }

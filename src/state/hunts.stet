@@ -41,6 +41,8 @@ pub check Member { pub readonly hunt: Text, pub readonly id: Text, role: Role }
 pub check Editor { pub readonly hunt: Text, pub readonly id: Text }
 pub check Volunteer { pub readonly hunt: Text, pub readonly id: Text }
 
+fn Volunteer.as_member(self) -> Member { Member { hunt: @hunt, id: @id, role: :volunteer } }
+
 fn State.has_role(self, hunt: Str, id: Str, role: Role) -> Bool {
   @people.read((hunt, id), person => person.role) == role
 }
@@ -172,20 +174,14 @@ pub fn State.role_changes(self, hunt: Str, id: Str) -> Int {
 
 fn State.everyone(self, hunt: Str) -> List<InHunt> { @people.keys_in(:under(hunt)) }
 
-fn State.person(self, hunt: Str, id: Str) -> Person {
-  @people.get((hunt, id)) else panic("a person's row is never removed")
+// A row may hold thousands of secrets, so code that visits many people reads just the field that it
+// needs through this, and doesn't copy each row with `person`.
+inline fn State.read_person<R: Owned>(self, key: InHunt, field: fn(Person) -> R) -> R {
+  @people.read(key, field) else panic("a person's row is never removed")
 }
 
-pub fn State.name_of(self, editor: Editor, id: Str) -> Text { @person(editor.hunt, id).name }
+fn State.person(self, hunt: Str, id: Str) -> Person { @read_person((hunt, id), person => person) }
 
-fn State.names_of(self, hunt: Str, ids: [Text]) -> List<Text> {
-  ids.map(id => @person(hunt, id).name)
-}
+fn State.name(self, key: InHunt) -> Text { @read_person(key, person => person.name) }
 
-fn State.sorted_names(self, people: [InHunt]) -> List<Text> {
-  names = people.map(key => {
-    @people.read(key, person => person.name) else panic("a person's row is never removed")
-  })
-
-  names.sorted()
-}
+pub fn State.name_of(self, editor: Editor, id: Str) -> Text { @name((editor.hunt, id)) }

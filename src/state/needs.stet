@@ -78,7 +78,7 @@ fn State.as_solver(self, key: InHunt) -> Solver? {
   }
 
   (hunt, id) = key
-  var seen = @people.read(key, person => person.seen) else panic("a person's row is never removed")
+  var seen = @read_person(key, person => person.seen)
   if not @has_role(hunt, id, :volunteer) { return none }
   if @open_test(hunt, id) is some((_, test)) {
     seen.extend(@saved_revision(hunt, test.puzzle, test.revision).hinted())

@@ -19,7 +19,7 @@ pub data Plan is Json {
   tests_per_revision: TestCount = 2,
   expected_revisions: RevisionNumber = 1,  // in all, counting those that already exist
   min_solvers: TeamSize = 1,
-  max_solvers: TeamSize = 20,
+  max_solvers: TeamSize = max_team_size,
 } where min_solvers <= max_solvers, "min_solvers can't be above max_solvers"
 
 fn Plan.fits(self, team_size: Size) -> Bool { @min_solvers <= team_size <= @max_solvers }

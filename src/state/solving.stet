@@ -84,9 +84,12 @@ fn State.begin_test(edit self, edit tx: Tx, hunt: Str, puzzle: Str, solvers: [Te
   id
 }
 
-fn State.own_test(self, volunteer: Volunteer, id: Str) -> Test {
-  test = error.found(@tests.get((volunteer.hunt, id)))
-  if not test.solvers.has(volunteer.id) { fail error.not_found() }
+// An editor may see any test, and a volunteer only their own.
+fn State.visible_test(self, member: Member, id: Str) -> Test {
+  claim if succeeds { member.role == :editor or result.solvers.has(member.id) }
+
+  test = error.found(@tests.get((member.hunt, id)))
+  if member.role != :editor and not test.solvers.has(member.id) { fail error.not_found() }
   test
 }
 
@@ -98,7 +101,7 @@ fn Test.check_open(self) {
 // at once don't take two.
 pub fn State.take_hint(edit self, volunteer: Volunteer, id: Str, number: Int) {
   hunt = volunteer.hunt
-  var test = @own_test(volunteer, id)
+  var test = @visible_test(volunteer.as_member(), id)
   revision = @saved_revision(hunt, test.puzzle, test.revision)
   if not 1 <= number <= revision.hints.size { fail error.not_found() }
   if number <= test.hints_taken { return }
@@ -113,7 +116,7 @@ pub fn State.take_hint(edit self, volunteer: Volunteer, id: Str, number: Int) {
 }
 
 pub fn State.report(edit self, volunteer: Volunteer, id: Str, take report: Report) {
-  test = @own_test(volunteer, id)
+  test = @visible_test(volunteer.as_member(), id)
   test.check_open()
 
   // Older data may have a test that stayed open when a solver was made an editor.
@@ -161,22 +164,13 @@ pub data Handout {
   hints_left: Int,
 }
 
-// An editor may see any test, and a volunteer only their own.
-fn State.visible_test(self, member: Member, id: Str) -> Test {
-  claim if succeeds { member.role == :editor or result.solvers.has(member.id) }
-
-  test = error.found(@tests.get((member.hunt, id)))
-  if member.role != :editor and not test.solvers.has(member.id) { fail error.not_found() }
-  test
-}
-
 pub fn State.handout(self, member: Member, id: Str) -> Handout {
   claim succeeds == (@tests.row((member.hunt, id)) is some(test) and member.may_see(test))
   claim if succeeds { result.id == id and @is_fair_handout(result, member) }
 
   test = @visible_test(member, id)
   revision = @saved_revision(member.hunt, test.puzzle, test.revision)
-  solver_names = @names_of(member.hunt, test.solvers)
+  solver_names = test.solvers.map(solver => @name((member.hunt, solver)))
   hints = revision.hints[..test.hints_taken].map(hint => hint.text)
   hints_left = revision.hints.size - test.hints_taken
   Handout { id, test, solver_names, content: revision.content, hints, hints_left }

@@ -47,8 +47,8 @@ pub fn State.standings(self, editor: Editor, id: Str) -> List<Standing> {
       key => not (@as_solver(key) is some(solver) and planner.is_fresh(solver, relies_on))
     )
     Standing {
-      members: @sorted_names(team),
-      spoiled: @sorted_names(spoiled),
+      members: team.map(key => @name(key)).sorted(),
+      spoiled: spoiled.map(key => @name(key)).sorted(),
       fits: plan.fits(team.size),
     }
   })

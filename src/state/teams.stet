@@ -45,7 +45,7 @@ type TeamKey = joined(team: Text) | alone(person: InHunt)
 fn State.team_key(self, person: InHunt) -> TeamKey {
   claim result == @team_of(person)
 
-  team = @people.read(person, row => row.team) else panic("a person's row is never removed")
+  team = @read_person(person, row => row.team)
   if team is some(id) { :joined(id) } else { :alone(person) }
 }
 
@@ -72,7 +72,8 @@ fn State.teams(self, hunt: Str) -> List<List<InHunt>> {
 
 pub fn State.team(self, volunteer: Volunteer) -> Team {
   id = error.found(@person(volunteer.hunt, volunteer.id).team)
-  Team { id, names: @names_of(volunteer.hunt, @team_members(volunteer.hunt, id)) }
+  names = @team_members(volunteer.hunt, id).map(member => @name((volunteer.hunt, member)))
+  Team { id, names }
 }
 
 pub fn State.form_team(edit self, edit tx: Tx, volunteer: Volunteer) {
