@@ -123,13 +123,13 @@ fn Model.warning(self, puzzle: Puzzle) -> Text? {
   if fresh <= wanted { "running_low" } else { none }
 }
 
-fn Model.withdraw_requests(edit self, solvers: [Who]) {
+fn Model.withdraw_waiting(edit self, solvers: [Who]) {
   @requests.retain(
     request => request.status != "waiting" or not request.run.solvers.any(who => solvers.has(who))
   )
 }
 
-fn Model.withdraw_outdated(edit self, is_outdated: fn(Request) -> Bool) {
+fn Model.withdraw_waiting_or_granted(edit self, is_outdated: fn(Request) -> Bool) {
   @requests.retain(request => request.status is "refused" | "used" or not is_outdated(request))
 }
 
@@ -138,7 +138,7 @@ fn Model.assign(edit self, run: Run) {
     @people[who].shown += run.puzzle.draft.relies_on + run.puzzle.draft.reveals
   }
 
-  @withdraw_requests(run.solvers)
+  @withdraw_waiting(run.solvers)
   for edit request in @requests {
     if request.is_for(run) and request.status == "granted" { request.status = "used" }
   }
@@ -225,7 +225,7 @@ fn Model.play_claim(edit self, hunt: Hunt, who: Who) {
   expect @requests.find_where(request => request.run.claimed.body == claimed.body) == same
   if same is not none { return }
   @requests.retain(request => not request.is_for(best.run))
-  @withdraw_requests(solvers)
+  @withdraw_waiting(solvers)
   @requests.push(Request { run: best.run, losses: best.losses })
 }
 
@@ -265,7 +265,7 @@ fn Model.play_team(edit self, hunt: Hunt, who: Who, edit rng: Rng) {
     @people[who].team = hunt.form_team([client])
   }
 
-  @withdraw_requests([who])
+  @withdraw_waiting([who])
 }
 
 fn Model.play_volunteer(edit self, hunt: Hunt, edit rng: Rng) {
@@ -347,7 +347,7 @@ fn Model.revise(edit self, hunt: Hunt, edit rng: Rng) {
   if sent.reveals is some(reveals) { puzzle.draft.reveals = reveals }
   if sent.hints is some(hints) { puzzle.draft.hints = hints }
   id = copy puzzle.id
-  @withdraw_outdated(request => request.run.puzzle.id == id or request.losses.has(id))
+  @withdraw_waiting_or_granted(request => request.run.puzzle.id == id or request.losses.has(id))
 }
 
 fn Model.replan(edit self, hunt: Hunt, edit rng: Rng) {
@@ -379,16 +379,16 @@ fn Model.replan(edit self, hunt: Hunt, edit rng: Rng) {
   }
 
   if stage == "done" and was.stage != "done" {
-    @withdraw_outdated(request => request.run.puzzle.id == id)
+    @withdraw_waiting_or_granted(request => request.run.puzzle.id == id)
   }
 
   if reserve > was.reserve or @puzzles[at].draft.counted_reserve() > was.counted_reserve() {
-    @withdraw_outdated(request => request.losses.has(id))
+    @withdraw_waiting_or_granted(request => request.losses.has(id))
   }
 
   if (min_solvers, max_solvers) != (was.min_solvers, was.max_solvers) {
     resized = copy @puzzles[at]
-    @withdraw_outdated(
+    @withdraw_waiting_or_granted(
       request => request.run.puzzle.id == id and not resized.fits(request.run.solvers)
     )
   }
@@ -396,7 +396,7 @@ fn Model.replan(edit self, hunt: Hunt, edit rng: Rng) {
   if min_solvers > was.min_solvers
       or tests_per_revision > was.tests_per_revision
       or expected_revisions > was.expected_revisions {
-    @withdraw_outdated(request => request.run.puzzle.id == id and request.losses.has(id))
+    @withdraw_waiting_or_granted(request => request.run.puzzle.id == id and request.losses.has(id))
   }
 }
 
@@ -446,7 +446,7 @@ fn Model.set_role(edit self, hunt: Hunt, who: Who, role: Str) {
   if person.role == "editor" { person.shown += @secrets }
   person.role = role
   person.team = none
-  @withdraw_requests([who])
+  @withdraw_waiting([who])
   if @open_run(who) is some(at)
       and (role == "editor"
         or @runs[at].solvers.all(solver => @people[solver].role != "volunteer")) {

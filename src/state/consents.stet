@@ -1,7 +1,7 @@
-// Editors' consent to a test that would drop other puzzles below their reserves, or leave its own
-// too few solvers for its later tests. It's for one revision, exactly these solvers, and no greater
-// loss than the editor was shown. It's withdrawn when the puzzles change under it, by
-// `State.replan` or `State.revise`.
+// Editors' consent to a test that has shortfalls. That's one that would drop other puzzles below
+// their reserves, or leave its own too few solvers for its later tests. It's for one revision,
+// exactly these solvers, and no greater shortfall than the editor was shown. withdrawals.stet says
+// when it's withdrawn.
 part of state
 
 const max_consents = 10_000
@@ -127,7 +127,7 @@ fn State.ask_consent(edit self, edit tx: Tx, hunt: Str, take terms: Terms) -> Te
   id = tx.new_id()
   if @consents.has((hunt, id)) { panic("a new id isn't in use") }
   if earlier is some((key, _)) { @consents.remove(key) }
-  @withdraw_requests(hunt, terms.solvers)
+  @withdraw_waiting(hunt, terms.solvers)
   if @consents.count_under(hunt) >= max_consents {
     fail error.conflict("this hunt has too many requests for consent", code: "quota")
   }
@@ -151,54 +151,9 @@ fn State.settle_consents(edit self, hunt: Str, puzzle: Str, solvers: [Text]) {
     }
   }
 
-  @withdraw_requests(hunt, solvers)
+  @withdraw_waiting(hunt, solvers)
   if @find_consent(hunt, puzzle, solvers) is some((key, consent)) and consent.status == :granted {
     @consents.put(key, Consent { ..consent, status: :used })
-  }
-}
-
-fn State.withdraw_requests(edit self, hunt: Str, solvers: [Text]) {
-  claim every key: InHunt {
-    was = (old self).consents.row(key)
-    @consents.row(key) == was or (was?.status == :waiting and @consents.row(key) is none)
-  }
-
-  for id in solvers {
-    for key in @consents.all_with_key(it => it.waiting_solver, (hunt, id)).keys() {
-      @consents.remove(key)
-    }
-  }
-}
-
-fn Terms.endangers(self, puzzle: Str) -> Bool {
-  @shortfalls.any(shortfall => shortfall.puzzle == puzzle)
-}
-
-// Removes those that are waiting or granted. A refused or used request stays on record.
-fn State.withdraw_outdated(edit self, hunt: Str, is_outdated: readonly fn(Terms) -> Bool) {
-  claim every key: InHunt {
-    was = (old self).consents.row(key)
-    is_due = key.0 == hunt
-      and was is some(consent)
-      and consent.status is :waiting | :granted
-      and is_outdated(consent.terms)
-    @consents.row(key) == if is_due { none } else { was }
-  }
-
-  outdated = @consents.keys_in(:under(hunt)).filter(key => {
-    @consents.read(
-      key,
-      consent => consent.status is :waiting | :granted and is_outdated(consent.terms),
-    ) == true
-  })
-
-  for done, key in outdated {
-    invariant every other: InHunt {
-      @consents.row(other)
-        == if outdated[..done].has(other) { none } else { (old self).consents.row(other) }
-    }
-
-    @consents.remove(key)
   }
 }
 

@@ -164,7 +164,7 @@ fn State.change_role(edit self, hunt: Str, id: Str, role: Role) {
   person.team = none
   @people.put((hunt, id), person)
   @abandon_if_deserted(hunt, id)
-  @withdraw_requests(hunt, [id])
+  @withdraw_waiting(hunt, [id])
 }
 
 // It's 0 for someone who was never in the hunt.

@@ -117,27 +117,7 @@ pub fn State.add_puzzle(
 
 pub fn State.replan(edit self, editor: Editor, id: Str, take plan: Plan) {
   was = @puzzle(editor, id)
-  if plan.stage == :done and was.plan.stage != :done {
-    @withdraw_outdated(editor.hunt, terms => terms.puzzle == id)
-  }
-
-  if plan.reserve > was.plan.reserve or plan.counted_reserve() > was.plan.counted_reserve() {
-    @withdraw_outdated(editor.hunt, terms => terms.endangers(id))
-  }
-
-  if plan.min_solvers != was.plan.min_solvers or plan.max_solvers != was.plan.max_solvers {
-    @withdraw_outdated(
-      editor.hunt,
-      terms => terms.puzzle == id and not plan.fits(terms.solvers.size),
-    )
-  }
-
-  if plan.min_solvers > was.plan.min_solvers
-      or plan.tests_per_revision > was.plan.tests_per_revision
-      or plan.expected_revisions > was.plan.expected_revisions {
-    @withdraw_outdated(editor.hunt, terms => terms.puzzle == id and terms.endangers(id))
-  }
-
+  @withdraw_for_plan(editor.hunt, id, was.plan, plan)
   @puzzles.put((editor.hunt, id), Puzzle { ..was, plan })
 }
 
@@ -160,7 +140,7 @@ pub fn State.revise(edit self, editor: Editor, id: Str, next: Submission) {
   puzzle.revision = RevisionNumber.of(puzzle.revision + 1)
     else fail error.conflict("this puzzle has too many revisions", code: "quota")
 
-  @withdraw_outdated(editor.hunt, terms => terms.puzzle == id or terms.endangers(id))
+  @withdraw_for_revision(editor.hunt, id)
   @revisions.insert((editor.hunt, id, puzzle.revision), next.to_revision())
   @puzzles.put((editor.hunt, id), puzzle)
 }

@@ -1,6 +1,6 @@
 // The stored data. Its tables are private, so routes reach rows only through State's methods, which
 // take an Editor, a Volunteer or a Member to show who is asking.
-part hunts, secrets, puzzles, teams, solving, consents, needs, queue, supply
+part hunts, secrets, puzzles, teams, solving, consents, withdrawals, needs, queue, supply
 part rules, specs, lemmas, privacy
 
 import error

@@ -101,5 +101,5 @@ fn State.set_team(edit self, volunteer: Volunteer, take team: Text?) {
   person = @person(hunt, id)
   if person.team == team { return }
   @people.put((hunt, id), Person { ..person, team })
-  @withdraw_requests(hunt, [id])
+  @withdraw_waiting(hunt, [id])
 }
