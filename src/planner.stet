@@ -11,10 +11,10 @@ pub type Solver = Set<Secret>
 pub data Need {
   puzzle: Text,
   relies_on: List<Secret>,
-  exposes: Set<Secret>,  // every secret that a test of it could show
-  is_open: Bool,         // whether it wants a test now
-  future_tests: u16,     // of this revision and of those to come
-  reserve: Size = 0,
+  exposes: Set<Secret>,       // every secret that a test of it could show
+  is_open: Bool,              // whether it wants a test now
+  future_tests: u16,          // of this revision and of those to come
+  counted_reserve: Size = 0,  // as `Plan.counted_reserve` gives it, which may be more than was set
   min_solvers: TeamSize = 1,
   max_solvers: TeamSize = max_team_size,
   ruling: Ruling = :undecided,
@@ -174,7 +174,7 @@ fn Census.falls_short(self, tested: Need, at: Size) -> Bool {
 
   other = @needs[at]
   is_own = other.puzzle == tested.puzzle
-  wanted = if is_own { other.kept_for_later_tests(@team.size) } else { other.reserve }
+  wanted = if is_own { other.kept_for_later_tests(@team.size) } else { other.counted_reserve }
   @in_team[at] > 0 and @elsewhere[at] < wanted and tested.spoils(other)
 }
 
@@ -255,7 +255,7 @@ pub spec fn left_fresh(team: [Solver], others: [Solver], tested: Need, other: Ne
 }
 
 pub spec fn solvers_to_keep(team: [Solver], tested: Need, other: Need) -> Int {
-  if other.puzzle != tested.puzzle { return other.reserve }
+  if other.puzzle != tested.puzzle { return other.counted_reserve }
   if team.size <= other.min_solvers { 0 } else { other.min_solvers * (other.future_tests - 1) }
 }
 

@@ -53,7 +53,9 @@ test "a tie goes to the puzzle that the fewest others could test" {
   expect chosen(needs, [knowing([])], [knowing([])]) == "a"
 }
 
-fn reserved(name: Text, reserve: Size) -> Need { Need { ..puzzle(name), is_open: false, reserve } }
+fn reserved(name: Text, reserve: Size) -> Need {
+  Need { ..puzzle(name), is_open: false, counted_reserve: reserve }
+}
 
 test "a puzzle may be left exactly its reserve, but no less" {
   needs = [puzzle("final", ["a"]), reserved("a", 2)]
@@ -66,7 +68,7 @@ test "a puzzle that's already short blocks only those whom it still has, and nev
   needs = [puzzle("final", ["a"]), reserved("a", 5)]
   expect choose(needs, [knowing([])], []) == :ask(0, [Shortfall { puzzle: "a", left: 0 }])
   expect choose(needs, [knowing(["a"])], []) == :assign(0)
-  expect choose([Need { ..puzzle("a"), reserve: 5 }], [knowing([])], []) == :assign(0)
+  expect choose([Need { ..puzzle("a"), counted_reserve: 5 }], [knowing([])], []) == :assign(0)
 }
 
 test "a costlier test comes before one that needs consent" {

@@ -25,22 +25,22 @@ pub type Warning = none_left | below_reserve | too_few_teams | running_low
 // A puzzle is running low if it would have nobody to spare above its reserve, even were each of its
 // future tests to take just its minimum.
 pub fn warning(need: Need, fresh: Fresh) -> Warning? {
-  spec has_plenty = fresh.solvers > need.reserve + need.min_solvers * need.future_tests
+  spec has_plenty = fresh.solvers > need.counted_reserve + need.min_solvers * need.future_tests
     and fresh.teams >= need.future_tests
-  claim (result is none) == (has_plenty or need.reserve + need.future_tests == 0)
+  claim (result is none) == (has_plenty or need.counted_reserve + need.future_tests == 0)
 
   claim if result is some(level) {
     (level == :none_left) == (fresh.solvers == 0)
-      and (level == :below_reserve) == (0 < fresh.solvers < need.reserve)
+      and (level == :below_reserve) == (0 < fresh.solvers < need.counted_reserve)
       and (level == :too_few_teams)
-        == (fresh.solvers >= max(need.reserve, 1) and fresh.teams < need.future_tests)
+        == (fresh.solvers >= max(need.counted_reserve, 1) and fresh.teams < need.future_tests)
   }
 
-  if need.reserve == 0 and need.future_tests == 0 { return none }
+  if need.counted_reserve == 0 and need.future_tests == 0 { return none }
   if fresh.solvers == 0 { return :none_left }
-  if fresh.solvers < need.reserve { return :below_reserve }
+  if fresh.solvers < need.counted_reserve { return :below_reserve }
   if fresh.teams < need.future_tests { return :too_few_teams }
-  wanted = need.reserve + need.min_solvers * Int(need.future_tests)
+  wanted = need.counted_reserve + need.min_solvers * Int(need.future_tests)
   if fresh.solvers <= wanted { :running_low } else { none }
 }
 
@@ -56,7 +56,7 @@ pub spec fn is_fresh_team(team: [Solver], need: Need) -> Bool {
 // they change.
 pub proof fn no_shortage_goes_unwarned(need: Need, fresh: Fresh) {
   claim if warning(need, fresh) is none {
-    (need.reserve == 0 or fresh.solvers > need.reserve)
+    (need.counted_reserve == 0 or fresh.solvers > need.counted_reserve)
       and min(fresh.solvers, fresh.teams) >= need.future_tests
   }
 }

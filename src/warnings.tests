@@ -1,11 +1,11 @@
-fn puzzle(future_tests: u16, reserve: Size = 0) -> Need {
-  Need { puzzle: "a", relies_on: [0], exposes: Set(), is_open: true, future_tests, reserve }
+fn puzzle(future_tests: u16, counted_reserve: Size = 0) -> Need {
+  Need { puzzle: "a", relies_on: [0], exposes: Set(), is_open: true, future_tests, counted_reserve }
 }
 
 fn lone(solvers: Size) -> Fresh { Fresh { solvers, teams: solvers } }
 
 test "a warning grows as fresh solvers run out, unless the puzzle needs none" {
-  need = puzzle(future_tests: 3, reserve: 2)
+  need = puzzle(future_tests: 3, counted_reserve: 2)
   expect warning(need, lone(6)) is none
   expect warning(need, lone(each(3..=5))) == :running_low
   expect warning(need, lone(2)) == :too_few_teams

@@ -114,8 +114,8 @@ def outdate_grants(editor, hunt, captain):
         ("revise", "POST", "/revisions", revision, 201),
         ("raise a reserve", "PATCH", "", {"reserve": PEOPLE}, 200),
     ]:
-        endangered = get_consent(editor, hunt, captain)["shortfalls"][-1]["puzzle"]
-        puzzle = f"{hunt}/puzzles/{endangered}"
+        short = get_consent(editor, hunt, captain)["shortfalls"][-1]["puzzle"]
+        puzzle = f"{hunt}/puzzles/{short}"
         call("lower a reserve", editor, "PATCH", puzzle, {"reserve": PEOPLE - 1})
         call(step, editor, method, puzzle + path, body, status)
         assert not call("list consents", editor, "GET", f"{hunt}/consents?status=granted")["items"]

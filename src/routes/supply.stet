@@ -2,7 +2,7 @@
 import json { Json }
 import server/http { Request, SignedIn }
 import server/verbs { Verbs }
-import /src/state/state { database, Supply }
+import /src/state/state { database }
 import /src/warnings { Warning }
 import ./paging { Listing }
 
@@ -24,10 +24,14 @@ data SupplyView is Json {
 fn list_supply(caller: SignedIn<Text>, request: Request, hunt: Str) -> Listing<SupplyView> {
   database.read(request, state => {
     editor = state.editor(hunt, caller.id)
-    items = state.supplies(editor).map(supply => {
-      Supply { puzzle, fresh_solvers, fresh_teams, reserve, future_tests, warning } = supply
-      title = state.plan_of(editor, puzzle).title
-      SupplyView { puzzle, title, fresh_solvers, fresh_teams, reserve, future_tests, warning }
+    items = state.supplies(editor).map(supply => SupplyView {
+      puzzle: supply.puzzle,
+      title: state.plan_of(editor, supply.puzzle).title,
+      fresh_solvers: supply.fresh_solvers,
+      fresh_teams: supply.fresh_teams,
+      reserve: supply.counted_reserve,
+      future_tests: supply.future_tests,
+      warning: supply.warning,
     })
 
     Listing { items }

@@ -148,7 +148,7 @@ test "no consent is needed for the puzzle's own reserve, or by a team of its min
   })
 }
 
-test "a grant doesn't cover a greater loss to the puzzle itself" {
+test "a grant doesn't cover a greater shortfall of the puzzle itself" {
   with_server(() => {
     Scene { hunt, eve, ann, .. } = with_team_of_five(three_test_dots)
     expect hunt.decide(eve, hunt.ask(ann, "Dots", [("Dots", 1)]), "grant") == 204

@@ -42,8 +42,13 @@ data Run {
   status: Text = "open",
 }
 
-// A request for consent. `losses` has how many fresh solvers each endangered puzzle would be left.
-data Request { run: Run, losses: Map<Text, Int>, status: Text = "waiting", decided_by: Who? = none }
+// A request for consent. Each shortfall is a puzzle, and the fresh solvers that it would have left.
+data Request {
+  run: Run,
+  shortfalls: Map<Text, Int>,
+  status: Text = "waiting",
+  decided_by: Who? = none,
+}
 
 fn Request.is_for(self, run: Run) -> Bool {
   @run.puzzle.id == run.puzzle.id
@@ -160,38 +165,38 @@ fn Model.refusal(self, team: [Who]) -> Text {
 }
 
 // The lowest rank is the best: whether it needs consent, its cost, and its own fresh solvers.
-data Option { run: Run, rank: (Bool, Int, Int), losses: Map<Text, Int> }
+data Option { run: Run, rank: (Bool, Int, Int), shortfalls: Map<Text, Int> }
 
 fn Model.weigh(self, run: Run) -> Option? {
   puzzle = run.puzzle
   if not @is_open_to(run.solvers, puzzle) or not puzzle.fits(run.solvers) { return none }
 
-  var later = copy self, cost = 0, losses = Map<Text, Int>()
+  var later = copy self, cost = 0, shortfalls = Map<Text, Int>()
   later.assign(run)
   for other in @unfinished() {
     (had, left) = (@fresh(other), later.fresh(other))
     is_own = other.id == puzzle.id
     wasted = had - left - if is_own { 1 } else { 0 }  // Any test has to use up one solver.
     cost += wasted * later.future_tests(other)
-    if not is_own and left < min(had, other.draft.counted_reserve()) { losses[other.id] = left }
+    if not is_own and left < min(had, other.draft.counted_reserve()) { shortfalls[other.id] = left }
     least = other.draft.min_solvers
     if is_own and run.solvers.size > least and left < least * later.future_tests(other) {
-      losses[other.id] = left
+      shortfalls[other.id] = left
     }
   }
 
   asked = @requests.filter(request => request.is_for(run))
-  if asked.any(request => request.status == "refused") and not losses.is_empty() { return none }
+  if asked.any(request => request.status == "refused") and not shortfalls.is_empty() { return none }
   grants = asked.filter(request => {
     request.status == "granted"
       and request.decided_by is some(who)
       and @people[who].role == "editor"
   })
 
-  is_covered = losses.all(
-    (id, left) => grants.any(grant => grant.losses.get(id) is some(agreed) and left >= agreed)
+  is_covered = shortfalls.all(
+    (id, left) => grants.any(grant => grant.shortfalls.get(id) is some(agreed) and left >= agreed)
   )
-  Option { run, rank: (not is_covered, cost, @fresh(puzzle)), losses }
+  Option { run, rank: (not is_covered, cost, @fresh(puzzle)), shortfalls }
 }
 
 // ## What volunteers do
@@ -219,14 +224,16 @@ fn Model.play_claim(edit self, hunt: Hunt, who: Who) {
   // A request keeps its id only while it's waiting on the same terms.
   expect claimed.status() == 202
   same = @requests.find_where(request => {
-    request.is_for(best.run) and request.status == "waiting" and request.losses == best.losses
+    request.is_for(best.run)
+      and request.status == "waiting"
+      and request.shortfalls == best.shortfalls
   })
 
   expect @requests.find_where(request => request.run.claimed.body == claimed.body) == same
   if same is not none { return }
   @requests.retain(request => not request.is_for(best.run))
   @withdraw_waiting(solvers)
-  @requests.push(Request { run: best.run, losses: best.losses })
+  @requests.push(Request { run: best.run, shortfalls: best.shortfalls })
 }
 
 // A solver takes a hint, or ends their test.
@@ -347,7 +354,7 @@ fn Model.revise(edit self, hunt: Hunt, edit rng: Rng) {
   if sent.reveals is some(reveals) { puzzle.draft.reveals = reveals }
   if sent.hints is some(hints) { puzzle.draft.hints = hints }
   id = copy puzzle.id
-  @withdraw_waiting_or_granted(request => request.run.puzzle.id == id or request.losses.has(id))
+  @withdraw_waiting_or_granted(request => request.run.puzzle.id == id or request.shortfalls.has(id))
 }
 
 fn Model.replan(edit self, hunt: Hunt, edit rng: Rng) {
@@ -383,7 +390,7 @@ fn Model.replan(edit self, hunt: Hunt, edit rng: Rng) {
   }
 
   if reserve > was.reserve or @puzzles[at].draft.counted_reserve() > was.counted_reserve() {
-    @withdraw_waiting_or_granted(request => request.losses.has(id))
+    @withdraw_waiting_or_granted(request => request.shortfalls.has(id))
   }
 
   if (min_solvers, max_solvers) != (was.min_solvers, was.max_solvers) {
@@ -396,7 +403,9 @@ fn Model.replan(edit self, hunt: Hunt, edit rng: Rng) {
   if min_solvers > was.min_solvers
       or tests_per_revision > was.tests_per_revision
       or expected_revisions > was.expected_revisions {
-    @withdraw_waiting_or_granted(request => request.run.puzzle.id == id and request.losses.has(id))
+    @withdraw_waiting_or_granted(
+      request => request.run.puzzle.id == id and request.shortfalls.has(id)
+    )
   }
 }
 
@@ -501,7 +510,7 @@ fn Model.play_no_change(self, hunt: Hunt, edit rng: Rng) {
   reply = match rng.below(5) {
     0 | 1 if person.team is some(team) => hunt.join_team(person.client, team)
     0 | 1 if person.role == "volunteer" => person.client.delete("{hunt.path}/me/team")
-    2 => hunt.editor.patch("{hunt.path}/puzzles/{request.losses.keys()[0]}", "\{}")
+    2 => hunt.editor.patch("{hunt.path}/puzzles/{request.shortfalls.keys()[0]}", "\{}")
     3 => hunt.retract(name, person.shown.filter(secret => not person.leaks.has(secret)))
     else => hunt.set_role(name, person.role)
   }
@@ -560,7 +569,7 @@ fn Model.check_requests(self, hunt: Hunt, status: Str) {
     expect shown.puzzle == run.puzzle.id and shown.revision == run.puzzle.revision
     expect shown.solvers == run.solvers.map(who => @people[who].client.name)
     expect shown.shortfalls.map(shortfall => (shortfall.puzzle, shortfall.fresh_solvers_left))
-      == request.losses.map((id, left) => (id, left))
+      == request.shortfalls.map((id, left) => (id, left))
     for shortfall in shown.shortfalls {
       short =
         @puzzles.first_where(puzzle => puzzle.id == shortfall.puzzle) else panic("puzzles stay")

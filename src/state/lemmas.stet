@@ -126,7 +126,7 @@ proof fn affords_alike(state: State, told: Briefing, tested: Need) {
     planner.spares(told.team, told.others, tested, other)
       == state.spares(told.hunt, tested.puzzle, told.solvers, other.puzzle)
   } by {
-    drops_alike(state, told, tested, other)
+    leaves_short_alike(state, told, tested, other)
     grants_alike(state, told.hunt, told.solvers, tested)
   }
 }
@@ -138,29 +138,29 @@ proof fn shortfalls_alike(state: State, told: Briefing, tested: Need, shortfalls
   claim state.are_shortfalls(shortfalls, told.hunt, tested.puzzle, told.solvers)
 
   prove every other in told.needs {
-    drops = planner.leaves_short(told.team, told.others, tested, other)
+    is_short = planner.leaves_short(told.team, told.others, tested, other)
     match state.shortfall(told.hunt, tested.puzzle, told.solvers, other.puzzle) {
-      some(left) => drops and left == planner.left_fresh(told.team, told.others, tested, other)
-      none => not drops
+      some(left) => is_short and left == planner.left_fresh(told.team, told.others, tested, other)
+      none => not is_short
     }
   } by {
-    drops_alike(state, told, tested, other)
+    leaves_short_alike(state, told, tested, other)
   }
 }
 
-proof fn drops_alike(state: State, told: Briefing, tested: Need, other: Need) {
+proof fn leaves_short_alike(state: State, told: Briefing, tested: Need, other: Need) {
   require told.has_true_team(state), told.has_true_others(state)
   require state.is_true_of_rows(tested, told.hunt, told.solvers)
   require state.is_true_of_rows(other, told.hunt, told.solvers)
 
-  spec drops = planner.leaves_short(told.team, told.others, tested, other)
+  spec is_short = planner.leaves_short(told.team, told.others, tested, other)
   spec left =
     state.fresh_outside(state.people.keys_in(:under(told.hunt)), told.solvers, other.relies_on)
-  claim drops
+  claim is_short
     == (left < state.solvers_to_keep(told.hunt, tested.puzzle, told.solvers.size, other.puzzle)
       and state.latest_revision(told.hunt, tested.puzzle) is some(shown)
       and not state.costs_nobody(told.hunt, told.solvers, shown, other.relies_on))
-  claim if drops {
+  claim if is_short {
     planner.left_fresh(told.team, told.others, tested, other) == left
   }
 

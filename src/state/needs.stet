@@ -43,7 +43,7 @@ fn State.need(self, hunt: Str, id: Str, solvers: [Text]) -> Need {
     exposes: Set.of(revision.shown() + revision.hinted()),
     is_open: plan.stage == :testing and unfilled > 0,
     future_tests: u16(unfilled + revisions_to_come * plan.tests_per_revision),
-    reserve: plan.counted_reserve(),
+    counted_reserve: plan.counted_reserve(),
     min_solvers: plan.min_solvers,
     max_solvers: plan.max_solvers,
     ruling: @ruling(hunt, id, solvers),

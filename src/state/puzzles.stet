@@ -15,7 +15,7 @@ pub type RevisionNumber = Int where 1 <= it <= max_revisions
 pub data Plan is Json {
   title: Title,
   stage: Stage = :testing,
-  reserve: Reserve = 2,
+  reserve: Reserve = 2,  // as it was set. What counts is `counted_reserve`
   tests_per_revision: TestCount = 2,
   expected_revisions: RevisionNumber = 1,  // in all, counting those that already exist
   min_solvers: TeamSize = 1,

@@ -49,14 +49,9 @@ pub fn State.claim_test(edit self, edit tx: Tx, volunteer: Volunteer) -> Claimed
   hunt = volunteer.hunt
   solvers = @solvers_with(volunteer)
   @check_idle(hunt, solvers)
-  (puzzle, shortfalls) = @next_puzzle(hunt, solvers)
-  if shortfalls is some(losses) {
-    terms = Terms {
-      puzzle,
-      revision: @saved_puzzle(hunt, puzzle).revision,
-      solvers,
-      shortfalls: losses,
-    }
+  (puzzle, to_ask) = @next_puzzle(hunt, solvers)
+  if to_ask is some(shortfalls) {
+    terms = Terms { puzzle, revision: @saved_puzzle(hunt, puzzle).revision, solvers, shortfalls }
 
     return :awaits_consent(@ask_consent(edit tx, hunt, terms))
   }
@@ -86,7 +81,8 @@ fn State.next_puzzle(self, hunt: Str, solvers: [Text]) -> (Text, List<Shortfall>
     }
   }
 
-  // Otherwise editors are told the true loss of a test that they haven't refused, if there is one.
+  // Otherwise editors are told the true shortfalls of a test that they haven't refused, if there is
+  // one.
   claim every id: Text {
     if @may_ask(hunt, id, solvers) { succeeds }
   }

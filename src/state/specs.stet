@@ -232,7 +232,7 @@ spec fn State.is_true_of_rows(self, need: Need, hunt: Str, solvers: [Text]) -> B
   puzzle = @puzzles.row((hunt, need.puzzle)) else return false
   revision = @latest_revision(hunt, need.puzzle) else return false
   need.relies_on == revision.relies_on
-    and need.reserve == puzzle.solvers_reserved()
+    and need.counted_reserve == puzzle.solvers_reserved()
     and need.min_solvers == puzzle.plan.min_solvers
     and need.max_solvers == puzzle.plan.max_solvers
     and need.is_open == @wants_test(hunt, need.puzzle)
@@ -265,7 +265,7 @@ spec fn State.is_true_supply(self, supply: Supply, hunt: Str, teams: [List<InHun
   wanted = reserve + puzzle.plan.min_solvers * supply.future_tests
   lacks_teams = supply.fresh_teams < supply.future_tests
   supply.fresh_solvers == fresh
-    and supply.reserve == reserve
+    and supply.counted_reserve == reserve
     and supply.fresh_teams == teams.count(team => @is_fresh_team(hunt, supply.puzzle, team))
     and supply.future_tests == @tests_to_come(hunt, supply.puzzle, puzzle)
     and match supply.warning {

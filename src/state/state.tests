@@ -576,8 +576,8 @@ test "a request doesn't outlast what it was about, and no other edit removes a g
   (status, id, how) =
     (each(ConsentStatus.all), each("dots", "sequel", "other"), each(PuzzleEdit.all))
   start.force_consent(status, "eve")
-  (endangers_itself, is_withdrawn) = (each(false, true), each(false, true))
-  if endangers_itself {
+  (is_own_shortfall, is_withdrawn) = (each(false, true), each(false, true))
+  if is_own_shortfall {
     own = Shortfall { puzzle: "dots", left: 1 }
     expect start.consents.update(("h", "c"), consent => consent.terms.shortfalls.push(own))
   }
@@ -601,7 +601,7 @@ test "a request doesn't outlast what it was about, and no other edit removes a g
   is_outdated = status is :waiting | :granted and match (id, how) {
     ("dots", :revise | :finish | :exclude_team | :outgrow_reserve) => true
     ("sequel", :revise | :raise_reserve | :outgrow_reserve) => true
-    ("dots", :raise_reserve | :add_test | :add_revision) => endangers_itself
+    ("dots", :raise_reserve | :add_test | :add_revision) => is_own_shortfall
     else => false
   }
 

@@ -5,7 +5,7 @@ pub data Supply {
   puzzle: Text,
   fresh_solvers: Size,
   fresh_teams: Size,
-  reserve: Size,
+  counted_reserve: Size,
   future_tests: Int,
   warning: Warning?,
 }
@@ -27,7 +27,7 @@ pub fn State.supplies(self, editor: Editor) -> List<Supply> {
       puzzle: need.puzzle,
       fresh_solvers: fresh.solvers,
       fresh_teams: fresh.teams,
-      reserve: need.reserve,
+      counted_reserve: need.counted_reserve,
       future_tests: need.future_tests,
       warning: warnings.warning(need, fresh),
     }
