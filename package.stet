@@ -8,7 +8,7 @@ limits src/main.stet
   may edit ($DATA or data) including $MORE_DATA
   // So the rules in src/state/rules.stet are proved of every change.
   nobody may use saved_state.Tx.skip_proof
-  // Other routes call `write_in`, which decides what a retry gets.
-  only src/routes/retries, src/routes/hunts may use saved_state.Database.write
+  // Routes write through that module, which decides what a retry gets.
+  only src/routes/retries may use saved_state.Database.write
   // It withholds the answers to a whole account's retries, in every hunt.
   nobody may use saved_state.Tx.withhold_stored_responses

@@ -5,7 +5,7 @@ import server/http { Created, Reply, Request, Response, SignedIn }
 import server/verbs { Verbs }
 import /src/state/state { database, Editor, Person, Role, State, Title }
 import ./paging { Listing, Wanted, listing }
-import ./retries { unless_stale, write_in }
+import ./retries { write_departure, write_enrollment, write_founding }
 
 pub fn add_routes(edit router: http.Router<Text>) {
   router.read("GET /hunts", list_hunts)
@@ -33,15 +33,10 @@ fn list_hunts(caller: SignedIn<Text>, request: Request, wanted: Wanted) -> Listi
 data NewHunt is Json { name: Title }
 
 fn found_hunt(caller: SignedIn<Text>, request: Request, new: NewHunt) -> Response {
-  answer = database.write(request, caller, (state, tx) => {
+  write_founding(request, caller, (state, tx) => {
     id = state.found_hunt(edit tx, new.name)
     Created(HuntView { id, name: new.name, role: :editor }).respond()
   })
-
-  // Only the answer says which hunt a retry is about.
-  body = answer.bytes()?.utf8() else panic("the answer is JSON")
-  founded = json.try_decode<HuntView>(body) else panic("the answer is a hunt")
-  unless_stale(answer, founded.id, request, caller)
 }
 
 fn list_people(
@@ -60,22 +55,17 @@ fn list_people(
 data Enrollment is Json { name: Text, role: Role }
 
 fn enroll(caller: SignedIn<Text>, request: Request, hunt: Str, wanted: Enrollment) -> Response {
-  answer = write_in(hunt, request, caller, (state, tx) => {
+  write_enrollment(hunt, request, caller, (state, tx) => {
     editor = state.editor(hunt, tx.user_id)
     named = state.account_named(tx, editor, wanted.name)
     account = error.check_field("name", named, "has no account")
     person = state.enroll(editor, account, wanted.role)
     http.json_of(200, person_view(state, editor, account.id, person))
   })
-
-  // An older version may have stored an editor's answer to stepping down, which has no stamp.
-  if answer.is_repeat { _ = database.state().editor(hunt, caller.id) }
-  answer
 }
 
-// Its answer shows nothing, so a retry gets it whatever the caller's role is by then.
 fn leave(caller: SignedIn<Text>, request: Request, hunt: Str) -> Response {
-  database.write(request, caller, (state, tx) => {
+  write_departure(request, caller, (state, tx) => {
     member = state.member(hunt, tx.user_id)
     state.leave_hunt(member)
     http.empty(204)
