@@ -20,13 +20,13 @@ fn sample() -> State {
   state
 }
 
-fn State.force_puzzle(edit self, id: Title, revision: Revision) {
-  @puzzles.put(("h", id), Puzzle { plan: Plan { title: id } })
-  @revisions.put(("h", id, 1), revision)
-}
-
-fn State.force_edit(edit self, id: Str, change: fn(edit Puzzle)) {
-  expect @puzzles.update(("h", id), puzzle => change(edit puzzle))
+// Ann's test of "dots" could show her what "sequel" relies on, but only in a hint.
+fn with_sequel() -> State {
+  var state = sample()
+  hints: List<Hint> = [Hint { text: "Wave.", reveals: [flags] }]
+  state.force_puzzle("dots", Revision { content: "...", relies_on: [morse], hints })
+  state.force_puzzle("sequel", Revision { content: "...", relies_on: [flags] })
+  state
 }
 
 // The name of the rule that `user` would break by this change, or "" if it's allowed.
@@ -37,6 +37,8 @@ fn State.broken_by(self, user: Str, change: fn(edit State)) -> Text {
   if tx.broken_rule is some(rule) { "{rule.text()}" } else { "" }
 }
 
+// ## Edits that go around State's methods
+
 fn State.force_role(edit self, id: Str, role: Role) {
   expect @people.update(("h", id), person => {
     if person.role != role { person.role_changes += 1 }
@@ -44,30 +46,69 @@ fn State.force_role(edit self, id: Str, role: Role) {
   })
 }
 
-test "only an editor gives someone a role" {
-  rule = "only an editor gives someone a role"
-  expect sample().broken_by("eve", state => state.force_role("ann", :editor)) == ""
-  expect sample().broken_by("ann", state => state.force_role("ann", :removed)) == ""
-  expect sample().broken_by("ann", state => state.force_role("ann", :editor)) == rule
-  expect sample().broken_by("ann", state => state.force_role("bob", :removed)) == rule
+fn State.force_seen(edit self, id: Str, secrets: [Secret]) {
+  expect @people.update(("h", id), person => person.seen = Set.of(secrets))
+}
 
-  // Otherwise this would be a way around FOUNDERS.
-  expect rule == sample().broken_by("ann", state => {
-    state.people.insert(("unfounded", "ann"), Person { name: "ann", role: :editor })
+fn State.force_only_leaked(edit self, id: Str, secrets: [Secret]) {
+  expect @people.update(("h", id), person => person.only_leaked = Set.of(secrets))
+}
+
+fn State.force_puzzle(edit self, id: Title, revision: Revision) {
+  @puzzles.put(("h", id), Puzzle { plan: Plan { title: id } })
+  @revisions.put(("h", id, 1), revision)
+}
+
+fn State.force_edit(edit self, id: Str, change: fn(edit Puzzle)) {
+  expect @puzzles.update(("h", id), puzzle => change(edit puzzle))
+}
+
+fn State.force_test(edit self, puzzle: Str, solvers: [Text], id: Str = "t") {
+  @tests.put(("h", id), Test {
+    puzzle,
+    revision: 1,
+    title: puzzle,
+    solvers,
+    started_at: Moment.epoch(),
   })
 }
 
-test "just the changes to a role are counted" {
-  (role, role_changes) = (each(Role.volunteer, :removed), each(0..3))
-  is_right = role_changes == if role == :removed { 1 } else { 0 }
-  broken = sample().broken_by("eve", state => state.people.put(("h", "ann"), Person {
-    name: "ann",
-    role,
-    role_changes,
-  }))
-
-  expect broken == if is_right { "" } else { "just the changes to a role are counted" }
+fn State.test_dots(edit self, solvers: [Text]) {
+  @force_test("dots", solvers)
+  @show_secrets("h", solvers, [morse])
 }
+
+fn State.force_hints(edit self, taken: Size, recorded: [Secret]) {
+  expect @tests.update(("h", "t"), test => test.hints_taken = taken)
+  @show_secrets("h", ["ann"], recorded)
+}
+
+fn State.force_progress(edit self, progress: Progress) {
+  expect @tests.update(("h", "t"), test => test.progress = progress)
+}
+
+fn State.force_team(edit self, id: Str, team: Text?) {
+  expect @people.update(("h", id), person => person.team = team)
+}
+
+// Ann's request to test "dots", which would leave the puzzle "sequel" this many fresh solvers.
+fn State.force_consent(edit self, status: ConsentStatus, decided_by: Text?, left: Size = 1) {
+  terms = Terms {
+    puzzle: "dots",
+    revision: 1,
+    solvers: ["ann"],
+    shortfalls: [Shortfall { puzzle: "sequel", left }],
+  }
+
+  @consents.put(("h", "c"), Consent { terms, asked_at: Moment.epoch(), status, decided_by })
+}
+
+fn State.use_consent(edit self, solvers: [Text], decided_by: Text = "eve") {
+  @force_consent(:used, decided_by)
+  @test_dots(solvers)
+}
+
+// ## Hunts
 
 test "a hunt is never removed" {
   expect sample().broken_by("eve", state => state.hunts.remove("h")) == "a hunt is never removed"
@@ -83,6 +124,21 @@ test "only a founder founds a hunt" {
   }
 }
 
+// ## Roles
+
+test "only an editor gives someone a role" {
+  rule = "only an editor gives someone a role"
+  expect sample().broken_by("eve", state => state.force_role("ann", :editor)) == ""
+  expect sample().broken_by("ann", state => state.force_role("ann", :removed)) == ""
+  expect sample().broken_by("ann", state => state.force_role("ann", :editor)) == rule
+  expect sample().broken_by("ann", state => state.force_role("bob", :removed)) == rule
+
+  // Otherwise this would be a way around FOUNDERS.
+  expect rule == sample().broken_by("ann", state => {
+    state.people.insert(("unfounded", "ann"), Person { name: "ann", role: :editor })
+  })
+}
+
 test "a hunt keeps an editor" {
   var start = sample()
   role = each(Role.volunteer, :removed)
@@ -92,12 +148,27 @@ test "a hunt keeps an editor" {
   expect start.broken_by("eve", state => state.force_role("eve", role)) == ""
 }
 
-fn State.force_seen(edit self, id: Str, secrets: [Secret]) {
-  expect @people.update(("h", id), person => person.seen = Set.of(secrets))
+test "just the changes to a role are counted" {
+  (role, role_changes) = (each(Role.volunteer, :removed), each(0..3))
+  is_right = role_changes == if role == :removed { 1 } else { 0 }
+  broken = sample().broken_by("eve", state => state.people.put(("h", "ann"), Person {
+    name: "ann",
+    role,
+    role_changes,
+  }))
+
+  expect broken == if is_right { "" } else { "just the changes to a role are counted" }
 }
 
-fn State.force_only_leaked(edit self, id: Str, secrets: [Secret]) {
-  expect @people.update(("h", id), person => person.only_leaked = Set.of(secrets))
+// ## Secrets, and who has seen them
+
+test "only an editor lists a secret, and it stays listed" {
+  rule = "only an editor lists a secret, and it stays listed"
+  var start = sample()
+  start.secrets.put(("h", "morse"), morse)
+  expect start.broken_by("eve", state => state.secrets.put(("h", "flags"), flags)) == ""
+  expect start.broken_by("ann", state => state.secrets.put(("h", "flags"), flags)) == rule
+  expect start.broken_by("eve", state => state.secrets.remove(("h", "morse"))) == rule
 }
 
 test "nothing but a leak is ever erased" {
@@ -122,16 +193,6 @@ test "only an editor takes back a leak" {
     == "only an editor takes back a leak"
 }
 
-test "a secret in older data can't be taken back, even if its leak is recorded again" {
-  var state = sample()
-  eve = state.editor("h", "eve")
-  names: List<Text> = ["morse", "flags"]
-  state.add_secrets(eve, names)
-  state.force_seen("ann", [morse])
-  expect state.record_leak(eve, "ann", names).seen.keys() == [morse, flags]
-  expect state.retract_leak(eve, "ann", names).seen.keys() == [morse]
-}
-
 test "an editor who steps down has seen every secret" {
   var start = sample()
   start.secrets.put(("h", "morse"), morse)
@@ -151,14 +212,20 @@ test "an editor who steps down has seen every secret" {
     == "an editor who steps down has seen every secret"
 }
 
-test "only an editor lists a secret, and it stays listed" {
-  rule = "only an editor lists a secret, and it stays listed"
-  var start = sample()
-  start.secrets.put(("h", "morse"), morse)
-  expect start.broken_by("eve", state => state.secrets.put(("h", "flags"), flags)) == ""
-  expect start.broken_by("ann", state => state.secrets.put(("h", "flags"), flags)) == rule
-  expect start.broken_by("eve", state => state.secrets.remove(("h", "morse"))) == rule
+test "only an editor records a secret from outside a test" {
+  rule = "only an editor records a secret from outside a test"
+  var start = with_sequel()
+  user = each("ann", "bob", "stranger")
+  expect start.broken_by("eve", state => state.force_seen("ann", [morse])) == ""
+  expect start.broken_by(user, state => state.force_seen("ann", [morse])) == rule
+
+  start.test_dots(["ann"])
+  expect start.broken_by("ann", state => state.force_hints(1, [flags])) == ""
+  expect start.broken_by("ann", state => state.force_hints(1, [flags, theme])) == rule
+  expect start.broken_by(user, state => state.force_seen("ann", [morse, flags])) == rule
 }
+
+// ## Puzzles
 
 test "only an editor changes a puzzle, and nobody changes a revision" {
   rewritten = Revision { content: "...", relies_on: [flags] }
@@ -172,20 +239,7 @@ test "only an editor changes a puzzle, and nobody changes a revision" {
     == rule
 }
 
-fn State.force_test(edit self, puzzle: Str, solvers: [Text], id: Str = "t") {
-  @tests.put(("h", id), Test {
-    puzzle,
-    revision: 1,
-    title: puzzle,
-    solvers,
-    started_at: Moment.epoch(),
-  })
-}
-
-fn State.test_dots(edit self, solvers: [Text]) {
-  @force_test("dots", solvers)
-  @show_secrets("h", solvers, [morse])
-}
+// ## Beginning a test
 
 test "a test goes only to fresh solvers, and stays on record" {
   rule = "a test goes only to fresh solvers, and stays on record"
@@ -248,60 +302,7 @@ test "what a test shows is recorded for each solver" {
   expect start.broken_by("ann", state => state.test_dots(["ann"])) == rule
 }
 
-fn State.force_progress(edit self, progress: Progress) {
-  expect @tests.update(("h", "t"), test => test.progress = progress)
-}
-
-test "a test that's over never changes" {
-  var start = sample()
-  start.test_dots(["ann"])
-  expect start.broken_by("ann", state => state.force_progress(:abandoned)) == ""
-
-  start.force_progress(:abandoned)
-  expect start.broken_by("ann", state => state.force_progress(:open))
-    == "a test that's over never changes"
-}
-
-test "a test is abandoned when a solver becomes an editor, or steps down" {
-  var start = sample()
-  start.test_dots(["ann", "bob"])
-  (was, now) = each((Role.volunteer, Role.editor), (:removed, :editor), (:editor, :volunteer))
-  start.force_role("bob", was)
-  expect start.broken_by("eve", state => state.force_role("bob", now))
-    == "a test is abandoned when a solver becomes an editor, or steps down"
-  expect "" == start.broken_by("eve", state => {
-    state.force_role("bob", now)
-    state.force_progress(:abandoned)
-  })
-}
-
-test "no report is accepted while a solver is an editor" {
-  var start = sample()
-  start.test_dots(["ann", "bob"])
-  reported = Progress.reported(Report { minutes: 5, solved: true })
-  start.force_role("bob", :removed)
-  expect start.broken_by("ann", state => state.force_progress(reported)) == ""
-
-  start.force_role("bob", :editor)
-  expect start.broken_by("ann", state => state.force_progress(reported))
-    == "no report is accepted while a solver is an editor"
-}
-
-test "an editor's test that older data has left open gets no report, even if they step down" {
-  var state = sample()
-  state.test_dots(["ann", "bob"])
-  state.force_role("bob", :editor)
-  if each(false, true) { state.change_role("h", "bob", :volunteer) }
-  expect state.report(state.volunteer("h", "ann"), "t", Report {
-    minutes: 5,
-    solved: true,
-  }) fails error.Error { status: 409, .. }
-}
-
-fn State.force_hints(edit self, taken: Size, recorded: [Secret]) {
-  expect @tests.update(("h", "t"), test => test.hints_taken = taken)
-  @show_secrets("h", ["ann"], recorded)
-}
+// ## Taking and ending a test
 
 test "hints are taken one by one, and what each shows is recorded" {
   rule = "hints are taken one by one, and what each shows is recorded"
@@ -341,8 +342,84 @@ test "only its solvers take a test, but an editor may abandon it" {
   expect start.broken_by("ann", state => state.force_hints(1, [])) == rule
 }
 
-fn State.force_team(edit self, id: Str, team: Text?) {
-  expect @people.update(("h", id), person => person.team = team)
+test "a test that's over never changes" {
+  var start = sample()
+  start.test_dots(["ann"])
+  expect start.broken_by("ann", state => state.force_progress(:abandoned)) == ""
+
+  start.force_progress(:abandoned)
+  expect start.broken_by("ann", state => state.force_progress(:open))
+    == "a test that's over never changes"
+}
+
+test "a test is abandoned when a solver becomes an editor, or steps down" {
+  var start = sample()
+  start.test_dots(["ann", "bob"])
+  (was, now) = each((Role.volunteer, Role.editor), (:removed, :editor), (:editor, :volunteer))
+  start.force_role("bob", was)
+  expect start.broken_by("eve", state => state.force_role("bob", now))
+    == "a test is abandoned when a solver becomes an editor, or steps down"
+  expect "" == start.broken_by("eve", state => {
+    state.force_role("bob", now)
+    state.force_progress(:abandoned)
+  })
+}
+
+test "no report is accepted while a solver is an editor" {
+  var start = sample()
+  start.test_dots(["ann", "bob"])
+  reported = Progress.reported(Report { minutes: 5, solved: true })
+  start.force_role("bob", :removed)
+  expect start.broken_by("ann", state => state.force_progress(reported)) == ""
+
+  start.force_role("bob", :editor)
+  expect start.broken_by("ann", state => state.force_progress(reported))
+    == "no report is accepted while a solver is an editor"
+}
+
+// ## Teams
+
+test "only a volunteer is in a team" {
+  var start = sample()
+  start.force_team("ann", "red")
+  expect start.broken_by("eve", state => state.force_role("ann", each(:editor, :removed)))
+    == "only a volunteer is in a team"
+}
+
+test "you join a team yourself, while neither is testing" {
+  rule = "you join a team yourself, while neither is testing"
+  var start = sample()
+  start.force_team("ann", "red")
+  expect start.broken_by("bob", state => state.force_team("bob", "red")) == ""
+  expect start.broken_by(each("ann", "eve"), state => state.force_team("bob", "red")) == rule
+
+  start.test_dots([each("ann", "bob")])
+  expect start.broken_by("bob", state => state.force_team("bob", "red")) == rule
+  expect start.broken_by("bob", state => state.force_team("bob", "new")) == ""
+  expect start.broken_by("ann", state => state.force_team("ann", none)) == ""
+}
+
+test "a test begins only with a team that fits its puzzle, whatever was granted" {
+  var start = sample()
+  start.force_consent(:granted, "eve")
+  (least, most) = each<(TeamSize, TeamSize)>((1, 1), (1, 2), (2, 2), (3, 20))
+  start.force_edit("dots", puzzle => {
+    puzzle.plan = Plan {
+      title: "dots",
+      tests_per_revision: 1,
+      min_solvers: least,
+      max_solvers: most,
+    }
+  })
+
+  team = each<List<Text>>(["ann"], ["ann", "bob"])
+  for id in team { start.force_team(id, "red") }
+  expect start.broken_by("ann", state => state.test_dots(team))
+    == if least <= team.size <= most {
+      ""
+    } else {
+      "a test begins only with a team that fits its puzzle"
+    }
 }
 
 test "a test goes to volunteers, and leaves no teammate out" {
@@ -371,37 +448,7 @@ test "you claim a test just for the team that you're in" {
   })
 }
 
-test "only a volunteer is in a team" {
-  var start = sample()
-  start.force_team("ann", "red")
-  expect start.broken_by("eve", state => state.force_role("ann", each(:editor, :removed)))
-    == "only a volunteer is in a team"
-}
-
-test "you join a team yourself, while neither is testing" {
-  rule = "you join a team yourself, while neither is testing"
-  var start = sample()
-  start.force_team("ann", "red")
-  expect start.broken_by("bob", state => state.force_team("bob", "red")) == ""
-  expect start.broken_by(each("ann", "eve"), state => state.force_team("bob", "red")) == rule
-
-  start.test_dots([each("ann", "bob")])
-  expect start.broken_by("bob", state => state.force_team("bob", "red")) == rule
-  expect start.broken_by("bob", state => state.force_team("bob", "new")) == ""
-  expect start.broken_by("ann", state => state.force_team("ann", none)) == ""
-}
-
-// Ann's request to test "dots", which would leave the puzzle "sequel" this many fresh solvers.
-fn State.force_consent(edit self, status: ConsentStatus, decided_by: Text?, left: Size = 1) {
-  terms = Terms {
-    puzzle: "dots",
-    revision: 1,
-    solvers: ["ann"],
-    shortfalls: [Shortfall { puzzle: "sequel", left }],
-  }
-
-  @consents.put(("h", "c"), Consent { terms, asked_at: Moment.epoch(), status, decided_by })
-}
+// ## Consent
 
 test "a test leaves a puzzle short only with an editor's consent" {
   rule = "a test leaves a puzzle short only with an editor's consent"
@@ -413,28 +460,6 @@ test "a test leaves a puzzle short only with an editor's consent" {
   expect start.broken_by("bob", state => state.test_dots(["bob"])) == rule
   start.force_consent(:granted, "eve", left: 2)
   expect start.broken_by("ann", state => state.test_dots(["ann"])) == rule
-}
-
-// Ann's test of "dots" could show her what "sequel" relies on, but only in a hint.
-fn with_sequel() -> State {
-  var state = sample()
-  hints: List<Hint> = [Hint { text: "Wave.", reveals: [flags] }]
-  state.force_puzzle("dots", Revision { content: "...", relies_on: [morse], hints })
-  state.force_puzzle("sequel", Revision { content: "...", relies_on: [flags] })
-  state
-}
-
-test "only an editor records a secret from outside a test" {
-  rule = "only an editor records a secret from outside a test"
-  var start = with_sequel()
-  user = each("ann", "bob", "stranger")
-  expect start.broken_by("eve", state => state.force_seen("ann", [morse])) == ""
-  expect start.broken_by(user, state => state.force_seen("ann", [morse])) == rule
-
-  start.test_dots(["ann"])
-  expect start.broken_by("ann", state => state.force_hints(1, [flags])) == ""
-  expect start.broken_by("ann", state => state.force_hints(1, [flags, theme])) == rule
-  expect start.broken_by(user, state => state.force_seen("ann", [morse, flags])) == rule
 }
 
 test "only a grant by someone who is still an editor counts as consent" {
@@ -471,6 +496,38 @@ test "a puzzle with a reserve needs consent to be left less than its smallest te
     }
 }
 
+test "a team above the minimum needs consent to use up the puzzle's own later tests" {
+  rule = "a test leaves a puzzle short only with an editor's consent"
+  team: List<Text> = ["ann", "bob"]
+  var start = sample()
+  for id in team { start.force_team(id, "red") }
+  expect start.broken_by("ann", state => state.test_dots(team)) == rule
+
+  // A grant covers only the shortfalls that it lists.
+  for (puzzle, left, broken) in [("sequel", 0, rule), ("dots", 1, rule), ("dots", 0, "")] {
+    terms = Terms {
+      puzzle: "dots",
+      revision: 1,
+      solvers: team,
+      shortfalls: [Shortfall { puzzle, left }],
+    }
+
+    start.consents.put(("h", "c"), Consent {
+      terms,
+      asked_at: Moment.epoch(),
+      status: :granted,
+      decided_by: "eve",
+    })
+
+    expect start.broken_by("ann", state => state.test_dots(team)) == broken
+  }
+
+  start.consents.remove(("h", "c"))
+  plan = each(Plan { title: "dots", min_solvers: 2 }, Plan { title: "dots", tests_per_revision: 1 })
+  start.force_edit("dots", puzzle => puzzle.plan = plan)
+  expect start.broken_by("ann", state => state.test_dots(team)) == ""
+}
+
 test "only an editor decides, on the terms that were asked" {
   rule = "only an editor decides, on the terms that were asked"
   var start = sample()
@@ -504,59 +561,21 @@ test "solvers ask for consent, and can't undo the answer" {
   expect start.broken_by("eve", state => state.force_consent(:granted, "eve")) == rule
 }
 
-test "a test begins only with a team that fits its puzzle, whatever was granted" {
+test "only a grant is used, and only by its test" {
+  rule = "only a grant is used, and only by its test"
   var start = sample()
   start.force_consent(:granted, "eve")
-  (least, most) = each<(TeamSize, TeamSize)>((1, 1), (1, 2), (2, 2), (3, 20))
-  start.force_edit("dots", puzzle => {
-    puzzle.plan = Plan {
-      title: "dots",
-      tests_per_revision: 1,
-      min_solvers: least,
-      max_solvers: most,
-    }
-  })
+  expect start.broken_by("ann", state => state.use_consent(["ann"])) == ""
+  expect start.broken_by("ann", state => state.use_consent(["ann"], decided_by: "bob")) == rule
+  expect start.broken_by("ann", state => state.force_consent(:used, "eve")) == rule
 
-  team = each<List<Text>>(["ann"], ["ann", "bob"])
-  for id in team { start.force_team(id, "red") }
-  expect start.broken_by("ann", state => state.test_dots(team))
-    == if least <= team.size <= most {
-      ""
-    } else {
-      "a test begins only with a team that fits its puzzle"
-    }
-}
+  var teamed = copy start
+  teamed.force_edit("dots", puzzle => puzzle.plan.tests_per_revision = 1)
+  for id in ["ann", "bob"] { teamed.force_team(id, "red") }
+  expect teamed.broken_by("ann", state => state.use_consent(["ann", "bob"])) == rule
 
-test "a team above the minimum needs consent to use up the puzzle's own later tests" {
-  rule = "a test leaves a puzzle short only with an editor's consent"
-  team: List<Text> = ["ann", "bob"]
-  var start = sample()
-  for id in team { start.force_team(id, "red") }
-  expect start.broken_by("ann", state => state.test_dots(team)) == rule
-
-  // A grant covers only the shortfalls that it lists.
-  for (puzzle, left, broken) in [("sequel", 0, rule), ("dots", 1, rule), ("dots", 0, "")] {
-    terms = Terms {
-      puzzle: "dots",
-      revision: 1,
-      solvers: team,
-      shortfalls: [Shortfall { puzzle, left }],
-    }
-
-    start.consents.put(("h", "c"), Consent {
-      terms,
-      asked_at: Moment.epoch(),
-      status: :granted,
-      decided_by: "eve",
-    })
-
-    expect start.broken_by("ann", state => state.test_dots(team)) == broken
-  }
-
-  start.consents.remove(("h", "c"))
-  plan = each(Plan { title: "dots", min_solvers: 2 }, Plan { title: "dots", tests_per_revision: 1 })
-  start.force_edit("dots", puzzle => puzzle.plan = plan)
-  expect start.broken_by("ann", state => state.test_dots(team)) == ""
+  start.force_consent(:refused, "eve")
+  expect start.broken_by("ann", state => state.use_consent(["ann"])) == rule
 }
 
 type PuzzleEdit =
@@ -612,24 +631,27 @@ test "a request doesn't outlast what it was about, and no other edit removes a g
   }
 }
 
-fn State.use_consent(edit self, solvers: [Text], decided_by: Text = "eve") {
-  @force_consent(:used, decided_by)
-  @test_dots(solvers)
+// ## Older data
+
+// No route can make these rows now, so the scenes can't try them.
+
+test "a secret in older data can't be taken back, even if its leak is recorded again" {
+  var state = sample()
+  eve = state.editor("h", "eve")
+  names: List<Text> = ["morse", "flags"]
+  state.add_secrets(eve, names)
+  state.force_seen("ann", [morse])
+  expect state.record_leak(eve, "ann", names).seen.keys() == [morse, flags]
+  expect state.retract_leak(eve, "ann", names).seen.keys() == [morse]
 }
 
-test "only a grant is used, and only by its test" {
-  rule = "only a grant is used, and only by its test"
-  var start = sample()
-  start.force_consent(:granted, "eve")
-  expect start.broken_by("ann", state => state.use_consent(["ann"])) == ""
-  expect start.broken_by("ann", state => state.use_consent(["ann"], decided_by: "bob")) == rule
-  expect start.broken_by("ann", state => state.force_consent(:used, "eve")) == rule
-
-  var teamed = copy start
-  teamed.force_edit("dots", puzzle => puzzle.plan.tests_per_revision = 1)
-  for id in ["ann", "bob"] { teamed.force_team(id, "red") }
-  expect teamed.broken_by("ann", state => state.use_consent(["ann", "bob"])) == rule
-
-  start.force_consent(:refused, "eve")
-  expect start.broken_by("ann", state => state.use_consent(["ann"])) == rule
+test "an editor's test that older data has left open gets no report, even if they step down" {
+  var state = sample()
+  state.test_dots(["ann", "bob"])
+  state.force_role("bob", :editor)
+  if each(false, true) { state.change_role("h", "bob", :volunteer) }
+  expect state.report(state.volunteer("h", "ann"), "t", Report {
+    minutes: 5,
+    solved: true,
+  }) fails error.Error { status: 409, .. }
 }
