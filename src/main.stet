@@ -10,6 +10,8 @@
 //   solvers of that puzzle's later tests. The same rules refuse that.
 // - A spoiled test is reported, a grant outlasts the puzzles that it was about, or a stranger
 //   founds a hunt. Those rules cover that too, except for a leak, which `State.record_leak` claims.
+// - Someone who isn't an editor changes a puzzle, or undoes a refusal. The rules refuse that too.
+// - A revision loses reveals or hints by leaving them out. `State.revise` claims that none does.
 // - A test spoils more than it has to. `State.claim_test` claims that it doesn't.
 // - A puzzle runs out of solvers or teams unnoticed. `State.supplies` claims when it has a warning.
 // - A volunteer reads a puzzle or a hint that they weren't given. State's tables are private, and

@@ -47,7 +47,8 @@ proof fn affordable_test_keeps_enough(
 
 // ## What a reserve is for
 
-// Rule 18 of NOTES.md. The rules let a test begin only if it keeps enough, so this covers them all.
+// Rule 3 of NOTES.md, as to a puzzle's smallest team. The store's rules let a test begin only if it
+// keeps enough, so this covers every test.
 pub proof fn reserves_keep_a_team(
   before: State,
   after: State,

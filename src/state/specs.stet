@@ -308,7 +308,7 @@ spec fn State.has_consent(
   }
 }
 
-// Rules 3 and 13 of NOTES.md, for a change in which these solvers begin a test.
+// Rule 3 of NOTES.md, for a change in which these solvers begin a test.
 spec fn keeps_enough(before: State, after: State, hunt: Str, tested: Str, solvers: [Text]) -> Bool {
   everyone = before.people.keys_in(:under(hunt))
   every other: Text {
