@@ -4,7 +4,7 @@ import server/scenarios
 import ./fixture {
   Scene, revealing_dots, three_test_dots, usual_dots, usual_final, with_team_of_five,
 }
-import ./steps { Draft, Hint, with_server }
+import ./steps { Draft, Hint, new_hunt, with_server }
 
 with scenarios
 
@@ -38,8 +38,10 @@ test "a test that would break a reserve waits for an editor, and shows nothing t
 
 test "when three claim at once, only the one spare solver is spent" {
   with_server(() => {
-    Scene { hunt, ann, bob, cat, .. } = with_one_to_spare()
-    people = [ann, bob, cat]
+    hunt = new_hunt()
+    people = ["ann", "bob", "cat"].map(name => hunt.add_person(name))
+    _ = hunt.add_puzzle(Draft { ..revealing_dots, tests_per_revision: 3 })
+    _ = hunt.add_puzzle(Draft { ..usual_final, reserve: 2 })
     statuses =
       simulate(only: [], () => tasks.map_index(3, i => hunt.claim_test(people[i]).status()))
     expect statuses.sorted() == [201, 202, 202]

@@ -1,7 +1,8 @@
 // The hunt that a scene begins with. Use `Scene`, and add any other puzzles and people to it.
 //
 // Begin with the empty `new_hunt` of steps.tests only if the scene needs no puzzle or a second
-// hunt, or if it's a search that builds its own, as in access, faults, model and privacy.
+// hunt, or if it's a search that builds its own, as in access, model and privacy. A race or a scene
+// of faults may too, if it needs fewer people, since `simulate` tries more cases of a shorter run.
 import server/scenarios { TestClient }
 import ./steps { Draft, Hunt, new_hunt }
 

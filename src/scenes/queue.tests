@@ -2,7 +2,7 @@
 import tasks
 import server/scenarios
 import ./fixture { Scene, three_test_dots, usual_dots }
-import ./steps { Draft, with_server }
+import ./steps { Draft, new_hunt, with_server }
 
 with scenarios
 
@@ -34,8 +34,9 @@ test "an earlier solver gets a revision only if it relies on nothing that they'v
 
 test "when three claim at once, a puzzle gets only the two tests that it needs" {
   with_server(() => {
-    Scene { hunt, ann, bob, cat, .. } = Scene(Draft { ..usual_dots, tests_per_revision: 2 })
-    people = [ann, bob, cat]
+    hunt = new_hunt()
+    people = ["ann", "bob", "cat"].map(name => hunt.add_person(name))
+    _ = hunt.add_puzzle(Draft { ..usual_dots, tests_per_revision: 2 })
     statuses =
       simulate(only: [], () => tasks.map_index(3, i => hunt.claim_test(people[i]).status()))
     expect statuses.sorted() == [201, 201, 409]

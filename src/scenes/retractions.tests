@@ -179,7 +179,9 @@ test "an editor who steps down keeps every secret so far, whatever was leaked" {
 
 test "when a retraction races a claim, the test begins only after it, and stays on record" {
   with_server(() => {
-    Scene { hunt, ann, .. } = Scene(usual_dots)
+    hunt = new_hunt()
+    ann = hunt.add_person("ann")
+    _ = hunt.add_puzzle(usual_dots)
     _ = hunt.leak("ann", ["a"])
     replies = simulate(only: [], () => tasks.map_index(2, i => {
       if i == 0 { hunt.retract("ann", ["a"]) } else { hunt.claim_test(ann) }

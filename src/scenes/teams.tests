@@ -24,9 +24,10 @@ test "one spoiled teammate rules a puzzle out, and can't step out and back in" {
 test "teammates who act at once share one test and one hint" {
   with_server(() => {
     hints: List<Hint> = [Hint { text: "Wave.", reveals: ["b"] }, Hint { text: "Listen." }]
-    Scene { hunt, ann, bob, .. } = Scene(Draft { ..usual_dots, hints })
-    team = [ann, bob]
+    hunt = new_hunt()
+    team = [hunt.add_person("ann"), hunt.add_person("bob")]
     _ = hunt.form_team(team)
+    _ = hunt.add_puzzle(Draft { ..usual_dots, hints })
     _ = hunt.add_puzzle(Draft { title: "Bumps", relies_on: ["c"] })
     simulate(only: [], () => {
       claims = tasks.map_index(2, i => hunt.claim_test(team[i])).sorted_by(reply => reply.status())

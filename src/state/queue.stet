@@ -52,7 +52,6 @@ pub fn State.claim_test(edit self, edit tx: Tx, volunteer: Volunteer) -> Claimed
   (puzzle, to_ask) = @next_puzzle(hunt, solvers)
   if to_ask is some(shortfalls) {
     terms = Terms { puzzle, revision: @saved_puzzle(hunt, puzzle).revision, solvers, shortfalls }
-
     return :awaits_consent(@ask_consent(edit tx, hunt, terms))
   }
 
